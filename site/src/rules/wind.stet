@@ -1,0 +1,83 @@
+// A season's wind, as gusts that cross the map from the west. A gust that carries more than it can
+// hold drops sand, and one that carries less picks sand up. Grass slows it, so a gust leaves its
+// load in the grass and then scours whatever lies downwind.
+import random { Rng }
+import ./calendar { Season }
+import ./plot { Plot, Sidestep, Track, all_plots, columns, rows }
+import ./sand { Grains, Sand }
+
+pub type Percent = Int where 0 <= it <= 100
+
+// What a gust brings in along each track, and the depth of the open desert that it comes from.
+pub const gust_load = 70
+pub const desert_depth = 360
+
+// Sand slides if a plot stands this much higher than the next.
+pub const steepest = 120
+
+// The wind makes up a part of its shortfall or excess over each plot. It loads slowly, which is why
+// grass can clear ground that's far behind it.
+const plots_to_load = 22
+const plots_to_unload_in_shelter = 4
+
+// `drag` has an item for each plot, which says how much the grass there slows the wind.
+pub fn blow(edit sand: Sand, season: Season, drag: [Percent], edit rng: Rng) {
+  claim sand.at_first == old sand.at_first
+
+  for _ in 0..season.gusts {
+    for track in tracks(sidesteps(season.veer, edit rng)) {
+      blow_along(edit sand, track, drag, edit rng)
+    }
+
+    slump_everywhere(edit sand)
+  }
+}
+
+// No two gusts take quite the same line.
+fn sidesteps(veer: Int, edit rng: Rng) -> List<Sidestep> {
+  slant = veer + rng.between(-9, 9)
+  phase = rng.below(100)
+  List.filled_by(columns, column => {
+    is_due = (phase + column * slant.abs()) % 100 < slant.abs()
+    if not is_due { 0 } else if slant > 0 { 1 } else { -1 }
+  })
+}
+
+// Parallel tracks that cover each plot once. Where they step sideways, another comes in behind.
+fn tracks(steps: [Sidestep]) -> List<Track> {
+  var found = List<Track>()
+  for row in 0..rows { found.push(Track(Plot(0, row), steps)) }
+  for column in 1..columns {
+    if steps[column - 1] == 1 { found.push(Track(Plot(column, 0), steps)) }
+    if steps[column - 1] == -1 { found.push(Track(Plot(column, rows - 1), steps)) }
+  }
+
+  found
+}
+
+fn blow_along(edit sand: Sand, track: Track, drag: [Percent], edit rng: Rng) {
+  var shelter: Percent = 0, upwind_depth = sand.depth(track.plots[0])
+  sand.carry(track, gust_load, (plot, depth, load) => {
+    shelter = max(drag[plot.index()], shelter * 55 / 100)
+    excess = load - capacity(depth, depth - upwind_depth, shelter)
+    upwind_depth = depth
+    plots = if excess > 0 and shelter >= 15 { plots_to_unload_in_shelter } else { plots_to_load }
+
+    // Grains are whole, so chance decides whether a part of one counts.
+    (excess + rng.below(plots)).floor_div(plots)
+  })
+}
+
+// How many grains a gust can hold. It speeds up over high ground and up a slope, so a dune can't
+// grow for ever, and a bare hollow fills again.
+fn capacity(depth: Grains, rise: Int, shelter: Percent) -> Int {
+  exposure = 62 + 38 * depth / desert_depth + max(depth - 2 * desert_depth, 0) / 3
+  gust_load * (exposure + (rise / 3).clamp(-40, 40)) * (100 - shelter) / 10_000
+}
+
+fn slump_everywhere(edit sand: Sand) {
+  for plot in all_plots {
+    if plot.shifted(1, 0) is some(east) { sand.slump(plot, east, steepest) }
+    if plot.shifted(0, 1) is some(south) { sand.slump(plot, south, steepest) }
+  }
+}
