@@ -1,0 +1,43 @@
+import ./traits { Variety }
+
+fn after(variety: Variety, seasons: [Int]) -> Clump {
+  var clump = Clump(variety.traits(), :inherited)
+  for fresh in seasons { clump.grow(fresh) }
+  clump
+}
+
+test "under the same sand, a climber has growth to spare and a spreader has none" {
+  expect after(:ladder, [80]).last_growth == Growth { burial: 80, climbing: 4, spreading: 3 }
+  expect after(:lace, [80]).last_growth == Growth { burial: 80, climbing: 7, spreading: 0 }
+}
+
+test "under light sand, a spreader adds more shoots than a climber" {
+  expect after(:lace, [25]).shoots == 21
+  expect after(:ladder, [25]).shoots == 16
+}
+
+test "sand that a clump couldn't climb through is still there next season" {
+  expect after(:lace, [80]).cover == 10
+  expect after(:lace, [80, 30]).last_growth == Growth { burial: 40, climbing: 4, spreading: 5 }
+}
+
+test "heavy sand smothers a spreader, and feeds a climber" {
+  expect not after(:lace, [180]).is_smothered() and after(:lace, [181]).is_smothered()
+  expect after(:ladder, [181, 181, 181]) is Clump { vigor: 100, cover: 0, .. }
+}
+
+test "a plug starves in its fourth season without sand" {
+  expect after(:ladder, [0, 0, 0]).vigor == 12
+  expect after(:ladder, [0, 0, 0, 0]).is_starved()
+}
+
+test "a thrifty clump gains on a ration that weakens another" {
+  expect after(:patience, [15]).vigor == 75
+  expect after(:ladder, [15]).vigor == 51
+}
+
+test "the parent keeps the odd shoot" {
+  var parent = after(:lace, [25])
+  piece = parent.split(:division)
+  expect (parent.shoots, piece.shoots) == (11, 10)
+}

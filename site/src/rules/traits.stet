@@ -1,0 +1,41 @@
+// The inherited varieties of grass, and the traits that one plant has.
+import json { Json }
+import random { Rng }
+import ./sand { Grains }
+
+pub type Rating = Int where 1 <= it <= 9
+
+pub data Traits { variety: Variety, climb: Rating, spread: Rating, thrift: Rating }
+pub Traits is Json
+
+pub table Variety | title: Str       | climb: Rating | spread: Rating | thrift: Rating {
+  ladder          | "Widow's Ladder" | 7             | 2              | 3
+  lace            | "Camel Lace"     | 2             | 7              | 5
+  patience        | "Red Patience"   | 4             | 4              | 7
+}
+
+pub Variety is Json
+
+pub fn Variety.traits(self) -> Traits {
+  Traits { variety: self, climb: @climb, spread: @spread, thrift: @thrift }
+}
+
+// How many grains of sand one measure of growth climbs through.
+pub fn Traits.stride(self) -> Int { 4 + 3 * @climb }
+
+// How much fresh sand it needs in a season to gain strength.
+pub fn Traits.appetite(self) -> Grains { 50 - 5 * @thrift }
+
+// Seed is the only way that traits ever change.
+pub fn Traits.of_seedling(self, edit rng: Rng) -> Traits {
+  claim result.variety == @variety
+
+  Traits {
+    variety: @variety,
+    climb: varied(@climb, edit rng),
+    spread: varied(@spread, edit rng),
+    thrift: varied(@thrift, edit rng),
+  }
+}
+
+fn varied(rating: Rating, edit rng: Rng) -> Rating { (rating + rng.between(-2, 2)).clamp(1, 9) }
