@@ -1,0 +1,155 @@
+// All the living grass: where it may go, how it's transplanted, and how it spreads by itself.
+import json { Json }
+import random { Rng }
+import ./calendar { Season }
+import ./clump { Clump, fewest_to_divide, most_shoots }
+import ./market { is_paved }
+import ./plot { Plot, plot_count }
+import ./sand { Sand }
+import ./traits { Variety }
+import ./wind { Percent }
+
+// In autumn, a clump with this much vigor may set seed.
+pub const vigor_to_seed = 85
+const chance_of_seed = 0.3
+
+pub type Refusal = paved | taken | no_clump | too_small | no_plug | no_chores
+
+// What became of the grass in a season.
+pub data Fortunes { starved: Size = 0, smothered: Size = 0, runners: Size = 0, seedlings: Size = 0 }
+pub Fortunes is Json
+
+pub type Meadow { pub readonly clumps: Map<Plot, Clump> = Map() }
+  claim every plot, _ in @clumps { not is_paved(plot) }
+
+pub Meadow is Json
+
+pub fn Meadow.new() -> Meadow { Meadow {} }
+
+// Why nothing can be planted here, or none if something can.
+pub fn Meadow.obstacle(self, plot: Plot) -> Refusal? {
+  if is_paved(plot) { :paved } else if @clumps.has(plot) { :taken } else { none }
+}
+
+pub fn Meadow.plant(edit self, variety: Variety, to: Plot) {
+  claim succeeds == (not is_paved(to) and not old @clumps.has(to))
+  claim if fails { identical(self, old self) } else { @clumps.get(to)?.traits == variety.traits() }
+  claim every plot: Plot { plot == to or @clumps.get(plot) == old @clumps.get(plot) }
+
+  if @obstacle(to) is some(refusal) { fail refusal }
+  @clumps[to] = Clump(variety.traits(), :inherited)
+}
+
+pub fn Meadow.divide(edit self, from: Plot, to: Plot) {
+  spec is_big_enough = old @clumps.get(from) is some(parent) and parent.shoots >= fewest_to_divide
+  claim succeeds == (is_big_enough and not is_paved(to) and not old @clumps.has(to))
+  claim if fails {
+    identical(self, old self)
+  } else {
+    old @clumps.get(from) is some(parent)
+      and @clumps.get(from) is some(rest)
+      and @clumps.get(to) is some(piece)
+      and piece.traits == parent.traits
+      and rest.traits == parent.traits
+      and piece.shoots + rest.shoots == parent.shoots
+  }
+
+  claim every plot: Plot {
+    plot == from or plot == to or @clumps.get(plot) == old @clumps.get(plot)
+  }
+
+  if @obstacle(to) is some(refusal) { fail refusal }
+  edit clump = @clumps.get(from) else fail Refusal.no_clump
+  if clump.shoots < fewest_to_divide { fail Refusal.too_small }
+  half = clump.split(:division)
+  @clumps[to] = half
+}
+
+pub fn Meadow.move(edit self, from: Plot, to: Plot) {
+  claim succeeds == (old @clumps.has(from) and not is_paved(to) and not old @clumps.has(to))
+  claim if fails {
+    identical(self, old self)
+  } else {
+    old @clumps.get(from) is some(lifted)
+      and @clumps.get(to) is some(planted)
+      and planted.traits == lifted.traits
+      and planted.shoots == lifted.shoots
+      and not @clumps.has(from)
+  }
+
+  claim every plot: Plot {
+    plot == from or plot == to or @clumps.get(plot) == old @clumps.get(plot)
+  }
+
+  if @obstacle(to) is some(refusal) { fail refusal }
+  clump = @clumps.swap_remove(from) else fail Refusal.no_clump
+  @clumps[to] = clump.lifted()
+}
+
+// How much the grass slows the wind on each plot. Leaves lean over the plots on either side.
+pub fn Meadow.drag(self) -> List<Percent> {
+  var drag: List<Percent> = List.filled(plot_count, 0)
+  for plot, clump in @clumps {
+    for south in -1..=1 {
+      index = (plot.shifted(0, south) else continue).index()
+      drag[index] = max(drag[index], if south == 0 { clump.drag() } else { clump.drag() / 2 })
+    }
+  }
+
+  drag
+}
+
+// Lives through a season that has turned the sand from `before` to `after`.
+pub fn Meadow.live_through(
+  edit self,
+  season: Season,
+  before: Sand,
+  after: Sand,
+  edit rng: Rng,
+) -> Fortunes {
+  for plot, edit clump in @clumps { clump.grow(after.depth(plot) - before.depth(plot)) }
+
+  var fortunes = Fortunes {
+    starved: @clumps.count((_, clump) => clump.is_starved() and not clump.is_smothered()),
+    smothered: @clumps.count((_, clump) => clump.is_smothered()),
+  }
+
+  @clumps.retain((_, clump) => not clump.is_starved() and not clump.is_smothered())
+  for plot in @clumps.keys() {
+    if @send_runner(plot, edit rng) { fortunes.runners += 1 }
+    if season == :autumn and @sow(plot, edit rng) { fortunes.seedlings += 1 }
+  }
+
+  fortunes
+}
+
+// A clump that has filled its plot roots half of itself in the next one.
+fn Meadow.send_runner(edit self, from: Plot, edit rng: Rng) -> Bool {
+  if @clumps.get(from)?.shoots != most_shoots { return false }
+  to = rng.choice(@free_plots_near(from, 1)) else return false
+  edit parent = @clumps.get(from) else return false
+  piece = parent.split(:runner)
+  @clumps[to] = piece
+  true
+}
+
+fn Meadow.sow(edit self, from: Plot, edit rng: Rng) -> Bool {
+  parent = @clumps.get(from) else return false
+  if parent.vigor < vigor_to_seed or not rng.chance(chance_of_seed) { return false }
+  to = rng.choice(@free_plots_near(from, 2)) else return false
+  @clumps[to] = Clump(parent.traits.of_seedling(edit rng), :seedling)
+  true
+}
+
+fn Meadow.free_plots_near(self, center: Plot, reach: Int) -> List<Plot> {
+  claim every plot in result { @obstacle(plot) is none }
+
+  var found = List<Plot>()
+  for south in -reach..=reach {
+    for east in -reach..=reach {
+      if center.shifted(east, south) is some(plot) and @obstacle(plot) is none { found.push(plot) }
+    }
+  }
+
+  found
+}

@@ -1,0 +1,69 @@
+const home = Plot(10, 10)
+const away = Plot(5, 3)
+
+fn planted(variety: Variety) -> Meadow {
+  var meadow = Meadow()
+  meadow.plant(variety, home)
+  meadow
+}
+
+// A season in which every plot gains the same sand.
+fn feed(edit meadow: Meadow, grains: Size, season: Season = :spring, seed: Int = 1) -> Fortunes {
+  var rng = random.new(seed)
+  (before, after) = (Sand(List.filled(plot_count, 0)), Sand(List.filled(plot_count, grains)))
+  meadow.live_through(season, before, after, edit rng)
+}
+
+test "grass goes only on free, unpaved ground" {
+  var meadow = planted(:ladder)
+  expect meadow.plant(:lace, home) fails Refusal.taken
+  expect meadow.plant(:lace, Plot(24, 0)) fails Refusal.paved
+  expect meadow.move(home, home) fails Refusal.taken
+  expect meadow.move(away, Plot(1, 1)) fails Refusal.no_clump
+  meadow.move(home, Plot(23, 0))
+  expect meadow.clumps.keys() == [Plot(23, 0)]
+}
+
+test "a plug has to grow before it's divided" {
+  var meadow = planted(:ladder)
+  expect meadow.divide(home, away) fails Refusal.too_small
+  _ = feed(edit meadow, 25)
+  meadow.divide(home, away)
+  expect meadow.clumps.values().map(it => (it.origin, it.shoots))
+    == [(:inherited, 8), (:division, 8)]
+}
+
+test "a clump slows the wind on its plot, and half as much on either side" {
+  drag = planted(:ladder).drag()
+  expect drag.filter(it => it > 0) == [16, 33, 16] and drag[home.index()] == 33
+}
+
+test "a full clump sends a runner with its own traits to the next plot" {
+  var meadow = planted(:lace)
+  expect [1, 2, 3, 4].map(_ => feed(edit meadow, 30).runners) == [0, 0, 0, 1]
+  for plot, clump in meadow.clumps {
+    expect plot == home or (plot.touches(home) and clump.origin == :runner)
+    expect clump.traits == Variety.lace.traits() and clump.shoots == 30
+  }
+}
+
+test "the dead are counted and cleared away" {
+  var hungry = planted(:lace), swamped = planted(:lace)
+  expect [1, 2, 3, 4].map(_ => feed(edit hungry, 0).starved) == [0, 0, 0, 1]
+  expect feed(edit swamped, 200) == Fortunes { smothered: 1 }
+  expect hungry.clumps.is_empty() and swamped.clumps.is_empty()
+}
+
+test "only a strong clump seeds, only in autumn, and its seedlings differ" {
+  (season, is_strong) = (each(Season.all), each(true, false))
+  var seedlings = List<Clump>()
+  for seed in 0..20 {
+    var meadow = planted(:ladder)
+    if is_strong { _ = feed(edit meadow, 100) }
+    _ = feed(edit meadow, 100, season, seed)
+    seedlings.append(meadow.clumps.values().filter(clump => clump.origin == :seedling))
+  }
+
+  expect seedlings.is_empty() == (season != :autumn or not is_strong)
+  expect seedlings.is_empty() or seedlings.any(clump => clump.traits != Variety.ladder.traits())
+}
