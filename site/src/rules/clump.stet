@@ -84,11 +84,14 @@ fn nourishment(fresh: Int, appetite: Grains) -> Int {
 // How many measures of growth it makes in a season.
 pub fn Clump.strength(self) -> Size { @vigor / 10 }
 
+pub fn Clump.is_ready_to_run(self) -> Bool { @shoots == most_shoots and @traits.sends_runners() }
 pub fn Clump.is_starved(self) -> Bool { @vigor == 0 }
 pub fn Clump.is_smothered(self) -> Bool { @cover > leaf_height }
 
-// How much it slows the wind. Withered leaves hold back less.
-pub fn Clump.drag(self) -> Percent { (30 + @shoots) * (100 + @vigor) / 200 }
+// How much it slows the wind. Short or withered leaves hold back less.
+pub fn Clump.drag(self) -> Percent {
+  (35 + 2 * @traits.climb + @shoots / 2) * (100 + @vigor) / 200
+}
 
 // Splits off half of its shoots, as a piece to plant elsewhere.
 pub fn Clump.split(edit self, origin: Origin) -> Clump {

@@ -12,13 +12,13 @@ test "under the same sand, a climber has growth to spare and a spreader has none
 }
 
 test "under light sand, a spreader adds more shoots than a climber" {
-  expect after(:lace, [25]).shoots == 21
-  expect after(:ladder, [25]).shoots == 16
+  expect after(:lace, [40]).shoots == 19
+  expect after(:ladder, [40]).shoots == 17
 }
 
 test "sand that a clump couldn't climb through is still there next season" {
   expect after(:lace, [80]).cover == 10
-  expect after(:lace, [80, 30]).last_growth == Growth { burial: 40, climbing: 4, spreading: 5 }
+  expect after(:lace, [80, 35]).last_growth == Growth { burial: 45, climbing: 5, spreading: 4 }
 }
 
 test "heavy sand smothers a spreader, and feeds a climber" {
@@ -32,12 +32,12 @@ test "a plug starves in its fourth season without sand" {
 }
 
 test "a thrifty clump gains on a ration that weakens another" {
-  expect after(:patience, [15]).vigor == 75
-  expect after(:ladder, [15]).vigor == 51
+  expect after(:patience, [24]).vigor == 75
+  expect after(:ladder, [24]).vigor == 53
 }
 
 test "the parent keeps the odd shoot" {
-  var parent = after(:lace, [25])
+  var parent = after(:lace, [40])
   piece = parent.split(:division)
-  expect (parent.shoots, piece.shoots) == (11, 10)
+  expect (parent.shoots, piece.shoots) == (10, 9)
 }

@@ -6,7 +6,7 @@ import ./sand { Grains, Sand }
 import ./wind { desert_depth }
 
 // The paving runs from this column to the east edge, and no grass can root in it.
-pub const first_paved_column = 24
+pub const first_paved_column = 22
 
 // A landmark is clear when no plot of it has more sand than this.
 pub const ankle_depth = 60
@@ -41,23 +41,25 @@ pub fn Landmark.sand_to_go(self, sand: Sand) -> Grains {
 
 pub fn Landmark.is_clear(self, sand: Sand) -> Bool { @sand_to_go(sand) == 0 }
 
-// Low, wandering ridges, and one broad mound over the market.
+// Low, wandering ridges, which thin out by the gate so that it's the first thing to be found.
 pub fn buried(edit rng: Rng) -> Sand {
   (ridge_phase, bend_phase) = (rng.float() * 7.0, rng.float() * 7.0)
   Sand(all_plots.map(plot => {
     (x, y) = (F64(plot.column), F64(plot.row))
     ridge = (x * 0.62 + 1.3 * (y * 0.33 + bend_phase).sin() + ridge_phase).sin()
-    (east, south) = ((x - 33.0) / 8.0, (y - 10.0) / 9.0)
-    mound = (-east * east - south * south).exp()
-    (F64(desert_depth) - 50.0 + 65.0 * ridge + 170.0 * mound).to_int_clamped(0, 2 * desert_depth)
+    hollow = bump((x - 27.0) / 5.0, (y - 10.0) / 8.0)
+    height = (F64(desert_depth) + 60.0 * ridge) * (1.0 - hollow) + 165.0 * hollow
+    height.to_int_clamped(0, 2 * desert_depth)
   }))
 }
+
+fn bump(x: F64, y: F64) -> F64 { (-x * x - y * y).exp() }
 
 test "everything starts well buried, on the paving" (seed: u8) {
   var rng = random.new(seed)
   sand = buried(edit rng)
   for landmark in Landmark.all {
-    expect landmark.sand_to_go(sand) > 200
+    expect landmark.sand_to_go(sand) > 100
     expect landmark.plots().count(is_paved) == 3
   }
 }

@@ -2,16 +2,16 @@
 import json { Json }
 import random { Rng }
 import ./calendar { Season }
-import ./clump { Clump, fewest_to_divide, most_shoots }
+import ./clump { Clump, fewest_to_divide }
 import ./market { is_paved }
 import ./plot { Plot, plot_count }
 import ./sand { Sand }
 import ./traits { Variety }
 import ./wind { Percent }
 
-// In autumn, a clump with this much vigor may set seed.
+// In autumn, a few of the clumps that have this much vigor set seed.
 pub const vigor_to_seed = 85
-const chance_of_seed = 0.3
+const seedlings_a_year = 3
 
 pub type Refusal = paved | taken | no_clump | too_small | no_plug | no_chores
 
@@ -115,17 +115,25 @@ pub fn Meadow.live_through(
   }
 
   @clumps.retain((_, clump) => not clump.is_starved() and not clump.is_smothered())
-  for plot in @clumps.keys() {
-    if @send_runner(plot, edit rng) { fortunes.runners += 1 }
-    if season == :autumn and @sow(plot, edit rng) { fortunes.seedlings += 1 }
+  if season == :spring {
+    for plot in @clumps.keys() {
+      if @send_runner(plot, edit rng) { fortunes.runners += 1 }
+    }
+  }
+
+  if season == :autumn {
+    strong = @clumps.filter((_, clump) => clump.vigor >= vigor_to_seed).keys()
+    for plot in rng.sample(strong, seedlings_a_year) {
+      if @sow(plot, edit rng) { fortunes.seedlings += 1 }
+    }
   }
 
   fortunes
 }
 
-// A clump that has filled its plot roots half of itself in the next one.
+// A runner roots half of its clump in the next plot.
 fn Meadow.send_runner(edit self, from: Plot, edit rng: Rng) -> Bool {
-  if @clumps.get(from)?.shoots != most_shoots { return false }
+  if @clumps.get(from)?.is_ready_to_run() != true { return false }
   to = rng.choice(@free_plots_near(from, 1)) else return false
   edit parent = @clumps.get(from) else return false
   piece = parent.split(:runner)
@@ -135,7 +143,6 @@ fn Meadow.send_runner(edit self, from: Plot, edit rng: Rng) -> Bool {
 
 fn Meadow.sow(edit self, from: Plot, edit rng: Rng) -> Bool {
   parent = @clumps.get(from) else return false
-  if parent.vigor < vigor_to_seed or not rng.chance(chance_of_seed) { return false }
   to = rng.choice(@free_plots_near(from, 2)) else return false
   @clumps[to] = Clump(parent.traits.of_seedling(edit rng), :seedling)
   true

@@ -17,17 +17,17 @@ fn feed(edit meadow: Meadow, grains: Size, season: Season = :spring, seed: Int =
 test "grass goes only on free, unpaved ground" {
   var meadow = planted(:ladder)
   expect meadow.plant(:lace, home) fails Refusal.taken
-  expect meadow.plant(:lace, Plot(24, 0)) fails Refusal.paved
+  expect meadow.plant(:lace, Plot(22, 0)) fails Refusal.paved
   expect meadow.move(home, home) fails Refusal.taken
   expect meadow.move(away, Plot(1, 1)) fails Refusal.no_clump
-  meadow.move(home, Plot(23, 0))
-  expect meadow.clumps.keys() == [Plot(23, 0)]
+  meadow.move(home, Plot(21, 0))
+  expect meadow.clumps.keys() == [Plot(21, 0)]
 }
 
 test "a plug has to grow before it's divided" {
   var meadow = planted(:ladder)
   expect meadow.divide(home, away) fails Refusal.too_small
-  _ = feed(edit meadow, 25)
+  _ = feed(edit meadow, 75)
   meadow.divide(home, away)
   expect meadow.clumps.values().map(it => (it.origin, it.shoots))
     == [(:inherited, 8), (:division, 8)]
@@ -35,16 +35,25 @@ test "a plug has to grow before it's divided" {
 
 test "a clump slows the wind on its plot, and half as much on either side" {
   drag = planted(:ladder).drag()
-  expect drag.filter(it => it > 0) == [16, 33, 16] and drag[home.index()] == 33
+  expect drag.filter(it => it > 0) == [22, 44, 22] and drag[home.index()] == 44
 }
 
 test "a full clump sends a runner with its own traits to the next plot" {
   var meadow = planted(:lace)
-  expect [1, 2, 3, 4].map(_ => feed(edit meadow, 30).runners) == [0, 0, 0, 1]
+  expect [1, 2, 3, 4, 5].map(_ => feed(edit meadow, 40).runners) == [0, 0, 0, 0, 1]
   for plot, clump in meadow.clumps {
     expect plot == home or (plot.touches(home) and clump.origin == :runner)
     expect clump.traits == Variety.lace.traits() and clump.shoots == 30
   }
+}
+
+test "runners come only in spring, and only from keen spreaders" {
+  var lace = planted(:lace), ladder = planted(:ladder)
+  for _ in 0..12 {
+    expect feed(edit lace, 40, :summer).runners == 0 and feed(edit ladder, 40).runners == 0
+  }
+
+  expect lace.clumps.get(home)?.shoots == 60 and ladder.clumps.get(home)?.shoots == 60
 }
 
 test "the dead are counted and cleared away" {

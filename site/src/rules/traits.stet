@@ -24,7 +24,10 @@ pub fn Variety.traits(self) -> Traits {
 pub fn Traits.stride(self) -> Int { 4 + 3 * @climb }
 
 // How much fresh sand it needs in a season to gain strength.
-pub fn Traits.appetite(self) -> Grains { 50 - 5 * @thrift }
+pub fn Traits.appetite(self) -> Grains { 52 - 4 * @thrift }
+
+// Only a keen spreader reaches beyond its own plot.
+pub fn Traits.sends_runners(self) -> Bool { @spread >= 6 }
 
 // Seed is the only way that traits ever change.
 pub fn Traits.of_seedling(self, edit rng: Rng) -> Traits {

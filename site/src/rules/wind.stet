@@ -3,21 +3,27 @@
 // load in the grass and then scours whatever lies downwind.
 import random { Rng }
 import ./calendar { Season }
+import ./market { is_paved }
 import ./plot { Plot, Sidestep, Track, all_plots, columns, rows }
 import ./sand { Grains, Sand }
 
 pub type Percent = Int where 0 <= it <= 100
 
 // What a gust brings in along each track, and the depth of the open desert that it comes from.
-pub const gust_load = 70
-pub const desert_depth = 360
+pub const gust_load = 100
+pub const desert_depth = 300
+
+// Above this, a dune stands in much faster air.
+const windswept_depth = 780
 
 // Sand slides if a plot stands this much higher than the next.
-pub const steepest = 120
+pub const steepest = 135
 
 // The wind makes up a part of its shortfall or excess over each plot. It loads slowly, which is why
-// grass can clear ground that's far behind it.
-const plots_to_load = 22
+// grass can clear ground that's far behind it. The market's lanes funnel it, so it loads faster
+// there.
+const plots_to_load = 45
+const plots_to_load_in_market = 16
 const plots_to_unload_in_shelter = 4
 
 // `drag` has an item for each plot, which says how much the grass there slows the wind.
@@ -61,18 +67,23 @@ fn blow_along(edit sand: Sand, track: Track, drag: [Percent], edit rng: Rng) {
     shelter = max(drag[plot.index()], shelter * 55 / 100)
     excess = load - capacity(depth, depth - upwind_depth, shelter)
     upwind_depth = depth
-    plots = if excess > 0 and shelter >= 15 { plots_to_unload_in_shelter } else { plots_to_load }
+    plots = plots_to_adjust(plot, excess, shelter)
 
     // Grains are whole, so chance decides whether a part of one counts.
     (excess + rng.below(plots)).floor_div(plots)
   })
 }
 
+fn plots_to_adjust(plot: Plot, excess: Int, shelter: Percent) -> Int {
+  if excess > 0 and shelter >= 15 { return plots_to_unload_in_shelter }
+  if excess < 0 and is_paved(plot) { plots_to_load_in_market } else { plots_to_load }
+}
+
 // How many grains a gust can hold. It speeds up over high ground and up a slope, so a dune can't
 // grow for ever, and a bare hollow fills again.
 fn capacity(depth: Grains, rise: Int, shelter: Percent) -> Int {
-  exposure = 62 + 38 * depth / desert_depth + max(depth - 2 * desert_depth, 0) / 3
-  gust_load * (exposure + (rise / 3).clamp(-40, 40)) * (100 - shelter) / 10_000
+  exposure = 93 + 7 * depth / desert_depth + max(depth - windswept_depth, 0) / 3
+  gust_load * (exposure + (rise / 6).clamp(-40, 40)) * (100 - shelter) / 10_000
 }
 
 fn slump_everywhere(edit sand: Sand) {

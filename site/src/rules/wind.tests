@@ -17,15 +17,15 @@ test "a gust passes over every plot once" (seed: u8) {
 test "bare, level desert loses as much as it gains" {
   sand = after_a_year(0)
   expect sand.depths.all(depth => depth == desert_depth)
-  expect sand.blown_in == sand.blown_out and sand.blown_in >= 58 * 20 * 70
+  expect sand.blown_in == sand.blown_out and sand.blown_in >= 58 * 20 * 100
 }
 
 test "grass collects sand, and the ground far behind it is scoured" {
   sand = after_a_year(70)
   expect sand.depth(Plot(3, 10)) == desert_depth
   expect sand.depth(Plot(10, 10)) > desert_depth + 150
-  expect sand.depth(Plot(20, 10)) < desert_depth - 20
-  expect sand.depth(Plot(35, 10)) < desert_depth - 5
+  expect sand.depth(Plot(20, 10)) < desert_depth - 10
+  expect sand.depth(Plot(35, 10)) < desert_depth - 10
 }
 
 test "thicker grass collects more" {

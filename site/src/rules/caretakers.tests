@@ -1,0 +1,44 @@
+// Ways to play, for the tests that need a game in progress.
+import ./clump { fewest_to_divide }
+import ./game { Game, Job }
+import ./plot { Plot, all_plots }
+import ./traits { Variety }
+
+// A new game with all nine plugs in a line across the wind.
+pub fn with_belt(seed: Int) -> Game {
+  var game = Game(seed)
+  for i in 0..9 {
+    game.work(:plant(Variety.all[i % 3]), Plot(12, 6 + i)) catch _ { panic("the plot is free") }
+  }
+
+  game
+}
+
+pub fn neglected(take game: Game, seasons: Int) -> Game {
+  var later = game
+  for _ in 0..seasons { later.pass_season() }
+  later
+}
+
+// Each chore divides the largest clump into the row that has the least grass.
+pub fn tended(take game: Game, seasons: Int) -> Game {
+  var later = game
+  for _ in 0..seasons {
+    if later.market_day is not none { break }
+    for _ in 0..later.chores { mend_gap(edit later) }
+    later.pass_season()
+  }
+
+  later
+}
+
+fn mend_gap(edit game: Game) {
+  clumps = game.meadow.clumps
+  from = clumps.keys().max_by(plot => clumps.get(plot)?.shoots else 0) else return
+  free = all_plots.filter(plot => 3 <= plot.row <= 17 and game.meadow.obstacle(plot) is none)
+  in_row = List.filled_by(20, row => clumps.count((plot, _) => plot.row == row))
+  to = free.min_by(
+    plot => (in_row[plot.row], game.sand.depth(plot) / 600, (plot.column - 17).abs())
+  ) else return
+  game.work(:divide(from), to) catch _ { return }
+}

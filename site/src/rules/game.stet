@@ -1,0 +1,144 @@
+// A whole game: the caretaker's chores, and the turn of the seasons.
+import json { Json }
+import random
+import ./calendar { Date }
+import ./market { Landmark }
+import ./meadow { Fortunes, Meadow, Refusal }
+import ./plot { Plot, all_plots, plot_count }
+import ./sand { Sand }
+import ./strata { Strata }
+import ./traits { Variety }
+import ./wind
+
+pub const chores_a_season = 4
+const plugs_of_each = 3
+
+pub type Job = plant(Variety) | divide(from: Plot) | move(from: Plot)
+
+pub data Find { landmark: Landmark, date: Date }
+pub Find is Json
+
+// What happened in one season.
+pub data Report { date: Date, blown_in: Int, blown_out: Int, fortunes: Fortunes }
+pub Report is Json
+
+pub type Game {
+  seed: Int,
+  pub readonly date: Date = Date {},
+  pub readonly sand: Sand,
+  pub readonly strata: List<Strata>,
+  pub readonly meadow: Meadow = Meadow(),
+  pub readonly plugs: List<Variety>,
+  pub readonly chores: Size = chores_a_season,
+  pub readonly finds: List<Find> = [],
+  pub readonly report: Report? = none,
+  // The first season that ended with the whole market clear.
+  pub readonly market_day: Date? = none,
+}
+  // The layers that a cutaway shows add up to the sand that's there.
+  claim @strata.size == plot_count
+  claim every i in 0..plot_count { @strata[i].depth == @sand.depths[i] }
+
+pub Game is Json
+
+pub fn Game.new(seed: Int) -> Game {
+  var rng = random.new(seed)
+  sand = market.buried(edit rng)
+  plugs = Variety.all.flat_map(variety => List.filled(plugs_of_each, variety))
+  Game { seed, strata: sand.depths.map(depth => Strata(depth)), sand, plugs }
+}
+
+pub fn Game.plugs_of(self, variety: Variety) -> Size { @plugs.count(plug => plug == variety) }
+
+pub fn Game.clear_count(self) -> Size { Landmark.all.count(landmark => landmark.is_clear(@sand)) }
+
+pub fn Game.found_on(self, landmark: Landmark) -> Date? {
+  @finds.first_where(find => find.landmark == landmark)?.date
+}
+
+// Planting takes a plug, and anything else takes a chore.
+pub fn Game.work(edit self, job: Job, to: Plot) {
+  // The caretaker never shifts a grain, and a job that's refused costs nothing.
+  claim @sand == old @sand
+  claim if fails { identical(self, old self) }
+  claim if succeeds {
+    @meadow.clumps.get(to) is some(planted) and match job {
+      :plant(variety) => planted.traits == variety.traits()
+      :divide(from) | :move(from) => old @meadow.clumps.get(from)?.traits == planted.traits
+    }
+  }
+
+  if job is not :plant(_) and @chores == 0 { fail Refusal.no_chores }
+  match job {
+    :plant(variety) => {
+      plug = @plugs.find(variety) else fail Refusal.no_plug
+      @meadow.plant(variety, to)
+      _ = @plugs.remove(plug)
+      return
+    }
+    :divide(from) => @meadow.divide(from, to)
+    :move(from) => @meadow.move(from, to)
+  }
+
+  @chores -= 1
+}
+
+// The sand as this season will leave it, if the grass stays where it is.
+pub fn Game.forecast(self) -> Sand {
+  claim result.at_first == @sand.at_first
+
+  var sand = copy @sand, rng = random.stream(@seed, 2 * @date.seasons_past)
+  wind.blow(edit sand, @date.season(), @meadow.drag(), edit rng)
+  sand
+}
+
+pub fn Game.pass_season(edit self) {
+  // The sand on the map changes by just what the report says crossed its edges.
+  claim @report is some(report)
+    and @sand.depths.sum() == old @sand.depths.sum() + report.blown_in - report.blown_out
+
+  after = @forecast()
+  lay_down(edit @strata, after, @date.year(), @meadow)
+
+  var rng = random.stream(@seed, 2 * @date.seasons_past + 1)
+  @report = Report {
+    date: @date,
+    blown_in: after.blown_in - @sand.blown_in,
+    blown_out: after.blown_out - @sand.blown_out,
+    fortunes: @meadow.live_through(@date.season(), @sand, after, edit rng),
+  }
+
+  @sand = after
+  @note_finds()
+  @date = @date.next()
+  @chores = chores_a_season
+  @restock()
+}
+
+fn lay_down(edit strata: List<Strata>, sand: Sand, year: Size, meadow: Meadow) {
+  require strata.size == plot_count
+  claim strata.size == plot_count
+  claim every i in 0..plot_count { strata[i].depth == sand.depths[i] }
+
+  for i in 0..plot_count {
+    strata[i].settle(sand.depths[i], year, meadow.clumps.get(all_plots[i])?.traits.variety)
+  }
+}
+
+fn Game.note_finds(edit self) {
+  for landmark in Landmark.all {
+    if landmark.is_clear(@sand) and @found_on(landmark) is none {
+      @finds.push(Find { landmark, date: @date })
+    }
+  }
+
+  if @market_day is none and @clear_count() == Landmark.all.size { @market_day = @date }
+}
+
+// A variety that has died out comes back as one plug, so that no game is ever lost.
+fn Game.restock(edit self) {
+  for variety in Variety.all {
+    is_growing = @meadow.clumps.any((_, clump) => clump.traits.variety == variety)
+    if not is_growing and not @plugs.has(variety) { @plugs.push(variety) }
+  }
+}

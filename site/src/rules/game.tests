@@ -1,0 +1,42 @@
+import ./caretakers { neglected, tended, with_belt }
+
+test "planting takes a plug and no chore" {
+  var game = Game(1)
+  for row in 0..3 { game.work(:plant(:lace), Plot(5, row)) }
+  expect game.work(:plant(:lace), Plot(5, 3)) fails Refusal.no_plug
+  expect (game.plugs_of(:lace), game.plugs_of(:ladder), game.chores) == (0, 3, 4)
+}
+
+test "there are four chores in each season" {
+  var game = with_belt(1)
+  for row in 6..10 { game.work(:move(Plot(12, row)), Plot(3, row)) }
+  expect game.work(:move(Plot(12, 10)), Plot(3, 10)) fails Refusal.no_chores
+  game.pass_season()
+  game.work(:move(Plot(12, 10)), Plot(3, 10))
+  expect game.chores == 3
+}
+
+test "a variety that dies out comes back as one plug" {
+  var game = Game(1)
+  game.work(:plant(:ladder), Plot(5, 5))
+  game.plugs = [:lace, :lace]
+  game.pass_season()
+  expect game.plugs == [:lace, :lace, :patience]
+}
+
+test "without grass, the market stays buried" {
+  expect neglected(Game(each(1, 2)), 40).finds.is_empty()
+}
+
+test "a tended belt clears the market within six years, and a neglected one doesn't" {
+  seed = each(2, 3, 4)
+  game = tended(with_belt(seed), 24)
+  expect game.clear_count() == 9 and game.finds.size == 9
+  expect game.market_day?.next() == game.date
+  expect neglected(with_belt(seed), 24).market_day is none
+}
+
+test "a saved game goes on as it would have" {
+  game = tended(with_belt(1), 6)
+  expect neglected(json.decode<Game>(json.encode(game)), 2) == neglected(game, 2)
+}
