@@ -1,5 +1,4 @@
 // Ways to play, for the tests that need a game in progress.
-import ./clump { fewest_to_divide }
 import ./game { Game, Job }
 import ./plot { Plot, all_plots }
 import ./traits { Variety }
