@@ -1,4 +1,5 @@
-// Puts the landscape together. The ground is slow to paint, so it's kept from frame to frame.
+// Puts the landscape together. The ground is slow to paint, so it's painted once for each
+// season, and fades in over the last one.
 import browser
 import ./ground { pixels_across, pixels_down }
 import ./pen { Pen }
@@ -16,44 +17,51 @@ pub type Landscape {
   seconds: F64 = 0.0,
   pub readonly relief: Relief,
   ground: OffscreenCanvas,
-  pixels: ImageData,
+  goal_ground: OffscreenCanvas,
 }
 
 pub fn Landscape.new(scene: Scene) -> Landscape {
-  landscape = Landscape {
+  Landscape {
     shown: scene,
     goal: scene,
     relief: Relief(scene.depths),
-    ground: OffscreenCanvas(pixels_across, pixels_down),
-    pixels: ImageData(pixels_across, pixels_down),
+    ground: painted_ground(scene),
+    goal_ground: painted_ground(scene),
   }
+}
 
-  landscape.paint_ground()
-  landscape
+fn painted_ground(scene: Scene) -> OffscreenCanvas {
+  pixels = ImageData(pixels_across, pixels_down)
+  pixels.data.update((edit bytes) => ground.paint(edit bytes, Relief(scene.depths), scene.daylight))
+  canvas = OffscreenCanvas(pixels_across, pixels_down)
+  canvas.get_context("2d")?.put_image_data(pixels, 0, 0)
+  canvas
 }
 
 pub fn Landscape.advance(edit self, goal: Scene, seconds: F64) {
   @seconds += seconds
   if goal != @goal {
+    if not goal.has_ground_of(@goal) { @goal_ground = painted_ground(goal) }
     @goal = goal
     @seconds_to_goal = if @shown.has_ground_of(goal) { seconds_for_grass } else { seconds_for_sand }
   }
 
   if @seconds_to_goal <= 0.0 { return }
   is_ground_moving = not @shown.has_ground_of(goal)
-  @shown = @shown.toward(goal, seconds / @seconds_to_goal)
+  part = min(seconds / @seconds_to_goal, 1.0)
+  @shown = @shown.toward(goal, part)
   @seconds_to_goal -= seconds
   if is_ground_moving {
     @relief = Relief(@shown.depths)
-    @paint_ground()
+    @fade_ground(part)
   }
 }
 
-fn Landscape.paint_ground(self) {
-  relief = @relief
-  daylight = @shown.daylight
-  @pixels.data.update((edit bytes) => ground.paint(edit bytes, relief, daylight))
-  @ground.get_context("2d")?.put_image_data(@pixels, 0, 0)
+fn Landscape.fade_ground(self, part: F64) {
+  brush = @ground.get_context("2d") else return
+  if part == 1.0 { brush.clear_rect(0, 0, pixels_across, pixels_down) }
+  brush.global_alpha = part
+  brush.draw_image(@goal_ground, 0, 0)
 }
 
 pub fn Landscape.draw(self, pen: Pen) {

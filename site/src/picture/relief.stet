@@ -57,7 +57,7 @@ fn curve_through(values: [F64], position: F64) -> F64 {
   b + 0.5 * t * (c - a + t * (2.0 * a - 5.0 * b + 4.0 * c - d + t * (3.0 * (b - c) + d - a)))
 }
 
-// The sun is low in the southwest, so dunes throw their shadows toward the market.
+// The sun is low in the west, so dunes throw their shadows toward the market.
 fn sunlight(depths: [F64]) -> List<F64> {
   var lights = List.filled(depths.size, 0.7)
   for line in 1..down - 1 {
@@ -65,9 +65,9 @@ fn sunlight(depths: [F64]) -> List<F64> {
     for i in line * across + 1..(line + 1) * across - 1 {
       shadow_top = max(shadow_top - 21.0, depths[i])
       facing =
-        (depths[i + 1] - depths[i - 1]) / 55.0 + (depths[i - across] - depths[i + across]) / 190.0
+        (depths[i + 1] - depths[i - 1]) / 38.0 + (depths[i - across] - depths[i + across]) / 190.0
       shade = min((shadow_top - depths[i]) / 50.0, 1.0)
-      lights[i] = 0.7 + 0.46 * facing / (1.0 + facing.abs()) - 0.26 * shade
+      lights[i] = 0.72 + 0.52 * facing / (1.0 + facing.abs()) - 0.26 * shade
     }
   }
 

@@ -13,12 +13,12 @@ pub fn draw_sky(pen: Pen, daylight: Daylight, seconds: F64) {
   pen.fill_style = air
   pen.fill_rect(0, 0, width, camera.height)
 
-  sun = pen.create_radial_gradient(330, 48, 0, 330, 48, 130)
+  sun = pen.create_radial_gradient(70, 48, 0, 70, 48, 130)
   sun.add_color_stop(0.13, "#fffdf2")
   sun.add_color_stop(0.15, "#fff6d999")
   sun.add_color_stop(1, "#fff6d900")
   pen.fill_style = sun
-  pen.fill_rect(200, 0, 260, 180)
+  pen.fill_rect(0, 0, 200, 180)
 
   for cloud in 0..5 { draw_cloud(pen, F64(cloud), seconds) }
   for range in 0..3 { draw_far_dunes(pen, F64(range), daylight) }
