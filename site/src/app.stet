@@ -1,7 +1,9 @@
 // A game about dune grass, which holds back the sand while an old market blows clear.
 import icons { Icon }
+import widgets/toasts
 import ./play
 import ./views/dunes { Dunes }
+import ./views/nursery { Nursery }
 
 view Page() {
   <main>
@@ -17,5 +19,7 @@ view Page() {
       </button>
     </header>
     <div class="land"><Dunes/></div>
+    <aside><Nursery/></aside>
+    <toasts.ToastList/>
   </main>
 }

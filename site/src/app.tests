@@ -1,10 +1,11 @@
-import test_tabs { css, open_tab, wait }
+import test_tabs { css, wait }
+import ./rules/plot { Plot }
+import ./visitor { click_plot, is_green, open_page }
 
 with test_tabs
 
 test "the seasons turn, and the sky turns with them" {
-  tab = open_tab("/")
-  tab.set_frame_rate(4)
+  tab = open_page()
   expect tab.texts(css(".date strong")) == ["Spring, year 1"]
   wait(1s)
   spring = tab.color_at(css("#dunes"), 5.0, 2.0)
@@ -13,4 +14,34 @@ test "the seasons turn, and the sky turns with them" {
   autumn = tab.color_at(css("#dunes"), 5.0, 2.0)
   expect tab.texts(css(".date strong")) == ["Autumn, year 2"]
   expect spring.b > spring.r and autumn.r > autumn.b
+}
+
+test "plugs are planted where they're clicked, until they run out" {
+  tab = open_page()
+  tab.click("Plant Camel Lace")
+  for column in [4, 8, 12, 16] { click_plot(tab, Plot(column, 5)) }
+  expect tab.texts(css(".plugs")) == ["3 plugs", "0 plugs", "3 plugs"]
+  expect tab.is_disabled("Plant Camel Lace")
+  expect [4, 8, 12, 16].map(column => is_green(tab, Plot(column, 5))) == [true, true, true, false]
+}
+
+test "a plug that's refused stays in hand" {
+  tab = open_page()
+  tab.click("Plant Camel Lace")
+  click_plot(tab, Plot(30, 2))
+  expect tab.is_visible("There's paving under there. Plant inside the stakes.")
+  click_plot(tab, Plot(5, 5))
+  click_plot(tab, Plot(5, 5))
+  expect tab.is_visible("A clump already grows there.")
+  expect tab.texts(css(".plugs")) == ["3 plugs", "2 plugs", "3 plugs"]
+}
+
+test "the arrow keys and Enter plant too" {
+  tab = open_page()
+  tab.click("Plant Camel Lace")
+  for key in ["left", "left", "left", "right", "up", "up", "up", "up", "down", "enter"] {
+    tab.press_in(css("#dunes"), key)
+  }
+
+  expect is_green(tab, Plot(11, 7))
 }

@@ -1,11 +1,15 @@
 // Puts the landscape together. The ground is slow to paint, so it's painted once for each
 // season, and fades in over the last one.
 import browser
+import ../rules/plot { Plot, all_plots }
+import ./camera
 import ./ground { pixels_across, pixels_down }
-import ./pen { Pen }
+import ./marks { Marks }
+import ./pen { Pen, placed }
 import ./relief { Relief }
 import ./scene { Scene }
 import ./sky { draw_sky }
+import ./tuft { Tuft }
 
 const seconds_for_sand = 1.3
 const seconds_for_grass = 0.25
@@ -64,7 +68,25 @@ fn Landscape.fade_ground(self, part: F64) {
   brush.draw_image(@goal_ground, 0, 0)
 }
 
-pub fn Landscape.draw(self, pen: Pen) {
+pub fn Landscape.draw(self, pen: Pen, marks: Marks) {
   draw_sky(pen, @shown.daylight, @seconds)
   pen.draw_image(@ground, 0, 0)
+  marks.draw(pen, @relief)
+
+  // Going from north to south puts nearer things in front.
+  for plot in all_plots {
+    if @shown.tufts[plot.index()] is some(tuft) { @draw_tuft(pen, tuft, plot) }
+  }
+
+  if marks.aimed is some(plot) and marks.held is some(tuft) {
+    pen.global_alpha = 0.6
+    @draw_tuft(pen, tuft, plot)
+    pen.global_alpha = 1
+  }
+}
+
+fn Landscape.draw_tuft(self, pen: Pen, tuft: Tuft, plot: Plot) {
+  (x, y) = (F64(plot.column), F64(plot.row))
+  lean = 0.2 + 0.1 * (@seconds * 2.1 - x * 0.55 + y * 0.3).sin()
+  placed(pen, @relief.center(plot), camera.scale_at(y), () => tuft.draw(pen, x + y * 0.37, lean))
 }

@@ -1,6 +1,7 @@
 // A smooth, sunlit surface through the plots' depths, with a margin of desert round the map.
-import ../rules/plot { columns, rows }
+import ../rules/plot { Plot, columns, rows }
 import ../rules/wind { desert_depth }
+import ./camera { Point }
 import ./color { mix }
 
 const margin = 8
@@ -105,6 +106,13 @@ pub fn Relief.depth_at(self, x: F64, y: F64) -> F64 {
   north = between(@depths[line * across..], sample_position(x))
   south = between(@depths[(line + 1) * across..], sample_position(x))
   max(mix(north, south, sample_position(y) - F64(line)), 0.0)
+}
+
+// Where the surface at this place on the map is drawn.
+pub fn Relief.point(self, x: F64, y: F64) -> Point { camera.project(x, y, @depth_at(x, y)) }
+
+pub fn Relief.center(self, plot: Plot) -> Point {
+  @point(F64(plot.column) + 0.5, F64(plot.row) + 0.5)
 }
 
 test "the surface passes through the middle of each plot at its depth" {

@@ -1,13 +1,17 @@
 // What the landscape shows at one moment. A game moves in jumps, and its scene eases after it.
 import ../rules/game { Game }
+import ../rules/plot { all_plots }
 import ./color { mix }
 import ./daylight { Daylight, daylight_in }
+import ./tuft { Tuft }
 
-pub data Scene { depths: List<F64>, daylight: Daylight }
+// `depths` and `tufts` have an item for each plot.
+pub data Scene { depths: List<F64>, tufts: List<Tuft?>, daylight: Daylight }
 
 pub fn Scene.new(game: Game) -> Scene {
   Scene {
     depths: game.sand.depths.map(depth => F64(depth)),
+    tufts: all_plots.map(plot => game.meadow.clumps.get(plot).map(clump => Tuft(clump))),
     daylight: daylight_in(game.date.season()),
   }
 }
@@ -16,8 +20,14 @@ pub fn Scene.toward(self, goal: Scene, part: F64) -> Scene {
   if part >= 1.0 { return goal }
   Scene {
     depths: mix_each(@depths, goal.depths, part),
+    tufts: List.filled_by(@tufts.size, i => mix_tufts(@tufts[i], goal.tufts[i], part)),
     daylight: @daylight.toward(goal.daylight, part),
   }
+}
+
+fn mix_tufts(from: Tuft?, to: Tuft?, part: F64) -> Tuft? {
+  unseen = Tuft { ..try (to else from), size: 0.0 }
+  (from else unseen).toward(to else unseen, part)
 }
 
 fn mix_each(from: [F64], to: [F64], part: F64) -> List<F64> {

@@ -2,6 +2,7 @@
 import json { Json }
 import random
 import ./calendar { Date }
+import ./clump { fewest_to_divide }
 import ./market { Landmark }
 import ./meadow { Fortunes, Meadow, Refusal }
 import ./plot { Plot, all_plots, plot_count }
@@ -56,10 +57,23 @@ pub fn Game.found_on(self, landmark: Landmark) -> Date? {
   @finds.first_where(find => find.landmark == landmark)?.date
 }
 
+// Why the job can't be done anywhere, or none if it only needs a free plot.
+pub fn Game.hindrance(self, job: Job) -> Refusal? {
+  match job {
+    :plant(variety) => if @plugs.has(variety) { none } else { :no_plug }
+    :divide(from) | :move(from) => {
+      clump = @meadow.clumps.get(from) else return :no_clump
+      if @chores == 0 { return :no_chores }
+      if job is :divide(_) and clump.shoots < fewest_to_divide { :too_small } else { none }
+    }
+  }
+}
+
 // Planting takes a plug, and anything else takes a chore.
 pub fn Game.work(edit self, job: Job, to: Plot) {
   // The caretaker never shifts a grain, and a job that's refused costs nothing.
   claim @sand == old @sand
+  claim succeeds == (old @hindrance(job) is none and old @meadow.obstacle(to) is none)
   claim if fails { identical(self, old self) }
   claim if succeeds {
     @meadow.clumps.get(to) is some(planted) and match job {

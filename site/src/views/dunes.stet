@@ -1,12 +1,39 @@
-// The canvas that shows the dunes.
+// The canvas that shows the dunes, and hears the pointer and the arrow keys.
 import browser
-import ../picture/camera
+import ../picture/camera { Point }
 import ../picture/landscape { Landscape }
+import ../picture/marks { Marks }
 import ../picture/pen { fit }
 import ../picture/scene { Scene }
+import ../picture/tuft { Tuft }
 import ../play
+import ../rules/game { Game }
+import ../rules/plot { Plot }
+
+var aimed: Plot? = none
 
 live scene = Scene(play.game)
+live trial = tried_game()
+live marks = Marks { chosen: play.chosen, aimed: @aimed, held: held_tuft() }
+
+// The game as it would be if the job in hand were done where it's aimed.
+fn tried_game() -> Game? {
+  var game = copy play.game
+  game.work(try play.job, try @aimed) catch _ { return none }
+  game
+}
+
+fn held_tuft() -> Tuft? { Tuft(try (try @trial).meadow.clumps.get(try @aimed)) }
+
+fn plot_under(event: PointerEvent) -> Plot? {
+  scale = camera.width / event.width
+  camera.plot_at(Point { x: event.x * scale, y: event.y * scale }, play.game.sand)
+}
+
+fn step(east: Int, south: Int) {
+  play.choose(play.chosen.shifted(east, south) else return)
+  @aimed = play.chosen
+}
 
 fn animate(canvas: HTMLCanvasElement) {
   pen = canvas.get_context("2d") else return
@@ -17,10 +44,24 @@ fn animate(canvas: HTMLCanvasElement) {
     landscape.advance(@scene, (now - last_frame) / 1000.0)
     last_frame = now
     fit(pen, camera.width, camera.height)
-    landscape.draw(pen)
+    landscape.draw(pen, @marks)
   }
 }
 
 pub view Dunes() {
-  <canvas id="dunes" role="img" aria-label="The dunes" on.mount={await animate(element)}></canvas>
+  <canvas
+    id="dunes"
+    tabindex="0"
+    role="application"
+    aria-label="The dunes. The arrow keys choose a plot, and Enter plants there."
+    on.mount={await animate(element)}
+    on.pointermove={@aimed = plot_under(event)}
+    on.pointerleave={@aimed = none}
+    on.click={if plot_under(event) is some(plot) { play.work_on(plot) }}
+    on.keydown.left.prevent={step(-1, 0)}
+    on.keydown.right.prevent={step(1, 0)}
+    on.keydown.up.prevent={step(0, -1)}
+    on.keydown.down.prevent={step(0, 1)}
+    on.keydown.enter={play.work_on(play.chosen)}
+  ></canvas>
 }

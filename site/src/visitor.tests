@@ -1,0 +1,40 @@
+// Steps that the page tests share.
+import test_tabs { BrowserTab, TestColor, css, open_blank_tab, wait }
+import ./picture/camera { Point }
+import ./rules/plot { Plot }
+
+pub fn open_page() -> BrowserTab {
+  tab = open_blank_tab()
+  tab.resize(1440, 900)
+  tab.set_frame_rate(4)
+  tab.visit("/")
+  tab
+}
+
+// Both canvases are 1,200 wide to what draws on them.
+fn scale(tab: BrowserTab) -> F64 { tab.bounding_box(css("#dunes")).width / 1200.0 }
+
+pub fn aim_at(tab: BrowserTab, plot: Plot, depth: Int = 300) {
+  point = camera.center(plot, F64(depth))
+  tab.point_at(css("#dunes"), point.x * scale(tab), point.y * scale(tab))
+}
+
+pub fn click_plot(tab: BrowserTab, plot: Plot, depth: Int = 300) {
+  aim_at(tab, plot, depth)
+  tab.pointer_down()
+  tab.pointer_up()
+}
+
+pub fn color_at(tab: BrowserTab, canvas: Str, point: Point) -> TestColor {
+  tab.color_at(css(canvas), point.x * scale(tab), point.y * scale(tab))
+}
+
+// Sand is redder than it's green, so this tells whether a green tuft stands on the plot.
+pub fn is_green(tab: BrowserTab, plot: Plot, depth: Int = 300) -> Bool {
+  wait(2s)
+  crown = camera.center(plot, F64(depth))
+  [-3.0, 2.0, 7.0, 12.0].any(up => {
+    color = color_at(tab, "#dunes", Point { x: crown.x, y: crown.y - up })
+    color.g > color.r
+  })
+}
