@@ -1,18 +1,54 @@
 // The game that's being played, and everything that changes it.
+import storage
+import extra/undo
+import widgets/dialog
 import widgets/toasts
 import ./rules/game { Game, Job }
 import ./rules/plot { Plot }
 import ./words
 
-pub var game = Game(Random.below(1_000_000))
+live saved = storage.slot("game", Game(0), on.outside_change: follow_other_tab())
+
+pub var game = @saved.found else new_game()
+pub var history = undo.History<Game>.new(max_steps: 60)
 
 // The plot that's being looked at, and the job that's waiting for somewhere to be done.
 pub var chosen = Plot(13, 10)
 pub var job: Job? = none
 
+fn new_game() -> Game { Game(Random.below(1_000_000)) }
+
+fn follow_other_tab() {
+  @game = @saved.found else return
+  @history.clear()
+  @job = none
+}
+
+fn go_on_to(take next: Game) {
+  @history.record(replace(edit @game, next))
+  @saved.set(@game)
+}
+
+pub fn take_back() {
+  @job = none
+  if @history.undo(edit @game) { @saved.set(@game) }
+}
+
+pub action start_over() {
+  skip if running
+
+  detail = "The sand will bury the market again, and your grass with it."
+  if await dialog.confirm("Start over?", detail: detail, accept: "Bury it", is_destructive: true) {
+    @job = none
+    go_on_to(new_game())
+  }
+}
+
 pub fn pass_season() {
   @job = none
-  @game.pass_season()
+  var next = @game
+  next.pass_season()
+  go_on_to(next)
 }
 
 // Taking up the job that's already in hand puts it down.
@@ -28,7 +64,9 @@ pub fn choose(plot: Plot) { @chosen = plot }
 // Chooses the plot, and does the job that's in hand there.
 pub fn work_on(plot: Plot) {
   in_hand = @job else return choose(plot)
-  @game.work(in_hand, plot) catch refusal { return toasts.show(words.excuse(refusal)) }
+  var next = @game
+  next.work(in_hand, plot) catch refusal { return toasts.show(words.excuse(refusal)) }
+  go_on_to(next)
   @chosen = plot
   if in_hand is not :plant(_) or @game.hindrance(in_hand) is not none { @job = none }
 }

@@ -1,13 +1,16 @@
 // Steps that the page tests share.
+import json
 import test_tabs { BrowserTab, TestColor, css, open_blank_tab, wait }
 import ./picture/camera { Point }
+import ./rules/game { Game }
 import ./rules/plot { Plot }
 
-pub fn open_page() -> BrowserTab {
+pub fn open_page(game: Game? = none) -> BrowserTab {
   tab = open_blank_tab()
   tab.resize(1440, 900)
   tab.set_frame_rate(4)
   tab.visit("/")
+  if game is some(saved) { tab.store(:local, "game", json.encode(saved)) }
   tab
 }
 

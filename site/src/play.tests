@@ -1,0 +1,60 @@
+import test_tabs { BrowserTab, css }
+import ./visitor { click_plot, open_page }
+
+with test_tabs
+
+fn date(tab: BrowserTab) -> Text { tab.texts(css(".date strong")).join("") }
+
+test "Undo takes back a season and then a planting, and a reload keeps what's left" {
+  tab = open_page()
+  expect tab.is_disabled("Undo")
+  tab.click("Plant Camel Lace")
+  for row in [5, 8] { click_plot(tab, Plot(5, row)) }
+  tab.click("Let the wind blow")
+  tab.click("Undo")
+  tab.click("Undo")
+  tab.reload()
+  expect date(tab) == "Spring, year 1"
+  expect tab.texts(css(".plugs")) == ["3 plugs", "2 plugs", "3 plugs"]
+}
+
+test "starting over asks first, and can be undone" {
+  tab = open_page()
+  tab.click("Let the wind blow")
+  tab.click("Start over")
+  tab.click("Cancel")
+  expect date(tab) == "Summer, year 1"
+  tab.click("Start over")
+  tab.click("Bury it")
+  expect date(tab) == "Spring, year 1"
+  tab.click("Undo")
+  expect date(tab) == "Summer, year 1"
+}
+
+test "two tabs play one game, and neither can undo the other's work" {
+  (first, second) = (open_page(), open_page())
+  first.click("Let the wind blow")
+  first.click("Plant Camel Lace")
+  second.click("Let the wind blow")
+  expect date(first) == "Autumn, year 1" and first.is_disabled("Undo")
+  expect first.attribute("Plant Camel Lace", "aria-pressed") == "false"
+}
+
+test "a save whose sand doesn't add up is set aside" {
+  tab = open_page()
+  tab.click("Let the wind blow")
+  text = tab.stored(:local, "game") else ""
+  tab.store(:local, "game", text.replace(`"at_first":`, `"at_first":1`))
+  tab.reload()
+  expect date(tab) == "Spring, year 1"
+  tab.store(:local, "game", text)
+  expect date(tab) == "Summer, year 1"
+}
+
+test "the game goes on when it can't be saved" {
+  tab = open_page()
+  tab.click("Let the wind blow")
+  tab.set_storage_full(true)
+  for _ in 0..2 { tab.click("Let the wind blow") }
+  expect date(tab) == "Winter, year 1"
+}

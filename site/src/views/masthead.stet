@@ -1,0 +1,23 @@
+import icons { Icon }
+import ../play
+
+pub view Masthead() {
+  <header class="masthead">
+    <h1>"Grass That Loves Burial"</h1>
+    <div class="tools">
+      <button class="ghost" disabled={not play.history.can_undo()} on.click={play.take_back()}>
+        <Icon name={icons.undo_2}/>
+        "Undo"
+      </button>
+      <button class="ghost" on.click={play.start_over()}>"Start over"</button>
+    </div>
+    <p class="date">
+      <strong>{play.game.date.title()}</strong>
+      <small>{play.game.date.season().wind}</small>
+    </p>
+    <button class="primary" on.click={play.pass_season()}>
+      <Icon name={icons.wind}/>
+      "Let the wind blow"
+    </button>
+  </header>
+}
