@@ -70,3 +70,33 @@ aside { display: grid; gap: 0.9rem }
   small { grid-column: span 2; font-size: 0.78rem; color: var(--muted-foreground) }
   .plugs { font-size: 0.8rem }
 }
+
+h2 {
+  display: flex;
+  align-items: baseline;
+  justify-content: space-between;
+  gap: 0.5rem;
+  font-size: 1.1rem;
+
+  small { font: 0.8rem var(--font-sans); color: var(--muted-foreground) }
+}
+
+.finds {
+  ul { margin: 0.25rem 0 0; padding: 0; list-style: none }
+
+  button {
+    display: flex;
+    align-items: center;
+    gap: 0.5rem;
+    width: 100%;
+    padding-block: 0.1rem;
+    font-size: 0.875rem;
+
+    &::before { content: ""; width: 0.55rem; height: 0.55rem; border: 1.5px solid #b99a7c; rotate: 45deg }
+    &:hover span { text-decoration: underline }
+  }
+
+  small { margin-inline-start: auto; color: var(--muted-foreground); font-variant-numeric: tabular-nums }
+  .clear::before { border-color: #238799; background: #238799 }
+  .clear small { color: light-dark(#166876, #6cc9d8); font-weight: 600 }
+}

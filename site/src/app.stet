@@ -2,6 +2,7 @@
 import widgets/dialog
 import widgets/toasts
 import ./views/dunes { Dunes }
+import ./views/finds { Finds }
 import ./views/masthead { Masthead }
 import ./views/nursery { Nursery }
 
@@ -9,7 +10,7 @@ view Page() {
   <main>
     <Masthead/>
     <div class="land"><Dunes/></div>
-    <aside><Nursery/></aside>
+    <aside><Nursery/><Finds/></aside>
     <dialog.ConfirmDialog/>
     <toasts.ToastList/>
   </main>

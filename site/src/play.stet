@@ -48,6 +48,11 @@ pub fn pass_season() {
   @job = none
   var next = @game
   next.pass_season()
+  for find in next.finds[@game.finds.size..] {
+    news = "The {find.landmark.title} is clear. {words.story(find.landmark)}"
+    toasts.show(news, kind: :success, duration: 9s)
+  }
+
   go_on_to(next)
 }
 

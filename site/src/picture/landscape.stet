@@ -1,11 +1,13 @@
 // Puts the landscape together. The ground is slow to paint, so it's painted once for each
 // season, and fades in over the last one.
 import browser
+import ../rules/market { Landmark }
 import ../rules/plot { Plot, all_plots }
+import ./buildings { draw_landmark }
 import ./camera
 import ./ground { pixels_across, pixels_down }
 import ./marks { Marks }
-import ./pen { Pen, placed }
+import ./drawing { Pen, placed }
 import ./relief { Relief }
 import ./scene { Scene }
 import ./sky { draw_sky }
@@ -76,6 +78,10 @@ pub fn Landscape.draw(self, pen: Pen, marks: Marks) {
   // Going from north to south puts nearer things in front.
   for plot in all_plots {
     if @shown.tufts[plot.index()] is some(tuft) { @draw_tuft(pen, tuft, plot) }
+  }
+
+  for landmark in Landmark.all.sorted_by(it => it.place.row) {
+    draw_landmark(pen, landmark, @relief, @shown.lives[Int(landmark)], @seconds)
   }
 
   if marks.aimed is some(plot) and marks.held is some(tuft) {

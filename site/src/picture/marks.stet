@@ -3,7 +3,7 @@ import browser
 import math { tau }
 import ../rules/market { first_paved_column }
 import ../rules/plot { Plot, rows }
-import ./pen { Pen, fill, stroke, trace_line }
+import ./drawing { Pen, fill, stroke, trace_line }
 import ./relief { Relief }
 import ./tuft { Tuft }
 

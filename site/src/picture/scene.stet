@@ -1,17 +1,20 @@
 // What the landscape shows at one moment. A game moves in jumps, and its scene eases after it.
 import ../rules/game { Game }
+import ../rules/market { Landmark }
 import ../rules/plot { all_plots }
 import ./color { mix }
 import ./daylight { Daylight, daylight_in }
 import ./tuft { Tuft }
 
-// `depths` and `tufts` have an item for each plot.
-pub data Scene { depths: List<F64>, tufts: List<Tuft?>, daylight: Daylight }
+// `depths` and `tufts` have an item for each plot. `lives` has one for each landmark, which is 1 if
+// it's clear.
+pub data Scene { depths: List<F64>, tufts: List<Tuft?>, lives: List<F64>, daylight: Daylight }
 
 pub fn Scene.new(game: Game) -> Scene {
   Scene {
     depths: game.sand.depths.map(depth => F64(depth)),
     tufts: all_plots.map(plot => game.meadow.clumps.get(plot).map(clump => Tuft(clump))),
+    lives: Landmark.all.map(landmark => if landmark.is_clear(game.sand) { 1.0 } else { 0.0 }),
     daylight: daylight_in(game.date.season()),
   }
 }
@@ -21,6 +24,7 @@ pub fn Scene.toward(self, goal: Scene, part: F64) -> Scene {
   Scene {
     depths: mix_each(@depths, goal.depths, part),
     tufts: List.filled_by(@tufts.size, i => mix_tufts(@tufts[i], goal.tufts[i], part)),
+    lives: mix_each(@lives, goal.lives, part),
     daylight: @daylight.toward(goal.daylight, part),
   }
 }

@@ -2,7 +2,7 @@
 import browser
 import ./camera { Point, width }
 import ./daylight { Daylight }
-import ./pen { Pen, fill, trace_line, trace_oval }
+import ./drawing { Pen, fill, trace_line, trace_oval }
 
 const horizon = 105.0
 

@@ -6,7 +6,7 @@ import ../rules/traits { Traits, Variety }
 import ./camera { Point }
 import ./color { Color, hex, mix }
 import ./ground { speckle }
-import ./pen { Pen, fill, stroke, trace_oval }
+import ./drawing { Pen, fill, stroke, trace_oval }
 
 const straw = hex(0xb89552)
 

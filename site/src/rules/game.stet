@@ -44,7 +44,10 @@ pub Game is Json
 
 pub fn Game.new(seed: Int) -> Game {
   var rng = random.new(seed)
-  sand = market.buried(edit rng)
+  Game.on(market.buried(edit rng), seed)
+}
+
+pub fn Game.on(take sand: Sand, seed: Int) -> Game {
   plugs = Variety.all.flat_map(variety => List.filled(plugs_of_each, variety))
   Game { seed, strata: sand.depths.map(depth => Strata(depth)), sand, plugs }
 }

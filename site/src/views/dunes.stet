@@ -3,7 +3,7 @@ import browser
 import ../picture/camera { Point }
 import ../picture/landscape { Landscape }
 import ../picture/marks { Marks }
-import ../picture/pen { fit }
+import ../picture/drawing { fit }
 import ../picture/scene { Scene }
 import ../picture/tuft { Tuft }
 import ../play

@@ -1,7 +1,7 @@
 // The inherited plugs that have yet to be planted.
 import browser
 import ../picture/camera { Point }
-import ../picture/pen { fit, placed }
+import ../picture/drawing { fit, placed }
 import ../picture/tuft { Tuft }
 import ../play
 import ../rules/traits { Variety }

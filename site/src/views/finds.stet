@@ -1,0 +1,22 @@
+// The market's landmarks, and how near each is to being clear.
+import ../play
+import ../rules/market { Landmark }
+
+pub view Finds() {
+  <section class="finds" aria-label="The market">
+    <h2>"The market " <small>"{play.game.clear_count()} of {Landmark.all.size} clear"</small></h2>
+    <ul>
+      for landmark in Landmark.all {
+        to_go = landmark.sand_to_go(play.game.sand)
+        <li>
+          <button class="plain" class.clear={to_go == 0} on.click={play.choose(landmark.place)}>
+            <span>{landmark.title}</span>
+            <small>
+              if to_go == 0 { "clear" } else { "{to_go.with_noun("grain", "grains")} to go" }
+            </small>
+          </button>
+        </li>
+      }
+    </ul>
+  </section>
+}

@@ -1,0 +1,40 @@
+import test_tabs { css, wait }
+import ../picture/camera { Point }
+import ../rules/caretakers { tended, with_belt }
+import ../rules/game { Game }
+import ../rules/plot { all_plots }
+import ../rules/sand { Sand }
+import ../visitor { color_at, open_page }
+
+with test_tabs
+
+// The sand deepens by 30 grains a column, from none at column 27.
+fn on_a_ramp() -> Game {
+  Game.on(Sand(all_plots.map(plot => max(plot.column - 27, 0) * 30)), 1)
+}
+
+test "each landmark says how far its deepest plot is from clear" {
+  tab = open_page(on_a_ramp())
+  expect tab.texts(css(".finds h2 small")) == ["3 of 9 clear"]
+  expect tab.texts(css(".finds li small")).map(text => text.replace(" grains to go", ""))
+    == ["clear", "clear", "clear", "60", "120", "120", "180", "240", "240"]
+}
+
+test "sand hides the counter of a buried stall, and not of a clear one" {
+  tab = open_page(on_a_ramp())
+  wait(2s)
+  spice_counter = color_at(tab, "#dunes", camera.center(Landmark.spices.place, 110.0))
+  fruit_counter = color_at(tab, "#dunes", camera.center(Landmark.fruit.place, 110.0))
+  expect (spice_counter.r, spice_counter.g, spice_counter.b) == (0xa8, 0x73, 0x3f)
+  expect fruit_counter.r > 220 and fruit_counter.g > 190
+}
+
+test "a landmark is announced in the season that first clears it, and only then" {
+  date = tended(with_belt(2), 16).found_on(:gate) else panic("the gate is found by then")
+  tab = open_page(tended(with_belt(2), date.seasons_past))
+  tab.click("Let the wind blow")
+  expect tab.has_text(css(".toasts"), "The West Gate is clear.")
+  wait(15s)
+  tab.click("Let the wind blow")
+  expect not tab.screen().contains("The West Gate is clear.")
+}
