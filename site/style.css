@@ -26,7 +26,7 @@ main {
   align-items: center;
   gap: 0.5rem 1rem;
 
-  > * { align-self: center }
+  > * { margin-block: 0 }
   h1 { margin-inline-end: auto; font-size: 1.6rem; font-style: italic; font-weight: 500 }
 }
 
@@ -76,7 +76,8 @@ h2 {
   align-items: baseline;
   justify-content: space-between;
   gap: 0.5rem;
-  font-size: 1.1rem;
+  margin: 0;
+  font: 600 1.15rem var(--font-heading);
 
   small { font: 0.8rem var(--font-sans); color: var(--muted-foreground) }
 }

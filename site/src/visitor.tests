@@ -2,6 +2,7 @@
 import json
 import test_tabs { BrowserTab, TestColor, css, open_blank_tab, wait }
 import ./picture/camera { Point }
+import ./picture/ground { speckle }
 import ./rules/game { Game }
 import ./rules/plot { Plot }
 
@@ -35,7 +36,8 @@ pub fn color_at(tab: BrowserTab, canvas: Str, point: Point) -> TestColor {
 // Sand is redder than it's green, so this tells whether a green tuft stands on the plot.
 pub fn is_green(tab: BrowserTab, plot: Plot, depth: Int = 300) -> Bool {
   wait(2s)
-  crown = camera.center(plot, F64(depth))
+  (x, y) = (F64(plot.column), F64(plot.row))
+  crown = camera.project(x + 0.5 + 0.4 * speckle(x, y), y + 0.5, F64(depth))
   [-3.0, 2.0, 7.0, 12.0].any(up => {
     color = color_at(tab, "#dunes", Point { x: crown.x, y: crown.y - up })
     color.g > color.r

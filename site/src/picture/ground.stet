@@ -87,14 +87,14 @@ fn floor_color(x: F64, y: F64) -> Color {
   // Rings of mosaic surround the fountains.
   ring = min(distance(x, y, :swallow_fountain) * 1.25, distance(x, y, :great_fountain))
   if ring < 2.4 {
-    tile = if fraction(ring * 1.25) > 0.55 { blue_tile } else { white_tile }
+    tile = if 1.9 < ring < 2.15 { white_tile } else { blue_tile }
     return tile.toward(grout, 0.2 + 0.35 * speckle((x * 7.0).floor(), (y * 7.0).floor()))
   }
 
   course = (y * 2.0).floor()
   along = x * 1.5 + course * 0.5
   if fraction(along) < 0.07 or fraction(y * 2.0) < 0.12 { return grout }
-  brick.toward(white_tile, 0.22 + 0.36 * speckle(along.floor(), course))
+  flagstone.toward(white_tile, 0.2 + 0.26 * speckle(along.floor(), course))
 }
 
 fn distance(x: F64, y: F64, landmark: Landmark) -> F64 {
@@ -103,7 +103,7 @@ fn distance(x: F64, y: F64, landmark: Landmark) -> F64 {
 }
 
 const clay = hex(0xb99a7c)
-const grout = hex(0x8a644e)
-const brick = hex(0xb9714f)
-const blue_tile = hex(0x2f8b9b)
+const grout = hex(0x80786f)
+const flagstone = hex(0x9d968c)
+const blue_tile = hex(0x1c5578)
 const white_tile = hex(0xf4e8d0)

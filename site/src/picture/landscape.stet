@@ -94,5 +94,8 @@ pub fn Landscape.draw(self, pen: Pen, marks: Marks) {
 fn Landscape.draw_tuft(self, pen: Pen, tuft: Tuft, plot: Plot) {
   (x, y) = (F64(plot.column), F64(plot.row))
   lean = 0.2 + 0.1 * (@seconds * 2.1 - x * 0.55 + y * 0.3).sin()
-  placed(pen, @relief.center(plot), camera.scale_at(y), () => tuft.draw(pen, x + y * 0.37, lean))
+
+  // Tufts stand a little off center, so that they don't line up like a crop.
+  crown = @relief.point(x + 0.5 + 0.4 * ground.speckle(x, y), y + 0.5)
+  placed(pen, crown, camera.scale_at(y), () => tuft.draw(pen, x + y * 0.37, lean))
 }

@@ -66,9 +66,9 @@ fn sunlight(depths: [F64]) -> List<F64> {
     for i in line * across + 1..(line + 1) * across - 1 {
       shadow_top = max(shadow_top - 21.0, depths[i])
       facing =
-        (depths[i + 1] - depths[i - 1]) / 38.0 + (depths[i - across] - depths[i + across]) / 190.0
+        (depths[i + 1] - depths[i - 1]) / 52.0 + (depths[i - across] - depths[i + across]) / 150.0
       shade = min((shadow_top - depths[i]) / 50.0, 1.0)
-      lights[i] = 0.72 + 0.52 * facing / (1.0 + facing.abs()) - 0.26 * shade
+      lights[i] = 0.72 + 0.52 * facing / (1.0 + facing.abs()) - 0.17 * shade
     }
   }
 

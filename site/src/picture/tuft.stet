@@ -80,6 +80,6 @@ fn Tuft.draw_plumes(self, pen: Pen, lean: F64) {
     pen.begin_path()
     pen.move_to(tip.x, tip.y)
     pen.line_to(tip.x * 1.25, tip.y * 1.12)
-    stroke(pen, "#fff8e0", 2.6 * @size)
+    stroke(pen, "#fff8e0", 1.9 * @size)
   }
 }
