@@ -101,3 +101,55 @@ h2 {
   .clear::before { border-color: #238799; background: #238799 }
   .clear small { color: light-dark(#166876, #6cc9d8); font-weight: 600 }
 }
+
+.chores {
+  display: grid;
+  justify-items: center;
+  padding-inline: 1rem;
+  border-inline: 1px solid var(--rule);
+  font-size: 0.8rem;
+
+  span { display: flex; gap: 0.15rem; font-size: 1.05rem; color: var(--primary-text) }
+  .spent { opacity: 0.22 }
+}
+
+.inspector {
+  display: flex;
+  flex-direction: column;
+  gap: 0.6rem;
+  min-height: 18.5rem;
+  padding: 0.8rem;
+  border: 1px solid var(--rule);
+  border-radius: 0.6rem;
+  background: var(--card);
+  font-size: 0.875rem;
+
+  p, dl, dd { margin: 0 }
+  dl { display: grid; grid-template-columns: repeat(5, 1fr); gap: 0.55rem }
+  dl div { display: block }
+  dt { font-size: 0.75rem; color: var(--muted-foreground) }
+
+  dd {
+    padding-bottom: 0.4rem;
+    background: linear-gradient(#c08a3e 0 0) 0 100% no-repeat, linear-gradient(var(--rule) 0 0) 0 100% no-repeat;
+    font: 600 1.2rem var(--font-heading);
+  }
+
+  footer { display: grid; grid-template-columns: 1fr 1fr; gap: 0.5rem; margin-top: auto }
+  .story { font: italic 1.05rem/1.35 var(--font-heading) }
+  .story small { display: block; margin-top: 0.3rem; font: 0.8rem var(--font-sans) }
+}
+
+.growth {
+  .climbing { color: light-dark(#1d6a72, #7fd0d6) }
+  .spreading { color: light-dark(#8a5a12, #e6b866) }
+  div { display: grid; grid-template-columns: repeat(10, 1fr); gap: 2px; margin-top: 0.3rem }
+
+  span {
+    display: grid;
+    place-items: center;
+    height: 1.4rem;
+    border-radius: 0.2rem;
+    background: color-mix(in srgb, currentcolor 16%, transparent);
+  }
+}

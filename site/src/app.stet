@@ -1,8 +1,10 @@
 // A game about dune grass, which holds back the sand while an old market blows clear.
 import widgets/dialog
 import widgets/toasts
+import widgets/tooltips
 import ./views/dunes { Dunes }
 import ./views/finds { Finds }
+import ./views/inspector { Inspector }
 import ./views/masthead { Masthead }
 import ./views/nursery { Nursery }
 
@@ -10,8 +12,9 @@ view Page() {
   <main>
     <Masthead/>
     <div class="land"><Dunes/></div>
-    <aside><Nursery/><Finds/></aside>
+    <aside><Nursery/><Inspector/><Finds/></aside>
     <dialog.ConfirmDialog/>
     <toasts.ToastList/>
+    <tooltips.Tooltips/>
   </main>
 }

@@ -12,6 +12,8 @@ live saved = storage.slot("game", Game(0), on.outside_change: follow_other_tab()
 pub var game = @saved.found else new_game()
 pub var history = undo.History<Game>.new(max_steps: 60)
 
+pub live forecast = @game.forecast()
+
 // The plot that's being looked at, and the job that's waiting for somewhere to be done.
 pub var chosen = Plot(13, 10)
 pub var job: Job? = none

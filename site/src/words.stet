@@ -1,6 +1,9 @@
 // What the page says about the game.
-import ./rules/clump { fewest_to_divide }
+import ./rules/clump { Origin, fewest_to_divide }
+import ./rules/game { Game }
 import ./rules/meadow { Refusal }
+import ./rules/plot { Plot }
+import ./rules/sand { Sand }
 import ./rules/traits { Variety }
 import ./rules/market { Landmark }
 
@@ -14,7 +17,7 @@ pub table excuse(refusal: Refusal) -> Text {
 }
 
 pub table habit(variety: Variety) -> Str {
-  :ladder   => "Climbs through any drift. Put it in front."
+  :ladder   => "Climbs through deep drifts. Put it in front."
   :lace     => "Spreads by runners, but smothers easily."
   :patience => "Lives on the little sand that gets through."
 }
@@ -29,4 +32,24 @@ pub table story(landmark: Landmark) -> Str {
   :great_fountain   => "Its basin is full of coins, and some of those wishes were for this."
   :fruit            => "A date stone has sprouted under the counter."
   :tea              => "Two cups were left out, and a game of stones half played."
+}
+
+pub table origin(origin: Origin) -> Str {
+  :inherited => "Inherited"
+  :division  => "Division"
+  :runner    => "Runner"
+  :seedling  => "Seedling"
+}
+
+pub fn grains(count: Int) -> Text { count.with_noun("grain", "grains") }
+
+pub fn address(plot: Plot) -> Text { "Row {plot.row + 1}, plot {plot.column + 1}" }
+
+// What this season's wind will do to a plot, and to any clump on it.
+pub fn outlook(game: Game, forecast: Sand, plot: Plot) -> Text {
+  fresh = forecast.depth(plot) - game.sand.depth(plot)
+  change = if fresh < 0 { "strip {grains(-fresh)} from" } else { "leave {grains(fresh)}" }
+  sentence = "This season's wind will {change} here"
+  clump = game.meadow.clumps.get(plot) else return "{sentence}."
+  "{sentence}, and the clump will {clump.prospect(fresh).name}."
 }

@@ -37,6 +37,13 @@ pub fn plot_at(point: Point, sand: Sand) -> Plot? {
   if distance(point, nearest, sand) < plot_width { nearest } else { none }
 }
 
+// Of these plots, the one whose grass would be drawn over the point.
+pub fn leaves_at(point: Point, plots: [Plot], sand: Sand) -> Plot? {
+  crown = Point { x: point.x, y: point.y + 7.0 }
+  nearest = try plots.min_by(plot => distance(crown, plot, sand))
+  if distance(crown, nearest, sand) < 19.0 { nearest } else { none }
+}
+
 fn distance(point: Point, plot: Plot, sand: Sand) -> F64 {
   middle = center(plot, F64(sand.depth(plot)))
   (middle.x - point.x).hypot(middle.y - point.y)

@@ -1,7 +1,17 @@
 // Ways to play, for the tests that need a game in progress.
 import ./game { Game, Job }
 import ./plot { Plot, all_plots }
+import ./sand { Sand }
 import ./traits { Variety }
+
+pub const lone_plot = Plot(10, 10)
+
+// One plug on level desert.
+pub fn with_lone_clump(variety: Variety) -> Game {
+  var game = Game.on(Sand(all_plots.map(_ => 300)), 1)
+  game.work(:plant(variety), lone_plot) catch _ { panic("the plot is free") }
+  game
+}
 
 // A new game with all nine plugs in a line across the wind.
 pub fn with_belt(seed: Int) -> Game {

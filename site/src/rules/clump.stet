@@ -20,6 +20,8 @@ pub Growth is Json
 pub type Origin = inherited | division | runner | seedling
 pub Origin is Json
 
+pub type Prospect = smother | starve | weaken | thrive
+
 pub type Clump {
   pub readonly traits: Traits,
   pub readonly origin: Origin,
@@ -87,6 +89,15 @@ pub fn Clump.strength(self) -> Size { @vigor / 10 }
 pub fn Clump.is_ready_to_run(self) -> Bool { @shoots == most_shoots and @traits.sends_runners() }
 pub fn Clump.is_starved(self) -> Bool { @vigor == 0 }
 pub fn Clump.is_smothered(self) -> Bool { @cover > leaf_height }
+
+// What it would do in a season that brought it this much sand.
+pub fn Clump.prospect(self, fresh: Int) -> Prospect {
+  var grown = copy self
+  grown.grow(fresh)
+  if grown.is_smothered() { return :smother }
+  if grown.is_starved() { return :starve }
+  if grown.vigor < @vigor { :weaken } else { :thrive }
+}
 
 // How much it slows the wind. Short or withered leaves hold back less.
 pub fn Clump.drag(self) -> Percent {

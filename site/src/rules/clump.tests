@@ -41,3 +41,9 @@ test "the parent keeps the odd shoot" {
   piece = parent.split(:division)
   expect (parent.shoots, piece.shoots) == (10, 9)
 }
+
+test "a clump's prospect goes by how much sand is coming" {
+  weak = after(:lace, [0, 0, 0])
+  expect [0, 20, 40, 200].map(fresh => weak.prospect(fresh))
+    == [:starve, :weaken, :thrive, :smother]
+}

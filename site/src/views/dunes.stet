@@ -27,7 +27,11 @@ fn held_tuft() -> Tuft? { Tuft(try (try @trial).meadow.clumps.get(try @aimed)) }
 
 fn plot_under(event: PointerEvent) -> Plot? {
   scale = camera.width / event.width
-  camera.plot_at(Point { x: event.x * scale, y: event.y * scale }, play.game.sand)
+  point = Point { x: event.x * scale, y: event.y * scale }
+  ground = camera.plot_at(point, play.game.sand)
+  clumps = play.game.meadow.clumps
+  if play.job is not none or (ground is some(plot) and clumps.has(plot)) { return ground }
+  camera.leaves_at(point, clumps.keys(), play.game.sand) else ground
 }
 
 fn step(east: Int, south: Int) {

@@ -1,6 +1,7 @@
 // The market's landmarks, and how near each is to being clear.
 import ../play
 import ../rules/market { Landmark }
+import ../words
 
 pub view Finds() {
   <section class="finds" aria-label="The market">
@@ -12,7 +13,7 @@ pub view Finds() {
           <button class="plain" class.clear={to_go == 0} on.click={play.choose(landmark.place)}>
             <span>{landmark.title}</span>
             <small>
-              if to_go == 0 { "clear" } else { "{to_go.with_noun("grain", "grains")} to go" }
+              if to_go == 0 { "clear" } else { "{words.grains(to_go)} to go" }
             </small>
           </button>
         </li>

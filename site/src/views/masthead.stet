@@ -1,5 +1,6 @@
 import icons { Icon }
 import ../play
+import ../rules/game { chores_a_season }
 
 pub view Masthead() {
   <header class="masthead">
@@ -11,6 +12,14 @@ pub view Masthead() {
       </button>
       <button class="ghost" on.click={play.start_over()}>"Start over"</button>
     </div>
+    <p class="chores" data-tip="Dividing or moving a clump takes one chore.">
+      <span>
+        for chore in 0..chores_a_season {
+          <span class.spent={chore >= play.game.chores}><Icon name={icons.shovel}/></span>
+        }
+      </span>
+      "{play.game.chores.with_noun("chore", "chores")} left"
+    </p>
     <p class="date">
       <strong>{play.game.date.title()}</strong>
       <small>{play.game.date.season().wind}</small>
