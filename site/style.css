@@ -153,3 +153,23 @@ h2 {
     background: color-mix(in srgb, currentcolor 16%, transparent);
   }
 }
+
+#cutaway { aspect-ratio: 1200 / 240; cursor: pointer }
+
+.trench {
+  position: relative;
+  border-top: 3px solid var(--paper);
+
+  header {
+    position: absolute;
+    inset: 0.3rem 0.8rem auto auto;
+    display: flex;
+    align-items: center;
+    gap: 0.7rem;
+    color: #4a2f20;
+    color-scheme: light;
+  }
+
+  h2 { font-size: 1rem }
+  input { width: 9rem }
+}

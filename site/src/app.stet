@@ -7,11 +7,12 @@ import ./views/finds { Finds }
 import ./views/inspector { Inspector }
 import ./views/masthead { Masthead }
 import ./views/nursery { Nursery }
+import ./views/trench { Trench }
 
 view Page() {
   <main>
     <Masthead/>
-    <div class="land"><Dunes/></div>
+    <div class="land"><Dunes/><Trench/></div>
     <aside><Nursery/><Inspector/><Finds/></aside>
     <dialog.ConfirmDialog/>
     <toasts.ToastList/>

@@ -2,7 +2,7 @@
 import browser
 import math { tau }
 import ../rules/market { first_paved_column }
-import ../rules/plot { Plot, rows }
+import ../rules/plot { Plot, columns, rows }
 import ./drawing { Pen, fill, stroke, trace_line }
 import ./relief { Relief }
 import ./tuft { Tuft }
@@ -12,6 +12,7 @@ pub data Marks { chosen: Plot, aimed: Plot?, held: Tuft? }
 
 pub fn Marks.draw(self, pen: Pen, relief: Relief) {
   draw_stakes(pen, relief)
+  draw_cut(pen, relief, @chosen.row)
   if @aimed is some(plot) {
     trace_ring(pen, relief, plot)
     fill(pen, "#ffffff70")
@@ -20,6 +21,15 @@ pub fn Marks.draw(self, pen: Pen, relief: Relief) {
   trace_ring(pen, relief, @chosen)
   stroke(pen, "#4a2f20", 4.5)
   stroke(pen, "#fffaf0", 2.2)
+}
+
+// The line that the cutaway follows.
+fn draw_cut(pen: Pen, relief: Relief, row: Int) {
+  trace_line(pen, List.filled_by(2 * columns + 1, i => relief.point(F64(i) / 2.0, F64(row) + 0.5)))
+  pen.save()
+  pen.set_line_dash([5, 7])
+  stroke(pen, "#4a2f2060", 1.2)
+  pen.restore()
 }
 
 fn trace_ring(pen: Pen, relief: Relief, plot: Plot) {

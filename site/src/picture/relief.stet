@@ -49,7 +49,7 @@ fn refine_and_turn(grid: [F64], length: Int) -> List<F64> {
 }
 
 // A Catmull-Rom spline, which passes through each value at its index.
-fn curve_through(values: [F64], position: F64) -> F64 {
+pub fn curve_through(values: [F64], position: F64) -> F64 {
   last = values.size - 1
   i = position.to_int_clamped(0, last)
   t = position - F64(i)
