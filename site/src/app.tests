@@ -45,3 +45,15 @@ test "the arrow keys and Enter plant too" {
 
   expect is_green(tab, Plot(11, 7))
 }
+
+test "with reduced motion, a season changes the picture at once" {
+  is_reduced = each(true, false)
+  tab = open_page()
+  tab.set_reduced_motion(is_reduced)
+  wait(1s)
+  for _ in 0..2 { tab.click("Let the wind blow") }
+  wait(300ms)
+  soon = tab.color_at(css("#dunes"), 600.0, 2.0)
+  wait(2s)
+  expect (soon == tab.color_at(css("#dunes"), 600.0, 2.0)) == is_reduced
+}

@@ -35,7 +35,7 @@ pub fn draw_cutaway(pen: Pen, section: Section, chosen_column: Int) {
   tallest = section.cores.map(core => core.strata.depth).max() else 0
   cutaway = Cutaway { pen, grain_height: 192.0 / F64(max(tallest, 1200)) }
 
-  pen.fill_style = section.daylight.haze.toward(hex(0x9cc8d8), 0.5).css()
+  pen.fill_style = section.daylight.haze.toward(hex(0xc4e2ee), 0.75).css()
   pen.fill_rect(0, 0, width, height)
   years = section.years()
   for year in years.reversed() { cutaway.draw_band(section, year) }

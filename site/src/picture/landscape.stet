@@ -5,6 +5,7 @@ import ../rules/market { Landmark }
 import ../rules/plot { Plot, all_plots }
 import ./buildings { draw_landmark }
 import ./camera
+import ./dust { Breeze }
 import ./ground { pixels_across, pixels_down }
 import ./marks { Marks }
 import ./drawing { Pen, placed }
@@ -13,7 +14,7 @@ import ./scene { Scene }
 import ./sky { draw_sky }
 import ./tuft { Tuft }
 
-const seconds_for_sand = 1.3
+pub const seconds_for_sand = 1.3
 const seconds_for_grass = 0.25
 
 pub type Landscape {
@@ -21,7 +22,8 @@ pub type Landscape {
   goal: Scene,
   seconds_to_goal: F64 = 0.0,
   seconds: F64 = 0.0,
-  pub readonly relief: Relief,
+  breeze: Breeze = Breeze {},
+  relief: Relief,
   ground: OffscreenCanvas,
   goal_ground: OffscreenCanvas,
 }
@@ -44,8 +46,13 @@ fn painted_ground(scene: Scene) -> OffscreenCanvas {
   canvas
 }
 
-pub fn Landscape.advance(edit self, goal: Scene, seconds: F64) {
+// Moves whatever never rests: the dust, the clouds, the water and the people.
+pub fn Landscape.stir(edit self, seconds: F64) {
   @seconds += seconds
+  @breeze.advance(seconds, @seconds_to_goal > seconds_for_grass)
+}
+
+pub fn Landscape.ease_toward(edit self, goal: Scene, seconds: F64) {
   if goal != @goal {
     if not goal.has_ground_of(@goal) { @goal_ground = painted_ground(goal) }
     @goal = goal
@@ -84,6 +91,7 @@ pub fn Landscape.draw(self, pen: Pen, marks: Marks) {
     draw_landmark(pen, landmark, @relief, @shown.lives[Int(landmark)], @seconds)
   }
 
+  @breeze.draw(pen, @relief, @shown.dust)
   if marks.aimed is some(plot) and marks.held is some(tuft) {
     pen.global_alpha = 0.6
     @draw_tuft(pen, tuft, plot)
@@ -93,9 +101,12 @@ pub fn Landscape.draw(self, pen: Pen, marks: Marks) {
 
 fn Landscape.draw_tuft(self, pen: Pen, tuft: Tuft, plot: Plot) {
   (x, y) = (F64(plot.column), F64(plot.row))
-  lean = 0.2 + 0.1 * (@seconds * 2.1 - x * 0.55 + y * 0.3).sin()
+  lean = 0.2 + 0.4 * @breeze.gale + 0.1 * (@breeze.run * 0.8 - x * 0.55 + y * 0.3).sin()
 
   // Tufts stand a little off center, so that they don't line up like a crop.
   crown = @relief.point(x + 0.5 + 0.4 * ground.speckle(x, y), y + 0.5)
-  placed(pen, crown, camera.scale_at(y), () => tuft.draw(pen, x + y * 0.37, lean))
+  placed(pen, crown, camera.scale_at(y), () => {
+    tuft.draw_shadow(pen)
+    tuft.draw(pen, x + y * 0.37, lean)
+  })
 }

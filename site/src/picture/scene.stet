@@ -4,15 +4,23 @@ import ../rules/market { Landmark }
 import ../rules/plot { all_plots }
 import ./color { mix }
 import ./daylight { Daylight, daylight_in }
+import ./dust { dustiness }
 import ./tuft { Tuft }
 
-// `depths` and `tufts` have an item for each plot. `lives` has one for each landmark, which is 1 if
-// it's clear.
-pub data Scene { depths: List<F64>, tufts: List<Tuft?>, lives: List<F64>, daylight: Daylight }
+// `depths`, `dust` and `tufts` have an item for each plot. `lives` has one for each landmark, which
+// is 1 if it's clear.
+pub data Scene {
+  depths: List<F64>,
+  dust: List<F64>,
+  tufts: List<Tuft?>,
+  lives: List<F64>,
+  daylight: Daylight,
+}
 
 pub fn Scene.new(game: Game) -> Scene {
   Scene {
     depths: game.sand.depths.map(depth => F64(depth)),
+    dust: dustiness(game.meadow.drag()),
     tufts: all_plots.map(plot => game.meadow.clumps.get(plot).map(clump => Tuft(clump))),
     lives: Landmark.all.map(landmark => if landmark.is_clear(game.sand) { 1.0 } else { 0.0 }),
     daylight: daylight_in(game.date.season()),
@@ -23,6 +31,7 @@ pub fn Scene.toward(self, goal: Scene, part: F64) -> Scene {
   if part >= 1.0 { return goal }
   Scene {
     depths: mix_each(@depths, goal.depths, part),
+    dust: mix_each(@dust, goal.dust, part),
     tufts: List.filled_by(@tufts.size, i => mix_tufts(@tufts[i], goal.tufts[i], part)),
     lives: mix_each(@lives, goal.lives, part),
     daylight: @daylight.toward(goal.daylight, part),

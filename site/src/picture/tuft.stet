@@ -35,11 +35,13 @@ pub fn Tuft.toward(self, other: Tuft, part: F64) -> Tuft {
   }
 }
 
-// Draws it with its crown at the origin. `lean` is how far the wind bends it.
-pub fn Tuft.draw(self, pen: Pen, seed: F64, lean: F64) {
+pub fn Tuft.draw_shadow(self, pen: Pen) {
   trace_oval(pen, 9.0 * @size, 1.0, 19.0 * @size, 3.6 * @size)
   fill(pen, "#6b3d2a38")
+}
 
+// Draws it with its crown at the origin. `lean` is how far the wind bends it.
+pub fn Tuft.draw(self, pen: Pen, seed: F64, lean: F64) {
   leaf = straw.toward(leaf_color(@traits.variety), min(@vigor * 1.6, 1.0))
   blades = (5.0 + 6.0 * @fullness).to_int_clamped(1, 11)
   for layer, color in [leaf.toward(hex(0x14201c), 0.35), leaf, leaf.toward(hex(0xf6f0b8), 0.35)] {

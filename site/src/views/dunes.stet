@@ -1,7 +1,7 @@
 // The canvas that shows the dunes, and hears the pointer and the arrow keys.
 import browser
 import ../picture/camera { Point }
-import ../picture/landscape { Landscape }
+import ../picture/landscape { Landscape, seconds_for_sand }
 import ../picture/marks { Marks }
 import ../picture/drawing { fit }
 import ../picture/scene { Scene }
@@ -45,7 +45,13 @@ fn animate(canvas: HTMLCanvasElement) {
   var last_frame = await Window.next_frame()
   loop {
     now = await Window.next_frame()
-    landscape.advance(@scene, (now - last_frame) / 1000.0)
+    if Window.matches_media("(prefers-reduced-motion: reduce)") {
+      landscape.ease_toward(@scene, seconds_for_sand)
+    } else {
+      landscape.ease_toward(@scene, (now - last_frame) / 1000.0)
+      landscape.stir((now - last_frame) / 1000.0)
+    }
+
     last_frame = now
     fit(pen, camera.width, camera.height)
     landscape.draw(pen, @marks)
