@@ -173,3 +173,24 @@ h2 {
   h2 { font-size: 1rem }
   input { width: 9rem }
 }
+
+.hint {
+  display: flex;
+  align-items: center;
+  gap: 0.8rem;
+  min-height: 2.6rem;
+  padding-inline: 0.9rem;
+  background: var(--card);
+
+  p { flex: 1; margin: 0; font: 1.05rem/1.2 var(--font-heading) }
+  label { flex: none; font-size: 0.875rem }
+  &.busy { background: light-dark(#e6efd9, #2b3a28) }
+}
+
+.account {
+  margin: 0;
+  padding: 0.15rem 0.9rem 0.45rem;
+  background: #5d4636;
+  color: #fbeccb;
+  font-size: 0.85rem;
+}

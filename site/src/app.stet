@@ -6,13 +6,14 @@ import ./views/dunes { Dunes }
 import ./views/finds { Finds }
 import ./views/inspector { Inspector }
 import ./views/masthead { Masthead }
+import ./views/notices { Account, Hint }
 import ./views/nursery { Nursery }
 import ./views/trench { Trench }
 
 view Page() {
   <main>
     <Masthead/>
-    <div class="land"><Dunes/><Trench/></div>
+    <div class="land"><Hint/><Dunes/><Trench/><Account/></div>
     <aside><Nursery/><Inspector/><Finds/></aside>
     <dialog.ConfirmDialog/>
     <toasts.ToastList/>

@@ -18,6 +18,20 @@ pub live forecast = @game.forecast()
 pub var chosen = Plot(13, 10)
 pub var job: Job? = none
 
+// The plot that the pointer or the arrow keys are on.
+pub var aimed: Plot? = none
+pub var shows_forecast = false
+
+// The game as it would be if the job in hand were done where it's aimed.
+pub live trial = tried_game()
+pub live trial_forecast = @trial?.forecast() else @forecast
+
+fn tried_game() -> Game? {
+  var tried = copy @game
+  tried.work(try @job, try @aimed) catch _ { return none }
+  tried
+}
+
 fn new_game() -> Game { Game(Random.below(1_000_000)) }
 
 fn follow_other_tab() {
@@ -65,6 +79,10 @@ pub fn take_up(wanted: Job) {
 }
 
 pub fn put_down() { @job = none }
+
+pub fn aim(plot: Plot?) { @aimed = plot }
+
+pub fn toggle_forecast() { @shows_forecast = not @shows_forecast }
 
 pub fn choose(plot: Plot) { @chosen = plot }
 

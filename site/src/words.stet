@@ -50,6 +50,6 @@ pub fn outlook(game: Game, forecast: Sand, plot: Plot) -> Text {
   fresh = forecast.depth(plot) - game.sand.depth(plot)
   change = if fresh < 0 { "strip {grains(-fresh)} from" } else { "leave {grains(fresh)}" }
   sentence = "This season's wind will {change} here"
-  clump = game.meadow.clumps.get(plot) else return "{sentence}."
-  "{sentence}, and the clump will {clump.prospect(fresh).name}."
+  prospect = game.prospect(plot, forecast) else return "{sentence}."
+  "{sentence}, and the clump will {prospect.name}."
 }

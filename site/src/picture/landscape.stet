@@ -92,6 +92,7 @@ pub fn Landscape.draw(self, pen: Pen, marks: Marks) {
   }
 
   @breeze.draw(pen, @relief, @shown.dust)
+  marks.draw_warnings(pen, @relief)
   if marks.aimed is some(plot) and marks.held is some(tuft) {
     pen.global_alpha = 0.6
     @draw_tuft(pen, tuft, plot)

@@ -3,16 +3,25 @@ import browser
 import math { tau }
 import ../rules/market { first_paved_column }
 import ../rules/plot { Plot, columns, rows }
-import ./drawing { Pen, fill, stroke, trace_line }
+import ./camera { Point }
+import ./drawing { Pen, fill, stroke, trace_line, trace_oval }
 import ./relief { Relief }
 import ./tuft { Tuft }
 
-// `held` is what would be planted on the plot that's aimed at.
-pub data Marks { chosen: Plot, aimed: Plot?, held: Tuft? }
+pub data Marks {
+  chosen: Plot,
+  aimed: Plot?,
+  // What would be planted on the plot that's aimed at.
+  held: Tuft?,
+  doomed: List<Plot>,
+  // The grains that plots are about to gain or lose.
+  changes: List<(Plot, Int)>,
+}
 
 pub fn Marks.draw(self, pen: Pen, relief: Relief) {
   draw_stakes(pen, relief)
   draw_cut(pen, relief, @chosen.row)
+  for (plot, change) in @changes { draw_change(pen, relief.center(plot), change) }
   if @aimed is some(plot) {
     trace_ring(pen, relief, plot)
     fill(pen, "#ffffff70")
@@ -21,6 +30,32 @@ pub fn Marks.draw(self, pen: Pen, relief: Relief) {
   trace_ring(pen, relief, @chosen)
   stroke(pen, "#4a2f20", 4.5)
   stroke(pen, "#fffaf0", 2.2)
+}
+
+// These go over the grass, so that no tuft hides one.
+pub fn Marks.draw_warnings(self, pen: Pen, relief: Relief) {
+  for plot in @doomed {
+    crown = relief.center(plot)
+    trace_oval(pen, crown.x, crown.y + 2.0, 6.5, 6.5)
+    stroke(pen, "#fffaf0", 2.4)
+    fill(pen, "#d02a1e")
+    pen.fill_style = "#fffaf0"
+    pen.fill_rect(crown.x - 0.9, crown.y - 2.0, 1.8, 5)
+    pen.fill_rect(crown.x - 0.9, crown.y + 4.2, 1.8, 1.8)
+  }
+}
+
+// A triangle whose area shows how much sand is coming or going.
+fn draw_change(pen: Pen, middle: Point, change: Int) {
+  if change.abs() < 4 { return }
+  size = min(F64(change.abs()).sqrt() * 0.9, 9.5)
+  rise = if change > 0 { size } else { -size }
+  trace_line(pen, [
+    Point { x: middle.x, y: middle.y - rise },
+    Point { x: middle.x - size, y: middle.y + rise * 0.6 },
+    Point { x: middle.x + size, y: middle.y + rise * 0.6 },
+  ])
+  fill(pen, if change > 0 { "#1c6a9cc0" } else { "#b5301ec0" })
 }
 
 // The line that the cutaway follows.

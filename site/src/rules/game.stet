@@ -2,7 +2,7 @@
 import json { Json }
 import random
 import ./calendar { Date }
-import ./clump { fewest_to_divide }
+import ./clump { Prospect, fewest_to_divide }
 import ./market { Landmark }
 import ./meadow { Fortunes, Meadow, Refusal }
 import ./plot { Plot, all_plots, plot_count }
@@ -107,6 +107,14 @@ pub fn Game.forecast(self) -> Sand {
   var sand = copy @sand, rng = random.stream(@seed, 2 * @date.seasons_past)
   wind.blow(edit sand, @date.season(), @meadow.drag(), edit rng)
   sand
+}
+
+pub fn Game.prospect(self, plot: Plot, forecast: Sand) -> Prospect? {
+  @meadow.clumps.get(plot)?.prospect(forecast.depth(plot) - @sand.depth(plot))
+}
+
+pub fn Game.is_doomed(self, plot: Plot, forecast: Sand) -> Bool {
+  @prospect(plot, forecast) is some(:starve | :smother)
 }
 
 pub fn Game.pass_season(edit self) {

@@ -7,24 +7,28 @@ import ../picture/drawing { fit }
 import ../picture/scene { Scene }
 import ../picture/tuft { Tuft }
 import ../play
-import ../rules/game { Game }
-import ../rules/plot { Plot }
-
-var aimed: Plot? = none
+import ../rules/plot { Plot, all_plots }
 
 live scene = Scene(play.game)
-live trial = tried_game()
-live marks = Marks { chosen: play.chosen, aimed: @aimed, held: held_tuft() }
 
-// The game as it would be if the job in hand were done where it's aimed.
-fn tried_game() -> Game? {
-  var game = copy play.game
-  game.work(try play.job, try @aimed) catch _ { return none }
-  game
+live marks = Marks {
+  chosen: play.chosen,
+  aimed: play.aimed,
+  held: held_tuft(),
+  doomed: play.game.meadow.clumps.keys().filter(plot => play.game.is_doomed(plot, play.forecast)),
+  changes: if play.shows_forecast { coming_changes() } else { [] },
 }
 
-fn held_tuft() -> Tuft? { Tuft(try (try @trial).meadow.clumps.get(try @aimed)) }
+fn held_tuft() -> Tuft? {
+  trial = try play.trial
+  Tuft(try trial.meadow.clumps.get(try play.aimed))
+}
 
+fn coming_changes() -> List<(Plot, Int)> {
+  all_plots.map(plot => (plot, play.trial_forecast.depth(plot) - play.game.sand.depth(plot)))
+}
+
+// With nothing in hand, a clump's leaves count as the clump.
 fn plot_under(event: PointerEvent) -> Plot? {
   scale = camera.width / event.width
   point = Point { x: event.x * scale, y: event.y * scale }
@@ -36,7 +40,7 @@ fn plot_under(event: PointerEvent) -> Plot? {
 
 fn step(east: Int, south: Int) {
   play.choose(play.chosen.shifted(east, south) else return)
-  @aimed = play.chosen
+  play.aim(play.chosen)
 }
 
 fn animate(canvas: HTMLCanvasElement) {
@@ -65,8 +69,8 @@ pub view Dunes() {
     role="application"
     aria-label="The dunes. The arrow keys choose a plot, and Enter plants there."
     on.mount={await animate(element)}
-    on.pointermove={@aimed = plot_under(event)}
-    on.pointerleave={@aimed = none}
+    on.pointermove={play.aim(plot_under(event))}
+    on.pointerleave={play.aim(none)}
     on.click={if plot_under(event) is some(plot) { play.work_on(plot) }}
     on.keydown.left.prevent={step(-1, 0)}
     on.keydown.right.prevent={step(1, 0)}

@@ -1,0 +1,36 @@
+import ../guide
+import ../play
+import ../words
+
+// While a job is in hand, this says how it would turn out on the plot that's aimed at.
+live hint = if play.trial is some(trial) and play.aimed is some(plot) {
+  words.outlook(trial, play.trial_forecast, plot)
+} else if play.job is some(job) {
+  guide.instruction(job)
+} else {
+  guide.advice(play.game, play.forecast)
+}
+
+pub view Hint() {
+  <div class="hint" class.busy={play.job is not none}>
+    <p role="status">{@hint}</p>
+    if play.job is not none {
+      <button class="small" on.click={play.put_down()}>"Put it down"</button>
+    }
+    <label data-tip="Blue triangles point up where sand will settle, and red ones down where it will blow away.">
+      <input
+        type="checkbox"
+        role="switch"
+        checked={play.shows_forecast}
+        on.change={play.toggle_forecast()}
+      />
+      "Forecast"
+    </label>
+  </div>
+}
+
+pub view Account() {
+  <p class="account" role="status">
+    if play.game.report is some(report) { {guide.account(report)} }
+  </p>
+}

@@ -1,0 +1,53 @@
+import test_tabs { BrowserTab, css, wait }
+import ../picture/camera { Point }
+import ../rules/caretakers { lone_plot, neglected, with_lone_clump }
+import ../rules/game { Game }
+import ../rules/plot { Plot, all_plots }
+import ../rules/sand { Sand }
+import ../visitor { aim_at, click_plot, color_at, open_page }
+
+with test_tabs
+
+fn hint_in(tab: BrowserTab) -> Text { tab.texts(css(".hint p")).join("") }
+
+test "aiming a plug says what it would get, and plants nothing" {
+  tab = open_page(Game.on(Sand(all_plots.map(_ => 300)), 1))
+  tab.click("Plant Widow's Ladder")
+  expect hint_in(tab) == "Choose a plot inside the stakes for Widow's Ladder."
+  aim_at(tab, lone_plot)
+  expect hint_in(tab) == "This season's wind will leave 134 grains here, and the clump will thrive."
+  tab.click("Put it down")
+  click_plot(tab, lone_plot)
+  expect hint_in(tab).starts_with("A market sleeps")
+}
+
+test "the account agrees with a count of the sand" {
+  tab = open_page(with_lone_clump(:ladder))
+  tab.click("Let the wind blow")
+  gained = neglected(with_lone_clump(:ladder), 1).sand.depths.sum() - 800 * 300
+  expect gained > 0 and tab.has_text(css(".account"), "so the map kept {gained}.")
+}
+
+test "the forecast marks where sand will settle" {
+  tab = open_page(with_lone_clump(:ladder))
+  lee = camera.center(Plot(11, 10), 300.0)
+  for is_on in [true, false] {
+    tab.click("Forecast")
+    wait(2s)
+    color = color_at(tab, "#dunes", lee)
+    expect (color.b > color.r) == is_on
+  }
+}
+
+test "a clump that's about to die is marked, and then mourned" {
+  var game = with_lone_clump(:lace)
+  while game.prospect(lone_plot, game.forecast()) is some(:thrive | :weaken) { game.pass_season() }
+  tab = open_page(game)
+  wait(2s)
+  crown = camera.center(lone_plot, F64(game.sand.depth(lone_plot)))
+  mark = color_at(tab, "#dunes", Point { x: crown.x + 3.5, y: crown.y + 2.0 })
+  expect (mark.r, mark.g, mark.b) == (0xd0, 0x2a, 0x1e)
+  expect hint_in(tab).starts_with("1 clump marked in red")
+  tab.click("Let the wind blow")
+  expect tab.has_text(css(".account"), " 1 clump ")
+}
