@@ -194,3 +194,5 @@ h2 {
   color: #fbeccb;
   font-size: 0.85rem;
 }
+
+dialog.roster { width: min(56rem, 100vw - 2rem); max-width: none }
