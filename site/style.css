@@ -196,3 +196,12 @@ h2 {
 }
 
 dialog.roster { width: min(56rem, 100vw - 2rem); max-width: none }
+
+dialog.letter {
+  width: min(38rem, 100vw - 2rem);
+  max-width: none;
+  background: var(--paper);
+
+  h2 { font-size: 1.7rem; font-style: italic; font-weight: 500 }
+  p { font: 1.08rem/1.4 var(--font-heading) }
+}

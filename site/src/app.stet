@@ -2,12 +2,15 @@
 import widgets/dialog
 import widgets/toasts
 import widgets/tooltips
+import ./play
 import ./views/dunes { Dunes }
 import ./views/finds { Finds }
 import ./views/inspector { Inspector }
+import ./views/market_day { MarketDay }
 import ./views/masthead { Masthead }
 import ./views/notices { Account, Hint }
 import ./views/nursery { Nursery }
+import ./views/roster { Roster }
 import ./views/trench { Trench }
 
 view Page() {
@@ -15,8 +18,20 @@ view Page() {
     <Masthead/>
     <div class="land"><Hint/><Dunes/><Trench/><Account/></div>
     <aside><Nursery/><Inspector/><Finds/></aside>
+    <Popup/>
     <dialog.ConfirmDialog/>
     <toasts.ToastList/>
     <tooltips.Tooltips/>
   </main>
+}
+
+view Popup() {
+  popup = play.popup else return
+
+  match popup {
+    :roster => <Roster on.close={play.show(none)}/>
+    :market_day => if play.game.market_day is some(date) {
+      <MarketDay won_on={date} on.close={play.show(none)}/>
+    }
+  }
 }

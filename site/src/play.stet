@@ -22,6 +22,9 @@ pub var job: Job? = none
 pub var aimed: Plot? = none
 pub var shows_forecast = false
 
+pub type Popup = roster | market_day
+pub var popup: Popup? = none
+
 // The game as it would be if the job in hand were done where it's aimed.
 pub live trial = tried_game()
 pub live trial_forecast = @trial?.forecast() else @forecast
@@ -64,6 +67,7 @@ pub fn pass_season() {
   @job = none
   var next = @game
   next.pass_season()
+  if next.market_day != @game.market_day { celebrate() }
   for find in next.finds[@game.finds.size..] {
     news = "The {find.landmark.title} is clear. {words.story(find.landmark)}"
     toasts.show(news, kind: :success, duration: 9s)
@@ -71,6 +75,16 @@ pub fn pass_season() {
 
   go_on_to(next)
 }
+
+action celebrate() {
+  restart if running
+
+  // The last of the sand gets time to blow away.
+  await sleep(3s)
+  if @game.market_day is not none { @popup = :market_day }
+}
+
+pub fn show(wanted: Popup?) { @popup = wanted }
 
 // Taking up the job that's already in hand puts it down.
 pub fn take_up(wanted: Job) {

@@ -6,6 +6,7 @@ import ../rules/plot { Plot, all_plots }
 import ./buildings { draw_landmark }
 import ./camera
 import ./dust { Breeze }
+import ./festival { draw_festival }
 import ./ground { pixels_across, pixels_down }
 import ./marks { Marks }
 import ./drawing { Pen, placed }
@@ -87,10 +88,7 @@ pub fn Landscape.draw(self, pen: Pen, marks: Marks) {
     if @shown.tufts[plot.index()] is some(tuft) { @draw_tuft(pen, tuft, plot) }
   }
 
-  for landmark in Landmark.all.sorted_by(it => it.place.row) {
-    draw_landmark(pen, landmark, @relief, @shown.lives[Int(landmark)], @seconds)
-  }
-
+  @draw_market(pen)
   @breeze.draw(pen, @relief, @shown.dust)
   marks.draw_warnings(pen, @relief)
   if marks.aimed is some(plot) and marks.held is some(tuft) {
@@ -98,6 +96,16 @@ pub fn Landscape.draw(self, pen: Pen, marks: Marks) {
     @draw_tuft(pen, tuft, plot)
     pen.global_alpha = 1
   }
+}
+
+fn Landscape.draw_market(self, pen: Pen) {
+  for landmark in Landmark.all.sorted_by(it => it.place.row) {
+    draw_landmark(pen, landmark, @relief, @shown.lives[Int(landmark)], @seconds)
+  }
+
+  pen.global_alpha = @shown.lives.min() else 0.0
+  if pen.global_alpha > 0.0 { draw_festival(pen, @seconds) }
+  pen.global_alpha = 1
 }
 
 fn Landscape.draw_tuft(self, pen: Pen, tuft: Tuft, plot: Plot) {

@@ -1,16 +1,12 @@
 import icons { Icon }
 import ../play
 import ../rules/game { chores_a_season }
-import ./roster { Roster }
 
 pub view Masthead() {
-  var shows_roster = false
-
-  if @shows_roster { <Roster on.close={@shows_roster = false}/> }
   <header class="masthead">
     <h1>"Grass That Loves Burial"</h1>
     <div class="tools">
-      <button class="ghost" on.click={@shows_roster = true}>
+      <button class="ghost" on.click={play.show(:roster)}>
         <Icon name={icons.sprout}/>"Clumps"
       </button>
       <button class="ghost" disabled={not play.history.can_undo()} on.click={play.take_back()}>
