@@ -2,9 +2,11 @@
 import widgets/dialog
 import widgets/toasts
 import widgets/tooltips
+import ./keyboard
 import ./play
 import ./views/dunes { Dunes }
 import ./views/finds { Finds }
+import ./views/help { Help }
 import ./views/inspector { Inspector }
 import ./views/market_day { MarketDay }
 import ./views/masthead { Masthead }
@@ -14,7 +16,7 @@ import ./views/roster { Roster }
 import ./views/trench { Trench }
 
 view Page() {
-  <main>
+  <main on.keydown={keyboard.hear(event)}>
     <Masthead/>
     <div class="land"><Hint/><Dunes/><Trench/><Account/></div>
     <aside><Nursery/><Inspector/><Finds/></aside>
@@ -29,6 +31,7 @@ view Popup() {
   popup = play.popup else return
 
   match popup {
+    :help => <Help on.close={play.show(none)}/>
     :roster => <Roster on.close={play.show(none)}/>
     :market_day => if play.game.market_day is some(date) {
       <MarketDay won_on={date} on.close={play.show(none)}/>

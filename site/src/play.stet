@@ -22,7 +22,7 @@ pub var job: Job? = none
 pub var aimed: Plot? = none
 pub var shows_forecast = false
 
-pub type Popup = roster | market_day
+pub type Popup = help | roster | market_day
 pub var popup: Popup? = none
 
 // The game as it would be if the job in hand were done where it's aimed.

@@ -14,6 +14,7 @@ pub view Masthead() {
         "Undo"
       </button>
       <button class="ghost" on.click={play.start_over()}>"Start over"</button>
+      <button class="ghost" on.click={play.show(:help)}>"Help"</button>
     </div>
     <p class="chores" data-tip="Dividing or moving a clump takes one chore.">
       <span>

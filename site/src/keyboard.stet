@@ -1,0 +1,37 @@
+// The page's shortcuts.
+import widgets/shortcuts { Command }
+import ./play
+import ./rules/traits { Variety }
+
+pub type Order = plant(Variety) | divide | move | put_down | blow | forecast | roster | undo | help
+
+pub const commands: List<Command<Order>> = [
+  Command { id: Order.plant(:ladder), label: "Plant Widow's Ladder", keys: "1" },
+  Command { id: Order.plant(:lace), label: "Plant Camel Lace", keys: "2" },
+  Command { id: Order.plant(:patience), label: "Plant Red Patience", keys: "3" },
+  Command { id: Order.divide, label: "Divide the chosen clump", keys: "d" },
+  Command { id: Order.move, label: "Move the chosen clump", keys: "m" },
+  Command { id: Order.put_down, label: "Put down what you're holding", keys: "escape" },
+  Command { id: Order.blow, label: "Let the wind blow", keys: "w" },
+  Command { id: Order.forecast, label: "Show or hide the forecast", keys: "f" },
+  Command { id: Order.roster, label: "List your clumps", keys: "c" },
+  Command { id: Order.undo, label: "Undo", keys: "mod+z" },
+  Command { id: Order.help, label: "Help", keys: "?" },
+]
+
+var listener = shortcuts.Listener()
+
+pub fn hear(event: KeyEvent) {
+  order = @listener.press(event, commands) else return
+  match order {
+    :plant(variety) => play.take_up(:plant(variety))
+    :divide => play.take_up(:divide(play.chosen))
+    :move => play.take_up(:move(play.chosen))
+    :put_down => play.put_down()
+    :blow => play.pass_season()
+    :forecast => play.toggle_forecast()
+    :roster => play.show(:roster)
+    :undo => play.take_back()
+    :help => play.show(:help)
+  }
+}

@@ -1,0 +1,30 @@
+import widgets/dialog
+import widgets/shortcuts
+import ../keyboard
+import ../rules/game { chores_a_season }
+
+pub view Help(on.close) {
+  <dialog.Dialog class="letter" aria-label="Help" on.close={on.close()}>
+    <h2>"To the next caretaker"</h2>
+    <p>
+      "Don't dig. Plant a belt of grass across the wind, well to the west of the market. The grass "
+      "takes the sand out of the wind, and the hungry wind does the digging for you."
+    </p>
+    <p>
+      "These grasses love to be buried. Under deep sand a clump spends its growth on climbing, and "
+      "under light sand it spreads. Too much at once will smother it. With too little, it turns to "
+      "straw and starves."
+    </p>
+    <p>
+      "You can divide or move {chores_a_season} clumps each season. A piece is exactly like its parent, "
+      "but autumn's seedlings are not, so look them over. When a dune grows too tall to feed its "
+      "grass, start another upwind. Have all nine places clear at once, and it's market day."
+    </p>
+    <details>
+      <summary>"Keys"</summary>
+      <small>"On the dunes, the arrow keys choose a plot, and Enter plants there."</small>
+      <shortcuts.Sheet commands={keyboard.commands}/>
+    </details>
+    <footer><button class="primary" on.click={on.close()}>"To the dunes"</button></footer>
+  </dialog.Dialog>
+}
