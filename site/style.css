@@ -5,6 +5,7 @@
 :root {
   --font-heading: "Iowan Old Style", "Palatino Linotype", Palatino, Georgia, serif;
   --paper: light-dark(#f8f0e1, #211b17);
+  --card: light-dark(#fffbf2, #2c2520);
   --rule: light-dark(#e2d2b6, #453a30);
 }
 
@@ -15,7 +16,8 @@ main {
   grid-template-columns: minmax(0, 1fr) 20rem;
   gap: 0.75rem 1.1rem;
   align-items: start;
-  max-width: 100rem;
+  /* The pictures grow until they fill the height of the window. */
+  max-width: max(74rem, (100dvh - 10rem) * 1.445 + 23.6rem);
   margin-inline: auto;
   padding: 0.75rem 1.25rem 1.25rem;
 }
@@ -31,6 +33,7 @@ main {
 }
 
 .date {
+  min-width: 10.5rem;
   display: grid;
   line-height: 1.25;
 
@@ -204,4 +207,25 @@ dialog.letter {
 
   h2 { font-size: 1.7rem; font-style: italic; font-weight: 500 }
   p { font: 1.08rem/1.4 var(--font-heading) }
+}
+
+/* On a narrow screen the pictures scroll sideways, so that a plot stays big enough to touch. */
+@media (max-width: 62rem) {
+  main { grid-template-columns: minmax(0, 1fr); padding-inline: 0.6rem }
+  aside { grid-template-columns: repeat(auto-fit, minmax(17rem, 1fr)); align-items: start }
+  .masthead { flex-wrap: wrap; justify-content: space-between; gap: 0.3rem 0.5rem }
+  .masthead .primary { flex-grow: 1 }
+  .chores { border: 0; padding: 0 }
+  .date { text-align: end }
+  .hint { min-height: 4rem }
+  .hint p { font-size: 0.92rem }
+  .hint.busy label { display: none }
+  .pictures { overflow-x: auto }
+  .pictures > * { min-width: 46rem }
+  .account { padding-top: 0.45rem }
+
+  /* Without their empty trays, the chosen clump's buttons come up close to the dunes. */
+  .nursery button:disabled, .nursery:not(:has(:enabled)) { display: none }
+  .inspector { min-height: 0 }
+  .inspector footer { order: -1 }
 }

@@ -18,7 +18,11 @@ import ./views/trench { Trench }
 view Page() {
   <main on.keydown={keyboard.hear(event)}>
     <Masthead/>
-    <div class="land"><Hint/><Dunes/><Trench/><Account/></div>
+    <div class="land">
+      <Hint/>
+      <div class="pictures"><Dunes/><Trench/></div>
+      <Account/>
+    </div>
     <aside><Nursery/><Inspector/><Finds/></aside>
     <Popup/>
     <dialog.ConfirmDialog/>

@@ -1,4 +1,5 @@
-import test_tabs { css, wait }
+import test_tabs { css, open_blank_tab, wait }
+import ./rules/caretakers { tended, with_belt }
 import ./rules/plot { Plot }
 import ./visitor { click_plot, is_green, open_page }
 
@@ -56,4 +57,21 @@ test "with reduced motion, a season changes the picture at once" {
   soon = tab.color_at(css("#dunes"), 600.0, 2.0)
   wait(2s)
   expect (soon == tab.color_at(css("#dunes"), 600.0, 2.0)) == is_reduced
+}
+
+test "the page fits a phone, where a finger can plant" {
+  tab = open_blank_tab()
+  tab.add_touch_screen()
+  tab.resize(390, 800)
+  tab.visit("/")
+  tab.tap("Plant Camel Lace")
+  tab.finger_down(css("#dunes"), 200.0, 220.0)
+  tab.finger_up()
+  expect tab.texts(css(".plugs")) == ["3 plugs", "2 plugs", "3 plugs"]
+  expect not tab.overflows_horizontally(css("html"))
+}
+
+test "random clicks break nothing" {
+  set_time_limit(120s)
+  open_page(tended(with_belt(1), 5)).run_random_steps(60)
 }
