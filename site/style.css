@@ -198,6 +198,7 @@ h2 {
   font-size: 0.85rem;
 }
 
+dialog h2 { margin-bottom: 1rem }
 dialog.roster { width: min(56rem, 100vw - 2rem); max-width: none }
 
 dialog.letter {
@@ -206,13 +207,16 @@ dialog.letter {
   background: var(--paper);
 
   h2 { font-size: 1.7rem; font-style: italic; font-weight: 500 }
-  p { font: 1.08rem/1.4 var(--font-heading) }
+  p { font: 1.08rem/1.4 var(--font-heading); color: inherit }
 }
 
 /* On a narrow screen the pictures scroll sideways, so that a plot stays big enough to touch. */
 @media (max-width: 62rem) {
   main { grid-template-columns: minmax(0, 1fr); padding-inline: 0.6rem }
-  aside { grid-template-columns: repeat(auto-fit, minmax(17rem, 1fr)); align-items: start }
+  aside { display: contents }
+  .masthead, .nursery { order: -1 }
+  .nursery { grid-template-columns: repeat(auto-fit, minmax(15rem, 1fr)) }
+  .trench header { inset-inline: 31% auto }
   .masthead { flex-wrap: wrap; justify-content: space-between; gap: 0.3rem 0.5rem }
   .masthead .primary { flex-grow: 1 }
   .chores { border: 0; padding: 0 }

@@ -16,11 +16,17 @@ import ./views/roster { Roster }
 import ./views/trench { Trench }
 
 view Page() {
+  // A phone shows only part of the map, and that should take in the market's gate.
+  task show_the_gate {
+    await next_draw()
+    Window.scroll("pictures", 220, 0)
+  }
+
   <main on.keydown={keyboard.hear(event)}>
     <Masthead/>
     <div class="land">
       <Hint/>
-      <div class="pictures"><Dunes/><Trench/></div>
+      <div class="pictures" id="pictures"><Dunes/><Trench/></div>
       <Account/>
     </div>
     <aside><Nursery/><Inspector/><Finds/></aside>

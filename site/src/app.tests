@@ -65,7 +65,7 @@ test "the page fits a phone, where a finger can plant" {
   tab.resize(390, 800)
   tab.visit("/")
   tab.tap("Plant Camel Lace")
-  tab.finger_down(css("#dunes"), 200.0, 220.0)
+  tab.finger_down(css("#dunes"), 300.0, 220.0)
   tab.finger_up()
   expect tab.texts(css(".plugs")) == ["3 plugs", "2 plugs", "3 plugs"]
   expect not tab.overflows_horizontally(css("html"))

@@ -16,7 +16,7 @@ pub fn instruction(job: Job) -> Text {
 pub fn advice(game: Game, forecast: Sand) -> Text {
   clumps = game.meadow.clumps
   if clumps.is_empty() {
-    return "A market sleeps under this sand. Pick one of your grasses, and plant it upwind, to the left."
+    return "A market sleeps under this sand. Pick a grass, and plant a line of it across the wind, inside the stakes."
   }
 
   if game.date.seasons_past == 0 {

@@ -5,13 +5,11 @@ with test_tabs
 
 test "a game can be played by keys alone" {
   tab = open_page()
-  for key in ["3", "enter", "w", "w", "d", "left", "enter", "m", "up", "enter"] {
-    tab.press_in(css("#dunes"), key)
-  }
+  for key in ["3", "enter", "w", "w", "d", "left", "enter", "m", "up", "enter"] { tab.press(key) }
 
   expect tab.texts(css(".inspector h2")) == ["Red Patience Division"]
   expect tab.is_visible("Autumn, year 1") and tab.is_visible("2 chores left")
-  for key in ["m", "up", "escape", "enter", "ctrl+z"] { tab.press_in(css("#dunes"), key) }
+  for key in ["m", "up", "escape", "enter", "ctrl+z"] { tab.press(key) }
   expect tab.is_visible("3 chores left")
 }
 

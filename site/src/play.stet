@@ -90,6 +90,7 @@ pub fn show(wanted: Popup?) { @popup = wanted }
 pub fn take_up(wanted: Job) {
   if @game.hindrance(wanted) is some(refusal) { return toasts.show(words.excuse(refusal)) }
   @job = if @job == wanted { none } else { wanted }
+  Window.focus("dunes")
 }
 
 pub fn put_down() { @job = none }

@@ -81,7 +81,7 @@ fn Landscape.fade_ground(self, part: F64) {
 pub fn Landscape.draw(self, pen: Pen, marks: Marks) {
   draw_sky(pen, @shown.daylight, @seconds)
   pen.draw_image(@ground, 0, 0)
-  marks.draw(pen, @relief)
+  marks.draw_under_grass(pen, @relief)
 
   // Going from north to south puts nearer things in front.
   for plot in all_plots {
@@ -90,7 +90,7 @@ pub fn Landscape.draw(self, pen: Pen, marks: Marks) {
 
   @draw_market(pen)
   @breeze.draw(pen, @relief, @shown.dust)
-  marks.draw_warnings(pen, @relief)
+  marks.draw_over_grass(pen, @relief)
   if marks.aimed is some(plot) and marks.held is some(tuft) {
     pen.global_alpha = 0.6
     @draw_tuft(pen, tuft, plot)

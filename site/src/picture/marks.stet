@@ -18,7 +18,7 @@ pub data Marks {
   changes: List<(Plot, Int)>,
 }
 
-pub fn Marks.draw(self, pen: Pen, relief: Relief) {
+pub fn Marks.draw_under_grass(self, pen: Pen, relief: Relief) {
   draw_stakes(pen, relief)
   draw_cut(pen, relief, @chosen.row)
   for (plot, change) in @changes { draw_change(pen, relief.center(plot), change) }
@@ -26,14 +26,13 @@ pub fn Marks.draw(self, pen: Pen, relief: Relief) {
     trace_ring(pen, relief, plot)
     fill(pen, "#ffffff70")
   }
+}
 
+pub fn Marks.draw_over_grass(self, pen: Pen, relief: Relief) {
   trace_ring(pen, relief, @chosen)
   stroke(pen, "#4a2f20", 4.5)
   stroke(pen, "#fffaf0", 2.2)
-}
 
-// These go over the grass, so that no tuft hides one.
-pub fn Marks.draw_warnings(self, pen: Pen, relief: Relief) {
   for plot in @doomed {
     crown = relief.center(plot)
     trace_oval(pen, crown.x, crown.y + 2.0, 6.5, 6.5)

@@ -25,6 +25,6 @@ pub view Help(on.close) {
       <small>"On the dunes, the arrow keys choose a plot, and Enter plants there."</small>
       <shortcuts.Sheet commands={keyboard.commands}/>
     </details>
-    <footer><button class="primary" on.click={on.close()}>"To the dunes"</button></footer>
+    <footer><button autofocus class="primary" on.click={on.close()}>"To the dunes"</button></footer>
   </dialog.Dialog>
 }

@@ -36,14 +36,14 @@ fn Entry.new(plot: Plot, clump: Clump) -> Entry {
 }
 
 const columns: List<data_table.Column> = [
-  data_table.column("variety", "Variety"),
-  data_table.column("place", "Place", sortable: false),
-  data_table.column("origin", "Origin"),
-  data_table.column("climb", "Climb", numeric: true),
-  data_table.column("spread", "Spread", numeric: true),
-  data_table.column("thrift", "Thrift", numeric: true),
-  data_table.column("vigor", "Vigor", numeric: true),
-  data_table.column("shoots", "Shoots", numeric: true),
+  data_table.column("variety", "Variety", width: 140),
+  data_table.column("place", "Place", sortable: false, width: 140),
+  data_table.column("origin", "Origin", width: 100),
+  data_table.column("climb", "Climb", width: 92, numeric: true),
+  data_table.column("spread", "Spread", width: 92, numeric: true),
+  data_table.column("thrift", "Thrift", width: 92, numeric: true),
+  data_table.column("vigor", "Vigor", width: 92, numeric: true),
+  data_table.column("shoots", "Shoots", width: 92, numeric: true),
 ]
 
 pub view Roster(on.close) {
@@ -78,6 +78,6 @@ pub view Roster(on.close) {
         }
       }
     </data_table.Table>
-    <footer><button on.click={on.close()}>"Close"</button></footer>
+    <footer><button autofocus on.click={on.close()}>"Close"</button></footer>
   </dialog.Dialog>
 }
