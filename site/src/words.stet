@@ -18,7 +18,7 @@ pub table excuse(refusal: Refusal) -> Text {
 
 pub table habit(variety: Variety) -> Str {
   :ladder   => "Climbs through deep drifts. Put it in front."
-  :lace     => "Spreads by runners, but smothers easily."
+  :lace     => "Spreads by runners. A gale can smother it."
   :patience => "Lives on the little sand that gets through."
 }
 

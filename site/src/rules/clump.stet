@@ -9,7 +9,7 @@ pub const plug_shoots = 12
 pub const fewest_to_divide = 16
 
 // A clump is smothered if it ends a season under more sand than this.
-pub const leaf_height = 110
+pub const leaf_height = 50
 
 pub type Shoots = Int where 1 <= it <= most_shoots
 
@@ -90,10 +90,15 @@ pub fn Clump.is_ready_to_run(self) -> Bool { @shoots == most_shoots and @traits.
 pub fn Clump.is_starved(self) -> Bool { @vigor == 0 }
 pub fn Clump.is_smothered(self) -> Bool { @cover > leaf_height }
 
+pub fn Clump.grown(self, fresh: Int) -> Clump {
+  var later = self
+  later.grow(fresh)
+  later
+}
+
 // What it would do in a season that brought it this much sand.
 pub fn Clump.prospect(self, fresh: Int) -> Prospect {
-  var grown = copy self
-  grown.grow(fresh)
+  grown = @grown(fresh)
   if grown.is_smothered() { return :smother }
   if grown.is_starved() { return :starve }
   if grown.vigor < @vigor { :weaken } else { :thrive }

@@ -22,7 +22,7 @@ test "sand that a clump couldn't climb through is still there next season" {
 }
 
 test "heavy sand smothers a spreader, and feeds a climber" {
-  expect not after(:lace, [180]).is_smothered() and after(:lace, [181]).is_smothered()
+  expect not after(:lace, [120]).is_smothered() and after(:lace, [121]).is_smothered()
   expect after(:ladder, [181, 181, 181]) is Clump { vigor: 100, cover: 0, .. }
 }
 

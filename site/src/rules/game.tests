@@ -36,6 +36,22 @@ test "a tended belt clears the market within six years, and a neglected one does
   expect neglected(with_belt(seed), 24).market_day is none
 }
 
+test "each clump fares as foretold, and grows by the sand that fell on its own plot" {
+  before = tended(with_belt(each(1, 2)), each(0..18))
+  after = neglected(before, 1)
+  expect after.sand == before.forecast()
+  for plot, clump in before.meadow.clumps {
+    growth = after.meadow.clumps.get(plot)?.last_growth
+    expect (growth is none) == before.is_doomed(plot, after.sand)
+    burial = max(clump.cover + after.sand.depth(plot) - before.sand.depth(plot), 0)
+    expect growth is none or growth?.burial == burial
+  }
+}
+
+test "a century's game is still small enough to save" {
+  expect json.encode(neglected(with_belt(3), 400)).size < 1_000_000
+}
+
 test "a saved game goes on as it would have" {
   game = tended(with_belt(1), 6)
   expect neglected(json.decode<Game>(json.encode(game)), 2) == neglected(game, 2)

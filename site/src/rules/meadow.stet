@@ -107,7 +107,13 @@ pub fn Meadow.live_through(
   after: Sand,
   edit rng: Rng,
 ) -> Fortunes {
-  for plot, edit clump in @clumps { clump.grow(after.depth(plot) - before.depth(plot)) }
+  // A clump that isn't foretold to die is still there afterward, with the traits that it had.
+  claim every plot, clump in old @clumps {
+    clump.prospect(after.depth(plot) - before.depth(plot)) is :starve | :smother
+      or @clumps.get(plot)?.traits == clump.traits
+  }
+
+  @grow(before, after)
 
   var fortunes = Fortunes {
     starved: @clumps.count((_, clump) => clump.is_starved() and not clump.is_smothered()),
@@ -115,24 +121,46 @@ pub fn Meadow.live_through(
   }
 
   @clumps.retain((_, clump) => not clump.is_starved() and not clump.is_smothered())
-  if season == :spring {
-    for plot in @clumps.keys() {
-      if @send_runner(plot, edit rng) { fortunes.runners += 1 }
-    }
-  }
-
-  if season == :autumn {
-    strong = @clumps.filter((_, clump) => clump.vigor >= vigor_to_seed).keys()
-    for plot in rng.sample(strong, seedlings_a_year) {
-      if @sow(plot, edit rng) { fortunes.seedlings += 1 }
-    }
-  }
-
+  if season == :spring { fortunes.runners = @send_runners(edit rng) }
+  if season == :autumn { fortunes.seedlings = @set_seed(edit rng) }
   fortunes
+}
+
+fn Meadow.grow(edit self, before: Sand, after: Sand) {
+  claim every plot, clump in old @clumps {
+    @clumps.get(plot) == clump.grown(after.depth(plot) - before.depth(plot))
+  }
+
+  for plot, edit clump in @clumps { clump.grow(after.depth(plot) - before.depth(plot)) }
+}
+
+fn Meadow.send_runners(edit self, edit rng: Rng) -> Size {
+  claim every plot, clump in old @clumps { @clumps.get(plot)?.traits == clump.traits }
+
+  var rooted = 0
+  for from in @clumps.keys() {
+    if @send_runner(from, edit rng) { rooted += 1 }
+  }
+
+  rooted
+}
+
+fn Meadow.set_seed(edit self, edit rng: Rng) -> Size {
+  claim every plot, clump in old @clumps { @clumps.get(plot) == clump }
+
+  var sprouted = 0
+  strong = @clumps.filter((_, clump) => clump.vigor >= vigor_to_seed).keys()
+  for from in rng.sample(strong, seedlings_a_year) {
+    if @sow(from, edit rng) { sprouted += 1 }
+  }
+
+  sprouted
 }
 
 // A runner roots half of its clump in the next plot.
 fn Meadow.send_runner(edit self, from: Plot, edit rng: Rng) -> Bool {
+  claim every plot, clump in old @clumps { @clumps.get(plot)?.traits == clump.traits }
+
   if @clumps.get(from)?.is_ready_to_run() != true { return false }
   to = rng.choice(@free_plots_near(from, 1)) else return false
   edit parent = @clumps.get(from) else return false
@@ -142,6 +170,8 @@ fn Meadow.send_runner(edit self, from: Plot, edit rng: Rng) -> Bool {
 }
 
 fn Meadow.sow(edit self, from: Plot, edit rng: Rng) -> Bool {
+  claim every plot, clump in old @clumps { @clumps.get(plot) == clump }
+
   parent = @clumps.get(from) else return false
   to = rng.choice(@free_plots_near(from, 2)) else return false
   @clumps[to] = Clump(parent.traits.of_seedling(edit rng), :seedling)

@@ -1,4 +1,4 @@
-import ./plot { Sidestep, columns }
+import ./plot { Sidestep, all_plots, columns }
 
 fn level(depth: Grains) -> Sand { Sand(List.filled(plot_count, depth)) }
 
@@ -8,6 +8,12 @@ test "a track ends at whichever edge it meets" {
   expect slanting(0).plots.last() == Plot(39, 2)
   expect slanting(1).plots.last() == Plot(17, 19)
   expect slanting(-1).plots == [Plot(0, 2), Plot(1, 1), Plot(2, 0)]
+}
+
+test "the edge is the outermost ring of plots" {
+  expect all_plots.count(plot => plot.is_on_edge()) == 2 * 40 + 2 * 18
+  expect not Plot(each(1, 38), each(1, 18)).is_on_edge()
+  expect all_plots.count(plot => plot.touches(Plot(5, 5))) == 8
 }
 
 test "a gust can't drop more than it carries" {

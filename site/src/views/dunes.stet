@@ -63,6 +63,7 @@ fn animate(canvas: HTMLCanvasElement) {
 }
 
 pub view Dunes() {
+  // allow(a11y): the arrow keys and Enter do all that a click does.
   <canvas
     id="dunes"
     tabindex="0"

@@ -39,9 +39,9 @@ test "the forecast marks where sand will settle" {
   }
 }
 
-test "a clump that's about to die is marked, and then mourned" {
-  var game = with_lone_clump(:lace)
-  while game.prospect(lone_plot, game.forecast()) is some(:thrive | :weaken) { game.pass_season() }
+test "a spreader that the gale will smother is marked, and then mourned" {
+  var game = neglected(Game.on(Sand(all_plots.map(_ => 300)), 1), 3)
+  game.work(:plant(:lace), lone_plot)
   tab = open_page(game)
   wait(2s)
   crown = camera.center(lone_plot, F64(game.sand.depth(lone_plot)))
@@ -49,5 +49,5 @@ test "a clump that's about to die is marked, and then mourned" {
   expect (mark.r, mark.g, mark.b) == (0xd0, 0x2a, 0x1e)
   expect hint_in(tab).starts_with("1 clump marked in red")
   tab.click("Let the wind blow")
-  expect tab.has_text(css(".account"), " 1 clump ")
+  expect tab.has_text(css(".account"), " 1 clump was smothered.")
 }

@@ -35,6 +35,7 @@ pub view Trench() {
         on.input={play.choose(Plot(play.chosen.column, value - 1))}
       />
     </header>
+    // allow(a11y): a click only chooses a plot, as the arrow keys do on the dunes.
     <canvas
       id="cutaway"
       role="img"
