@@ -1,5 +1,7 @@
 import ./rules/calendar { Date }
+import ./rules/caretakers { lone_plot, neglected, tended, with_belt, with_lone_clump }
 import ./rules/meadow { Fortunes }
+import ./rules/plot { Plot }
 
 test "an account names only what happened" {
   fortunes = Fortunes { starved: 2, smothered: 1, seedlings: 3 }
@@ -7,4 +9,26 @@ test "an account names only what happened" {
   expect account(report)
     == "Autumn blew 2,000 grains in and 3,500 out, so the map lost 1,500."
       + " 3 seedlings came up. 2 clumps starved. 1 clump was smothered."
+}
+
+fn advises(game: Game, opening: Str) -> Bool { advice(game, game.forecast()).starts_with(opening) }
+
+test "the advice follows the game" {
+  expect advises(Game(1), "A market sleeps")
+  expect advises(with_lone_clump(:ladder), "Plant the rest")
+  expect advises(with_belt(1), "Now let the wind blow")
+  expect advises(neglected(with_belt(1), 2), "Divide your best")
+  expect advises(tended(with_belt(1), 12), "Tall dunes")
+
+  var game = neglected(with_lone_clump(:ladder), 1)
+  expect advises(game, "Nothing is big enough")
+  for row in lone_plot.row..14 { game.work(:move(Plot(10, row)), Plot(10, row + 1)) }
+  expect advises(game, "That's a season's work")
+}
+
+test "an outlook says when sand will be lost" {
+  game = with_lone_clump(:ladder)
+  scoured = Sand(game.sand.depths.map(_ => 293))
+  expect words.outlook(game, scoured, lone_plot)
+    == "This season's wind will strip 7 grains from here, and the clump will weaken."
 }

@@ -37,4 +37,8 @@ test "a landmark is announced in the season that first clears it, and only then"
   wait(15s)
   tab.click("Let the wind blow")
   expect not tab.screen().contains("The West Gate is clear.")
+  tab.click(css(".finds li:first-child button"))
+  expect tab.texts(css(".inspector h2")) == ["West Gate Row 11, plot 27"]
+  expect tab.texts(css(".story small"))
+    == ["Uncovered in {date.season().name}, year {date.year()}."]
 }
