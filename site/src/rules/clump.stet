@@ -37,10 +37,14 @@ pub Clump is Json
 pub fn Clump.new(traits: Traits, origin: Origin) -> Clump { Clump { traits, origin } }
 
 // Climbing comes first, and whatever isn't needed to reach the light goes to spreading.
+spec fn Growth.is_shared_by_burial(self, total: Int, traits: Traits) -> Bool {
+  @climbing + @spreading == total
+    and (@spreading == 0 or @climbing * traits.stride() >= @burial)
+    and (@climbing == 0 or (@climbing - 1) * traits.stride() < @burial)
+}
+
 pub fn share_growth(total: Size, burial: Grains, traits: Traits) -> Growth {
-  claim result.burial == burial and result.climbing + result.spreading == total
-  claim if result.spreading > 0 { result.climbing * traits.stride() >= burial }
-  claim if result.climbing > 0 { (result.climbing - 1) * traits.stride() < burial }
+  claim result.burial == burial and result.is_shared_by_burial(total, traits)
 
   climbing = min(total, burial.ceil_div(traits.stride()))
   Growth { burial, climbing, spreading: total - climbing }
@@ -58,8 +62,42 @@ pub proof fn deeper_burial_means_more_climbing(
     >= share_growth(total, deep, traits).spreading
 }
 
+// These say what a season that brings `fresh` grains has to do to a clump. They're kept apart from
+// the code, so that a slip in one can't be in both.
+pub spec fn Clump.vigor_after(self, fresh: Int) -> Int {
+  min(max(@vigor + nourishment(fresh, @traits), 0), 100)
+}
+
+// Even if all of its growth went into climbing, it would be left under too much sand.
+pub spec fn Clump.is_smothered_by(self, fresh: Int) -> Bool {
+  @cover + fresh - @vigor_after(fresh) / 10 * @traits.stride() > leaf_height
+}
+
+pub spec fn Clump.survives(self, fresh: Int) -> Bool {
+  @vigor_after(fresh) > 0 and not @is_smothered_by(fresh)
+}
+
+// What's left of its growth after climbing becomes new shoots.
+pub spec fn Clump.shoots_after(self, fresh: Int) -> Int {
+  spreading = max(@vigor_after(fresh) / 10 - max(@cover + fresh, 0).ceil_div(@traits.stride()), 0)
+  min(@shoots + (spreading * (@traits.spread + 2)).ceil_div(4), most_shoots)
+}
+
+// This leaves out its shoots, since a runner may take some of those.
+pub spec fn Clump.grows_into(self, later: Clump, fresh: Int) -> Bool {
+  later.traits == @traits
+    and later.origin == @origin
+    and later.vigor == @vigor_after(fresh)
+    and later.last_growth is some(growth)
+    and growth.burial == max(@cover + fresh, 0)
+    and growth.is_shared_by_burial(later.vigor / 10, @traits)
+    and later.cover == max(growth.burial - growth.climbing * @traits.stride(), 0)
+}
+
 // Lives through a season in which its plot gained `fresh` grains, or lost some if that's negative.
 pub fn Clump.grow(edit self, fresh: Int) {
+  claim (old self).grows_into(self, fresh) and @shoots == (old self).shoots_after(fresh)
+  claim @is_smothered() == (old self).is_smothered_by(fresh)
   claim @traits == old @traits
   claim if fresh <= 0 { @vigor < old @vigor or @vigor == 0 }
   claim if fresh >= @traits.appetite() { @vigor > old @vigor or @vigor == 100 }
@@ -69,7 +107,7 @@ pub fn Clump.grow(edit self, fresh: Int) {
     and @cover == max(growth.burial - growth.climbing * @traits.stride(), 0)
     and (@shoots > old @shoots) == (growth.spreading > 0 and old @shoots < most_shoots)
 
-  @vigor = (@vigor + nourishment(fresh, @traits.appetite())).clamp(0, 100)
+  @vigor = (@vigor + nourishment(fresh, @traits)).clamp(0, 100)
   growth = share_growth(@strength(), max(@cover + fresh, 0), @traits)
   @cover = max(growth.burial - growth.climbing * @traits.stride(), 0)
   @shoots = min(@shoots + (growth.spreading * (@traits.spread + 2)).ceil_div(4), most_shoots)
@@ -77,7 +115,11 @@ pub fn Clump.grow(edit self, fresh: Int) {
 }
 
 // The vigor that a season gives or takes. Having its roots blown bare is worse than going without.
-fn nourishment(fresh: Int, appetite: Grains) -> Int {
+fn nourishment(fresh: Int, traits: Traits) -> Int {
+  claim never panics
+  claim if fresh >= traits.appetite() { result > 0 } else { result < 0 }
+
+  appetite = traits.appetite()
   if fresh >= appetite { return 15 }
   if fresh < 0 { return -22 }
   -1 - 15 * (appetite - fresh) / appetite
@@ -90,15 +132,18 @@ pub fn Clump.is_ready_to_run(self) -> Bool { @shoots == most_shoots and @traits.
 pub fn Clump.is_starved(self) -> Bool { @vigor == 0 }
 pub fn Clump.is_smothered(self) -> Bool { @cover > leaf_height }
 
-pub fn Clump.grown(self, fresh: Int) -> Clump {
-  var later = self
-  later.grow(fresh)
-  later
-}
-
 // What it would do in a season that brought it this much sand.
 pub fn Clump.prospect(self, fresh: Int) -> Prospect {
-  grown = @grown(fresh)
+  claim (result == :smother) == @is_smothered_by(fresh)
+  claim (result is :weaken | :thrive) == @survives(fresh)
+  claim if @survives(fresh) { (result == :thrive) == (fresh >= @traits.appetite()) }
+
+  // A clump that's fed never starves, and shallow sand never smothers one.
+  claim if fresh >= @traits.appetite() { result != :starve }
+  claim if @cover + fresh <= leaf_height { result != :smother }
+
+  var grown = copy self
+  grown.grow(fresh)
   if grown.is_smothered() { return :smother }
   if grown.is_starved() { return :starve }
   if grown.vigor < @vigor { :weaken } else { :thrive }

@@ -114,6 +114,10 @@ pub fn Game.prospect(self, plot: Plot, forecast: Sand) -> Prospect? {
 }
 
 pub fn Game.is_doomed(self, plot: Plot, forecast: Sand) -> Bool {
+  claim result
+    == (@meadow.clumps.get(plot) is some(clump)
+      and not clump.survives(forecast.depth(plot) - @sand.depth(plot)))
+
   @prospect(plot, forecast) is some(:starve | :smother)
 }
 

@@ -109,7 +109,7 @@ pub fn Meadow.live_through(
 ) -> Fortunes {
   // A clump that isn't foretold to die is still there afterward, with the traits that it had.
   claim every plot, clump in old @clumps {
-    clump.prospect(after.depth(plot) - before.depth(plot)) is :starve | :smother
+    not clump.survives(after.depth(plot) - before.depth(plot))
       or @clumps.get(plot)?.traits == clump.traits
   }
 
@@ -128,7 +128,8 @@ pub fn Meadow.live_through(
 
 fn Meadow.grow(edit self, before: Sand, after: Sand) {
   claim every plot, clump in old @clumps {
-    @clumps.get(plot) == clump.grown(after.depth(plot) - before.depth(plot))
+    @clumps.get(plot) is some(later)
+      and clump.grows_into(later, after.depth(plot) - before.depth(plot))
   }
 
   for plot, edit clump in @clumps { clump.grow(after.depth(plot) - before.depth(plot)) }
