@@ -36,6 +36,8 @@ pub Clump is Json
 
 pub fn Clump.new(traits: Traits, origin: Origin) -> Clump { Clump { traits, origin } }
 
+pub spec fn Clump.is_new(self, origin: Origin) -> Bool { self == Clump { traits: @traits, origin } }
+
 // Climbing comes first, and whatever isn't needed to reach the light goes to spreading.
 spec fn Growth.is_shared_by_burial(self, total: Int, traits: Traits) -> Bool {
   @climbing + @spreading == total
@@ -154,11 +156,21 @@ pub fn Clump.drag(self) -> Percent {
   (35 + 2 * @traits.climb + @shoots / 2) * (100 + @vigor) / 200
 }
 
+// The piece has half of the shoots, and the rest of the clump has lost nothing else.
+pub spec fn Clump.splits_into(self, rest: Clump, piece: Clump) -> Bool {
+  piece.traits == @traits
+    and piece.shoots == @shoots / 2
+    and piece.shoots + rest.shoots == @shoots
+    and piece.vigor == @vigor
+    and piece.cover == 0
+    and piece.last_growth is none
+    and rest == Clump { ..self, shoots: rest.shoots }
+}
+
 // Splits off half of its shoots, as a piece to plant elsewhere.
 pub fn Clump.split(edit self, origin: Origin) -> Clump {
   require @shoots >= fewest_to_divide
-  claim result.traits == old @traits and @traits == old @traits
-  claim result.shoots + @shoots == old @shoots
+  claim (old self).splits_into(self, result) and result.origin == origin
 
   piece = Clump { traits: @traits, origin, shoots: @shoots / 2, vigor: @vigor }
   @shoots -= piece.shoots

@@ -72,18 +72,42 @@ pub fn Game.hindrance(self, job: Job) -> Refusal? {
   }
 }
 
-// Planting takes a plug, and anything else takes a chore.
+spec fn Game.can_afford(self, job: Job) -> Bool {
+  match job {
+    :plant(variety) => @plugs.has(variety)
+    :divide(from) => @chores > 0 and @meadow.can_divide(from)
+    :move(from) => @chores > 0 and @meadow.clumps.has(from)
+  }
+}
+
 pub fn Game.work(edit self, job: Job, to: Plot) {
   // The caretaker never shifts a grain, and a job that's refused costs nothing.
   claim @sand == old @sand
   claim succeeds == (old @hindrance(job) is none and old @meadow.obstacle(to) is none)
+  claim succeeds == (old @can_afford(job) and old @meadow.has_room(to))
   claim if fails { identical(self, old self) }
+  claim identical(self, Game { ..old self, meadow: @meadow, plugs: @plugs, chores: @chores })
   claim if succeeds {
-    @meadow.clumps.get(to) is some(planted) and match job {
-      :plant(variety) => planted.traits == variety.traits()
-      :divide(from) | :move(from) => old @meadow.clumps.get(from)?.traits == planted.traits
+    match job {
+      :plant(variety) => @meadow.is_planted(old @meadow, variety, to)
+      :divide(from) => @meadow.is_divided(old @meadow, from, to)
+      :move(from) => @meadow.is_moved(old @meadow, from, to)
     }
   }
+
+  // Planting takes one plug of that grass, and anything else takes one chore.
+  claim if succeeds {
+    @chores == old @chores - if job is :plant(_) { 0 } else { 1 }
+  }
+
+  claim if succeeds {
+    every variety: Variety {
+      @plugs_of(variety) == old @plugs_of(variety) - if job == :plant(variety) { 1 } else { 0 }
+    }
+  }
+
+  // No job makes a shoot or loses one, apart from those that come with a plug.
+  claim if job is not :plant(_) { @meadow.shoots() == old @meadow.shoots() }
 
   if job is not :plant(_) and @chores == 0 { fail Refusal.no_chores }
   match job {

@@ -31,32 +31,62 @@ pub fn Meadow.obstacle(self, plot: Plot) -> Refusal? {
   if is_paved(plot) { :paved } else if @clumps.has(plot) { :taken } else { none }
 }
 
+pub spec fn Meadow.has_room(self, plot: Plot) -> Bool {
+  not is_paved(plot) and not @clumps.has(plot)
+}
+
+pub spec fn Meadow.can_divide(self, from: Plot) -> Bool {
+  @clumps.get(from) is some(parent) and parent.shoots >= fewest_to_divide
+}
+
+pub spec fn Meadow.shoots(self) -> Int { @clumps.values().sum(clump => clump.shoots) }
+
+spec fn Meadow.differs_only_at(self, earlier: Meadow, one: Plot, other: Plot) -> Bool {
+  every plot: Plot {
+    plot == one or plot == other or @clumps.get(plot) == earlier.clumps.get(plot)
+  }
+}
+
+pub spec fn Meadow.is_planted(self, earlier: Meadow, variety: Variety, to: Plot) -> Bool {
+  @clumps.get(to) is some(plug)
+    and plug.traits == variety.traits()
+    and plug.is_new(:inherited)
+    and @differs_only_at(earlier, to, to)
+}
+
+// The parent stays where it was, and has lost only the shoots that its piece has.
+pub spec fn Meadow.is_divided(self, earlier: Meadow, from: Plot, to: Plot) -> Bool {
+  earlier.clumps.get(from) is some(parent)
+    and @clumps.get(from) is some(rest)
+    and @clumps.get(to) is some(piece)
+    and parent.splits_into(rest, piece)
+    and piece.origin == :division
+    and @differs_only_at(earlier, from, to)
+}
+
+pub spec fn Meadow.is_moved(self, earlier: Meadow, from: Plot, to: Plot) -> Bool {
+  earlier.clumps.get(from) is some(lifted)
+    and @clumps.get(to) is some(planted)
+    and planted.traits == lifted.traits
+    and planted.shoots == lifted.shoots
+    and planted.vigor == lifted.vigor
+    and planted.origin == lifted.origin
+    and planted.cover == 0
+    and not @clumps.has(from)
+    and @differs_only_at(earlier, from, to)
+}
+
 pub fn Meadow.plant(edit self, variety: Variety, to: Plot) {
-  claim succeeds == (not is_paved(to) and not old @clumps.has(to))
-  claim if fails { identical(self, old self) } else { @clumps.get(to)?.traits == variety.traits() }
-  claim every plot: Plot { plot == to or @clumps.get(plot) == old @clumps.get(plot) }
+  claim succeeds == old @has_room(to)
+  claim if fails { identical(self, old self) } else { @is_planted(old self, variety, to) }
 
   if @obstacle(to) is some(refusal) { fail refusal }
   @clumps[to] = Clump(variety.traits(), :inherited)
 }
 
 pub fn Meadow.divide(edit self, from: Plot, to: Plot) {
-  spec is_big_enough = old @clumps.get(from) is some(parent) and parent.shoots >= fewest_to_divide
-  claim succeeds == (is_big_enough and not is_paved(to) and not old @clumps.has(to))
-  claim if fails {
-    identical(self, old self)
-  } else {
-    old @clumps.get(from) is some(parent)
-      and @clumps.get(from) is some(rest)
-      and @clumps.get(to) is some(piece)
-      and piece.traits == parent.traits
-      and rest.traits == parent.traits
-      and piece.shoots + rest.shoots == parent.shoots
-  }
-
-  claim every plot: Plot {
-    plot == from or plot == to or @clumps.get(plot) == old @clumps.get(plot)
-  }
+  claim succeeds == (old @can_divide(from) and old @has_room(to))
+  claim if fails { identical(self, old self) } else { @is_divided(old self, from, to) }
 
   if @obstacle(to) is some(refusal) { fail refusal }
   edit clump = @clumps.get(from) else fail Refusal.no_clump
@@ -66,20 +96,8 @@ pub fn Meadow.divide(edit self, from: Plot, to: Plot) {
 }
 
 pub fn Meadow.move(edit self, from: Plot, to: Plot) {
-  claim succeeds == (old @clumps.has(from) and not is_paved(to) and not old @clumps.has(to))
-  claim if fails {
-    identical(self, old self)
-  } else {
-    old @clumps.get(from) is some(lifted)
-      and @clumps.get(to) is some(planted)
-      and planted.traits == lifted.traits
-      and planted.shoots == lifted.shoots
-      and not @clumps.has(from)
-  }
-
-  claim every plot: Plot {
-    plot == from or plot == to or @clumps.get(plot) == old @clumps.get(plot)
-  }
+  claim succeeds == (old @clumps.has(from) and old @has_room(to))
+  claim if fails { identical(self, old self) } else { @is_moved(old self, from, to) }
 
   if @obstacle(to) is some(refusal) { fail refusal }
   clump = @clumps.swap_remove(from) else fail Refusal.no_clump
