@@ -149,6 +149,10 @@ pub fn Game.pass_season(edit self) {
   // The sand on the map changes by just what the report says crossed its edges.
   claim @report is some(report)
     and @sand.depths.sum() == old @sand.depths.sum() + report.blown_in - report.blown_out
+  claim @sand.at_first == old @sand.at_first
+  claim if (old self).forecast() returns foretold { @sand == foretold }
+  claim @meadow.has_grown(old @meadow, old @date.season(), old @sand, @sand)
+  claim @meadow.has_no_strangers(old @meadow, old @date.season(), old @sand, @sand)
 
   after = @forecast()
   lay_down(edit @strata, after, @date.year(), @meadow)

@@ -2,7 +2,7 @@
 import json { Json }
 import random { Rng }
 import ./calendar { Season }
-import ./clump { Clump, fewest_to_divide }
+import ./clump { Clump, fewest_to_divide, most_shoots }
 import ./market { is_paved }
 import ./plot { Plot, plot_count }
 import ./sand { Sand }
@@ -117,6 +117,88 @@ pub fn Meadow.drag(self) -> List<Percent> {
   drag
 }
 
+pub spec fn fresh_sand(plot: Plot, before: Sand, after: Sand) -> Int {
+  after.depth(plot) - before.depth(plot)
+}
+
+pub spec fn Meadow.survives_at(self, plot: Plot, before: Sand, after: Sand) -> Bool {
+  @clumps.get(plot) is some(clump) and clump.survives(fresh_sand(plot, before, after))
+}
+
+// The clump at `from` grew full this season, and has rooted half of itself at `to`.
+pub spec fn Meadow.has_rooted(
+  self,
+  earlier: Meadow,
+  from: Plot,
+  to: Plot,
+  before: Sand,
+  after: Sand,
+) -> Bool {
+  earlier.clumps.get(from) is some(parent)
+    and parent.survives(fresh_sand(from, before, after))
+    and parent.shoots_after(fresh_sand(from, before, after)) == most_shoots
+    and parent.traits.spread >= 6
+    and from.touches(to)
+    and not earlier.survives_at(to, before, after)
+    and @clumps.get(from)?.shoots == most_shoots / 2
+    and @clumps.get(to) is some(piece)
+    and piece.origin == :runner
+    and piece.traits == parent.traits
+    and piece.shoots == most_shoots / 2
+    and piece.last_growth is none
+}
+
+pub spec fn Meadow.has_seeded(
+  self,
+  earlier: Meadow,
+  from: Plot,
+  to: Plot,
+  before: Sand,
+  after: Sand,
+) -> Bool {
+  earlier.clumps.get(from) is some(parent)
+    and parent.survives(fresh_sand(from, before, after))
+    and parent.vigor_after(fresh_sand(from, before, after)) >= vigor_to_seed
+    and from.is_within(to, 2)
+    and @clumps.get(to) is some(seedling)
+    and seedling.is_new(:seedling)
+    and seedling.traits.variety == parent.traits.variety
+}
+
+// Each clump that survives has climbed and spread by the sand that fell on its own plot.
+pub spec fn Meadow.has_grown(
+  self,
+  earlier: Meadow,
+  season: Season,
+  before: Sand,
+  after: Sand,
+) -> Bool {
+  every plot, clump in earlier.clumps {
+    fresh = fresh_sand(plot, before, after)
+    if clump.survives(fresh) {
+      @clumps.get(plot) is some(later)
+        and clump.grows_into(later, fresh)
+        and (later.shoots == clump.shoots_after(fresh)
+          or (season == :spring and any to: Plot { @has_rooted(earlier, plot, to, before, after) }))
+    }
+  }
+}
+
+// Every other clump is a spring's runner or an autumn's seedling, so the dead are gone.
+pub spec fn Meadow.has_no_strangers(
+  self,
+  earlier: Meadow,
+  season: Season,
+  before: Sand,
+  after: Sand,
+) -> Bool {
+  every plot, _ in @clumps {
+    earlier.survives_at(plot, before, after)
+      or (season == :spring and any from: Plot { @has_rooted(earlier, from, plot, before, after) })
+      or (season == :autumn and any from: Plot { @has_seeded(earlier, from, plot, before, after) })
+  }
+}
+
 // Lives through a season that has turned the sand from `before` to `after`.
 pub fn Meadow.live_through(
   edit self,
@@ -125,11 +207,8 @@ pub fn Meadow.live_through(
   after: Sand,
   edit rng: Rng,
 ) -> Fortunes {
-  // A clump that isn't foretold to die is still there afterward, with the traits that it had.
-  claim every plot, clump in old @clumps {
-    not clump.survives(after.depth(plot) - before.depth(plot))
-      or @clumps.get(plot)?.traits == clump.traits
-  }
+  claim @has_grown(old self, season, before, after)
+  claim @has_no_strangers(old self, season, before, after)
 
   @grow(before, after)
 
@@ -139,22 +218,70 @@ pub fn Meadow.live_through(
   }
 
   @clumps.retain((_, clump) => not clump.is_starved() and not clump.is_smothered())
-  if season == :spring { fortunes.runners = @send_runners(edit rng) }
-  if season == :autumn { fortunes.seedlings = @set_seed(edit rng) }
+  spec survivors = self
+  prove every plot: Plot {
+    @clumps.has(plot) == (old self).survives_at(plot, before, after)
+  }
+
+  prove every plot, later in @clumps {
+    old @clumps.get(plot) is some(clump)
+      and clump.grows_into(later, fresh_sand(plot, before, after))
+      and later.shoots == clump.shoots_after(fresh_sand(plot, before, after))
+  }
+
+  if season == :spring {
+    fortunes.runners = @send_runners(edit rng)
+    prove every from: Plot {
+      every to: Plot {
+        if @has_run(survivors, from, to) { @has_rooted(old self, from, to, before, after) }
+      }
+    }
+  }
+
+  if season == :autumn {
+    fortunes.seedlings = @set_seed(edit rng)
+    prove every from: Plot {
+      every to: Plot {
+        if @has_sown(survivors, from, to) { @has_seeded(old self, from, to, before, after) }
+      }
+    }
+  }
+
   fortunes
 }
 
 fn Meadow.grow(edit self, before: Sand, after: Sand) {
+  claim every plot: Plot { @clumps.has(plot) == old @clumps.has(plot) }
   claim every plot, clump in old @clumps {
+    fresh = fresh_sand(plot, before, after)
     @clumps.get(plot) is some(later)
-      and clump.grows_into(later, after.depth(plot) - before.depth(plot))
+      and clump.grows_into(later, fresh)
+      and later.shoots == clump.shoots_after(fresh)
+      and later.is_smothered() == clump.is_smothered_by(fresh)
   }
 
   for plot, edit clump in @clumps { clump.grow(after.depth(plot) - before.depth(plot)) }
 }
 
+spec fn Meadow.has_run(self, earlier: Meadow, from: Plot, to: Plot) -> Bool {
+  earlier.clumps.get(from) is some(parent)
+    and parent.is_ready_to_run()
+    and from.touches(to)
+    and not earlier.clumps.has(to)
+    and @clumps.get(from) is some(rest)
+    and @clumps.get(to) is some(piece)
+    and parent.splits_into(rest, piece)
+    and piece.origin == :runner
+}
+
 fn Meadow.send_runners(edit self, edit rng: Rng) -> Size {
-  claim every plot, clump in old @clumps { @clumps.get(plot)?.traits == clump.traits }
+  claim every plot, clump in old @clumps {
+    @clumps.get(plot) == clump or any to: Plot { @has_run(old self, plot, to) }
+  }
+
+  claim every plot, _ in @clumps {
+    old @clumps.has(plot) or any from: Plot { @has_run(old self, from, plot) }
+  }
 
   var rooted = 0
   for from in @clumps.keys() {
@@ -164,8 +291,22 @@ fn Meadow.send_runners(edit self, edit rng: Rng) -> Size {
   rooted
 }
 
+spec fn Meadow.has_sown(self, earlier: Meadow, from: Plot, to: Plot) -> Bool {
+  earlier.clumps.get(from) is some(parent)
+    and parent.vigor >= vigor_to_seed
+    and from.is_within(to, 2)
+    and @clumps.get(to) is some(seedling)
+    and seedling.is_new(:seedling)
+    and seedling.traits.variety == parent.traits.variety
+}
+
 fn Meadow.set_seed(edit self, edit rng: Rng) -> Size {
   claim every plot, clump in old @clumps { @clumps.get(plot) == clump }
+  claim every plot, _ in @clumps {
+    old @clumps.has(plot) or any from: Plot { @has_sown(old self, from, plot) }
+  }
+
+  claim result <= 3
 
   var sprouted = 0
   strong = @clumps.filter((_, clump) => clump.vigor >= vigor_to_seed).keys()
@@ -178,7 +319,13 @@ fn Meadow.set_seed(edit self, edit rng: Rng) -> Size {
 
 // A runner roots half of its clump in the next plot.
 fn Meadow.send_runner(edit self, from: Plot, edit rng: Rng) -> Bool {
-  claim every plot, clump in old @clumps { @clumps.get(plot)?.traits == clump.traits }
+  claim if result {
+    any to: Plot {
+      @has_run(old self, from, to) and @differs_only_at(old self, from, to)
+    }
+  } else {
+    identical(self, old self)
+  }
 
   if @clumps.get(from)?.is_ready_to_run() != true { return false }
   to = rng.choice(@free_plots_near(from, 1)) else return false
@@ -189,7 +336,9 @@ fn Meadow.send_runner(edit self, from: Plot, edit rng: Rng) -> Bool {
 }
 
 fn Meadow.sow(edit self, from: Plot, edit rng: Rng) -> Bool {
+  proved require @clumps.get(from) is some(parent) and parent.vigor >= vigor_to_seed
   claim every plot, clump in old @clumps { @clumps.get(plot) == clump }
+  claim every plot, _ in @clumps { old @clumps.has(plot) or @has_sown(old self, from, plot) }
 
   parent = @clumps.get(from) else return false
   to = rng.choice(@free_plots_near(from, 2)) else return false
@@ -198,7 +347,7 @@ fn Meadow.sow(edit self, from: Plot, edit rng: Rng) -> Bool {
 }
 
 fn Meadow.free_plots_near(self, center: Plot, reach: Int) -> List<Plot> {
-  claim every plot in result { @obstacle(plot) is none }
+  claim every plot in result { @has_room(plot) and center.is_within(plot, reach) }
 
   var found = List<Plot>()
   for south in -reach..=reach {

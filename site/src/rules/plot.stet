@@ -33,6 +33,10 @@ pub fn Plot.touches(self, other: Plot) -> Bool {
   self != other and (@column - other.column).abs() <= 1 and (@row - other.row).abs() <= 1
 }
 
+pub spec fn Plot.is_within(self, other: Plot, reach: Int) -> Bool {
+  -reach <= @column - other.column <= reach and -reach <= @row - other.row <= reach
+}
+
 // The way that a gust takes across the map. It runs from edge to edge, and skips no plot.
 pub type Track { pub readonly plots: List<Plot> }
   claim @plots.size > 0 and @plots[0].is_on_edge() and @plots[@plots.size - 1].is_on_edge()
