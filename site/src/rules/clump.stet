@@ -133,6 +133,7 @@ pub fn Clump.strength(self) -> Size { @vigor / 10 }
 pub fn Clump.is_ready_to_run(self) -> Bool { @shoots == most_shoots and @traits.sends_runners() }
 pub fn Clump.is_starved(self) -> Bool { @vigor == 0 }
 pub fn Clump.is_smothered(self) -> Bool { @cover > leaf_height }
+pub fn Clump.is_alive(self) -> Bool { not @is_starved() and not @is_smothered() }
 
 // What it would do in a season that brought it this much sand.
 pub fn Clump.prospect(self, fresh: Int) -> Prospect {

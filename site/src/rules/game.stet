@@ -153,6 +153,10 @@ pub fn Game.pass_season(edit self) {
   claim if (old self).forecast() returns foretold { @sand == foretold }
   claim @meadow.has_grown(old @meadow, old @date.season(), old @sand, @sand)
   claim @meadow.has_no_strangers(old @meadow, old @date.season(), old @sand, @sand)
+  claim if old @date.season() == :spring { @meadow.has_sent_all_runners() }
+  claim @report is some(report)
+    and report.date == old @date
+    and report.fortunes.are_true(old @meadow, @meadow, old @date.season(), old @sand, @sand)
 
   after = @forecast()
   lay_down(edit @strata, after, @date.year(), @meadow)

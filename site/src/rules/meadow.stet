@@ -199,6 +199,37 @@ pub spec fn Meadow.has_no_strangers(
   }
 }
 
+pub spec fn Meadow.is_hemmed_in(self, plot: Plot) -> Bool {
+  every next: Plot { not plot.touches(next) or not @has_room(next) }
+}
+
+// A keen spreader that's still full had nowhere to root a runner.
+pub spec fn Meadow.has_sent_all_runners(self) -> Bool {
+  every plot, clump in @clumps {
+    if clump.shoots == most_shoots and clump.traits.spread >= 6 { @is_hemmed_in(plot) }
+  }
+}
+
+// The fortunes count each death by its cause, and account for every other change in numbers.
+pub spec fn Fortunes.are_true(
+  self,
+  earlier: Meadow,
+  later: Meadow,
+  season: Season,
+  before: Sand,
+  after: Sand,
+) -> Bool {
+  @smothered == earlier.clumps.count(
+    (plot, clump) => clump.is_smothered_by(fresh_sand(plot, before, after))
+  )
+    and earlier.clumps.size - @starved - @smothered
+      == earlier.clumps.count((plot, clump) => clump.survives(fresh_sand(plot, before, after)))
+    and later.clumps.size == earlier.clumps.size - @starved - @smothered + @runners + @seedlings
+    and (@runners == 0 or season == :spring)
+    and (@seedlings == 0 or season == :autumn)
+    and @seedlings <= seedlings_a_year
+}
+
 // Lives through a season that has turned the sand from `before` to `after`.
 pub fn Meadow.live_through(
   edit self,
@@ -209,15 +240,11 @@ pub fn Meadow.live_through(
 ) -> Fortunes {
   claim @has_grown(old self, season, before, after)
   claim @has_no_strangers(old self, season, before, after)
+  claim if season == :spring { @has_sent_all_runners() }
+  claim result.are_true(old self, self, season, before, after)
 
-  @grow(before, after)
-
-  var fortunes = Fortunes {
-    starved: @clumps.count((_, clump) => clump.is_starved() and not clump.is_smothered()),
-    smothered: @clumps.count((_, clump) => clump.is_smothered()),
-  }
-
-  @clumps.retain((_, clump) => not clump.is_starved() and not clump.is_smothered())
+  grow_all(edit @clumps, before, after)
+  var fortunes = clear_dead(edit @clumps)
   spec survivors = self
   prove every plot: Plot {
     @clumps.has(plot) == (old self).survives_at(plot, before, after)
@@ -250,17 +277,37 @@ pub fn Meadow.live_through(
   fortunes
 }
 
-fn Meadow.grow(edit self, before: Sand, after: Sand) {
-  claim every plot: Plot { @clumps.has(plot) == old @clumps.has(plot) }
-  claim every plot, clump in old @clumps {
+fn grow_all(edit clumps: Map<Plot, Clump>, before: Sand, after: Sand) {
+  claim every plot: Plot { clumps.has(plot) == old clumps.has(plot) }
+  claim every plot, clump in old clumps {
     fresh = fresh_sand(plot, before, after)
-    @clumps.get(plot) is some(later)
+    clumps.get(plot) is some(later)
       and clump.grows_into(later, fresh)
       and later.shoots == clump.shoots_after(fresh)
-      and later.is_smothered() == clump.is_smothered_by(fresh)
+      and later.is_alive() == clump.survives(fresh)
   }
 
-  for plot, edit clump in @clumps { clump.grow(after.depth(plot) - before.depth(plot)) }
+  claim clumps.size == old clumps.size
+  claim clumps.count((_, clump) => clump.is_smothered())
+    == old clumps.count((plot, clump) => clump.is_smothered_by(fresh_sand(plot, before, after)))
+  claim clumps.count((_, clump) => clump.is_alive())
+    == old clumps.count((plot, clump) => clump.survives(fresh_sand(plot, before, after)))
+
+  for plot, edit clump in clumps { clump.grow(after.depth(plot) - before.depth(plot)) }
+}
+
+fn clear_dead(edit clumps: Map<Plot, Clump>) -> Fortunes {
+  claim every plot, clump in old clumps { clumps.has(plot) == clump.is_alive() }
+  claim every plot, clump in clumps { old clumps.get(plot) == clump }
+  claim clumps.size == old clumps.count((_, clump) => clump.is_alive())
+  claim result.smothered == old clumps.count((_, clump) => clump.is_smothered())
+  claim result.starved + result.smothered == old clumps.size - clumps.size
+  claim result.runners == 0 and result.seedlings == 0
+
+  smothered = clumps.count((_, clump) => clump.is_smothered())
+  size_before = clumps.size
+  clumps.retain((_, clump) => clump.is_alive())
+  Fortunes { starved: size_before - clumps.size - smothered, smothered }
 }
 
 spec fn Meadow.has_run(self, earlier: Meadow, from: Plot, to: Plot) -> Bool {
@@ -283,8 +330,17 @@ fn Meadow.send_runners(edit self, edit rng: Rng) -> Size {
     old @clumps.has(plot) or any from: Plot { @has_run(old self, from, plot) }
   }
 
+  claim @has_sent_all_runners()
+  claim @clumps.size == old @clumps.size + result
+  claim @shoots() == old @shoots()
+
   var rooted = 0
-  for from in @clumps.keys() {
+  plots = @clumps.keys()
+  for at, from in plots {
+    invariant every plot, clump in @clumps {
+      not clump.is_ready_to_run() or @is_hemmed_in(plot) or plots[at..].has(plot)
+    }
+
     if @send_runner(from, edit rng) { rooted += 1 }
   }
 
@@ -306,7 +362,7 @@ fn Meadow.set_seed(edit self, edit rng: Rng) -> Size {
     old @clumps.has(plot) or any from: Plot { @has_sown(old self, from, plot) }
   }
 
-  claim result <= 3
+  claim @clumps.size == old @clumps.size + result and result <= seedlings_a_year
 
   var sprouted = 0
   strong = @clumps.filter((_, clump) => clump.vigor >= vigor_to_seed).keys()
@@ -327,6 +383,10 @@ fn Meadow.send_runner(edit self, from: Plot, edit rng: Rng) -> Bool {
     identical(self, old self)
   }
 
+  claim result == (old @clumps.get(from)?.is_ready_to_run() == true and not old @is_hemmed_in(from))
+  claim @clumps.size == old @clumps.size + if result { 1 } else { 0 }
+  claim @shoots() == old @shoots()
+
   if @clumps.get(from)?.is_ready_to_run() != true { return false }
   to = rng.choice(@free_plots_near(from, 1)) else return false
   edit parent = @clumps.get(from) else return false
@@ -339,6 +399,7 @@ fn Meadow.sow(edit self, from: Plot, edit rng: Rng) -> Bool {
   proved require @clumps.get(from) is some(parent) and parent.vigor >= vigor_to_seed
   claim every plot, clump in old @clumps { @clumps.get(plot) == clump }
   claim every plot, _ in @clumps { old @clumps.has(plot) or @has_sown(old self, from, plot) }
+  claim @clumps.size == old @clumps.size + if result { 1 } else { 0 }
 
   parent = @clumps.get(from) else return false
   to = rng.choice(@free_plots_near(from, 2)) else return false
@@ -348,10 +409,25 @@ fn Meadow.sow(edit self, from: Plot, edit rng: Rng) -> Bool {
 
 fn Meadow.free_plots_near(self, center: Plot, reach: Int) -> List<Plot> {
   claim every plot in result { @has_room(plot) and center.is_within(plot, reach) }
+  claim every plot: Plot {
+    if @has_room(plot) and center.is_within(plot, reach) { result.has(plot) }
+  }
 
   var found = List<Plot>()
-  for south in -reach..=reach {
-    for east in -reach..=reach {
+  for south in -reach..reach + 1 {
+    invariant every plot: Plot {
+      if @has_room(plot) and center.is_within(plot, reach) and plot.row < center.row + south {
+        found.has(plot)
+      }
+    }
+
+    for east in -reach..reach + 1 {
+      invariant every plot: Plot {
+        is_passed = plot.row < center.row + south
+          or (plot.row == center.row + south and plot.column < center.column + east)
+        if @has_room(plot) and center.is_within(plot, reach) and is_passed { found.has(plot) }
+      }
+
       if center.shifted(east, south) is some(plot) and @obstacle(plot) is none { found.push(plot) }
     }
   }
