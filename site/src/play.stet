@@ -5,9 +5,11 @@ import widgets/dialog
 import widgets/toasts
 import ./rules/game { Game, Job }
 import ./rules/plot { Plot }
+import ./rules/save { read_save }
 import ./words
 
-live saved = storage.slot("game", Game(0), on.outside_change: follow_other_tab())
+live saved =
+  storage.slot("game", Game(0), from_text: read_save, on.outside_change: follow_other_tab())
 
 pub var game = @saved.found else new_game()
 pub var history = undo.History<Game>.new(max_steps: 60)

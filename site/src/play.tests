@@ -1,4 +1,5 @@
 import test_tabs { BrowserTab, css }
+import ./rules/save { sample_save, with_number }
 import ./visitor { click_plot, open_page }
 
 with test_tabs
@@ -49,6 +50,25 @@ test "a save whose sand doesn't add up is set aside" {
   expect date(tab) == "Spring, year 1"
   tab.store(:local, "game", text)
   expect date(tab) == "Summer, year 1"
+}
+
+test "an impossible save is set aside, and a new game is played in its place" {
+  set_time_limit(120s)
+  (label, value) = each(
+    (`"chores":`, 99),
+    (`"vigor":`, 0),
+    (`"cover":`, Int.max_value()),
+    (`"climbing":`, 1_000_000),
+  )
+  impossible = with_number(sample_save(), label, value)
+  tab = open_page()
+  tab.store(:local, "game", sample_save())
+  expect date(tab) == "Summer, year 2"
+  tab.store(:local, "game", impossible)
+  tab.reload()
+  tab.click("Let the wind blow")
+  expect date(tab) == "Summer, year 1"
+  expect tab.stored(:local, "game.unread") == impossible
 }
 
 test "the game goes on when it can't be saved" {

@@ -7,6 +7,7 @@ import ./wind { Percent }
 pub const most_shoots = 60
 pub const plug_shoots = 12
 pub const fewest_to_divide = 16
+const most_growth = 10
 
 // A clump is smothered if it ends a season under more sand than this.
 pub const leaf_height = 50
@@ -31,6 +32,7 @@ pub type Clump {
   pub readonly cover: Grains = 0,
   pub readonly last_growth: Growth? = none,
 }
+  claim if @last_growth is some(growth) { growth.climbing + growth.spreading <= most_growth }
 
 pub Clump is Json
 

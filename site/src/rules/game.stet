@@ -39,6 +39,8 @@ pub type Game {
   // The layers that a cutaway shows add up to the sand that's there.
   claim @strata.size == plot_count
   claim every i in 0..plot_count { @strata[i].depth == @sand.depths[i] }
+  claim @chores <= chores_a_season
+  claim every variety in Variety.all { @plugs.count(plug => plug == variety) <= plugs_of_each }
 
 pub Game is Json
 

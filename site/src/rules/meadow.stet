@@ -2,7 +2,7 @@
 import json { Json }
 import random { Rng }
 import ./calendar { Season }
-import ./clump { Clump, fewest_to_divide, most_shoots }
+import ./clump { Clump, fewest_to_divide, leaf_height, most_shoots }
 import ./market { is_paved }
 import ./plot { Plot, plot_count }
 import ./sand { Sand }
@@ -21,6 +21,7 @@ pub Fortunes is Json
 
 pub type Meadow { pub readonly clumps: Map<Plot, Clump> = Map() }
   claim every plot, _ in @clumps { not is_paved(plot) }
+  claim every _, clump in @clumps { clump.vigor > 0 and clump.cover <= leaf_height }
 
 pub Meadow is Json
 

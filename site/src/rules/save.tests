@@ -1,0 +1,45 @@
+import ./caretakers { neglected, tended, with_belt, with_lone_clump }
+
+// A clump in its sixth season, whose plot has a layer of old sand and one for each of two years.
+pub fn sample_save() -> Text { json.encode(neglected(with_lone_clump(:ladder), 5)) }
+
+// Puts `value` in place of the number that follows the first `label`.
+pub fn with_number(text: Str, label: Str, value: Int) -> Text {
+  (head, some(tail)) = text.cut_text(label) else panic("the save has no {label}")
+  "{head}{label}{value}{tail.trim_start_chars(ascii_set("-0123456789"))}"
+}
+
+fn is_read_with(label: Str, value: Int) -> Bool {
+  read_save(with_number(sample_save(), label, value)) is not none
+}
+
+test is_read_with {
+  `"chores":`, 0     => true
+  `"chores":`, 4     => true
+  `"chores":`, 5     => false
+  `"chores":`, -1    => false
+  `"vigor":`, 1      => true
+  `"vigor":`, 0      => false
+  `"cover":`, 50     => true
+  `"cover":`, 51     => false
+  `"shoots":`, 0     => false
+  `"climbing":`, 0   => true
+  `"climbing":`, 11  => false
+  `"spreading":`, 11 => false
+  `[[{"column":`, 21 => true
+  `[[{"column":`, 22 => false
+}
+
+test "a save can't have more than three plugs of one grass" {
+  with_more = sample_save().replace(`"plugs":[`, `"plugs":["ladder",`)
+  expect read_save(with_more)?.plugs_of(:ladder) == 3
+  expect read_save(with_more.replace(`"plugs":[`, `"plugs":["ladder",`)) is none
+}
+
+test "every save of a whole game is read back as it was" {
+  var game = with_belt(each(1, 2))
+  for _ in 0..24 {
+    expect read_save(json.encode(game)) == game
+    game = tended(game, 1)
+  }
+}
