@@ -5,7 +5,7 @@ import ./calendar { Date }
 import ./clump { Prospect, fewest_to_divide }
 import ./market { Landmark }
 import ./meadow { Fortunes, Meadow, Refusal }
-import ./plot { Plot, all_plots, plot_count }
+import ./plot { Plot, plot_count }
 import ./sand { Sand }
 import ./strata { Strata }
 import ./traits { Variety }
@@ -39,6 +39,7 @@ pub type Game {
   // The layers that a cutaway shows add up to the sand that's there.
   claim @strata.size == plot_count
   claim every i in 0..plot_count { @strata[i].depth == @sand.depths[i] }
+  claim every i in 0..plot_count { @strata[i].newest_year() <= @date.year() }
   claim @chores <= chores_a_season
   claim every variety in Variety.all { @plugs.count(plug => plug == variety) <= plugs_of_each }
 
@@ -153,6 +154,11 @@ pub fn Game.pass_season(edit self) {
     and @sand.depths.sum() == old @sand.depths.sum() + report.blown_in - report.blown_out
   claim @sand.at_first == old @sand.at_first
   claim if (old self).forecast() returns foretold { @sand == foretold }
+  claim every plot: Plot {
+    roots = old @meadow.clumps.get(plot)?.traits.variety
+    @strata[plot.index()].has_settled(old @strata[plot.index()], old @date.year(), roots)
+  }
+
   claim @meadow.has_grown(old @meadow, old @date.season(), old @sand, @sand)
   claim @meadow.has_no_strangers(old @meadow, old @date.season(), old @sand, @sand)
   claim if old @date.season() == :spring { @meadow.has_sent_all_runners() }
@@ -180,11 +186,16 @@ pub fn Game.pass_season(edit self) {
 
 fn lay_down(edit strata: List<Strata>, sand: Sand, year: Size, meadow: Meadow) {
   require strata.size == plot_count
+  proved require every i in 0..plot_count { strata[i].newest_year() <= year }
   claim strata.size == plot_count
-  claim every i in 0..plot_count { strata[i].depth == sand.depths[i] }
+  claim every i in 0..plot_count {
+    strata[i].depth == sand.depths[i]
+      and strata[i].newest_year() <= year
+      and strata[i].has_settled(old strata[i], year, meadow.clumps.get(Plot.at(i))?.traits.variety)
+  }
 
   for i in 0..plot_count {
-    strata[i].settle(sand.depths[i], year, meadow.clumps.get(all_plots[i])?.traits.variety)
+    strata[i].settle(sand.depths[i], year, meadow.clumps.get(Plot.at(i))?.traits.variety)
   }
 }
 

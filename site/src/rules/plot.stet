@@ -12,9 +12,16 @@ pub data Plot { column: Column, row: Row }
 pub Plot is Json
 
 // Every plot, in the order of their indexes.
-pub const all_plots: List<Plot> = List.filled_by(plot_count, i => Plot(i % columns, i / columns))
+pub const all_plots: List<Plot> = List.filled_by(plot_count, i => Plot.at(i))
 
 pub fn Plot.new(column: Column, row: Row) -> Plot { Plot { column, row } }
+
+pub fn Plot.at(index: Int) -> Plot {
+  require 0 <= index < plot_count
+  claim result.index() == index
+
+  Plot(index % columns, index / columns)
+}
 
 // Where this plot comes in a list that has one item for each plot.
 pub fn Plot.index(self) -> Int { @row * columns + @column }

@@ -30,6 +30,14 @@ test is_read_with {
   `[[{"column":`, 22 => false
 }
 
+test "a save can't have layers out of order, or from a year that's still to come" {
+  later = with_number(sample_save(), `"seasons_past":`, 99)
+  expect read_save(later.replace(`"year":1,`, `"year":2,`)) is not none
+  expect read_save(later.replace(`"year":1,`, `"year":3,`)) is none
+  expect read_save(later.replace(`"year":2,`, `"year":3,`)) is not none
+  expect read_save(sample_save().replace(`"year":2,`, `"year":3,`)) is none
+}
+
 test "a save can't have more than three plugs of one grass" {
   with_more = sample_save().replace(`"plugs":[`, `"plugs":["ladder",`)
   expect read_save(with_more)?.plugs_of(:ladder) == 3

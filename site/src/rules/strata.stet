@@ -10,6 +10,7 @@ pub Layer is Json
 // The lowest layer comes first.
 pub type Strata { pub readonly layers: List<Layer>, pub readonly depth: Grains }
   claim @layers.sum(layer => layer.grains) == @depth
+  claim every i in 1..@layers.size { @layers[i - 1].year <= @layers[i].year }
 
 pub Strata is Json
 
@@ -17,9 +18,34 @@ pub fn Strata.new(old_sand: Grains) -> Strata {
   Strata { layers: [Layer { year: 0, grains: old_sand }], depth: old_sand }
 }
 
+pub fn Strata.newest_year(self) -> Size { @layers.last()?.year else 0 }
+
+// Fresh sand goes on top, marked with its year and roots, and lost sand comes off the top. Nothing
+// below that is ever rewritten.
+pub spec fn Strata.has_settled(self, earlier: Strata, year: Int, roots: Variety?) -> Bool {
+  top = @layers.last() else return @depth <= earlier.depth
+  below = @layers.size - 1
+  is_fresh = top.year == year and top.roots == roots
+  if below == earlier.layers.size {
+    return @depth > earlier.depth and is_fresh and @layers[..below] == earlier.layers
+  }
+
+  below < earlier.layers.size
+    and @layers[..below] == earlier.layers[..below]
+    and top.year == earlier.layers[below].year
+    and top.roots == earlier.layers[below].roots
+    and if @depth > earlier.depth {
+      is_fresh and below == earlier.layers.size - 1
+    } else {
+      top.grains <= earlier.layers[below].grains
+    }
+}
+
 // Lays down or strips off sand at the top, until there's `depth` in all.
 pub fn Strata.settle(edit self, depth: Grains, year: Size, roots: Variety?) {
-  claim @depth == depth
+  require year >= @newest_year()
+  claim @depth == depth and @newest_year() <= year
+  claim @has_settled(old self, year, roots)
 
   if depth > @depth {
     lay(edit @layers, Layer { year, grains: depth - @depth, roots })
@@ -43,6 +69,16 @@ fn strip(edit layers: List<Layer>, grains: Grains) {
   while left > 0 {
     invariant layers.sum(layer => layer.grains) - left
       == (old layers).sum(layer => layer.grains) - grains
+    invariant layers.size <= (old layers).size
+    invariant every i, layer in layers {
+      was = (old layers)[i]
+      layer == was
+        or (left == 0
+          and i == layers.size - 1
+          and layer.year == was.year
+          and layer.roots == was.roots
+          and layer.grains <= was.grains)
+    }
 
     top = layers.pop() else panic("there's less sand than there is to strip")
     if top.grains > left { layers.push(Layer { ..top, grains: top.grains - left }) }
