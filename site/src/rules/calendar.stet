@@ -15,6 +15,7 @@ pub Date is Json
 pub fn Date.season(self) -> Season { Season.all[@seasons_past % 4] }
 pub fn Date.year(self) -> Size { @seasons_past / 4 + 1 }
 pub fn Date.next(self) -> Date { Date { seasons_past: @seasons_past + 1 } }
+pub fn Date.is_before(self, other: Date) -> Bool { @seasons_past < other.seasons_past }
 pub fn Date.title(self) -> Text { "{@season().title}, year {@year()}" }
 
 expect Date { seasons_past: 3 }.title() == "Winter, year 1"

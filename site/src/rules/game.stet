@@ -42,6 +42,14 @@ pub type Game {
   claim every i in 0..plot_count { @strata[i].newest_year() <= @date.year() }
   claim @chores <= chores_a_season
   claim every variety in Variety.all { @plugs.count(plug => plug == variety) <= plugs_of_each }
+  // All that it remembers has already happened.
+  claim every find in @finds { find.date.is_before(@date) }
+  claim if @market_day is some(day) { day.is_before(@date) }
+  claim if @report is some(report) {
+    report.date.is_before(@date)
+      and 0 <= report.blown_in <= @sand.blown_in
+      and 0 <= report.blown_out <= @sand.blown_out
+  }
 
 pub Game is Json
 
@@ -130,6 +138,7 @@ pub fn Game.work(edit self, job: Job, to: Plot) {
 // The sand as this season will leave it, if the grass stays where it is.
 pub fn Game.forecast(self) -> Sand {
   claim result.at_first == @sand.at_first
+  claim result.blown_in >= @sand.blown_in and result.blown_out >= @sand.blown_out
 
   var sand = copy @sand, rng = random.stream(@seed, 2 * @date.seasons_past)
   wind.blow(edit sand, @date.season(), @meadow.drag(), edit rng)
@@ -166,22 +175,30 @@ pub fn Game.pass_season(edit self) {
     and report.date == old @date
     and report.fortunes.are_true(old @meadow, @meadow, old @date.season(), old @sand, @sand)
 
+  claim @date.seasons_past == old @date.seasons_past + 1 and @chores == chores_a_season
+  claim every variety: Variety {
+    @plugs_of(variety) == restocked_count(variety, old @plugs, @meadow)
+  }
+
+  claim @has_noted_finds(old @finds, old @market_day, old @date)
+
   after = @forecast()
   lay_down(edit @strata, after, @date.year(), @meadow)
 
   var rng = random.stream(@seed, 2 * @date.seasons_past + 1)
+  ended = @date
   @report = Report {
-    date: @date,
+    date: ended,
     blown_in: after.blown_in - @sand.blown_in,
     blown_out: after.blown_out - @sand.blown_out,
     fortunes: @meadow.live_through(@date.season(), @sand, after, edit rng),
   }
 
   @sand = after
-  @note_finds()
-  @date = @date.next()
+  @date = ended.next()
+  @note_finds(ended)
   @chores = chores_a_season
-  @restock()
+  restock(edit @plugs, @meadow)
 }
 
 fn lay_down(edit strata: List<Strata>, sand: Sand, year: Size, meadow: Meadow) {
@@ -199,20 +216,60 @@ fn lay_down(edit strata: List<Strata>, sand: Sand, year: Size, meadow: Meadow) {
   }
 }
 
-fn Game.note_finds(edit self) {
+// Each landmark is found in the first season that leaves it clear, and market day is the first that
+// leaves them all so.
+spec fn Game.has_noted_finds(self, finds: [Find], market_day: Date?, ended: Date) -> Bool {
+  is_all_clear = every landmark in Landmark.all { landmark.is_uncovered(@sand) }
+  @finds.size >= finds.size
+    and @finds[..finds.size] == finds
+    and (every find in @finds[finds.size..] {
+      find.date == ended
+        and find.landmark.is_uncovered(@sand)
+        and not finds.any(it => it.landmark == find.landmark)
+    })
+    and (every landmark in Landmark.all {
+      not landmark.is_uncovered(@sand) or @finds.any(find => find.landmark == landmark)
+    })
+    and @market_day == if market_day is none and is_all_clear { some(ended) } else { market_day }
+}
+
+fn Game.note_finds(edit self, ended: Date) {
+  proved require ended.is_before(@date)
+  claim @has_noted_finds(old @finds, old @market_day, ended)
+  claim identical(self, Game { ..old self, finds: @finds, market_day: @market_day })
+
   for landmark in Landmark.all {
     if landmark.is_clear(@sand) and @found_on(landmark) is none {
-      @finds.push(Find { landmark, date: @date })
+      @finds.push(Find { landmark, date: ended })
     }
   }
 
-  if @market_day is none and @clear_count() == Landmark.all.size { @market_day = @date }
+  if @market_day is none and @clear_count() == Landmark.all.size { @market_day = ended }
 }
 
 // A variety that has died out comes back as one plug, so that no game is ever lost.
-fn Game.restock(edit self) {
-  for variety in Variety.all {
-    is_growing = @meadow.clumps.any((_, clump) => clump.traits.variety == variety)
-    if not is_growing and not @plugs.has(variety) { @plugs.push(variety) }
+spec fn restocked_count(variety: Variety, plugs: [Variety], meadow: Meadow) -> Int {
+  is_growing = any _, clump in meadow.clumps { clump.traits.variety == variety }
+  had = plugs.count(plug => plug == variety)
+  if had == 0 and not is_growing { 1 } else { had }
+}
+
+fn restock(edit plugs: List<Variety>, meadow: Meadow) {
+  claim every variety: Variety {
+    plugs.count(plug => plug == variety) == restocked_count(variety, old plugs, meadow)
+  }
+
+  for at, variety in Variety.all {
+    invariant every other: Variety {
+      plugs.count(plug => plug == other)
+        == if Int(other) < at {
+          restocked_count(other, old plugs, meadow)
+        } else {
+          (old plugs).count(plug => plug == other)
+        }
+    }
+
+    is_growing = meadow.clumps.any((_, clump) => clump.traits.variety == variety)
+    if not is_growing and not plugs.has(variety) { plugs.push(variety) }
   }
 }

@@ -39,7 +39,17 @@ pub fn Landmark.sand_to_go(self, sand: Sand) -> Grains {
   most
 }
 
-pub fn Landmark.is_clear(self, sand: Sand) -> Bool { @sand_to_go(sand) == 0 }
+pub spec fn Landmark.is_uncovered(self, sand: Sand) -> Bool {
+  every column in @place.column - 1..=@place.column + 1 {
+    sand.depth(Plot(column, @place.row)) <= ankle_depth
+  }
+}
+
+pub fn Landmark.is_clear(self, sand: Sand) -> Bool {
+  claim result == @is_uncovered(sand)
+
+  @sand_to_go(sand) == 0
+}
 
 // Low, wandering ridges, which thin out by the gate so that it's the first thing to be found.
 pub fn buried(edit rng: Rng) -> Sand {

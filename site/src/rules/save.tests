@@ -14,20 +14,23 @@ fn is_read_with(label: Str, value: Int) -> Bool {
 }
 
 test is_read_with {
-  `"chores":`, 0     => true
-  `"chores":`, 4     => true
-  `"chores":`, 5     => false
-  `"chores":`, -1    => false
-  `"vigor":`, 1      => true
-  `"vigor":`, 0      => false
-  `"cover":`, 50     => true
-  `"cover":`, 51     => false
-  `"shoots":`, 0     => false
-  `"climbing":`, 0   => true
-  `"climbing":`, 11  => false
-  `"spreading":`, 11 => false
-  `[[{"column":`, 21 => true
-  `[[{"column":`, 22 => false
+  `"chores":`, 0              => true
+  `"chores":`, 4              => true
+  `"chores":`, 5              => false
+  `"chores":`, -1             => false
+  `"vigor":`, 1               => true
+  `"vigor":`, 0               => false
+  `"cover":`, 50              => true
+  `"cover":`, 51              => false
+  `4},"blown_in":`, 0         => true
+  `4},"blown_in":`, -1        => false
+  `4},"blown_in":`, 1_000_000 => false
+  `"shoots":`, 0              => false
+  `"climbing":`, 0            => true
+  `"climbing":`, 11           => false
+  `"spreading":`, 11          => false
+  `[[{"column":`, 21          => true
+  `[[{"column":`, 22          => false
 }
 
 test "a save can't have layers out of order, or from a year that's still to come" {
@@ -36,6 +39,18 @@ test "a save can't have layers out of order, or from a year that's still to come
   expect read_save(later.replace(`"year":1,`, `"year":3,`)) is none
   expect read_save(later.replace(`"year":2,`, `"year":3,`)) is not none
   expect read_save(sample_save().replace(`"year":2,`, `"year":3,`)) is none
+}
+
+test "a save can't remember what hasn't happened yet" {
+  won = tended(with_belt(2), 24)
+  now = won.date.seasons_past
+  label = each(
+    `"market_day":{"seasons_past":`,
+    `"report":{"date":{"seasons_past":`,
+    `"landmark":"gate","date":{"seasons_past":`,
+  )
+  expect read_save(with_number(json.encode(won), label, now - 1)) is not none
+  expect read_save(with_number(json.encode(won), label, now)) is none
 }
 
 test "a save can't have more than three plugs of one grass" {

@@ -29,6 +29,7 @@ const plots_to_unload_in_shelter = 4
 // `drag` has an item for each plot, which says how much the grass there slows the wind.
 pub fn blow(edit sand: Sand, season: Season, drag: [Percent], edit rng: Rng) {
   claim sand.at_first == old sand.at_first
+  claim sand.blown_in >= old sand.blown_in and sand.blown_out >= old sand.blown_out
 
   for _ in 0..season.gusts {
     for track in tracks(sidesteps(season.veer, edit rng)) {
