@@ -1,5 +1,5 @@
-import test_tabs { BrowserTab, css }
-import ./rules/save { sample_save, with_number }
+import test_tabs { BrowserTab, css, wait }
+import ./rules/save { extreme_save, sample_save, with_number }
 import ./visitor { click_plot, open_page }
 
 with test_tabs
@@ -54,21 +54,33 @@ test "a save whose sand doesn't add up is set aside" {
 
 test "an impossible save is set aside, and a new game is played in its place" {
   set_time_limit(120s)
-  (label, value) = each(
-    (`"chores":`, 99),
-    (`"vigor":`, 0),
-    (`"cover":`, Int.max_value()),
-    (`"climbing":`, 1_000_000),
+  good = sample_save()
+  impossible = each(
+    with_number(good, `"chores":`, 99),
+    with_number(good, `"vigor":`, 0),
+    with_number(good, `"cover":`, Int.max_value()),
+    with_number(good, `"climbing":`, 1_000_000),
+    with_number(good, `"seasons_past":`, 1 << 56),
+    good.replace(`"year":0,`, `"year":2,`),
   )
-  impossible = with_number(sample_save(), label, value)
   tab = open_page()
-  tab.store(:local, "game", sample_save())
+  tab.store(:local, "game", good)
   expect date(tab) == "Summer, year 2"
   tab.store(:local, "game", impossible)
   tab.reload()
   tab.click("Let the wind blow")
   expect date(tab) == "Summer, year 1"
   expect tab.stored(:local, "game.unread") == impossible
+}
+
+test "a save that's at every limit can still be drawn and played" {
+  at_limits = extreme_save(100_000, 1_000_000_000_000_000)
+  tab = open_page()
+  tab.store(:local, "game", with_number(at_limits, `"seasons_past":`, 3_999_999_998))
+  wait(1s)
+  tab.click("Let the wind blow")
+  wait(1s)
+  expect date(tab) == "Winter, year 1000000000"
 }
 
 test "the game goes on when it can't be saved" {

@@ -1,4 +1,6 @@
-import ./caretakers { neglected, tended, with_belt, with_lone_clump }
+import ./caretakers { lone_plot, neglected, tended, with_belt, with_lone_clump }
+import ./plot { all_plots }
+import ./sand { Sand }
 
 // A clump in its sixth season, whose plot has a layer of old sand and one for each of two years.
 pub fn sample_save() -> Text { json.encode(neglected(with_lone_clump(:ladder), 5)) }
@@ -14,23 +16,27 @@ fn is_read_with(label: Str, value: Int) -> Bool {
 }
 
 test is_read_with {
-  `"chores":`, 0              => true
-  `"chores":`, 4              => true
-  `"chores":`, 5              => false
-  `"chores":`, -1             => false
-  `"vigor":`, 1               => true
-  `"vigor":`, 0               => false
-  `"cover":`, 50              => true
-  `"cover":`, 51              => false
-  `4},"blown_in":`, 0         => true
-  `4},"blown_in":`, -1        => false
-  `4},"blown_in":`, 1_000_000 => false
-  `"shoots":`, 0              => false
-  `"climbing":`, 0            => true
-  `"climbing":`, 11           => false
-  `"spreading":`, 11          => false
-  `[[{"column":`, 21          => true
-  `[[{"column":`, 22          => false
+  `"chores":`, 0                   => true
+  `"chores":`, 4                   => true
+  `"chores":`, 5                   => false
+  `"chores":`, -1                  => false
+  `"vigor":`, 1                    => true
+  `"vigor":`, 0                    => false
+  `"cover":`, 50                   => true
+  `"cover":`, 51                   => false
+  `4},"blown_in":`, 0              => true
+  `4},"blown_in":`, -1             => false
+  `4},"blown_in":`, 1_000_000      => false
+  `"seasons_past":`, 3_999_999_999 => true
+  `"seasons_past":`, 4_000_000_000 => false
+  `"seasons_past":`, 1 << 56       => false
+  `"seasons_past":`, -1            => false
+  `"shoots":`, 0                   => false
+  `"climbing":`, 0                 => true
+  `"climbing":`, 11                => false
+  `"spreading":`, 11               => false
+  `[[{"column":`, 21               => true
+  `[[{"column":`, 22               => false
 }
 
 test "a save can't have layers out of order, or from a year that's still to come" {
@@ -57,6 +63,37 @@ test "a save can't have more than three plugs of one grass" {
   with_more = sample_save().replace(`"plugs":[`, `"plugs":["ladder",`)
   expect read_save(with_more)?.plugs_of(:ladder) == 3
   expect read_save(with_more.replace(`"plugs":[`, `"plugs":["ladder",`)) is none
+}
+
+// A clump on a spire of sand, on a map that this much sand has blown across.
+pub fn extreme_save(depth: Size, blown: Int) -> Text {
+  var game = Game.on(Sand(all_plots.map(plot => if plot == lone_plot { depth } else { 0 })), 1)
+  game.work(:plant(:ladder), lone_plot) catch _ { panic("the plot is free") }
+  with_number(with_number(json.encode(game), `"blown_in":`, blown), `"blown_out":`, blown)
+}
+
+test "a save can't have enormous sand, even if it adds up" {
+  expect read_save(extreme_save(100_000, 1_000_000_000_000_000)) is not none
+  expect read_save(extreme_save(100_001, 0)) is none
+  expect read_save(extreme_save(300, each(1_000_000_000_000_001, Int.max_value()))) is none
+}
+
+test "whichever count is changed, a save is either set aside or can be played" {
+  text = json.encode(tended(with_belt(2), 11))
+  counts = "seed seasons_past at_first blown_in blown_out year grains depth column row climb spread"
+    + " thrift shoots vigor cover burial climbing spreading chores starved"
+  label = each(counts.words().list())
+  for value in [Int.min_value(), -1, 0, 1, 1 << 31, 1 << 56, Int.max_value()] {
+    game = read_save(with_number(text, "\"{label}\":", value)) else continue
+    expect tended(game, 1).date == game.date.next()
+  }
+}
+
+test "a century's game is nowhere near the limits" {
+  game = neglected(tended(with_belt(2), 24), 400)
+  expect read_save(json.encode(game)) == game
+  expect game.sand.depths.all(depth => depth < deepest / 20)
+  expect game.sand.blown_in / game.date.year() * last_year < most_blown
 }
 
 test "every save of a whole game is read back as it was" {
