@@ -1,4 +1,5 @@
 import test_tabs { BrowserTab, css, wait }
+import ./rules/caretakers { with_lone_clump }
 import ./rules/save { extreme_save, sample_save, with_number }
 import ./visitor { click_plot, open_page }
 
@@ -16,6 +17,33 @@ test "Undo takes back a season and then a planting, and a reload keeps what's le
   tab.click("Undo")
   tab.reload()
   expect date(tab) == "Spring, year 1"
+  expect tab.texts(css(".plugs")) == ["3 plugs", "2 plugs", "3 plugs"]
+}
+
+test "Undo goes back 60 steps, and no further" {
+  set_time_limit(5m)
+  tab = open_page(with_lone_clump(:ladder))
+  tab.click("Let the wind blow")
+  after_first = tab.stored(:local, "game")
+  for _ in 0..60 { tab.click("Let the wind blow") }
+  expect date(tab) == "Summer, year 16"
+  for _ in 0..59 { tab.click("Undo") }
+  expect date(tab) == "Autumn, year 1" and not tab.is_disabled("Undo")
+  tab.click("Undo")
+  expect date(tab) == "Summer, year 1" and tab.is_disabled("Undo")
+  tab.press_in(css("#dunes"), "ctrl+z")
+  expect tab.stored(:local, "game") == after_first
+}
+
+test "a refused job isn't a step to undo, and a reload forgets every step" {
+  tab = open_page()
+  tab.click("Plant Camel Lace")
+  click_plot(tab, Plot(30, 2))
+  expect tab.is_disabled("Undo")
+  click_plot(tab, Plot(5, 5))
+  expect not tab.is_disabled("Undo")
+  tab.reload()
+  expect tab.is_disabled("Undo")
   expect tab.texts(css(".plugs")) == ["3 plugs", "2 plugs", "3 plugs"]
 }
 
