@@ -50,6 +50,8 @@ pub type Game {
       and 0 <= report.blown_in <= @sand.blown_in
       and 0 <= report.blown_out <= @sand.blown_out
   }
+  // The caretaker can't dig, whatever jobs are added later.
+  claim every method except [pass_season] { @sand == old @sand }
 
 pub Game is Json
 

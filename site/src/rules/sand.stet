@@ -14,6 +14,9 @@ pub type Sand {
   claim @depths.size == plot_count
   // No grain is made or lost. Each was here at first, or has crossed an edge.
   claim @depths.sum() == @at_first + @blown_in - @blown_out
+  // Only a gust takes sand across an edge, whatever methods are added later.
+  claim every method except [carry] { @blown_in == old @blown_in and @blown_out == old @blown_out }
+  claim every method { @at_first == old @at_first }
 
 pub Sand is Json
 
