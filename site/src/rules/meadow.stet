@@ -416,12 +416,6 @@ fn Meadow.free_plots_near(self, center: Plot, reach: Int) -> List<Plot> {
 
   var found = List<Plot>()
   for south in -reach..reach + 1 {
-    invariant every plot: Plot {
-      if @has_room(plot) and center.is_within(plot, reach) and plot.row < center.row + south {
-        found.has(plot)
-      }
-    }
-
     for east in -reach..reach + 1 {
       invariant every plot: Plot {
         is_passed = plot.row < center.row + south

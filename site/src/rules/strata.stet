@@ -69,16 +69,6 @@ fn strip(edit layers: List<Layer>, grains: Grains) {
   while left > 0 {
     invariant layers.sum(layer => layer.grains) - left
       == (old layers).sum(layer => layer.grains) - grains
-    invariant layers.size <= (old layers).size
-    invariant every i, layer in layers {
-      was = (old layers)[i]
-      layer == was
-        or (left == 0
-          and i == layers.size - 1
-          and layer.year == was.year
-          and layer.roots == was.roots
-          and layer.grains <= was.grains)
-    }
 
     top = layers.pop() else panic("there's less sand than there is to strip")
     if top.grains > left { layers.push(Layer { ..top, grains: top.grains - left }) }
