@@ -170,6 +170,7 @@ pub fn Game.pass_season(edit self) {
     @strata[plot.index()].has_settled(old @strata[plot.index()], old @date.year(), roots)
   }
 
+  // The grass answers the sand that fell, and the report tells the truth about it.
   claim @meadow.has_grown(old @meadow, old @date.season(), old @sand, @sand)
   claim @meadow.has_no_strangers(old @meadow, old @date.season(), old @sand, @sand)
   claim if old @date.season() == :spring { @meadow.has_sent_all_runners() }
@@ -177,6 +178,7 @@ pub fn Game.pass_season(edit self) {
     and report.date == old @date
     and report.fortunes.are_true(old @meadow, @meadow, old @date.season(), old @sand, @sand)
 
+  // The next season is made ready.
   claim @date.seasons_past == old @date.seasons_past + 1 and @chores == chores_a_season
   claim every variety: Variety {
     @plugs_of(variety) == restocked_count(variety, old @plugs, @meadow)

@@ -246,6 +246,8 @@ pub fn Meadow.live_through(
 
   grow_all(edit @clumps, before, after)
   var fortunes = clear_dead(edit @clumps)
+
+  // The helpers below speak of the survivors, so these steps tie those to the season's start.
   spec survivors = self
   prove every plot: Plot {
     @clumps.has(plot) == (old self).survives_at(plot, before, after)

@@ -76,3 +76,11 @@ test "only a strong clump seeds, only in autumn, and its seedlings differ" {
   expect seedlings.is_empty() == (season != :autumn or not is_strong)
   expect seedlings.is_empty() or seedlings.any(clump => clump.traits != Variety.ladder.traits())
 }
+
+test "three seedlings come up among many strong clumps" {
+  var meadow = Meadow()
+  for row in 5..14 { meadow.plant(:patience, Plot(10, row)) }
+  _ = feed(edit meadow, 60, :summer)
+  expect feed(edit meadow, 60, :autumn, each(0..10)) == Fortunes { seedlings: 3 }
+  expect meadow.clumps.count((_, clump) => clump.origin == :seedling) == 3
+}
