@@ -20,30 +20,43 @@ It's written in Stet, whose pages are experimental. It has been tried only in Ch
 
 ## The rules
 
-These are proved, in site/src/rules. A proof says nothing about a call that panics, as one would if a count overflowed.
+### Proved
 
-- **Sand is counted in whole grains, and enters or leaves only at the edges.** No plot holds less than none, and the map's total is always what it began with, plus what blew in, less what blew out. A gust follows an unbroken track from edge to edge, and changes no other plot. A slide changes only two plots that touch. Planting, dividing and moving shift no sand.
-- **A clump divides its growth by how deeply it was buried.** It climbs just enough to get clear, or as far as it can, and spreads with all the rest. Given the same growth, deeper burial never means less climbing or more spreading.
-- **Grass weakens without fresh sand,** and gains vigor, up to 100, when it gets what it needs.
-- **A transplanted piece keeps exactly its parent's traits.** Dividing or moving loses no shoot and touches no other clump. It succeeds whenever there's a chore left, a large enough clump and a free, unpaved plot, and otherwise changes nothing.
-- A clump that the season's sand neither starves nor smothers is still there afterward, with the same traits. Nothing grows on the paving.
-- Each plot's layers add up to its sand, and a season's report of sand in and out matches the change on the map.
+These are proved in site/src/rules, of `Game.work` and `Game.pass_season`, which are the calls that the page makes, or of the types that a game is made of. Nothing is assumed, but a proof says nothing about a call that panics, as one would if a count overflowed.
 
-These are only tested.
+- **Sand is counted in whole grains, and enters or leaves only at the edges.** No plot holds less than none, and the map's total is always what it began with, plus what blew in, less what blew out. Only a gust brings sand in or takes it out. It follows an unbroken track from edge to edge, and changes no other plot. A slide changes only two plots that touch. Nothing that the caretaker does shifts a grain.
+- **A clump divides its growth by how deeply it was buried.** In every season, each clump that survives is buried by the sand that fell on its own plot, and any that it was still under. It climbs just enough to get clear, or as far as it can, and spreads with all the rest. Given the same growth, deeper burial never means less climbing or more spreading.
+- **A transplanted piece keeps exactly its parent's traits.** Dividing leaves the parent where it was, and gives the piece half of its shoots. Moving takes the whole clump, and leaves its plot empty. Neither loses a shoot or touches another clump.
+- **Planting takes one plug of that grass, and dividing or moving takes one chore.** A job succeeds just when there's that plug or chore, a clump that will do and a free, unpaved plot. Otherwise it changes nothing. Each season brings four chores, and a variety that has died out comes back as one plug.
+- **Grass weakens without fresh sand,** and gains vigor, up to 100, when it gets what it needs. A clump dies at no vigor, or if it ends a season under more than 50 grains that it couldn't climb through. Every other clump is still there afterward, with the same traits. Nothing grows on the paving.
+- **A season turns out as it was forecast.** The sand is just what the forecast said, and the clumps that it dooms are the ones that die.
+- **Seedlings are the only source of new traits.** A season brings no new clump but a spring's runner or an autumn's seedling. A full clump with a spread of 6 or more roots half of itself in the next plot each spring, unless it's left with no free plot beside it, and that piece has its parent's traits. At most three seedlings come up, each within two plots of a strong clump of its own variety.
+- **Each plot's layers add up to its sand, and lie in order of their years.** Fresh sand goes on top, marked with its year and the grass that stood there. Lost sand comes off the top, and nothing below is rewritten.
+- **A season's report is true.** Its sand in and out matches the change on the map, and it counts the starved, the smothered, the runners and the seedlings.
+- **A landmark is found in the first season that leaves none of its three plots with over 60 grains,** and market day is the first that leaves them all so.
+
+### Checked when a save is read
+
+A save that fails one of these checks, or can't be read at all, is set aside, and a new game starts. Its text is kept in the browser, under "game.unread", once the new game is saved.
+
+- Its sand and layers add up, and the layers are in order. Every clump is alive, off the paving, and grew by no more than ten measures. There are at most four chores, and three plugs of each grass. No layer, find or report is from the future, and the report has no more sand than has ever blown. It's proved that play never breaks these.
+- It's no later than the year 1,000,000,000, no plot is over 100,000 grains deep, and no more than 10^15 grains have blown in or out. It's only tested that a century's game stays far inside these limits, and that a game at them can be played.
+
+A save that's edited within these rules is believed, even if no game could have led to it.
+
+### Only tested
 
 - The wind's behavior: that grass collects sand, that the ground behind it is scoured, and that a tended belt can clear the market while bare sand doesn't.
-- That a season turns out as it was forecast, and that each clump is given the sand that fell on its own plot.
-- Which plots count as the edge, which year and roots each layer records, and when runners and seedlings come.
-- The page: its controls, figures and advice, saving, Undo and two tabs at once. Tests read pixels of the grass, a stall, the forecast and the cutaway. The rest of the artwork was checked only by eye, and the blowing dust is just an impression of the wind.
+- What the proofs take as defined: which plots are on the edge, touch or are paved, which season and year a date is, and the tuned numbers, such as how much sand a clump needs, how far it climbs and how much vigor it gains.
+- That any seedlings come up, and that they differ from their parents.
+- The page: that its controls do the job that they name on the plot that's chosen, and its figures, marks and advice. Saving, two tabs at once, and Undo, with its limit of 60 steps. Tests read pixels of the grass, a stall, the forecast and the cutaway. The rest of the artwork was checked only by eye, and the blowing dust is just an impression of the wind.
 
 ## Where the brief was silent
 
-- Seedlings are the only source of new traits. Up to three come up each autumn, near strong clumps.
-- A full clump with a spread of 6 or more roots half of itself in the next plot each spring.
-- A clump dies at no vigor, or if it ends a season under more than 50 grains that it couldn't climb through.
-- A landmark is clear when none of its plots has over 60 grains, and it can be buried again.
-- A variety that dies out comes back as one plug, so you're never left with nothing to plant.
-- A save that can't be read, or whose sand doesn't add up, is set aside, and a new game starts.
+The brief gives the first three of the proved rules, and says that grass weakens without sand. The others, and all of the numbers, were decided here. So was this:
+
+- A landmark that has been found can be buried again, and market day comes only once.
+- Moving a clump shakes off the sand that it had yet to climb through, and a new piece starts with none.
 
 ## The code
 
