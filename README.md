@@ -22,7 +22,7 @@ It's written in Stet, whose pages are experimental. It has been tried only in Ch
 
 ### Proved
 
-These are proved in site/src/rules, of `Game.work` and `Game.pass_season`, which are the calls that the page makes, or of the types that a game is made of. Nothing is assumed, but a proof says nothing about a call that panics, as one would if a count overflowed.
+These are proved in site/src/rules. What a job or a season does is claimed of `Game.work` and `Game.pass_season`, which are the calls that the page makes. Nothing is assumed, but a proof says nothing about a call that panics, as one would if a count overflowed.
 
 - **Sand is counted in whole grains, and enters or leaves only at the edges.** No plot holds less than none, and the map's total is always what it began with, plus what blew in, less what blew out. Only a gust brings sand in or takes it out. It follows an unbroken track from edge to edge, and changes no other plot. A slide changes only two plots that touch. Nothing that the caretaker does shifts a grain.
 - **A clump divides its growth by how deeply it was buried.** In every season, each clump that survives is buried by the sand that fell on its own plot, and any that it was still under. It climbs just enough to get clear, or as far as it can, and spreads with all the rest. Given the same growth, deeper burial never means less climbing or more spreading.
