@@ -1,4 +1,5 @@
-import ./caretakers { neglected, tended, with_belt }
+import ./caretakers { lone_plot, neglected, tended, with_belt }
+import ./plot { all_plots }
 
 test "planting takes a plug and no chore" {
   var game = Game(1)
@@ -46,6 +47,15 @@ test "each clump fares as foretold, and grows by the sand that fell on its own p
     burial = max(clump.cover + after.sand.depth(plot) - before.sand.depth(plot), 0)
     expect growth is none or growth?.burial == burial
   }
+}
+
+test "no roots run through the sand that smothered a clump" {
+  var game = neglected(Game.on(Sand(all_plots.map(_ => 300)), 1), 3)
+  game.work(:plant(:lace), lone_plot)
+  game.pass_season()
+  expect game.report?.fortunes.smothered == 1
+  expect game.strata[lone_plot.index()].layers.map(layer => (layer.grains, layer.roots))
+    == [(300, none), (142, none)]
 }
 
 test "a century's game is still small enough to save" {
