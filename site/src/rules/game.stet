@@ -2,7 +2,7 @@
 import json { Json }
 import random
 import ./calendar { Date }
-import ./clump { Prospect, fewest_to_divide }
+import ./clump { Prospect, fewest_to_divide, leaf_height }
 import ./market { Landmark }
 import ./meadow { Fortunes, Meadow, Refusal }
 import ./plot { Plot, plot_count }
@@ -170,6 +170,10 @@ pub fn Game.pass_season(edit self) {
     @strata[plot.index()].has_settled(old @strata[plot.index()], old @date.year(), roots)
   }
 
+  claim every plot: Plot {
+    @shows_true_roots(plot, @sand.depth(plot) - old @sand.depth(plot))
+  }
+
   // The grass answers the sand that fell, and the report tells the truth about it.
   claim @meadow.has_grown(old @meadow, old @date.season(), old @sand, @sand)
   claim @meadow.has_no_strangers(old @meadow, old @date.season(), old @sand, @sand)
@@ -203,6 +207,15 @@ pub fn Game.pass_season(edit self) {
   @note_finds(ended)
   @chores = chores_a_season
   restock(edit @plugs, @meadow)
+}
+
+// Fresh sand has roots in it just where a living clump has come up through it.
+spec fn Game.shows_true_roots(self, plot: Plot, fresh: Int) -> Bool {
+  if fresh <= 0 { return true }
+  roots = @strata[plot.index()].layers.last()?.roots
+  clump = @meadow.clumps.get(plot) else return roots is none
+  growth = clump.last_growth else return roots is none
+  roots == clump.traits.variety and fresh <= growth.climbing * clump.traits.stride() + leaf_height
 }
 
 fn lay_down(edit strata: List<Strata>, sand: Sand, year: Size, meadow: Meadow) {
