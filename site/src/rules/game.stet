@@ -2,7 +2,7 @@
 import json { Json }
 import random
 import ./calendar { Date }
-import ./clump { Prospect, fewest_to_divide, leaf_height }
+import ./clump { Clump, Prospect, fewest_to_divide, leaf_height }
 import ./market { Landmark }
 import ./meadow { Fortunes, Meadow, Refusal }
 import ./plot { Plot, plot_count }
@@ -166,7 +166,7 @@ pub fn Game.pass_season(edit self) {
   claim @sand.at_first == old @sand.at_first
   claim if (old self).forecast() returns foretold { @sand == foretold }
   claim every plot: Plot {
-    roots = old @meadow.clumps.get(plot)?.traits.variety
+    roots = (old @meadow).surviving_variety(plot, old @sand, @sand)
     @strata[plot.index()].has_settled(old @strata[plot.index()], old @date.year(), roots)
   }
 
@@ -191,7 +191,7 @@ pub fn Game.pass_season(edit self) {
   claim @has_noted_finds(old @finds, old @market_day, old @date)
 
   after = @forecast()
-  lay_down(edit @strata, after, @date.year(), @meadow)
+  lay_down(edit @strata, @sand, after, @date.year(), @meadow)
 
   var rng = random.stream(@seed, 2 * @date.seasons_past + 1)
   ended = @date
@@ -200,6 +200,11 @@ pub fn Game.pass_season(edit self) {
     blown_in: after.blown_in - @sand.blown_in,
     blown_out: after.blown_out - @sand.blown_out,
     fortunes: @meadow.live_through(@date.season(), @sand, after, edit rng),
+  }
+
+  // Runners and seedlings have yet to grow, so a clump that has grown is one that survived.
+  prove every plot, clump in @meadow.clumps {
+    clump.last_growth is none or (old @meadow).survives_at(plot, @sand, after)
   }
 
   @sand = after
@@ -218,19 +223,29 @@ spec fn Game.shows_true_roots(self, plot: Plot, fresh: Int) -> Bool {
   roots == clump.traits.variety and fresh <= growth.climbing * clump.traits.stride() + leaf_height
 }
 
-fn lay_down(edit strata: List<Strata>, sand: Sand, year: Size, meadow: Meadow) {
+fn lay_down(edit strata: List<Strata>, before: Sand, after: Sand, year: Size, meadow: Meadow) {
   require strata.size == plot_count
   proved require every i in 0..plot_count { strata[i].newest_year() <= year }
   claim strata.size == plot_count
   claim every i in 0..plot_count {
-    strata[i].depth == sand.depths[i]
+    strata[i].depth == after.depths[i]
       and strata[i].newest_year() <= year
-      and strata[i].has_settled(old strata[i], year, meadow.clumps.get(Plot.at(i))?.traits.variety)
+      and strata[i].has_settled(
+        old strata[i],
+        year,
+        meadow.surviving_variety(Plot.at(i), before, after),
+      )
   }
 
   for i in 0..plot_count {
-    strata[i].settle(sand.depths[i], year, meadow.clumps.get(Plot.at(i))?.traits.variety)
+    roots = roots_left(meadow.clumps.get(Plot.at(i)), after.depths[i] - before.depths[i])
+    strata[i].settle(after.depths[i], year, roots)
   }
+}
+
+// A clump that dies leaves no roots in its last season's sand.
+fn roots_left(clump: Clump?, fresh: Int) -> Variety? {
+  if clump?.prospect(fresh) is some(:weaken | :thrive) { clump?.traits.variety } else { none }
 }
 
 // Each landmark is found in the first season that leaves it clear, and market day is the first that

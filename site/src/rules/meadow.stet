@@ -126,6 +126,10 @@ pub spec fn Meadow.survives_at(self, plot: Plot, before: Sand, after: Sand) -> B
   @clumps.get(plot) is some(clump) and clump.survives(fresh_sand(plot, before, after))
 }
 
+pub spec fn Meadow.surviving_variety(self, plot: Plot, before: Sand, after: Sand) -> Variety? {
+  if @survives_at(plot, before, after) { @clumps.get(plot)?.traits.variety } else { none }
+}
+
 // The clump at `from` grew full this season, and has rooted half of itself at `to`.
 pub spec fn Meadow.has_rooted(
   self,
