@@ -25,6 +25,10 @@ pub fn aim_at(tab: BrowserTab, plot: Plot, depth: Int = 300) {
 
 pub fn click_plot(tab: BrowserTab, plot: Plot, depth: Int = 300) {
   aim_at(tab, plot, depth)
+  click_here(tab)
+}
+
+pub fn click_here(tab: BrowserTab) {
   tab.pointer_down()
   tab.pointer_up()
 }

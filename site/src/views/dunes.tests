@@ -1,7 +1,10 @@
-import test_tabs { css }
+import json
+import random
+import test_tabs { BrowserTab, css }
 import ../rules/caretakers { with_lone_clump }
+import ../rules/game { Game }
 import ../rules/plot { Plot }
-import ../visitor { aim_at, is_green, open_page }
+import ../visitor { aim_at, click_here, is_green, open_page }
 
 with test_tabs
 
@@ -19,4 +22,47 @@ test "the keyboard's preview follows the chosen plot to another row" {
   tab.type("Row to cut along", "3")
   tab.press("2")
   expect is_green(tab, Plot(12, 2)) and not is_green(tab, Plot(12, 10))
+}
+
+type Stir = point | leave | arrow | slider | list | wind | undo
+
+fn stir(tab: BrowserTab, how: Stir, row: Int) {
+  match how {
+    :point => aim_at(tab, Plot(13, row))
+    :leave => tab.hover(css("h1"))
+    :arrow => tab.press_in(css("#dunes"), if row > 10 { "up" } else { "left" })
+    :slider => tab.type("Row to cut along", "{row}")
+    :list => tab.press_in(css(".finds li:first-child button"), "enter")
+    :wind => tab.press("w")
+    :undo => tab.press("ctrl+z")
+  }
+}
+
+test "whatever came before, a plug fares as its preview said" {
+  set_time_limit(3m)
+  var game = Game(1), rng = random.new(1), previews = 0
+  for row in 9..12 { game.work(:plant(:ladder), Plot(12, row)) }
+  tab = open_page()
+  for _ in 0..30 {
+    tab.store(:local, "game", json.encode(game))
+    tab.press("c")
+    tab.click("Row 11, plot 13")
+
+    var is_pointing = false
+    for _ in 0..3 {
+      how = Stir.all[rng.below(Stir.all.size)]
+      stir(tab, how, rng.between(7, 13))
+      is_pointing = how == :point or (is_pointing and how is :wind | :undo)
+    }
+
+    tab.press("3")
+    preview = tab.texts(css(".hint p"))
+    if not preview[0].starts_with("This season's wind") { continue }
+    if is_pointing { click_here(tab) } else { tab.press("enter") }
+    expect tab.texts(css(".inspector h2")) == ["Red Patience Inherited"]
+    expect tab.texts(css(".outlook")) == preview
+    previews += 1
+  }
+
+  expect previews >= 10
 }
