@@ -3,6 +3,7 @@ import storage
 import extra/undo
 import widgets/dialog
 import widgets/toasts
+import ./picture/camera { Point }
 import ./rules/game { Game, Job }
 import ./rules/plot { Plot }
 import ./rules/save { read_save }
@@ -20,8 +21,16 @@ pub live forecast = @game.forecast()
 pub var chosen = Plot(13, 10)
 pub var job: Job? = none
 
-// The plot that the pointer or the arrow keys are on.
-pub var aimed: Plot? = none
+// The arrow keys aim at the chosen plot, and the pointer at whichever plot is under it by now.
+pub type Sight = nowhere | chosen_plot | pointer(Point)
+var sight = Sight.nowhere
+
+pub live aimed: Plot? = match @sight {
+  :nowhere => none
+  :chosen_plot => @chosen
+  :pointer(point) => plot_under(point)
+}
+
 pub var shows_forecast = false
 
 pub type Popup = help | roster | market_day
@@ -30,6 +39,14 @@ pub var popup: Popup? = none
 // The game as it would be if the job in hand were done where it's aimed.
 pub live trial = tried_game()
 pub live trial_forecast = @trial?.forecast() else @forecast
+
+// With nothing in hand, a clump's leaves count as the clump.
+pub fn plot_under(point: Point) -> Plot? {
+  ground = camera.plot_at(point, @game.sand)
+  clumps = @game.meadow.clumps
+  if @job is not none or (ground is some(plot) and clumps.has(plot)) { return ground }
+  camera.leaves_at(point, clumps.keys(), @game.sand) else ground
+}
 
 fn tried_game() -> Game? {
   var tried = copy @game
@@ -97,7 +114,7 @@ pub fn take_up(wanted: Job) {
 
 pub fn put_down() { @job = none }
 
-pub fn aim(plot: Plot?) { @aimed = plot }
+pub fn aim(wanted: Sight) { @sight = wanted }
 
 pub fn toggle_forecast() { @shows_forecast = not @shows_forecast }
 

@@ -28,19 +28,14 @@ fn coming_changes() -> List<(Plot, Int)> {
   all_plots.map(plot => (plot, play.trial_forecast.depth(plot) - play.game.sand.depth(plot)))
 }
 
-// With nothing in hand, a clump's leaves count as the clump.
-fn plot_under(event: PointerEvent) -> Plot? {
+fn point_of(event: PointerEvent) -> Point {
   scale = camera.width / event.width
-  point = Point { x: event.x * scale, y: event.y * scale }
-  ground = camera.plot_at(point, play.game.sand)
-  clumps = play.game.meadow.clumps
-  if play.job is not none or (ground is some(plot) and clumps.has(plot)) { return ground }
-  camera.leaves_at(point, clumps.keys(), play.game.sand) else ground
+  Point { x: event.x * scale, y: event.y * scale }
 }
 
 fn step(east: Int, south: Int) {
   play.choose(play.chosen.shifted(east, south) else return)
-  play.aim(play.chosen)
+  play.aim(:chosen_plot)
 }
 
 fn animate(canvas: HTMLCanvasElement) {
@@ -70,13 +65,13 @@ pub view Dunes() {
     role="application"
     aria-label="The dunes. The arrow keys choose a plot, and Enter plants there."
     on.mount={await animate(element)}
-    on.pointermove={play.aim(plot_under(event))}
-    on.pointerleave={play.aim(none)}
-    on.click={if plot_under(event) is some(plot) { play.work_on(plot) }}
+    on.pointermove={play.aim(:pointer(point_of(event)))}
+    on.pointerleave={play.aim(:nowhere)}
+    on.click={if play.plot_under(point_of(event)) is some(plot) { play.work_on(plot) }}
     on.keydown.left.prevent={step(-1, 0)}
     on.keydown.right.prevent={step(1, 0)}
     on.keydown.up.prevent={step(0, -1)}
     on.keydown.down.prevent={step(0, 1)}
-    on.keydown.enter={play.work_on(play.chosen)}
+    on.keydown.enter={play.work_on(play.aimed else play.chosen)}
   ></canvas>
 }
