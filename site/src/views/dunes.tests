@@ -1,6 +1,7 @@
 import json
 import random
-import test_tabs { BrowserTab, css }
+import test_tabs { BrowserTab, css, wait }
+import ../picture/camera
 import ../rules/caretakers { with_lone_clump }
 import ../rules/game { Game }
 import ../rules/plot { Plot }
@@ -65,4 +66,25 @@ test "whatever came before, a plug fares as its preview said" {
   }
 
   expect previews >= 10
+}
+
+fn open_narrow_page(game: Game) -> BrowserTab {
+  tab = open_page(game)
+  tab.resize(390, 800)
+  tab.reload()
+  tab
+}
+
+fn is_in_view(tab: BrowserTab, plot: Plot) -> Bool {
+  wait(1s)
+  (map, frame) = (tab.bounding_box(css("#dunes")), tab.bounding_box(css("#pictures")))
+  x = map.x + camera.center(plot, 300.0).x * map.width / camera.width
+  frame.x + 8.0 < x < frame.x + frame.width - 8.0
+}
+
+test "in a narrow window, the arrow keys scroll the map" {
+  tab = open_narrow_page(with_lone_clump(:ladder))
+  expect not is_in_view(tab, Plot(3, 10))
+  for _ in 0..10 { tab.press_in(css("#dunes"), "left") }
+  expect is_in_view(tab, Plot(3, 10))
 }
