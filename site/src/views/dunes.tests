@@ -1,9 +1,10 @@
 import json
 import random
-import test_tabs { BrowserTab, css, wait }
+import test_tabs { BrowserTab, css }
 import ../picture/camera
 import ../rules/caretakers { with_lone_clump }
 import ../rules/game { Game }
+import ../rules/market { Landmark }
 import ../rules/plot { Plot }
 import ../visitor { aim_at, click_here, is_green, open_page }
 
@@ -76,7 +77,6 @@ fn open_narrow_page(game: Game) -> BrowserTab {
 }
 
 fn is_in_view(tab: BrowserTab, plot: Plot) -> Bool {
-  wait(1s)
   (map, frame) = (tab.bounding_box(css("#dunes")), tab.bounding_box(css("#pictures")))
   x = map.x + camera.center(plot, 300.0).x * map.width / camera.width
   frame.x + 8.0 < x < frame.x + frame.width - 8.0
@@ -87,4 +87,26 @@ test "in a narrow window, the arrow keys scroll the map" {
   expect not is_in_view(tab, Plot(3, 10))
   for _ in 0..10 { tab.press_in(css("#dunes"), "left") }
   expect is_in_view(tab, Plot(3, 10))
+}
+
+test "in a narrow window, whichever plot the keyboard chooses comes into view" {
+  set_time_limit(3m)
+  var game = with_lone_clump(:ladder)
+  game.work(:plant(:lace), Plot(0, 19))
+  tab = open_narrow_page(game)
+  for i, landmark in Landmark.all {
+    tab.press_in(css(".finds li:nth-child({i + 1}) button"), "enter")
+    expect is_in_view(tab, landmark.place)
+  }
+
+  tab.press("c")
+  tab.press_in("Row 20, plot 1", "enter")
+  var plot = Plot(0, 19)
+  for (key, east, south) in [("up", 0, -1), ("right", 1, 0), ("down", 0, 1), ("left", -1, 0)] {
+    loop {
+      expect is_in_view(tab, plot)
+      plot = plot.shifted(east, south) else break
+      tab.press_in(css("#dunes"), key)
+    }
+  }
 }
