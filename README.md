@@ -16,7 +16,7 @@ It's written in Stet, whose pages are experimental. It has been tried only in Ch
 4. Autumn's seedlings differ from their parents. **Clumps** sorts them all by trait, so you can divide the best.
 5. Have the gate, both fountains and all six stalls clear at once, and it's market day. Steady tending takes about five years.
 
-**Help** lists the keys. The game is saved in the browser, and **Undo** goes back up to 60 steps until you reload. On a phone, the map scrolls sideways.
+**Help** lists the keys. The game is saved in the browser, and **Undo** goes back up to 60 steps until you reload. In a narrow window the map scrolls sideways, and follows the arrow keys and the lists.
 
 ## The rules
 

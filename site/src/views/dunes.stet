@@ -33,8 +33,18 @@ fn point_of(event: PointerEvent) -> Point {
   Point { x: event.x * scale, y: event.y * scale }
 }
 
+// Chooses the plot. If a narrow window shows only part of the map, that's scrolled to take it in.
+pub fn go_to(plot: Plot) {
+  play.choose(plot)
+
+  frame = document.element("div#pictures")
+  scale = F64(frame.scroll_width) / camera.width
+  (x, margin) = (camera.center(plot, 0.0).x * scale, 2.0 * camera.plot_width * scale)
+  frame.scroll_left = min(max(frame.scroll_left, x + margin - F64(frame.client_width)), x - margin)
+}
+
 fn step(east: Int, south: Int) {
-  play.choose(play.chosen.shifted(east, south) else return)
+  go_to(play.chosen.shifted(east, south) else return)
   play.aim(:chosen_plot)
 }
 

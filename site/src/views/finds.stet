@@ -2,6 +2,7 @@
 import ../play
 import ../rules/market { Landmark }
 import ../words
+import ./dunes { go_to }
 
 pub view Finds() {
   <section class="finds" aria-label="The market">
@@ -10,7 +11,7 @@ pub view Finds() {
       for landmark in Landmark.all {
         to_go = landmark.sand_to_go(play.game.sand)
         <li>
-          <button class="plain" class.clear={to_go == 0} on.click={play.choose(landmark.place)}>
+          <button class="plain" class.clear={to_go == 0} on.click={go_to(landmark.place)}>
             <span>{landmark.title}</span>
             <small>
               if to_go == 0 { "clear" } else { "{words.grains(to_go)} to go" }

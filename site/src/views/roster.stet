@@ -6,6 +6,7 @@ import ../play
 import ../rules/clump { Clump }
 import ../rules/plot { Plot, all_plots }
 import ../words
+import ./dunes { go_to }
 
 data Entry {
   plot_index: Int,
@@ -58,7 +59,7 @@ pub view Roster(on.close) {
 
   fn visit(entry: Entry) {
     play.put_down()
-    play.choose(all_plots[entry.plot_index])
+    go_to(all_plots[entry.plot_index])
     on.close()
   }
 
