@@ -1,4 +1,4 @@
-import test_tabs { css }
+import test_tabs { css, role, wait }
 import ./visitor { open_page }
 
 with test_tabs
@@ -19,4 +19,11 @@ test "the wind doesn't blow while the help is open" {
   expect tab.is_visible("To the next caretaker")
   for key in ["w", "escape", "w"] { tab.press(key) }
   expect tab.is_visible("Summer, year 1")
+}
+
+test "the keyboard can find out what the forecast's marks mean" {
+  tab = open_page()
+  while not tab.is_focused("Forecast") { tab.press("tab") }
+  wait(1s)
+  expect tab.texts(role(:tooltip)).any(tip => tip.starts_with("Blue triangles point up"))
 }
