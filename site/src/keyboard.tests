@@ -1,5 +1,6 @@
 import test_tabs { css, role, wait }
-import ./visitor { open_page }
+import ./rules/caretakers { lone_plot, with_lone_clump }
+import ./visitor { click_plot, open_page }
 
 with test_tabs
 
@@ -26,4 +27,20 @@ test "the keyboard can find out what the forecast's marks mean" {
   while not tab.is_focused("Forecast") { tab.press("tab") }
   wait(1s)
   expect tab.texts(role(:tooltip)).any(tip => tip.starts_with("Blue triangles point up"))
+}
+
+test "Tab reaches every tooltip" {
+  set_time_limit(2m)
+  tab = open_page(with_lone_clump(:ladder))
+  click_plot(tab, lone_plot)
+  tab.hover(css("h1"))
+
+  var unseen = "[data-tip]"
+  for _ in 0..tab.count(css("button, input, [tabindex]")) + 2 {
+    tab.press("tab")
+    wait(500ms)
+    for tip in tab.texts(role(:tooltip)) { unseen += ":not([data-tip=\"{tip}\"])" }
+  }
+
+  expect tab.count(css("[data-tip]")) >= 7 and tab.texts(css(unseen)) == []
 }
