@@ -2,6 +2,8 @@ import ../guide
 import ../play
 import ../words
 
+const legend = "Blue triangles point up where sand will settle, and red ones down where it will blow away."
+
 // While a job is in hand, this says how it would turn out on the plot that's aimed at.
 live hint = if play.trial is some(trial) and play.aimed is some(plot) {
   words.outlook(trial, play.trial_forecast, plot)
@@ -17,10 +19,12 @@ pub view Hint() {
     if play.job is not none {
       <button class="small" on.click={play.put_down()}>"Put it down"</button>
     }
-    <label data-tip="Blue triangles point up where sand will settle, and red ones down where it will blow away.">
+    // The pointer rests on the label, and the focus goes to the switch.
+    <label data-tip={legend}>
       <input
         type="checkbox"
         role="switch"
+        data-tip={legend}
         checked={play.shows_forecast}
         on.change={play.toggle_forecast()}
       />
