@@ -56,6 +56,7 @@ A save that's edited within these rules is believed, even if no game could have 
 The brief gives the first three of the proved rules, and says that grass weakens without sand. The others, and all of the numbers, were decided here. So was this:
 
 - A landmark that has been found can be buried again, and market day comes only once.
+- Sand that's over 1,200 grains deep is drawn flatter than it is, so that every dune stays in the picture. The cutaway is always to scale.
 - Moving a clump shakes off the sand that it had yet to climb through, and a new piece starts with none.
 
 ## The code

@@ -14,11 +14,23 @@ pub data Point { x: F64, y: F64 }
 
 pub fn scale_at(y: F64) -> F64 { 1.0 / (1.0 + 0.011 * (F64(rows) - y)) }
 
+// Sand is drawn to scale up to this depth, and all the rest is squeezed into the headroom, so that
+// no dune grows out of the picture.
+const depth_to_scale = 1200.0
+const headroom = 500.0
+
+// How far above the floor sand of this depth is drawn, at the south edge.
+pub fn rise(depth: F64) -> F64 {
+  excess = depth - depth_to_scale
+  if excess <= 0.0 { return depth * grain_height }
+  (depth_to_scale + headroom * excess / (headroom + excess)) * grain_height
+}
+
 pub fn project(x: F64, y: F64, depth: F64) -> Point {
   scale = scale_at(y)
   Point {
     x: width / 2.0 + (x - F64(columns) / 2.0) * plot_width * scale,
-    y: height + 10.0 - 2200.0 * (1.0 - scale) - depth * grain_height * scale,
+    y: height + 10.0 - 2200.0 * (1.0 - scale) - rise(depth) * scale,
   }
 }
 

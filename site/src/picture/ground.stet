@@ -39,13 +39,13 @@ fn paint_slice(edit pixels: [u8], edit skyline: [u16], relief: Relief, y: F64, d
   west = camera.map_x(0.0, y)
   step = camera.map_x(1.0, y) - west
   floor_y = camera.project(0.0, y, 0.0).y
-  grain_height = camera.grain_height * camera.scale_at(y)
+  scale = camera.scale_at(y)
 
   for across in 0..pixels_across {
     x = west + step * F64(across)
     position = sample_position(x)
     depth = max(between(transect.depths, position), 0.0)
-    top = (floor_y - depth * grain_height).to_int_clamped(0, pixels_down)
+    top = (floor_y - camera.rise(depth) * scale).to_int_clamped(0, pixels_down)
     bottom = skyline[across]
     if top >= bottom { continue }
 
