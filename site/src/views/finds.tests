@@ -42,3 +42,13 @@ test "a landmark is announced in the season that first clears it, and only then"
   expect tab.texts(css(".story small"))
     == ["Uncovered in {date.season().name}, year {date.year()}."]
 }
+
+test "four landmarks that are found in one season are all announced" {
+  finds = tended(with_belt(16), 24).finds
+  first = finds.first_where(find => finds.count(it => it.date == find.date) == 4)
+    else panic("this game finds four at once")
+  tab = open_page(tended(with_belt(16), first.date.seasons_past))
+  tab.click("Let the wind blow")
+  wait(1s)
+  expect tab.has_text(css(".toasts"), "The {first.landmark.title} is clear.")
+}
