@@ -1,6 +1,6 @@
 import test_tabs { css, wait }
 import ../picture/camera { Point }
-import ../rules/caretakers { tended, with_belt }
+import ../rules/caretakers { neglected, tended, with_belt }
 import ../rules/game { Game }
 import ../rules/plot { all_plots }
 import ../rules/sand { Sand }
@@ -8,9 +8,9 @@ import ../visitor { color_at, open_page }
 
 with test_tabs
 
-// The sand deepens by 30 grains a column, from none at column 27.
-fn on_a_ramp() -> Game {
-  Game.on(Sand(all_plots.map(plot => max(plot.column - 27, 0) * 30)), 1)
+// The sand deepens by 30 grains a column, from none at its foot.
+fn on_a_ramp(foot: Int = 27) -> Game {
+  Game.on(Sand(all_plots.map(plot => max(plot.column - foot, 0) * 30)), 1)
 }
 
 test "each landmark says how far its deepest plot is from clear" {
@@ -51,4 +51,19 @@ test "four landmarks that are found in one season are all announced" {
   tab.click("Let the wind blow")
   wait(1s)
   expect tab.has_text(css(".toasts"), "The {first.landmark.title} is clear.")
+}
+
+test "however many landmarks a season finds, each is announced with its story" {
+  set_time_limit(2m)
+  (foot, count) = each((26, 1), (28, 3), (30, 4), (32, 6), (34, 7), (36, 9))
+  finds = neglected(on_a_ramp(foot), 1).finds
+  expect finds.size == count
+
+  tab = open_page(on_a_ramp(foot))
+  tab.click("Let the wind blow")
+  wait(8s)
+  for find in finds {
+    news = "The {find.landmark.title} is clear. {words.story(find.landmark)}"
+    expect tab.has_text(css(".toasts"), news)
+  }
 }
