@@ -4,7 +4,7 @@ import extra/undo
 import widgets/dialog
 import widgets/toasts
 import ./picture/camera { Point }
-import ./rules/game { Game, Job }
+import ./rules/game { Find, Game, Job }
 import ./rules/plot { Plot }
 import ./rules/save { read_save }
 import ./words
@@ -87,12 +87,17 @@ pub fn pass_season() {
   var next = @game
   next.pass_season()
   if next.market_day != @game.market_day { celebrate() }
-  for find in next.finds[@game.finds.size..] {
-    news = "The {find.landmark.title} is clear. {words.story(find.landmark)}"
-    toasts.show(news, kind: :success, duration: 9s)
-  }
-
+  announce(next.finds[@game.finds.size..])
   go_on_to(next)
+}
+
+// A fourth toast would push out the first, so if there are more than three finds, they share.
+fn announce(finds: [Find]) {
+  if finds.is_empty() { return }
+  news = finds.map(find => "The {find.landmark.title} is clear. {words.story(find.landmark)}")
+  for shared in news.chunks(news.size.ceil_div(3)) {
+    toasts.show(shared.join(" "), kind: :success, duration: 9s * shared.size)
+  }
 }
 
 action celebrate() {
