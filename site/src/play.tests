@@ -80,6 +80,24 @@ test "a save whose sand doesn't add up is set aside" {
   expect date(tab) == "Summer, year 1"
 }
 
+test "the player is told of a save that can't be read, and not of a good one" {
+  notice = "Your saved game couldn't be read, so it has been set aside."
+  tab = open_page()
+  expect not tab.is_visible(notice)
+  tab.click("Let the wind blow")
+  tab.reload()
+  expect not tab.is_visible(notice)
+
+  text = tab.stored(:local, "game") else panic("the season was saved")
+  tab.store(:local, "game", text.first_bytes(text.size / 2))
+  tab.reload()
+  wait(20s)
+  expect tab.is_visible(notice)
+  tab.click("Let the wind blow")
+  tab.reload()
+  expect not tab.is_visible(notice)
+}
+
 test "an impossible save is set aside, and a new game is played in its place" {
   set_time_limit(120s)
   good = sample_save()
