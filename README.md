@@ -37,7 +37,7 @@ These are proved in site/src/rules. What a job or a season does is claimed of `G
 
 ### Checked when a save is read
 
-A save that fails one of these checks, or can't be read at all, is set aside, and a new game starts. Its text is kept in the browser, under "game.unread", once the new game is saved.
+A save that fails one of these checks, or can't be read at all, is set aside. The page says so, and a new game starts. The save's text is kept in the browser, under "game.unread", once the new game is saved.
 
 - Its sand and layers add up, and the layers are in order. Every clump is alive, off the paving, and grew by no more than ten measures. There are at most four chores, and three plugs of each grass. No layer, find or report is from the future, and the report has no more sand than has ever blown. It's proved that play never breaks these.
 - It's no later than the year 1,000,000,000, no plot is over 100,000 grains deep, and no more than 10^15 grains have blown in or out. It's only tested that a century's game stays far inside these limits, and that a game at them can be played.

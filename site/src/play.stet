@@ -56,6 +56,13 @@ fn tried_game() -> Game? {
 
 fn new_game() -> Game { Game(Random.below(1_000_000)) }
 
+task warn_of_unreadable_save {
+  run while @saved.is_unreadable
+
+  notice = "Your saved game couldn't be read, so it has been set aside."
+  toasts.show(notice, kind: :warning, duration: 0s)
+}
+
 fn follow_other_tab() {
   @game = @saved.found else return
   @history.clear()
