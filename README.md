@@ -30,9 +30,9 @@ These are proved in site/src/rules. What a job or a season does is claimed of `G
 - **Planting takes one plug of that grass, and dividing or moving takes one chore.** A job succeeds just when there's that plug or chore, a clump that will do and a free, unpaved plot. Otherwise it changes nothing. Each season brings four chores, and a variety that has died out comes back as one plug.
 - **Grass weakens without fresh sand,** and gains vigor, up to 100, when it gets what it needs. A clump dies at no vigor, or if it ends a season under more than 50 grains that it couldn't climb through. Every other clump is still there afterward, with the same traits. Nothing grows on the paving.
 - **A season turns out as it was forecast.** The sand is just what the forecast said, and the clumps that it dooms are the ones that die.
-- **Seedlings are the only source of new traits.** A season brings no new clump but a spring's runner or an autumn's seedling. A full clump with a spread of 6 or more roots half of itself in the next plot each spring, unless it's left with no free plot beside it, and that piece has its parent's traits. At most three seedlings come up, each within two plots of a strong clump of its own variety.
+- **Seedlings are the only source of new traits.** A season brings no new clump but a spring's runner or an autumn's seedling. A full clump with a spread of 6 or more roots half of itself in the next plot each spring, unless it's left with no free plot beside it, and that piece has its parent's traits. At most three seedlings come up, each within two plots of a strong clump of its own variety, and within two points of that clump in every trait.
 - **Each plot's layers add up to its sand, and lie in order of their years.** Fresh sand goes on top, marked with its year. It has a grass's roots in it just where a clump of that grass lived through the season, and climbed to within 50 grains of the top. Lost sand comes off the top, and nothing below is rewritten.
-- **A season's report is true.** Its sand in and out matches the change on the map, and it counts the starved, the smothered, the runners and the seedlings.
+- **A season's report is true.** Its sand in and out are what crossed the edges, they match the change on the map, and it counts the starved, the smothered, the runners and the seedlings.
 - **A landmark is found in the first season that leaves none of its three plots with over 60 grains,** and market day is the first that leaves them all so.
 
 ### Checked when a save is read

@@ -163,6 +163,9 @@ pub fn Game.pass_season(edit self) {
   // The sand on the map changes by just what the report says crossed its edges.
   claim @report is some(report)
     and @sand.depths.sum() == old @sand.depths.sum() + report.blown_in - report.blown_out
+  claim @report is some(report)
+    and report.blown_in == @sand.blown_in - old @sand.blown_in
+    and report.blown_out == @sand.blown_out - old @sand.blown_out
   claim @sand.at_first == old @sand.at_first
   claim if (old self).forecast() returns foretold { @sand == foretold }
   claim every plot: Plot {

@@ -167,7 +167,7 @@ pub spec fn Meadow.has_seeded(
     and from.is_within(to, 2)
     and @clumps.get(to) is some(seedling)
     and seedling.is_new(:seedling)
-    and seedling.traits.variety == parent.traits.variety
+    and seedling.traits.takes_after(parent.traits)
 }
 
 // Each clump that survives has climbed and spread by the sand that fell on its own plot.
@@ -360,7 +360,7 @@ spec fn Meadow.has_sown(self, earlier: Meadow, from: Plot, to: Plot) -> Bool {
     and from.is_within(to, 2)
     and @clumps.get(to) is some(seedling)
     and seedling.is_new(:seedling)
-    and seedling.traits.variety == parent.traits.variety
+    and seedling.traits.takes_after(parent.traits)
 }
 
 fn Meadow.set_seed(edit self, edit rng: Rng) -> Size {

@@ -29,9 +29,16 @@ pub fn Traits.appetite(self) -> Grains { 52 - 4 * @thrift }
 // Only a keen spreader reaches beyond its own plot.
 pub fn Traits.sends_runners(self) -> Bool { @spread >= 6 }
 
+pub spec fn Traits.takes_after(self, parent: Traits) -> Bool {
+  @variety == parent.variety
+    and -2 <= @climb - parent.climb <= 2
+    and -2 <= @spread - parent.spread <= 2
+    and -2 <= @thrift - parent.thrift <= 2
+}
+
 // Seed is the only way that traits ever change.
 pub fn Traits.of_seedling(self, edit rng: Rng) -> Traits {
-  claim result.variety == @variety
+  claim result.takes_after(self)
 
   Traits {
     variety: @variety,

@@ -2,7 +2,8 @@ import ../guide
 import ../play
 import ../words
 
-const legend = "Blue triangles point up where sand will settle, and red ones down where it will blow away."
+const legend =
+  "Blue triangles point up where sand will settle, and red ones down where it will blow away."
 
 // While a job is in hand, this says how it would turn out on the plot that's aimed at.
 live hint = if play.trial is some(trial) and play.aimed is some(plot) {
