@@ -135,4 +135,5 @@ test "the game goes on when it can't be saved" {
   tab.set_storage_full(true)
   for _ in 0..2 { tab.click("Let the wind blow") }
   expect date(tab) == "Winter, year 1"
+  expect tab.is_visible("Your changes couldn't be saved on this device.")
 }

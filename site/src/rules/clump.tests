@@ -47,3 +47,11 @@ test "a clump's prospect goes by how much sand is coming" {
   expect [0, 20, 40, 200].map(fresh => weak.prospect(fresh))
     == [:starve, :weaken, :thrive, :smother]
 }
+
+test "having its roots blown bare costs a clump more than going without" {
+  expect [0, -1].map(fresh => after(:ladder, [fresh]).vigor) == [44, 38]
+}
+
+test "a withered clump holds back less wind" {
+  expect after(:ladder, []).drag() == 44 and after(:ladder, [0]).drag() == 41
+}

@@ -49,3 +49,11 @@ pub fn Traits.of_seedling(self, edit rng: Rng) -> Traits {
 }
 
 fn varied(rating: Rating, edit rng: Rng) -> Rating { (rating + rng.between(-2, 2)).clamp(1, 9) }
+
+test "a seedling can be better or worse than its parent in each trait" {
+  var rng = random.new(1)
+  seedlings = List.filled_by(100, _ => Variety.patience.traits().of_seedling(edit rng))
+  (climbs, spreads) = (seedlings.map(it => it.climb), seedlings.map(it => it.spread))
+  expect (climbs.min(), climbs.max()) == (2, 6) and (spreads.min(), spreads.max()) == (2, 6)
+  expect (seedlings.map(it => it.thrift).min(), seedlings.map(it => it.thrift).max()) == (5, 9)
+}

@@ -31,3 +31,20 @@ test "grass collects sand, and the ground far behind it is scoured" {
 test "thicker grass collects more" {
   expect after_a_year(70).depth(Plot(10, 10)) > after_a_year(30).depth(Plot(10, 10))
 }
+
+test "the ground that a clump clears lies to its north in spring, and to its south in autumn" {
+  (season, side) = each((Season.spring, -1), (Season.autumn, 1))
+  var sand = Sand(List.filled(plot_count, desert_depth)), rng = random.new(each(1, 2, 3))
+  drag: List<Percent> = all_plots.map(plot => if plot == Plot(10, 10) { 70 } else { 0 })
+  blow(edit sand, season, drag, edit rng)
+  lowest = all_plots.filter(plot => plot.column == 30).min_by(plot => sand.depth(plot))
+  expect lowest is some(plot) and (plot.row - 10) * side > 0
+}
+
+test "a season wears down a spire" {
+  var sand = Sand(all_plots.map(plot => if plot == Plot(10, 10) { 2000 } else { desert_depth }))
+  var rng = random.new(1)
+  blow(edit sand, :summer, List.filled(plot_count, 0), edit rng)
+  expect sand.depth(Plot(10, 10)) - sand.depth(Plot(10, 9)) <= steepest + 10
+  expect sand.depth(Plot(10, 9)) > desert_depth + 100
+}
