@@ -8,12 +8,21 @@ It's written in Stet, whose pages are experimental. It has been tried only in Ch
     stet prove          # proves the claims
     stet test           # runs the tests, and needs Chromium for the page's
 
+## Open questions
+
+The brief doesn't settle these, so they're for the owner.
+
+- **Should holding W pass more than one season?** It does now, as a fast forward, and a key that's held for over 60 seasons goes beyond Undo's reach. It could pass one season for each press.
+- **Should dead roots stay brown when the same grass is planted over them?** They turn green again now, unless rootless sand lies between. To tell them apart, a clump would have to save the depth at which it was planted.
+- **Should market day wait to be seen?** Its letter comes three seconds after the winning season, and a reload in that time skips it for good. The game could save whether it has been read.
+- **Should a save's layers be limited?** A save that's edited to have 20,000 years of layers on a plot is believed, and the cutaway then freezes the page for over ten seconds. Long games have shown about 40. No bound is proved, so a limit might set aside a real game.
+
 ## How to play
 
 1. Pick one of your three grasses, and plant a line of it across the wind, inside the stakes. While you aim, the page says how much sand that plot would get.
 2. **Let the wind blow** to pass a season. **Forecast** marks where sand will settle and where it will go.
 3. Click a clump to see how it's growing, and **Divide** or **Move** it, up to four times a season. A red mark means that it won't last the season where it is.
-4. Autumn's seedlings differ from their parents. **Clumps** sorts them all by trait, so you can divide the best.
+4. Autumn's seedlings usually differ from their parents. **Clumps** sorts them all by trait, so you can divide the best.
 5. Have the gate, both fountains and all six stalls clear at once, and it's market day. Steady tending takes about five years.
 
 **Help** lists the keys. The game is saved in the browser, and **Undo** goes back up to 60 steps until you reload. In a narrow window the map scrolls sideways, and follows the arrow keys and the lists.
@@ -40,16 +49,16 @@ These are proved in site/src/rules. What a job or a season does is claimed of `G
 A save that fails one of these checks, or can't be read at all, is set aside. The page says so, and a new game starts. The save's text is kept in the browser, under "game.unread", once the new game is saved.
 
 - Its sand and layers add up, and the layers are in order. Every clump is alive, off the paving, and grew by no more than ten measures. There are at most four chores, and three plugs of each grass. No layer, find or report is from the future, and the report has no more sand than has ever blown. It's proved that play never breaks these.
-- It's no later than the year 1,000,000,000, no plot is over 100,000 grains deep, and no more than 10^15 grains have blown in or out. It's only tested that a century's game stays far inside these limits, and that a game at them can be played.
+- It's no later than the year 1,000,000,000, no plot is over 100,000 grains deep, and no more than 10^15 grains have blown in or out. It's only tested that a century's game stays far inside these limits, and that a game at them can be played. One that's played past them is set aside at the next reload.
 
 A save that's edited within these rules is believed, even if no game could have led to it.
 
 ### Only tested
 
-- The wind's behavior: that grass collects sand, that the ground behind it is scoured, and that a tended belt can clear the market while bare sand doesn't.
+- The wind's behavior: that grass collects sand, that the ground behind it is scoured, which way the wind veers, that steep sand slides, and that a tended belt can clear the market while bare sand doesn't.
 - What the proofs take as defined: which plots are on the edge, touch or are paved, which season and year a date is, and the tuned numbers, such as how much sand a clump needs, how far it climbs and how much vigor it gains.
-- That any seedlings come up, and that they differ from their parents.
-- The page: that its controls do the job that they name on the plot that's chosen, and its figures, marks and advice. Saving, two tabs at once, and Undo, with its limit of 60 steps. Tests read pixels of the grass, a stall, the forecast and the cutaway. The rest of the artwork was checked only by eye, and the blowing dust is just an impression of the wind.
+- That any seedlings come up, and that they can be better or worse than their parents.
+- The page: that its controls do the job that they name on the plot that's previewed, and its figures, marks, advice and news of finds. That every plot stays in the picture, and that the keyboard reaches the whole map and every tooltip. Saving, two tabs at once, and Undo, with its limit of 60 steps. Tests read pixels of the grass, a stall, the forecast and the cutaway. The rest of the artwork was checked only by eye, and the blowing dust is just an impression of the wind.
 
 ## Where the brief was silent
 
