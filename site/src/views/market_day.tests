@@ -1,7 +1,9 @@
+import json
+import random
 import test_tabs { BrowserTab, css, wait }
 import ../rules/caretakers { neglected, tended, with_belt }
 import ../rules/game { Game }
-import ../visitor { open_page }
+import ../visitor { click_here, open_page }
 
 with test_tabs
 
@@ -91,4 +93,86 @@ test "undoing the win takes its letter back, and winning again brings it again" 
   expect tab.is_visible(eve.date.title()) and not letter_comes(tab)
   tab.click("Let the wind blow")
   expect letter_comes(tab)
+}
+
+// Where a player stands. Each win has a number of its own, even if it repeats one that was undone.
+type Stage = eve | won(Int) | new_game
+type Step = blow | undo | start_over | reload | linger | close
+
+// What the player is owed, worked out without the page's code.
+data Model { stage: Stage = :eve, past: List<Stage> = [], wins: Int = 0, closed: List<Int> = [] }
+
+fn Model.owes_letter(self) -> Bool { @stage is :won(win) and not @closed.has(win) }
+
+fn Model.follow(edit self, step: Step) {
+  if step is :blow | :start_over { @past.push(@stage) }
+  match step {
+    :blow => if @stage == :eve {
+      @wins += 1
+      @stage = :won(@wins)
+    }
+    :undo => @stage = @past.pop() else @stage
+    :start_over => @stage = :new_game
+    :reload => @past.clear()
+    :linger => {}
+    :close => if @stage is :won(win) { @closed.push(win) }
+  }
+}
+
+fn take_step(tab: BrowserTab, step: Step, way: Int) {
+  match step {
+    :blow => tab.click("Let the wind blow")
+    :undo => tab.press("ctrl+z")
+    :start_over => for button in ["Start over", "Bury it"] { tab.click(button) }
+    :reload => tab.reload()
+    :linger => wait(4s)
+    :close => match way {
+      0 => tab.click("Keep tending")
+      1 => tab.press("escape")
+      else => click_outside(tab)
+    }
+  }
+}
+
+fn click_outside(tab: BrowserTab) {
+  tab.point_at(css("dialog"), -20.0, -20.0)
+  click_here(tab)
+}
+
+test "whatever the player does, the letter comes just while a win's is unclosed" {
+  set_time_limit(5m)
+  eve = json.encode(on_the_eve())
+  tab = open_page()
+  tab.set_frame_rate(1)
+  var rng = random.new(1), closings = 0
+  for _ in 0..12 {
+    tab.store(:local, "game", eve)
+    tab.reload()
+    var model = Model {}
+    for _ in 0..12 {
+      choices: List<Step> = if tab.is_visible("Keep tending") {
+        [:close, :close, :close, :reload]
+      } else if model.stage == :new_game {
+        [:undo, :undo, :linger]
+      } else {
+        [:blow, :blow, :blow, :undo, :undo, :linger, :linger, :reload, :start_over]
+      }
+
+      step = choices[rng.below(choices.size)]
+      take_step(tab, step, closings % 3)
+      model.follow(step)
+      if step == :close { closings += 1 }
+      is_open = tab.is_visible("Keep tending")
+      expect if step == :linger {
+        is_open == model.owes_letter()
+      } else {
+        model.owes_letter() or not is_open
+      }
+    }
+
+    tab.reload()
+    expect letter_comes(tab) == model.owes_letter()
+  }
+
+  expect closings >= 6
 }
