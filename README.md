@@ -14,7 +14,6 @@ The brief doesn't settle these, so they're for the owner.
 
 - **Should holding W pass more than one season?** It does now, as a fast forward, and a key that's held for over 60 seasons goes beyond Undo's reach. It could pass one season for each press.
 - **Should dead roots stay brown when the same grass is planted over them?** They turn green again now, unless rootless sand lies between. To tell them apart, a clump would have to save the depth at which it was planted.
-- **Should market day wait to be seen?** Its letter comes three seconds after the winning season, and a reload in that time skips it for good. The game could save whether it has been read.
 - **Should a save's layers be limited?** A save that's edited to have 20,000 years of layers on a plot is believed, and the cutaway then freezes the page for over ten seconds. Long games have shown about 40. No bound is proved, so a limit might set aside a real game.
 
 ## How to play
@@ -43,12 +42,13 @@ These are proved in site/src/rules. What a job or a season does is claimed of `G
 - **Each plot's layers add up to its sand, and lie in order of their years.** Fresh sand goes on top, marked with its year. It has a grass's roots in it just where a clump of that grass lived through the season, and climbed to within 50 grains of the top. Lost sand comes off the top, and nothing below is rewritten.
 - **A season's report is true.** Its sand in and out are what crossed the edges, they match the change on the map, and it counts the starved, the smothered, the runners and the seedlings.
 - **A landmark is found in the first season that leaves none of its three plots with over 60 grains,** and market day is the first that leaves them all so.
+- **Market day's letter is owed from the winning season until it's closed.** No season or job ends that, or makes it owed again, or changes the day of the win. Closing it changes nothing else in the game. Showing it, saving it and what Undo does to it are only tested.
 
 ### Checked when a save is read
 
 A save that fails one of these checks, or can't be read at all, is set aside. The page says so, and a new game starts. The save's text is kept in the browser, under "game.unread", once the new game is saved.
 
-- Its sand and layers add up, and the layers are in order. Every clump is alive, off the paving, and grew by no more than ten measures. There are at most four chores, and three plugs of each grass. No layer, find or report is from the future, and the report has no more sand than has ever blown. It's proved that play never breaks these.
+- Its sand and layers add up, and the layers are in order. Every clump is alive, off the paving, and grew by no more than ten measures. There are at most four chores, and three plugs of each grass. No letter is owed without a win. No layer, find or report is from the future, and the report has no more sand than has ever blown. It's proved that play never breaks these.
 - It's no later than the year 1,000,000,000, no plot is over 100,000 grains deep, and no more than 10^15 grains have blown in or out. It's only tested that a century's game stays far inside these limits, and that a game at them can be played. One that's played past them is set aside at the next reload.
 
 A save that's edited within these rules is believed, even if no game could have led to it.
@@ -58,6 +58,7 @@ A save that's edited within these rules is believed, even if no game could have 
 - The wind's behavior: that grass collects sand, that the ground behind it is scoured, which way the wind veers, that steep sand slides, and that a tended belt can clear the market while bare sand doesn't.
 - What the proofs take as defined: which plots are on the edge, touch or are paved, which season and year a date is, and the tuned numbers, such as how much sand a clump needs, how far it climbs and how much vigor it gains.
 - That any seedlings come up, and that they can be better or worse than their parents.
+- That a letter that's owed comes after three seconds, even after a reload, and counts the seasons up to the win. Once it's closed, in any tab, it stays closed through reloads and an Undo of later steps. Closing it isn't a step for Undo. Undoing the win takes it back, and winning again brings it again. A save from before the letter was kept owes none for a win that it has had.
 - The page: that its controls do the job that they name on the plot that's previewed, and its figures, marks, advice and news of finds. That every plot stays in the picture, and that the keyboard reaches the whole map and every tooltip. Saving, two tabs at once, and Undo, with its limit of 60 steps. Tests read pixels of the grass, a stall, the forecast and the cutaway. The rest of the artwork was checked only by eye, and the blowing dust is just an impression of the wind.
 
 ## Where the brief was silent

@@ -31,6 +31,9 @@ view Page() {
     </div>
     <aside><Nursery/><Inspector/><Finds/></aside>
     <Popup/>
+    if play.game.is_letter_owed and play.game.market_day is some(date) {
+      <MarketDay won_on={date} on.close={play.close_letter()}/>
+    }
     <dialog.ConfirmDialog/>
     <toasts.ToastList/>
     <tooltips.Tooltips/>
@@ -43,8 +46,5 @@ view Popup() {
   match popup {
     :help => <Help on.close={play.show(none)}/>
     :roster => <Roster on.close={play.show(none)}/>
-    :market_day => if play.game.market_day is some(date) {
-      <MarketDay won_on={date} on.close={play.show(none)}/>
-    }
   }
 }

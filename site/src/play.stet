@@ -33,7 +33,7 @@ pub live aimed: Plot? = match @sight {
 
 pub var shows_forecast = false
 
-pub type Popup = help | roster | market_day
+pub type Popup = help | roster
 pub var popup: Popup? = none
 
 // The game as it would be if the job in hand were done where it's aimed.
@@ -64,7 +64,13 @@ task warn_of_unreadable_save {
 }
 
 fn follow_other_tab() {
-  @game = @saved.found else return
+  found = @saved.found else return
+
+  // If the other tab has only closed the letter, there's no work of its for Undo to erase.
+  @game.close_letter()
+  if @game == found { return }
+
+  @game = found
   @history.clear()
   @job = none
 }
@@ -76,7 +82,18 @@ fn go_on_to(take next: Game) {
 
 pub fn take_back() {
   @job = none
-  if @history.undo(edit @game) { @saved.set(@game) }
+  was_closed = @game.has_closed_letter()
+  if not @history.undo(edit @game) { return }
+
+  // The step may have been recorded while the letter was still owed.
+  if was_closed { @game.close_letter() }
+  @saved.set(@game)
+}
+
+// This isn't a step for Undo.
+pub fn close_letter() {
+  @game.close_letter()
+  @saved.set(@game)
 }
 
 pub action start_over() {
@@ -93,7 +110,6 @@ pub fn pass_season() {
   @job = none
   var next = @game
   next.pass_season()
-  if next.market_day != @game.market_day { celebrate() }
   announce(next.finds[@game.finds.size..])
   go_on_to(next)
 }
@@ -105,14 +121,6 @@ fn announce(finds: [Find]) {
   for shared in news.chunks(news.size.ceil_div(3)) {
     toasts.show(shared.join(" "), kind: :success, duration: 9s * shared.size)
   }
-}
-
-action celebrate() {
-  restart if running
-
-  // The last of the sand gets time to blow away.
-  await sleep(3s)
-  if @game.market_day is not none { @popup = :market_day }
 }
 
 pub fn show(wanted: Popup?) { @popup = wanted }

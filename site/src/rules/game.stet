@@ -35,6 +35,8 @@ pub type Game {
   pub readonly report: Report? = none,
   // The first season that ended with the whole market clear.
   pub readonly market_day: Date? = none,
+  // A save from before this field owes no letter.
+  pub readonly is_letter_owed: Bool = false,
 }
   // The layers that a cutaway shows add up to the sand that's there.
   claim @strata.size == plot_count
@@ -52,6 +54,15 @@ pub type Game {
   }
   // The caretaker can't dig, whatever jobs are added later.
   claim every method except [pass_season] { @sand == old @sand }
+  // Market day's letter is owed from the win until it's closed, and never again.
+  claim if @is_letter_owed { @market_day is not none }
+  claim every method {
+    if old @market_day is not none { @market_day == old @market_day }
+  }
+  claim every method except [close_letter] {
+    @is_letter_owed
+      == if old @market_day is none { @market_day is not none } else { old @is_letter_owed }
+  }
 
 pub Game is Json
 
@@ -71,6 +82,14 @@ pub fn Game.clear_count(self) -> Size { Landmark.all.count(landmark => landmark.
 
 pub fn Game.found_on(self, landmark: Landmark) -> Date? {
   @finds.first_where(find => find.landmark == landmark)?.date
+}
+
+pub fn Game.has_closed_letter(self) -> Bool { @market_day is not none and not @is_letter_owed }
+
+pub fn Game.close_letter(edit self) {
+  claim identical(self, Game { ..old self, is_letter_owed: false })
+
+  @is_letter_owed = false
 }
 
 // Why the job can't be done anywhere, or none if it only needs a free plot.
@@ -271,7 +290,12 @@ spec fn Game.has_noted_finds(self, finds: [Find], market_day: Date?, ended: Date
 fn Game.note_finds(edit self, ended: Date) {
   proved require ended.is_before(@date)
   claim @has_noted_finds(old @finds, old @market_day, ended)
-  claim identical(self, Game { ..old self, finds: @finds, market_day: @market_day })
+  claim identical(self, Game {
+    ..old self,
+    finds: @finds,
+    market_day: @market_day,
+    is_letter_owed: @is_letter_owed,
+  })
 
   for landmark in Landmark.all {
     if landmark.is_clear(@sand) and @found_on(landmark) is none {
@@ -279,7 +303,10 @@ fn Game.note_finds(edit self, ended: Date) {
     }
   }
 
-  if @market_day is none and @clear_count() == Landmark.all.size { @market_day = ended }
+  if @market_day is none and @clear_count() == Landmark.all.size {
+    @market_day = ended
+    @is_letter_owed = true
+  }
 }
 
 // A variety that has died out comes back as one plug, so that no game is ever lost.

@@ -59,6 +59,12 @@ test "a save can't remember what hasn't happened yet" {
   expect read_save(with_number(json.encode(won), label, now)) is none
 }
 
+test "a save can't owe a letter for a win that it hasn't had" {
+  owing = sample_save().replace(`"is_letter_owed":false`, `"is_letter_owed":true`)
+  expect read_save(owing) is none
+  expect read_save(json.encode(tended(with_belt(2), 24)))?.is_letter_owed == true
+}
+
 test "a save can't have more than three plugs of one grass" {
   with_more = sample_save().replace(`"plugs":[`, `"plugs":["ladder",`)
   expect read_save(with_more)?.plugs_of(:ladder) == 3

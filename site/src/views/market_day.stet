@@ -3,7 +3,19 @@ import ../play
 import ../rules/calendar { Date }
 import ../words
 
+// This is drawn for as long as the letter is owed.
 pub view MarketDay(won_on: Date, on.close) {
+  var has_come = false
+
+  task deliver {
+    // The last of the sand gets time to blow away.
+    await sleep(3s)
+    play.show(none)
+    @has_come = true
+  }
+
+  if not @has_come { return }
+
   game = play.game
 
   <dialog.Dialog class="letter" aria-label="Market day" on.close={on.close()}>

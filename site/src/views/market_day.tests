@@ -95,6 +95,50 @@ test "undoing the win takes its letter back, and winning again brings it again" 
   expect letter_comes(tab)
 }
 
+// A save as it was written before games kept track of the letter.
+fn older_save(game: Game) -> Text {
+  text = json.encode(game).replace(",\"is_letter_owed\":{game.is_letter_owed}", "")
+  expect not text.contains("letter")
+  text
+}
+
+test "an older save opens as it was, and owes no letter until a new win" {
+  set_time_limit(2m)
+  eve = on_the_eve()
+  won = neglected(eve, 1)
+  tab = open_page()
+  tab.store(:local, "game", older_save(won))
+  tab.reload()
+  expect not letter_comes(tab)
+  expect tab.is_visible(won.date.title()) and tab.is_visible("9 of 9 clear")
+  expect tab.stored(:local, "game") == older_save(won)
+
+  tab.store(:local, "game", older_save(eve))
+  tab.reload()
+  tab.click("Let the wind blow")
+  expect letter_comes(tab)
+}
+
+test "closing the letter in one tab closes it in both, and leaves Undo its steps" {
+  set_time_limit(2m)
+  eve = on_the_eve()
+  (first, second) = (open_page(eve), open_page())
+  for _ in 0..2 { first.click("Let the wind blow") }
+  expect letter_comes(first) and second.is_visible("Keep tending")
+  second.click("Keep tending")
+  expect not first.is_visible("Keep tending")
+  first.click("Undo")
+  expect second.is_visible(eve.date.next().title())
+  expect not letter_comes(first) and not second.is_visible("Keep tending")
+}
+
+test "the letter takes the place of an open dialog" {
+  tab = open_page(on_the_eve())
+  for button in ["Let the wind blow", "Help"] { tab.click(button) }
+  expect tab.is_visible("To the next caretaker")
+  expect letter_comes(tab) and not tab.is_visible("To the next caretaker")
+}
+
 // Where a player stands. Each win has a number of its own, even if it repeats one that was undone.
 type Stage = eve | won(Int) | new_game
 type Step = blow | undo | start_over | reload | linger | close
@@ -116,6 +160,19 @@ fn Model.follow(edit self, step: Step) {
     :reload => @past.clear()
     :linger => {}
     :close => if @stage is :won(win) { @closed.push(win) }
+  }
+}
+
+// These keep the player near the win, where the letter is at stake.
+fn likely_steps(model: Model, is_open: Bool) -> List<Step> {
+  if is_open { return [:close, :close, :close, :close, :reload] }
+  match model.stage {
+    :eve => [:blow, :blow, :blow, :blow, :linger]
+    :won(_) if model.owes_letter() => [
+      :blow, :blow, :linger, :linger, :linger, :undo, :reload, :start_over,
+    ]
+    :won(_) => [:undo, :undo, :undo, :blow, :linger, :reload, :start_over]
+    :new_game => [:undo, :undo, :undo, :linger]
   }
 }
 
@@ -150,14 +207,7 @@ test "whatever the player does, the letter comes just while a win's is unclosed"
     tab.reload()
     var model = Model {}
     for _ in 0..12 {
-      choices: List<Step> = if tab.is_visible("Keep tending") {
-        [:close, :close, :close, :reload]
-      } else if model.stage == :new_game {
-        [:undo, :undo, :linger]
-      } else {
-        [:blow, :blow, :blow, :undo, :undo, :linger, :linger, :reload, :start_over]
-      }
-
+      choices = likely_steps(model, tab.is_visible("Keep tending"))
       step = choices[rng.below(choices.size)]
       take_step(tab, step, closings % 3)
       model.follow(step)
