@@ -1,6 +1,6 @@
 import test_tabs { css, role, wait }
-import ./rules/caretakers { lone_plot, with_lone_clump }
-import ./visitor { click_plot, open_page }
+import ./rules/caretakers { lone_plot, with_belt, with_lone_clump }
+import ./visitor { click_plot, hold, open_page }
 
 with test_tabs
 
@@ -43,4 +43,42 @@ test "Tab reaches every tooltip" {
   }
 
   expect tab.count(css("[data-tip]")) >= 7 and tab.texts(css(unseen)) == []
+}
+
+test "a held W passes one season, and each quick press passes another" {
+  set_time_limit(2m)
+  tab = open_page(with_belt(1))
+  hold(tab, "w", 70)
+  expect tab.texts(css(".date strong")) == ["Summer, year 1"]
+  tab.click("Undo")
+  expect tab.texts(css(".date strong")) == ["Spring, year 1"] and tab.is_disabled("Undo")
+  for _ in 0..3 { tab.press("w") }
+  expect tab.texts(css(".date strong")) == ["Winter, year 1"]
+}
+
+test "Enter or Space passes one season on the wind's button, however long it's held" {
+  key = each("enter", "space")
+  tab = open_page()
+  tab.focus("Let the wind blow")
+  hold(tab, key, 5)
+  expect tab.texts(css(".date strong")) == ["Summer, year 1"]
+  for _ in 0..2 { tab.press(key) }
+  expect tab.texts(css(".date strong")) == ["Winter, year 1"]
+}
+
+test "an arrow, Undo's keys and Tab go on repeating while they're held" {
+  tab = open_page()
+  tab.focus(css("#dunes"))
+  hold(tab, "right", 5)
+  expect tab.texts(css(".inspector h2")) == ["Open ground Row 11, plot 20"]
+
+  for _ in 0..3 { tab.press("w") }
+  tab.key_down("ctrl")
+  hold(tab, "z", 2)
+  tab.key_up("ctrl")
+  expect tab.texts(css(".date strong")) == ["Spring, year 1"]
+
+  tab.focus(css(".chores"))
+  hold(tab, "tab", 1)
+  expect tab.is_focused("Forecast")
 }

@@ -33,6 +33,12 @@ pub fn click_here(tab: BrowserTab) {
   tab.pointer_up()
 }
 
+pub fn hold(tab: BrowserTab, key: Str, repeats: Int) {
+  tab.key_down(key)
+  for _ in 0..repeats { tab.key_repeat(key) }
+  tab.key_up(key)
+}
+
 pub fn color_at(tab: BrowserTab, canvas: Str, point: Point) -> TestColor {
   tab.color_at(css(canvas), point.x * scale(tab), point.y * scale(tab))
 }
