@@ -1,5 +1,6 @@
-import test_tabs { css, role, wait }
+import test_tabs { BrowserTab, css, role, wait }
 import ./rules/caretakers { lone_plot, with_belt, with_lone_clump }
+import ./rules/save { read_save }
 import ./visitor { click_plot, hold, open_page }
 
 with test_tabs
@@ -81,4 +82,27 @@ test "an arrow, Undo's keys and Tab go on repeating while they're held" {
   tab.focus(css(".chores"))
   hold(tab, "tab", 1)
   expect tab.is_focused("Forecast")
+}
+
+fn seasons_past(tab: BrowserTab) -> Int {
+  read_save(tab.stored(:local, "game") else "")?.date.seasons_past else panic("the game is saved")
+}
+
+test "whichever key is held, and wherever, only the wind's own pass a season, and just one" {
+  set_time_limit(3m)
+  place = each("Let the wind blow", "Forecast", css("#dunes"), "Row to cut along")
+  tab = open_page(with_lone_clump(:ladder))
+  for keys in commands.map(command => command.keys) + ["enter", "space", "shift+enter"] {
+    chord = keys.replace("mod", "ctrl").split('+').list()
+    tab.reload()
+    before = seasons_past(tab)
+    tab.focus(place)
+    for modifier in chord[..chord.size - 1] { tab.key_down(modifier) }
+    hold(tab, chord[chord.size - 1], 2)
+    for modifier in chord[..chord.size - 1] { tab.key_up(modifier) }
+
+    presses_button = place == "Let the wind blow" and keys is "enter" | "space" | "shift+enter"
+    expect (keys, seasons_past(tab) - before)
+      == (keys, if keys == "w" or presses_button { 1 } else { 0 })
+  }
 }
