@@ -12,7 +12,6 @@ It's written in Stet, whose pages are experimental. It has been tried only in Ch
 
 The brief doesn't settle these, so they're for the owner.
 
-- **Should holding W pass more than one season?** It does now, as a fast forward, and a key that's held for over 60 seasons goes beyond Undo's reach. It could pass one season for each press.
 - **Should dead roots stay brown when the same grass is planted over them?** They turn green again now, unless rootless sand lies between. To tell them apart, a clump would have to save the depth at which it was planted.
 - **Should a save's layers be limited?** A save that's edited to have 20,000 years of layers on a plot is believed, and the cutaway then freezes the page for over ten seconds. Long games have shown about 40. No bound is proved, so a limit might set aside a real game.
 
@@ -24,7 +23,7 @@ The brief doesn't settle these, so they're for the owner.
 4. Autumn's seedlings usually differ from their parents. **Clumps** sorts them all by trait, so you can divide the best.
 5. Have the gate, both fountains and all six stalls clear at once, and it's market day. Steady tending takes about five years.
 
-**Help** lists the keys. The game is saved in the browser, and **Undo** goes back up to 60 steps until you reload. In a narrow window the map scrolls sideways, and follows the arrow keys and the lists.
+**Help** lists the keys. Each press of W passes one season however long it's held, and so does Enter or Space on **Let the wind blow**. The game is saved in the browser, and **Undo** goes back up to 60 steps until you reload. In a narrow window the map scrolls sideways, and follows the arrow keys and the lists.
 
 ## The rules
 
@@ -59,7 +58,7 @@ A save that's edited within these rules is believed, even if no game could have 
 - What the proofs take as defined: which plots are on the edge, touch or are paved, which season and year a date is, and the tuned numbers, such as how much sand a clump needs, how far it climbs and how much vigor it gains.
 - That any seedlings come up, and that they can be better or worse than their parents.
 - That a letter that's owed comes after three seconds, even after a reload, and counts the seasons up to the win. Once it's closed, in any tab, it stays closed through reloads and an Undo of later steps. Closing it isn't a step for Undo. Undoing the win takes it back, and winning again brings it again. A save from before the letter was kept owes none for a win that it has had.
-- The page: that its controls do the job that they name on the plot that's previewed, and its figures, marks, advice and news of finds. That every plot stays in the picture, and that the keyboard reaches the whole map and every tooltip. Saving, two tabs at once, and Undo, with its limit of 60 steps. Tests read pixels of the grass, a stall, the forecast and the cutaway. The rest of the artwork was checked only by eye, and the blowing dust is just an impression of the wind.
+- The page: that its controls do the job that they name on the plot that's previewed, and its figures, marks, advice and news of finds. That a held key passes at most one season. That every plot stays in the picture, and that the keyboard reaches the whole map and every tooltip. Saving, two tabs at once, and Undo, with its limit of 60 steps. Tests read pixels of the grass, a stall, the forecast and the cutaway. The rest of the artwork was checked only by eye, and the blowing dust is just an impression of the wind.
 
 ## Where the brief was silent
 

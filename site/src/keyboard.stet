@@ -28,7 +28,8 @@ pub fn hear(event: KeyEvent) {
     :divide => play.take_up(:divide(play.chosen))
     :move => play.take_up(:move(play.chosen))
     :put_down => play.put_down()
-    :blow => play.pass_season()
+    // A held key would soon pass more seasons than Undo can take back.
+    :blow => if not event.repeat { play.pass_season() }
     :forecast => play.toggle_forecast()
     :roster => play.show(:roster)
     :undo => play.take_back()
