@@ -226,3 +226,16 @@ test "whatever the player does, the letter comes just while a win's is unclosed"
 
   expect closings >= 6
 }
+
+test "a key that's still held when the letter comes doesn't close it" {
+  key = each("enter", "escape", "space")
+  tab = open_page(on_the_eve())
+  tab.click("Let the wind blow")
+  tab.key_down(key)
+  expect letter_comes(tab)
+  for _ in 0..3 { tab.key_repeat(key) }
+  tab.key_up(key)
+  expect tab.is_visible("Keep tending")
+  tab.press(key)
+  expect not tab.is_visible("Keep tending")
+}
