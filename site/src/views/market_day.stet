@@ -14,11 +14,21 @@ pub view MarketDay(won_on: Date, on.close) {
     @has_come = true
   }
 
+  // A key that was already down when the letter came mustn't close it. Stet sees to Enter.
+  fn ignore_held(event: KeyEvent) {
+    if event.repeat and event.key is " " | "Escape" { event.prevent_default() }
+  }
+
   if not @has_come { return }
 
   game = play.game
 
-  <dialog.Dialog class="letter" aria-label="Market day" on.close={on.close()}>
+  <dialog.Dialog
+    class="letter"
+    aria-label="Market day"
+    on.close={on.close()}
+    on.keydown={ignore_held(event)}
+  >
     <h2>"Market day"</h2>
     <p>"Every stall is open, both fountains are running, and nobody dug them out."</p>
     <p class="tally">
