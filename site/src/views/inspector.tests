@@ -1,6 +1,8 @@
+import json
 import test_tabs { BrowserTab, css }
-import ../rules/caretakers { lone_plot, with_lone_clump }
+import ../rules/caretakers { lone_plot, neglected, with_lone_clump }
 import ../rules/plot { Plot }
+import ../rules/save { with_number }
 import ../visitor { click_plot, is_green, open_page }
 
 with test_tabs
@@ -72,4 +74,21 @@ test "a click on a clump's leaves chooses the clump, and not the plot behind it"
   tab = open_page(with_lone_clump(:ladder))
   click_plot(tab, Plot(lone_plot.column, lone_plot.row - 1))
   expect tab.texts(css(".inspector h2")) == ["Widow's Ladder Inherited"]
+}
+
+test "a plot that the wind won't change is said to stay as it is" {
+  tab = open_page(with_lone_clump(:ladder))
+  click_plot(tab, Plot(4, 2))
+  expect tab.texts(css(".outlook")) == ["This season's wind will leave the sand here as it is."]
+  expect not tab.screen().contains("leave 0 grains")
+}
+
+test "a clump that made no growth is said to have been too weak" {
+  // Summer's light wind takes it from a vigor of 15 to 5, which makes no measure of growth.
+  in_summer = json.encode(neglected(with_lone_clump(:ladder), 1))
+  tab = open_page(with_lone_clump(:ladder))
+  click_plot(tab, lone_plot)
+  tab.store(:local, "game", with_number(in_summer, `"vigor":`, 15))
+  tab.click("Let the wind blow")
+  expect tab.texts(css(".growth p")) == ["The clump was too weak to grow last season."]
 }
