@@ -32,3 +32,13 @@ test "an outlook says when sand will be lost" {
   expect words.outlook(game, scoured, lone_plot)
     == "This season's wind will strip 7 grains from here, and the clump will weaken."
 }
+
+test "an outlook gives a figure just when the sand will change" {
+  game = with_lone_clump(:ladder)
+  (plot, fresh) = (each(lone_plot, Plot(4, 2)), each(-2..=2))
+  outlook = words.outlook(game, Sand(game.sand.depths.map(_ => 300 + fresh)), plot)
+  expect outlook.words().list().filter_map(word => word.to_int())
+    == if fresh == 0 { [] } else { [fresh.abs()] }
+  expect outlook.contains("as it is") == (fresh == 0)
+  expect outlook.ends_with(", and the clump will weaken.") == (plot == lone_plot)
+}

@@ -92,3 +92,17 @@ test "a clump that made no growth is said to have been too weak" {
   tab.click("Let the wind blow")
   expect tab.texts(css(".growth p")) == ["The clump was too weak to grow last season."]
 }
+
+test "a clump is called too weak just when it neither climbed nor spread" {
+  in_summer = json.encode(neglected(with_lone_clump(:ladder), 1))
+  tab = open_page(with_lone_clump(:ladder))
+  click_plot(tab, lone_plot)
+  for (climbing, spreading) in [(1, 1), (1, 0), (0, 1), (0, 0)] {
+    save = with_number(with_number(in_summer, `"climbing":`, climbing), `"spreading":`, spreading)
+    tab.store(:local, "game", save)
+    has_grown = climbing + spreading > 0
+    expect tab.has_text(css(".growth p"), "too weak to grow") == not has_grown
+    expect tab.has_text(css(".growth p"), "{climbing} into climbing and {spreading} into spreading")
+      == has_grown
+  }
+}
