@@ -45,11 +45,15 @@ pub fn grains(count: Int) -> Text { count.with_noun("grain", "grains") }
 
 pub fn address(plot: Plot) -> Text { "Row {plot.row + 1}, plot {plot.column + 1}" }
 
+fn sand_change(fresh: Int) -> Text {
+  if fresh == 0 { return "leave the sand here as it is" }
+  if fresh < 0 { "strip {grains(-fresh)} from here" } else { "leave {grains(fresh)} here" }
+}
+
 // What this season's wind will do to a plot, and to any clump on it.
 pub fn outlook(game: Game, forecast: Sand, plot: Plot) -> Text {
   fresh = forecast.depth(plot) - game.sand.depth(plot)
-  change = if fresh < 0 { "strip {grains(-fresh)} from" } else { "leave {grains(fresh)}" }
-  sentence = "This season's wind will {change} here"
+  sentence = "This season's wind will {sand_change(fresh)}"
   prospect = game.prospect(plot, forecast) else return "{sentence}."
   "{sentence}, and the clump will {prospect.name}."
 }

@@ -87,13 +87,17 @@ view Gauge(label: Str, amount: Int, most: Int, tip: Str) {
 
 view GrowthBar(growth: Growth) {
   <div class="growth">
-    <p>
-      "Under {words.grains(growth.burial)} last season, it put "
-      <b class="climbing">"{growth.climbing} into climbing"</b>
-      " and "
-      <b class="spreading">"{growth.spreading} into spreading"</b>
-      "."
-    </p>
+    if growth.climbing + growth.spreading == 0 {
+      <p>"The clump was too weak to grow last season."</p>
+    } else {
+      <p>
+        "Under {words.grains(growth.burial)} last season, it put "
+        <b class="climbing">"{growth.climbing} into climbing"</b>
+        " and "
+        <b class="spreading">"{growth.spreading} into spreading"</b>
+        "."
+      </p>
+    }
     <div aria-hidden="true">
       for _ in 0..growth.climbing {
         <span class="climbing"><Icon name={icons.arrow_up}/></span>
