@@ -51,3 +51,18 @@ test "a spreader that the gale will smother is marked, and then mourned" {
   tab.click("Let the wind blow")
   expect tab.has_text(css(".account"), " 1 clump was smothered.")
 }
+
+// The least room that the hint has above or below it, in pixels.
+fn room_for_hint(tab: BrowserTab) -> F64 {
+  (bar, text) = (tab.bounding_box(css(".hint")), tab.bounding_box(css(".hint p")))
+  min(text.y - bar.y, bar.y + bar.height - text.y - text.height)
+}
+
+test "in a small laptop's window, the opening hint has room, and the map stays put as it changes" {
+  tab = open_page()
+  tab.resize(1280, 650)
+  map = tab.bounding_box(css("#dunes"))
+  expect hint_in(tab).starts_with("A market sleeps") and room_for_hint(tab) >= 6.0
+  tab.click("Plant Camel Lace")
+  expect hint_in(tab).starts_with("Choose a plot") and tab.bounding_box(css("#dunes")) == map
+}
