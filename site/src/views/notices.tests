@@ -1,6 +1,7 @@
+import json
 import test_tabs { BrowserTab, css, wait }
 import ../picture/camera { Point }
-import ../rules/caretakers { lone_plot, neglected, with_lone_clump }
+import ../rules/caretakers { lone_plot, neglected, tended, with_belt, with_lone_clump }
 import ../rules/game { Game }
 import ../rules/plot { Plot, all_plots }
 import ../rules/sand { Sand }
@@ -65,4 +66,36 @@ test "in a small laptop's window, the opening hint has room, and the map stays p
   expect hint_in(tab).starts_with("A market sleeps") and room_for_hint(tab) >= 6.0
   tab.click("Plant Camel Lace")
   expect hint_in(tab).starts_with("Choose a plot") and tab.bounding_box(css("#dunes")) == map
+}
+
+test "at any width, each hint has room, and its bar keeps one height" {
+  set_time_limit(3m)
+  var heights = Map<Int, F64>()
+  tab = open_page()
+  for game in [
+    Game(1), with_lone_clump(:ladder), neglected(with_belt(1), 2), tended(with_belt(1), 12),
+  ] {
+    tab.store(:local, "game", json.encode(game))
+    expect_steady_hint(tab, edit heights)
+  }
+
+  // A job's instructions and its preview share the bar with a button.
+  tab.store(:local, "game", json.encode(with_lone_clump(:ladder)))
+  tab.press("c")
+  tab.press_in("Row 11, plot 11", "enter")
+  for key in ["m", "1", "left"] {
+    tab.press(key)
+    expect tab.is_visible("Put it down")
+    expect_steady_hint(tab, edit heights)
+  }
+}
+
+// The widths include both sides of each one at which the layout changes.
+fn expect_steady_hint(tab: BrowserTab, edit heights: Map<Int, F64>) {
+  for width in [320, 368, 369, 390, 600, 992, 993, 1280, 1920] {
+    tab.resize(width, 650)
+    height = tab.bounding_box(css(".hint")).height
+    expect room_for_hint(tab) >= 4.0
+    expect heights.get_or_insert(width, height) == height
+  }
 }
