@@ -58,7 +58,7 @@ A save that's edited within these rules is believed, even if no game could have 
 - What the proofs take as defined: which plots are on the edge, touch or are paved, which season and year a date is, and the tuned numbers, such as how much sand a clump needs, how far it climbs and how much vigor it gains.
 - That any seedlings come up, and that they can be better or worse than their parents.
 - That a letter that's owed comes after three seconds, even after a reload, and counts the seasons up to the win. Once it's closed, in any tab, it stays closed through reloads and an Undo of later steps. Closing it isn't a step for Undo, and a key that's already held when it comes doesn't close it. Undoing the win takes it back, and winning again brings it again. A save from before the letter was kept owes none for a win that it has had.
-- The page: that its controls do the job that they name on the plot that's previewed, and its figures, marks, advice and news of finds. That a held key passes at most one season. That every plot stays in the picture, and that the keyboard reaches the whole map and every tooltip. Saving, two tabs at once, and Undo, with its limit of 60 steps. Tests read pixels of the grass, a stall, the forecast and the cutaway. The rest of the artwork was checked only by eye, and the blowing dust is just an impression of the wind.
+- The page: that its controls do the job that they name on the plot that's previewed, and its figures, marks, advice and news of finds. That a held key passes at most one season. That the hint has room in a bar of one height, from 320 to 1,920 pixels wide, in the test browser's fonts. That every plot stays in the picture, and that the keyboard reaches the whole map and every tooltip. Saving, two tabs at once, and Undo, with its limit of 60 steps. Tests read pixels of the grass, a stall, the forecast and the cutaway. The rest of the artwork was checked only by eye, and the blowing dust is just an impression of the wind.
 
 ## Where the brief was silent
 

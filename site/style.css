@@ -17,7 +17,7 @@ main {
   gap: 0.75rem 1.1rem;
   align-items: start;
   /* The pictures grow until they fill the height of the window. */
-  max-width: max(74rem, (100dvh - 10rem) * 1.445 + 23.6rem);
+  max-width: max(74rem, (100dvh - 10.8rem) * 1.445 + 23.6rem);
   margin-inline: auto;
   padding: 0.75rem 1.25rem 1.25rem;
 }
@@ -181,8 +181,9 @@ h2 {
   display: flex;
   align-items: center;
   gap: 0.8rem;
-  min-height: 2.6rem;
-  padding-inline: 0.9rem;
+  /* The bar is as tall as its longest hint needs, so that the map stays put when that changes. */
+  min-height: 3.4rem;
+  padding: 0.3rem 0.9rem;
   background: var(--card);
 
   p { flex: 1; margin: 0; font: 1.05rem/1.2 var(--font-heading) }
@@ -232,4 +233,9 @@ dialog.letter {
   .nursery button:disabled, .nursery:not(:has(:enabled)) { display: none }
   .inspector { min-height: 0 }
   .inspector footer { order: -1 }
+}
+
+/* On a small phone, the longest hint can take four lines. */
+@media (max-width: 23rem) {
+  .hint { min-height: 5.1rem }
 }
