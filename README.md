@@ -8,13 +8,6 @@ It's written in Stet, whose pages are experimental. It has been tried only in Ch
     stet prove          # proves the claims
     stet test           # runs the tests, and needs Chromium for the page's
 
-## Open questions
-
-The brief doesn't settle these, so they're for the owner.
-
-- **Should dead roots stay brown when the same grass is planted over them?** They turn green again now, unless rootless sand lies between. To tell them apart, a clump would have to save the depth at which it was planted.
-- **Should a save's layers be limited?** A save that's edited to have 20,000 years of layers on a plot is believed, and the cutaway then freezes the page for over ten seconds. Long games have shown about 40. No bound is proved, so a limit might set aside a real game.
-
 ## How to play
 
 1. Pick one of your three grasses, and plant a line of it across the wind, inside the stakes. While you aim, the page says how much sand that plot would get.
@@ -50,7 +43,7 @@ A save that fails one of these checks, or can't be read at all, is set aside. Th
 - Its sand and layers add up, and the layers are in order. Every clump is alive, off the paving, and grew by no more than ten measures. There are at most four chores, and three plugs of each grass. No letter is owed without a win. No layer, find or report is from the future, and the report has no more sand than has ever blown. It's proved that play never breaks these.
 - It's no later than the year 1,000,000,000, no plot is over 100,000 grains deep, and no more than 10^15 grains have blown in or out. It's only tested that a century's game stays far inside these limits, and that a game at them can be played. One that's played past them is set aside at the next reload.
 
-A save that's edited within these rules is believed, even if no game could have led to it.
+A save that's edited within these rules is believed, even if no game could have led to it. Its layers have no limit, so one that's edited to have thousands is believed too, and can make the page slow.
 
 ### Only tested
 
@@ -66,6 +59,7 @@ The brief gives the first three of the proved rules, and says that grass weakens
 
 - A landmark that has been found can be buried again, and market day comes only once.
 - Sand that's over 1,200 grains deep is drawn flatter than it is, so that every dune stays in the picture. The cutaway is always to scale.
+- The cutaway has a limit: dead roots may turn green when the same grass is planted right over them, unless rootless sand lies between.
 - Moving a clump shakes off the sand that it had yet to climb through, and a new piece starts with none.
 
 ## The code
