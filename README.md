@@ -10,13 +10,20 @@ It's written in Stet, whose pages are experimental. It has been tried only in Ch
 
 ## How to play
 
-1. Pick one of your three grasses, and plant a line of it across the wind, inside the stakes. While you aim, the page says how much sand that plot would get.
+1. Pick one of your three grasses, and plant a line of it across the wind, inside the stakes. While you aim, the page says how much sand that plot would get. On a touch screen, the first tap aims, and a second on the same plot does the job. In the Old Market's first season, it warns you off plots 18 to 22.
 2. **Let the wind blow** to pass a season. **Forecast** marks where sand will settle and where it will go.
 3. Click a clump to see how it's growing, and **Divide** or **Move** it, up to four times a season. A red mark means that it won't last the season where it is.
-4. Autumn's seedlings usually differ from their parents. **Clumps** sorts them all by trait, so you can divide the best.
+4. Autumn's seedlings usually differ from their parents. **Clumps** sorts them all by trait, so you can divide the best, and says which won't last the season.
 5. Have the gate, both fountains and all six stalls clear at once, and it's market day. Steady tending takes about five years.
 
 **Help** lists the keys. Each press of W passes one season however long it's held, and so does Enter or Space on **Let the wind blow**. The game is saved in the browser, and **Undo** goes back up to 60 steps until you reload. In a narrow window the map scrolls sideways, and follows the arrow keys and the lists.
+
+## The journey
+
+- **Take a cutting** needs a chore and 16 shoots. It splits the clump as dividing does, but the piece goes into a **Satchel** that holds six, where it doesn't change. It's planted like a plug, for no chore, or it can be thrown away. A variety that has died out in a place comes back there as one plug, whatever is in the satchel.
+- The road runs from the Old Market to Gale Gap, whose heavy sand calls for climb, and on to Salt Wells, whose thin wind calls for thrift. Closing a place's market day letter opens the road to the next. The **Road map** leads to any open place for nothing, except while a letter is owed, and travelling puts down the job in hand.
+- Each place is a game of its own, with nine landmarks. It begins in spring of year 1 with nine plugs, and stands still while you're away. Only the satchel travels.
+- Taking, planting or throwing away a cutting is one step for Undo, and so is travelling. **Start over** begins the whole journey again. A save from before the road opens as the Old Market, with an empty satchel.
 
 ## The rules
 
