@@ -1,3 +1,5 @@
+import codec
+import sha256
 import ./caretakers { lone_plot, neglected, tended, with_belt }
 import ./plot { all_plots }
 
@@ -65,4 +67,18 @@ test "a century's game is still small enough to save" {
 test "a saved game goes on as it would have" {
   game = tended(with_belt(1), 6)
   expect neglected(json.decode<Game>(json.encode(game)), 2) == neglected(game, 2)
+}
+
+// The sand, layers, grass, plugs and finds, five years after a spell of tending.
+fn fingerprint(seed: Int) -> Text {
+  game = neglected(tended(with_belt(seed), 24), 20)
+  ground = json.encode(game.sand) + json.encode(game.strata) + json.encode(game.meadow)
+  codec.hex(sha256.sha256(ground + json.encode(game.plugs) + json.encode(game.finds))[..8])
+}
+
+// These were taken while the Old Market was the only place, and it has to turn out as it did then.
+test fingerprint {
+  1       => "507d130e6ff4bb3d"
+  2       => "6e0f1dc4a8e51888"
+  999_999 => "5d1167afda986a07"
 }
