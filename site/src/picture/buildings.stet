@@ -13,7 +13,7 @@ const robes = ["#33478f", "#b0306a", "#fcf3df", "#1f7f86", "#e0a12e"]
 
 // `life` runs from 0 for a buried landmark to 1 for a clear one.
 pub fn draw_landmark(pen: Pen, landmark: Landmark, relief: Relief, life: F64, seconds: F64) {
-  (x, y) = (F64(landmark.place.column) + 0.5, F64(landmark.place.row) + 0.5)
+  (x, y) = (F64(landmark.middle.column) + 0.5, F64(landmark.middle.row) + 0.5)
   surface = relief.point(x, y)
   trace_oval(
     pen,
@@ -74,8 +74,8 @@ fn draw_visitors(pen: Pen, landmark: Landmark, relief: Relief, life: F64, second
   for i in 0..2 {
     person = Int(landmark) * 2 + i
     stroll = (seconds * (0.16 + 0.03 * F64(person % 4)) + F64(person) * 2.4).sin()
-    y = F64(landmark.place.row) + 1.1 + 0.6 * F64(i)
-    foot = relief.point(F64(landmark.place.column) + 0.5 + 1.7 * stroll, y)
+    y = F64(landmark.middle.row) + 1.1 + 0.6 * F64(i)
+    foot = relief.point(F64(landmark.middle.column) + 0.5 + 1.7 * stroll, y)
     bob = (stroll * 26.0).sin().abs()
     placed(pen, Point { x: foot.x, y: foot.y - bob }, life * camera.scale_at(y), () => {
       draw_person(pen, robes[person % robes.size])

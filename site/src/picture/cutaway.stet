@@ -65,7 +65,7 @@ fn Cutaway.draw_band(self, section: Section, year: Int) {
 fn Cutaway.draw_buildings(self, section: Section) {
   scale = @grain_height / camera.grain_height * 0.8
   for building in section.buildings {
-    foot = @point(building.landmark.place.column, 0)
+    foot = @point(building.landmark.middle.column, 0)
     life = if building.is_clear { 1.0 } else { 0.0 }
     placed(@pen, foot, scale, () => draw_building(@pen, building.landmark, life))
   }

@@ -26,8 +26,8 @@ pub fn draw_festival(pen: Pen, seconds: F64) {
 }
 
 fn pole_top(stall: Landmark) -> Point {
-  foot = camera.center(stall.place, 0.0)
-  scale = camera.scale_at(F64(stall.place.row))
+  foot = camera.center(stall.middle, 0.0)
+  scale = camera.scale_at(F64(stall.middle.row))
   Point { x: foot.x + 34.0 * scale, y: foot.y - 62.0 * scale }
 }
 

@@ -98,7 +98,7 @@ fn floor_color(x: F64, y: F64) -> Color {
 }
 
 fn distance(x: F64, y: F64, landmark: Landmark) -> F64 {
-  (east, south) = (x - F64(landmark.place.column) - 0.5, y - F64(landmark.place.row) - 0.3)
+  (east, south) = (x - F64(landmark.middle.column) - 0.5, y - F64(landmark.middle.row) - 0.3)
   (east * east + south * south).sqrt()
 }
 

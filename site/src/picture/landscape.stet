@@ -99,7 +99,7 @@ pub fn Landscape.draw(self, pen: Pen, marks: Marks) {
 }
 
 fn Landscape.draw_market(self, pen: Pen) {
-  for landmark in Landmark.all.sorted_by(it => it.place.row) {
+  for landmark in Landmark.all.sorted_by(it => it.middle.row) {
     draw_landmark(pen, landmark, @relief, @shown.lives[Int(landmark)], @seconds)
   }
 

@@ -11,7 +11,7 @@ pub const first_paved_column = 22
 // A landmark is clear when no plot of it has more sand than this.
 pub const ankle_depth = 60
 
-pub table Landmark | title: Str         | place: Plot {
+pub table Landmark | title: Str         | middle: Plot {
   gate             | "West Gate"        | Plot(26, 10)
   spices           | "Spice Stall"      | Plot(28, 6)
   cloth            | "Dyer's Stall"     | Plot(28, 14)
@@ -27,8 +27,10 @@ pub Landmark is Json
 
 pub fn is_paved(plot: Plot) -> Bool { plot.column >= first_paved_column }
 
-// A landmark is three plots wide, with its place in the middle.
-pub fn Landmark.plots(self) -> List<Plot> { [-1, 0, 1].filter_map(east => @place.shifted(east, 0)) }
+// A landmark is three plots wide.
+pub fn Landmark.plots(self) -> List<Plot> {
+  [-1, 0, 1].filter_map(east => @middle.shifted(east, 0))
+}
 
 // How many grains have still to blow off its deepest plot.
 pub fn Landmark.sand_to_go(self, sand: Sand) -> Grains {
@@ -40,8 +42,8 @@ pub fn Landmark.sand_to_go(self, sand: Sand) -> Grains {
 }
 
 pub spec fn Landmark.is_uncovered(self, sand: Sand) -> Bool {
-  every column in @place.column - 1..=@place.column + 1 {
-    sand.depth(Plot(column, @place.row)) <= ankle_depth
+  every column in @middle.column - 1..=@middle.column + 1 {
+    sand.depth(Plot(column, @middle.row)) <= ankle_depth
   }
 }
 

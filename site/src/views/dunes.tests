@@ -96,7 +96,7 @@ test "in a narrow window, whichever plot the keyboard chooses comes into view" {
   tab = open_narrow_page(game)
   for i, landmark in Landmark.all {
     tab.press_in(css(".finds li:nth-child({i + 1}) button"), "enter")
-    expect is_in_view(tab, landmark.place)
+    expect is_in_view(tab, landmark.middle)
   }
 
   tab.press("c")

@@ -11,7 +11,7 @@ pub view Finds() {
       for landmark in Landmark.all {
         to_go = landmark.sand_to_go(play.game.sand)
         <li>
-          <button class="plain" class.clear={to_go == 0} on.click={go_to(landmark.place)}>
+          <button class="plain" class.clear={to_go == 0} on.click={go_to(landmark.middle)}>
             <span>{landmark.title}</span>
             <small>
               if to_go == 0 { "clear" } else { "{words.grains(to_go)} to go" }

@@ -23,8 +23,8 @@ test "each landmark says how far its deepest plot is from clear" {
 test "sand hides the counter of a buried stall, and not of a clear one" {
   tab = open_page(on_a_ramp())
   wait(2s)
-  spice_counter = color_at(tab, "#dunes", camera.center(Landmark.spices.place, 110.0))
-  fruit_counter = color_at(tab, "#dunes", camera.center(Landmark.fruit.place, 110.0))
+  spice_counter = color_at(tab, "#dunes", camera.center(Landmark.spices.middle, 110.0))
+  fruit_counter = color_at(tab, "#dunes", camera.center(Landmark.fruit.middle, 110.0))
   expect (spice_counter.r, spice_counter.g, spice_counter.b) == (0xa8, 0x73, 0x3f)
   expect fruit_counter.r > 220 and fruit_counter.g > 190
 }
