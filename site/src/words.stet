@@ -32,6 +32,24 @@ pub table story(landmark: Landmark) -> Str {
   :great_fountain   => "Its basin is full of coins, and some of those wishes were for this."
   :fruit            => "A date stone has sprouted under the counter."
   :tea              => "Two cups were left out, and a game of stones half played."
+  :toll_arch => "The board still asks a penny a camel, and nothing for the wind."
+  :trough => "Its rim is worn into dips, one for each chin."
+  :windmill => "The miller had tied down the sails with her apron."
+  :ropes => "Every coil is marked with the name of the roof that it was to hold on."
+  :forge => "On the anvil is a weathercock, which has only ever needed to point one way."
+  :felt => "All of the hats have two chin straps."
+  :inn => "The last line in the guest book says: Staying until it drops."
+  :kites => "They were sold by the weight of the child."
+  :bell => "The wind rang it day and night, so people woke only when it stopped."
+  :bitter_well => "A cup hangs on a chain, for strangers who won't be told."
+  :scales => "One pan holds salt and the other silver, and they still balance."
+  :salt => "Each cone bears the thumbprint of whoever raked it."
+  :mother_well => "The rope has a knot for every child who was born here."
+  :dovecote => "One message was never untied. It says: Rain here. Sending some."
+  :glass => "The smallest bottles were for keeping dew."
+  :sweet_well => "Someone had put the lid on, and a stone on the lid."
+  :pickles => "The lemons are just about ready."
+  :bathhouse => "The whole town bathed in one bucket, and then gave it to the palms."
 }
 
 pub table origin(origin: Origin) -> Str {

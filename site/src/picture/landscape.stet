@@ -1,7 +1,7 @@
 // Puts the landscape together. The ground is slow to paint, so it's painted once for each
 // season, and fades in over the last one.
 import browser
-import ../rules/market { Landmark }
+import ../rules/market { landmarks_of }
 import ../rules/plot { Plot, all_plots }
 import ./buildings { draw_landmark }
 import ./camera
@@ -33,7 +33,7 @@ pub fn Landscape.new(scene: Scene) -> Landscape {
   Landscape {
     shown: scene,
     goal: scene,
-    relief: Relief(scene.depths),
+    relief: Relief(scene.depths, scene.place),
     ground: painted_ground(scene),
     goal_ground: painted_ground(scene),
   }
@@ -41,7 +41,7 @@ pub fn Landscape.new(scene: Scene) -> Landscape {
 
 fn painted_ground(scene: Scene) -> OffscreenCanvas {
   pixels = ImageData(pixels_across, pixels_down)
-  pixels.data.update((edit bytes) => ground.paint(edit bytes, Relief(scene.depths), scene.daylight))
+  pixels.data.update((edit bytes) => ground.paint(edit bytes, Relief(scene.depths, scene.place), scene.daylight))
   canvas = OffscreenCanvas(pixels_across, pixels_down)
   canvas.get_context("2d")?.put_image_data(pixels, 0, 0)
   canvas
@@ -66,7 +66,7 @@ pub fn Landscape.ease_toward(edit self, goal: Scene, seconds: F64) {
   @shown = @shown.toward(goal, part)
   @seconds_to_goal -= seconds
   if is_ground_moving {
-    @relief = Relief(@shown.depths)
+    @relief = Relief(@shown.depths, @shown.place)
     @fade_ground(part)
   }
 }
@@ -99,8 +99,9 @@ pub fn Landscape.draw(self, pen: Pen, marks: Marks) {
 }
 
 fn Landscape.draw_market(self, pen: Pen) {
-  for landmark in Landmark.all.sorted_by(it => it.middle.row) {
-    draw_landmark(pen, landmark, @relief, @shown.lives[Int(landmark)], @seconds)
+  landmarks = landmarks_of(@shown.place)
+  for i in List.filled_by(landmarks.size, it => it).sorted_by(it => landmarks[it].middle.row) {
+    draw_landmark(pen, landmarks[i], @relief, @shown.lives[i], @seconds)
   }
 
   pen.global_alpha = @shown.lives.min() else 0.0

@@ -1,6 +1,6 @@
 // A smooth, sunlit surface through the plots' depths, with a margin of desert round the map.
+import ../rules/place { Place }
 import ../rules/plot { Plot, columns, rows }
-import ../rules/wind { desert_depth }
 import ./camera { Point }
 import ./color { mix }
 
@@ -16,21 +16,23 @@ pub type Relief { depths: List<F64>, lights: List<F64>, phases: List<F64> }
 // The samples along one line from west to east.
 pub data Transect { depths: List<F64>, lights: List<F64>, phases: List<F64> }
 
-pub fn Relief.new(plot_depths: [F64]) -> Relief {
+pub fn Relief.new(plot_depths: [F64], place: Place) -> Relief {
   (wide, tall) = (columns + 2 * margin, rows + 2 * margin)
-  coarse =
-    List.filled_by(wide * tall, i => extended(plot_depths, i % wide - margin, i / wide - margin))
+  coarse = List.filled_by(
+    wide * tall,
+    i => extended(plot_depths, place, i % wide - margin, i / wide - margin),
+  )
   depths = refine_and_turn(refine_and_turn(coarse, wide), tall)
   phases = List.filled_by(depths.size, i => ripples[i] + depths[i] * 0.007)
   Relief { lights: sunlight(depths), depths, phases }
 }
 
 // Beyond the edge, the map's sand gives way to dunes that are only scenery.
-fn extended(plot_depths: [F64], column: Int, row: Int) -> F64 {
+fn extended(plot_depths: [F64], place: Place, column: Int, row: Int) -> F64 {
   (near_column, near_row) = (column.clamp(0, columns - 1), row.clamp(0, rows - 1))
   beyond = max((column - near_column).abs(), (row - near_row).abs())
   swell = (F64(column) * 0.5 + 1.6 * (F64(row) * 0.4).sin()).sin()
-  scenery = F64(desert_depth) + 75.0 * swell
+  scenery = F64(place.desert_depth) * (1.0 + 0.25 * swell)
   mix(plot_depths[near_row * columns + near_column], scenery, min(F64(beyond) / 4.0, 1.0))
 }
 
@@ -116,7 +118,7 @@ pub fn Relief.center(self, plot: Plot) -> Point {
 }
 
 test "the surface passes through the middle of each plot at its depth" {
-  relief = Relief(List.filled_by(columns * rows, i => F64(i * 37 % 500)))
+  relief = Relief(List.filled_by(columns * rows, i => F64(i * 37 % 500)), :old_market)
   (column, row) = (each(0, 7, 39), each(0, 12, 19))
   expect relief.depth_at(F64(column) + 0.5, F64(row) + 0.5) == F64((row * 40 + column) * 37 % 500)
 }

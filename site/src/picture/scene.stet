@@ -1,15 +1,16 @@
 // What the landscape shows at one moment. A game moves in jumps, and its scene eases after it.
 import ../rules/game { Game }
-import ../rules/market { Landmark }
+import ../rules/place { Place }
 import ../rules/plot { all_plots }
 import ./color { mix }
 import ./daylight { Daylight, daylight_in }
 import ./dust { dustiness }
 import ./tuft { Tuft }
 
-// `depths`, `dust` and `tufts` have an item for each plot. `lives` has one for each landmark, which
-// is 1 if it's clear.
+// `depths`, `dust` and `tufts` have an item for each plot. `lives` has one for each of the place's
+// landmarks, which is 1 if it's clear.
 pub data Scene {
+  place: Place,
   depths: List<F64>,
   dust: List<F64>,
   tufts: List<Tuft?>,
@@ -19,10 +20,11 @@ pub data Scene {
 
 pub fn Scene.new(game: Game) -> Scene {
   Scene {
+    place: game.place,
     depths: game.sand.depths.map(depth => F64(depth)),
     dust: dustiness(game.meadow.drag()),
     tufts: all_plots.map(plot => game.meadow.clumps.get(plot).map(clump => Tuft(clump))),
-    lives: Landmark.all.map(landmark => if landmark.is_clear(game.sand) { 1.0 } else { 0.0 }),
+    lives: game.landmarks().map(landmark => if landmark.is_clear(game.sand) { 1.0 } else { 0.0 }),
     daylight: daylight_in(game.date.season()),
   }
 }
@@ -30,6 +32,7 @@ pub fn Scene.new(game: Game) -> Scene {
 pub fn Scene.toward(self, goal: Scene, part: F64) -> Scene {
   if part >= 1.0 { return goal }
   Scene {
+    place: goal.place,
     depths: mix_each(@depths, goal.depths, part),
     dust: mix_each(@dust, goal.dust, part),
     tufts: List.filled_by(@tufts.size, i => mix_tufts(@tufts[i], goal.tufts[i], part)),

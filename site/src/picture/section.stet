@@ -15,7 +15,7 @@ pub data Section { cores: List<Core>, buildings: List<Building>, daylight: Dayli
 
 pub fn Section.new(game: Game, row: Row) -> Section {
   plots = List.filled_by(columns, column => Plot(column, row))
-  in_row = Landmark.all.filter(landmark => landmark.middle.row == row)
+  in_row = game.landmarks().filter(landmark => landmark.middle.row == row)
   Section {
     cores: plots.map(plot => Core {
       strata: game.strata[plot.index()],

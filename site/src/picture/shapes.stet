@@ -12,6 +12,10 @@ const wood = 0x6e4529
 const linen = 0xfcf3df
 const tile = 0x238799
 const brass = 0xe9b23c
+const granite = 0xb4b2ad
+const slate = 0x3f4a5c
+const adobe = 0xd99a78
+const gloom = 0x4a3026
 
 fn shape(color: Int, outline: Str) -> Shape { Shape { color: hex(color), outline } }
 
@@ -34,6 +38,24 @@ pub table shapes_of(landmark: Landmark) -> List<Shape> {
   :pots             => stall(0xc9772b, [0xd9835a, tile, 0xe8c9a0, 0xb85c38], jar)
   :fruit            => stall(0x4d8a3c, [0xf28c1e, 0xc22f3e, 0xe8d23a, 0x8e4a8e], fruit_pile)
   :tea              => stall(0x1f7f86, [0xd8dde0, brass, 0x7cc4b8, 0xd8dde0], teapot)
+  :toll_arch => toll_arch()
+  :trough => basin(70) + [box(granite, -27, 17, 9, 24), box(brass, -19, 33, 9, 3)]
+  :windmill => windmill()
+  :ropes => booth(0x2f5d62, [0xe0c48c, 0xb98a4e, 0xf0e0b8, 0xc9a063], coil)
+  :forge => [box(brick, 19, 30, 11, 40)] + house(58, 30) + [box(0xff9f43, 0, 0, 8, 11)]
+  :felt => booth(0x8f2f3a, [0xc8442c, linen, 0x5a7fc0, 0xf0b21e], hat)
+  :inn => house(72, 50) + [box(wood, 43, 42, 16, 2), box(brass, 45, 31, 9, 10)]
+  :kites => booth(0x33478f, [0xf0b21e, 0xc8442c, linen, 0x2a9d8f], "m0 -1 l-6 -11 l6 -6 l6 6 z")
+  :bell => bell_tower()
+  :bitter_well => well(40, 0x7a3b7e)
+  :scales => domed(60, brass) + [shape(wood, balance)]
+  :salt => tent(0x238799, [0xffffff, 0xf6d5d0, 0xffffff, 0xdfe6ea], "m-6 0 l6 -15 l6 15 z")
+  :mother_well => palm(-36, 62) + palm(37, 50) + well(60, tile)
+  :dovecote => dovecote()
+  :glass => tent(0xb0306a, [0x7cc4b8, 0x6f9be0, 0xf0c04a, 0xb9e3a5], "m-4 0 v-8 l3 -2 v-5 h2 v5 l3 2 v8 z")
+  :sweet_well => palm(28, 54) + well(40, 0x4d8a3c)
+  :pickles => tent(0xd98a1f, [0xe8d23a, 0x8c9a2e, 0xc22f3e, 0xe8d23a], jar)
+  :bathhouse => palm(-40, 58) + domed(74, tile)
 }
 
 const lantern = "m-2 -1 l-3 -6 l4 -5 v-6 h2 v6 l4 5 l-3 6 z"
@@ -43,6 +65,14 @@ const fruit_pile =
   "m-3.5 0 a3.3 3.3 0 1 1 .01 0 m7 0 a3.3 3.3 0 1 1 .01 0 m-3.5 -5.5 a3.3 3.3 0 1 1 .01 0"
 
 const teapot = "m-4 0 q-3 -7 2 -8 l1 -3 l1 3 q3 1 3 4 l4 -5 q0 7 -4 9 z"
+
+const coil = "m0 0 a6 6 0 1 1 .01 0 m0 -4 a2 2 0 1 0 -.01 0"
+const hat = "m-7 0 v-2 h3 q0 -10 4 -10 t4 10 h3 v2 z"
+const balance = "M-20 -30 h40 v2 h-1 l5 11 h-12 l5 -11 h-34 l5 11 h-12 l5 -11 h-1 z"
+
+fn wares(colors: [Int], ware: Str) -> List<Shape> {
+  List.filled_by(colors.size, i => shape(colors[i], "M{i * 15 - 22} -18 {ware}"))
+}
 
 // `ware` is the outline of what's for sale, which is drawn once in each color.
 fn stall(awning: Int, ware_colors: [Int], ware: Str) -> List<Shape> {
@@ -55,7 +85,7 @@ fn stall(awning: Int, ware_colors: [Int], ware: Str) -> List<Shape> {
     shape(awning, "M35 -62 l12 3 l-12 3 z"),
   ]
 
-  for i, color in ware_colors { shapes.push(shape(color, "M{i * 15 - 22} -18 {ware}")) }
+  shapes.append(wares(ware_colors, ware))
   for i in 0..8 {
     stripe = "M{i * 8 - 32} -54 h8 L{i * 10 - 30} -40 v2 a5 4 0 0 1 -10 0 v-2 z"
     shapes.push(shape(if i % 2 == 0 { awning } else { linen }, stripe))
@@ -111,4 +141,107 @@ fn swallow_fountain() -> List<Shape> {
 
 fn great_fountain() -> List<Shape> {
   basin(80) + [box(tile, 0, 18, 7, 42), disc(brass, 0, 59, 5)] + bowl(37, 25) + bowl(53, 14)
+}
+
+// Gale Gap's stalls have stone walls and a pitched roof, since no awning would last.
+fn booth(roof: Int, ware_colors: [Int], ware: Str) -> List<Shape> {
+  walls: List<Shape> = [box(granite, 0, 0, 72, 42), box(gloom, 0, 17, 62, 22), box(wood, 0, 15, 68, 3)]
+  walls + wares(ware_colors, ware) + [shape(roof, "M-41 -40 L0 -64 L41 -40 z")]
+}
+
+fn house(width: Int, height: Int) -> List<Shape> {
+  roof = "M{-width / 2 - 4} {-height} l14 -19 h{width - 20} l14 19 z"
+  var shapes: List<Shape> = [box(granite, 0, 0, width, height), shape(slate, roof), box(gloom, 0, 0, 14, 21)]
+  for sill in 13..height - 10 by 21 {
+    for x in [-width / 3, width / 3] { shapes.push(box(0xffd166, x, sill, 8, 9)) }
+  }
+
+  shapes
+}
+
+fn toll_arch() -> List<Shape> {
+  [
+    shape(granite, "M-34 0 L-29 -62 H29 L34 0 H17 V-30 a17 17 0 0 0 -34 0 V0 z"),
+    shape(slate, "M-39 -61 l13 -16 h52 l13 16 z"),
+    box(linen, 0, 51, 22, 7),
+    shape(0xc8442c, "M-17 -12 l27 -25 l2 3 l-27 25 z"),
+  ]
+}
+
+fn windmill() -> List<Shape> {
+  var shapes: List<Shape> = [
+    shape(granite, "M-21 0 L-13 -62 H13 L21 0 z"),
+    shape(slate, "M-16 -61 q16 -28 32 0 z"),
+    box(gloom, 0, 0, 11, 18),
+  ]
+
+  for (x, y) in [(1, 1), (-1, 1), (-1, -1), (1, -1)] {
+    shapes.push(shape(linen, "M0 -64 l{30 * x} {30 * y} l{-8 * y} {8 * x} l{-22 * x} {-22 * y} z"))
+  }
+
+  shapes + [disc(wood, 0, 60, 4)]
+}
+
+fn bell_tower() -> List<Shape> {
+  [
+    box(granite, 0, 0, 46, 14),
+    box(granite, 0, 0, 30, 82),
+    box(gloom, 0, 52, 20, 25),
+    shape(brass, "M-8 -57 q3 -2 3 -10 a5 6 0 0 1 10 0 q0 8 3 10 z"),
+    shape(slate, "M-20 -81 L0 -106 L20 -81 z"),
+  ]
+}
+
+// Salt Wells trades under canvas.
+fn tent(canvas: Int, ware_colors: [Int], ware: Str) -> List<Shape> {
+  frame: List<Shape> = [
+    shape(canvas, "M-42 0 L-35 -38 Q-10 -44 0 -64 Q10 -44 35 -38 L42 0 z"),
+    box(gloom, 0, 0, 62, 35),
+    box(linen, 0, 35, 70, 3),
+    box(adobe, 0, 0, 64, 18),
+  ]
+
+  frame + wares(ware_colors, ware)
+}
+
+fn well(width: Int, roof: Int) -> List<Shape> {
+  post = width / 2 - 4
+  [
+    box(wood, -post, 0, 3, 44),
+    box(wood, post, 0, 3, 44),
+    box(wood, 0, 28, 1, 16),
+    box(brass, 0, 23, 8, 7),
+    box(adobe, 0, 0, width, 15),
+    box(brick, 0, 14, width + 4, 4),
+    shape(roof, "M{-post - 7} -42 Q0 -68 {post + 7} -42 z"),
+  ]
+}
+
+fn palm(x: Int, height: Int) -> List<Shape> {
+  var shapes: List<Shape> = [shape(wood, "M{x - 3} 0 l2 {-height} h2 l2 {height} z")]
+  for (reach, droop) in [(-20, 11), (-19, -4), (-6, -15), (9, -14), (20, -2), (18, 12)] {
+    frond = "q{reach / 2} {droop / 2 - 11} {reach} {droop} q{-reach / 2} {-droop / 2} {-reach} {-droop}"
+    shapes.push(shape(0x3d7a45, "M{x} {-height} {frond}"))
+  }
+
+  shapes
+}
+
+fn domed(width: Int, dome: Int) -> List<Shape> {
+  [
+    disc(dome, 0, 36 - width / 3, width / 3),
+    box(adobe, 0, 0, width, 36),
+    box(linen, 0, 34, width + 4, 3),
+    shape(gloom, "M-7 0 v-15 a7 7 0 0 1 14 0 v15 z"),
+  ]
+}
+
+fn dovecote() -> List<Shape> {
+  var shapes: List<Shape> = [shape(adobe, "M-23 0 Q-19 -72 0 -74 Q19 -72 23 0 z"), disc(linen, 0, 73, 3)]
+  for perch in [16, 32, 48] {
+    shapes.push(box(linen, 0, perch - 2, 52 - perch / 3, 2))
+    for x in [-9, 0, 9] { shapes.push(disc(gloom, x, perch + 1, 2)) }
+  }
+
+  shapes
 }

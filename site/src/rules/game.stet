@@ -1,10 +1,11 @@
-// A whole game: the caretaker's chores, and the turn of the seasons.
+// The game in one place: the caretaker's chores, and the turn of the seasons.
 import json { Json }
 import random
 import ./calendar { Date }
 import ./clump { Clump, Prospect, fewest_to_divide, leaf_height }
-import ./market { Landmark }
+import ./market { Landmark, landmarks_of }
 import ./meadow { Fortunes, Meadow, Refusal }
+import ./place { Place }
 import ./plot { Plot, plot_count }
 import ./sand { Sand }
 import ./strata { Strata }
@@ -24,7 +25,8 @@ pub data Report { date: Date, blown_in: Int, blown_out: Int, fortunes: Fortunes 
 pub Report is Json
 
 pub type Game {
-  seed: Int,
+  pub readonly seed: Int,
+  pub readonly place: Place = :old_market,
   pub readonly date: Date = Date {},
   pub readonly sand: Sand,
   pub readonly strata: List<Strata>,
@@ -52,6 +54,7 @@ pub type Game {
       and 0 <= report.blown_in <= @sand.blown_in
       and 0 <= report.blown_out <= @sand.blown_out
   }
+  claim every method { @place == old @place and @seed == old @seed }
   // The caretaker can't dig, whatever jobs are added later.
   claim every method except [pass_season] { @sand == old @sand }
   // Market day's letter is owed from the win until it's closed, and never again.
@@ -66,19 +69,21 @@ pub type Game {
 
 pub Game is Json
 
-pub fn Game.new(seed: Int) -> Game {
+pub fn Game.new(seed: Int, place: Place = :old_market) -> Game {
   var rng = random.new(seed)
-  Game.on(market.buried(edit rng), seed)
+  Game.on(market.buried(place, edit rng), seed, place)
 }
 
-pub fn Game.on(take sand: Sand, seed: Int) -> Game {
+pub fn Game.on(take sand: Sand, seed: Int, place: Place = :old_market) -> Game {
   plugs = Variety.all.flat_map(variety => List.filled(plugs_of_each, variety))
-  Game { seed, strata: sand.depths.map(depth => Strata(depth)), sand, plugs }
+  Game { seed, place, strata: sand.depths.map(depth => Strata(depth)), sand, plugs }
 }
 
 pub fn Game.plugs_of(self, variety: Variety) -> Size { @plugs.count(plug => plug == variety) }
 
-pub fn Game.clear_count(self) -> Size { Landmark.all.count(landmark => landmark.is_clear(@sand)) }
+pub fn Game.landmarks(self) -> List<Landmark> { landmarks_of(@place) }
+
+pub fn Game.clear_count(self) -> Size { @landmarks().count(landmark => landmark.is_clear(@sand)) }
 
 pub fn Game.found_on(self, landmark: Landmark) -> Date? {
   @finds.first_where(find => find.landmark == landmark)?.date
@@ -162,7 +167,7 @@ pub fn Game.forecast(self) -> Sand {
   claim result.blown_in >= @sand.blown_in and result.blown_out >= @sand.blown_out
 
   var sand = copy @sand, rng = random.stream(@seed, 2 * @date.seasons_past)
-  wind.blow(edit sand, @date.season(), @meadow.drag(), edit rng)
+  wind.blow(edit sand, @place, @date.season(), @meadow.drag(), edit rng)
   sand
 }
 
@@ -270,19 +275,20 @@ fn roots_left(clump: Clump?, fresh: Int) -> Variety? {
   if clump?.prospect(fresh) is some(:weaken | :thrive) { clump?.traits.variety } else { none }
 }
 
-// Each landmark is found in the first season that leaves it clear, and market day is the first that
-// leaves them all so.
+// Each of the place's landmarks is found in the first season that leaves it clear, and market day
+// is the first that leaves them all so.
 spec fn Game.has_noted_finds(self, finds: [Find], market_day: Date?, ended: Date) -> Bool {
-  is_all_clear = every landmark in Landmark.all { landmark.is_uncovered(@sand) }
+  is_all_clear = every landmark in Landmark.all { landmark.place != @place or landmark.is_uncovered(@sand) }
   @finds.size >= finds.size
     and @finds[..finds.size] == finds
     and (every find in @finds[finds.size..] {
       find.date == ended
+        and find.landmark.place == @place
         and find.landmark.is_uncovered(@sand)
         and not finds.any(it => it.landmark == find.landmark)
     })
     and (every landmark in Landmark.all {
-      not landmark.is_uncovered(@sand) or @finds.any(find => find.landmark == landmark)
+      landmark.place != @place or not landmark.is_uncovered(@sand) or @finds.any(find => find.landmark == landmark)
     })
     and @market_day == if market_day is none and is_all_clear { some(ended) } else { market_day }
 }
@@ -297,13 +303,13 @@ fn Game.note_finds(edit self, ended: Date) {
     is_letter_owed: @is_letter_owed,
   })
 
-  for landmark in Landmark.all {
+  for landmark in @landmarks() {
     if landmark.is_clear(@sand) and @found_on(landmark) is none {
       @finds.push(Find { landmark, date: ended })
     }
   }
 
-  if @market_day is none and @clear_count() == Landmark.all.size {
+  if @market_day is none and @clear_count() == @landmarks().size {
     @market_day = ended
     @is_letter_owed = true
   }

@@ -28,7 +28,16 @@ test "a variety that dies out comes back as one plug" {
 }
 
 test "without grass, the market stays buried" {
-  expect neglected(Game(each(1, 2)), 40).finds.is_empty()
+  expect neglected(Game(each(1, 2), each(Place.all)), 40).finds.is_empty()
+}
+
+test "a place finds its own landmarks, and needs no others for its market day" {
+  place = each(Place.all)
+  own_plots = landmarks_of(place).flat_map(landmark => landmark.plots())
+  sand = Sand(all_plots.map(plot => if own_plots.has(plot) { 0 } else { 130 }))
+  game = neglected(Game.on(sand, 1, place), 1)
+  expect game.finds.map(find => find.landmark.place) == List.filled(9, place)
+  expect game.is_letter_owed and not Landmark.all.all(landmark => landmark.is_clear(game.sand))
 }
 
 test "a tended belt clears the market within six years, and a neglected one doesn't" {

@@ -4,17 +4,11 @@
 import random { Rng }
 import ./calendar { Season }
 import ./market { is_paved }
+import ./place { Place }
 import ./plot { Plot, Sidestep, Track, all_plots, columns, rows }
 import ./sand { Grains, Sand }
 
 pub type Percent = Int where 0 <= it <= 100
-
-// What a gust brings in along each track, and the depth of the open desert that it comes from.
-pub const gust_load = 100
-pub const desert_depth = 300
-
-// Above this, a dune stands in much faster air.
-const windswept_depth = 780
 
 // Sand slides if a plot stands this much higher than the next.
 pub const steepest = 135
@@ -27,13 +21,13 @@ const plots_to_load_in_market = 16
 const plots_to_unload_in_shelter = 4
 
 // `drag` has an item for each plot, which says how much the grass there slows the wind.
-pub fn blow(edit sand: Sand, season: Season, drag: [Percent], edit rng: Rng) {
+pub fn blow(edit sand: Sand, place: Place, season: Season, drag: [Percent], edit rng: Rng) {
   claim sand.at_first == old sand.at_first
   claim sand.blown_in >= old sand.blown_in and sand.blown_out >= old sand.blown_out
 
   for _ in 0..season.gusts {
     for track in tracks(sidesteps(season.veer, edit rng)) {
-      blow_along(edit sand, track, drag, edit rng)
+      blow_along(edit sand, place, track, drag, edit rng)
     }
 
     slump_everywhere(edit sand)
@@ -62,11 +56,11 @@ fn tracks(steps: [Sidestep]) -> List<Track> {
   found
 }
 
-fn blow_along(edit sand: Sand, track: Track, drag: [Percent], edit rng: Rng) {
+fn blow_along(edit sand: Sand, place: Place, track: Track, drag: [Percent], edit rng: Rng) {
   var shelter: Percent = 0, upwind_depth = sand.depth(track.plots[0])
-  sand.carry(track, gust_load, (plot, depth, load) => {
+  sand.carry(track, place.gust_load, (plot, depth, load) => {
     shelter = max(drag[plot.index()], shelter * 55 / 100)
-    excess = load - capacity(depth, depth - upwind_depth, shelter)
+    excess = load - capacity(place, depth, depth - upwind_depth, shelter)
     upwind_depth = depth
     plots = plots_to_adjust(plot, excess, shelter)
 
@@ -82,9 +76,9 @@ fn plots_to_adjust(plot: Plot, excess: Int, shelter: Percent) -> Int {
 
 // How many grains a gust can hold. It speeds up over high ground and up a slope, so a dune can't
 // grow for ever, and a bare hollow fills again.
-fn capacity(depth: Grains, rise: Int, shelter: Percent) -> Int {
-  exposure = 93 + 7 * depth / desert_depth + max(depth - windswept_depth, 0) / 3
-  gust_load * (exposure + (rise / 6).clamp(-40, 40)) * (100 - shelter) / 10_000
+fn capacity(place: Place, depth: Grains, rise: Int, shelter: Percent) -> Int {
+  exposure = 93 + 7 * depth / place.desert_depth + max(depth - place.windswept_depth, 0) / 3
+  place.gust_load * (exposure + (rise / 6).clamp(-40, 40)) * (100 - shelter) / 10_000
 }
 
 fn slump_everywhere(edit sand: Sand) {

@@ -1,10 +1,12 @@
 import ./plot { plot_count }
 
+const desert_depth = Place.old_market.desert_depth
+
 // A year over level desert, with a belt of grass down column 10.
 fn after_a_year(belt_drag: Percent) -> Sand {
   var sand = Sand(List.filled(plot_count, desert_depth)), rng = random.new(1)
   drag: List<Percent> = all_plots.map(plot => if plot.column == 10 { belt_drag } else { 0 })
-  for season in Season.all { blow(edit sand, season, drag, edit rng) }
+  for season in Season.all { blow(edit sand, :old_market, season, drag, edit rng) }
   sand
 }
 
@@ -36,7 +38,7 @@ test "the ground that a clump clears lies to its north in spring, and to its sou
   (season, side) = each((Season.spring, -1), (Season.autumn, 1))
   var sand = Sand(List.filled(plot_count, desert_depth)), rng = random.new(each(1, 2, 3))
   drag: List<Percent> = all_plots.map(plot => if plot == Plot(10, 10) { 70 } else { 0 })
-  blow(edit sand, season, drag, edit rng)
+  blow(edit sand, :old_market, season, drag, edit rng)
   lowest = all_plots.filter(plot => plot.column == 30).min_by(plot => sand.depth(plot))
   expect lowest is some(plot) and (plot.row - 10) * side > 0
 }
@@ -44,7 +46,7 @@ test "the ground that a clump clears lies to its north in spring, and to its sou
 test "a season wears down a spire" {
   var sand = Sand(all_plots.map(plot => if plot == Plot(10, 10) { 2000 } else { desert_depth }))
   var rng = random.new(1)
-  blow(edit sand, :summer, List.filled(plot_count, 0), edit rng)
+  blow(edit sand, :old_market, :summer, List.filled(plot_count, 0), edit rng)
   expect sand.depth(Plot(10, 10)) - sand.depth(Plot(10, 9)) <= steepest + 10
   expect sand.depth(Plot(10, 9)) > desert_depth + 100
 }

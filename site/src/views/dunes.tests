@@ -4,7 +4,6 @@ import test_tabs { BrowserTab, css }
 import ../picture/camera
 import ../rules/caretakers { with_lone_clump }
 import ../rules/game { Game }
-import ../rules/market { Landmark }
 import ../rules/plot { Plot }
 import ../visitor { aim_at, click_here, is_green, open_page }
 
@@ -94,7 +93,7 @@ test "in a narrow window, whichever plot the keyboard chooses comes into view" {
   var game = with_lone_clump(:ladder)
   game.work(:plant(:lace), Plot(0, 19))
   tab = open_narrow_page(game)
-  for i, landmark in Landmark.all {
+  for i, landmark in game.landmarks() {
     tab.press_in(css(".finds li:nth-child({i + 1}) button"), "enter")
     expect is_in_view(tab, landmark.middle)
   }

@@ -1,14 +1,15 @@
 // The market's landmarks, and how near each is to being clear.
 import ../play
-import ../rules/market { Landmark }
 import ../words
 import ./dunes { go_to }
 
 pub view Finds() {
+  landmarks = play.game.landmarks()
+
   <section class="finds" aria-label="The market">
-    <h2>"The market " <small>"{play.game.clear_count()} of {Landmark.all.size} clear"</small></h2>
+    <h2>"The market " <small>"{play.game.clear_count()} of {landmarks.size} clear"</small></h2>
     <ul>
-      for landmark in Landmark.all {
+      for landmark in landmarks {
         to_go = landmark.sand_to_go(play.game.sand)
         <li>
           <button class="plain" class.clear={to_go == 0} on.click={go_to(landmark.middle)}>

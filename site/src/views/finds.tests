@@ -2,6 +2,7 @@ import test_tabs { css, wait }
 import ../picture/camera { Point }
 import ../rules/caretakers { neglected, tended, with_belt }
 import ../rules/game { Game }
+import ../rules/market { Landmark }
 import ../rules/plot { all_plots }
 import ../rules/sand { Sand }
 import ../visitor { color_at, open_page }

@@ -3,7 +3,7 @@ import icons { Icon }
 import ../play
 import ../rules/clump { Clump, Growth, most_shoots }
 import ../rules/game { Job }
-import ../rules/market { Landmark, is_paved }
+import ../rules/market { is_paved }
 import ../words
 
 pub view Inspector() {
@@ -17,7 +17,7 @@ pub view Inspector() {
 }
 
 view GroundCard() {
-  landmark = Landmark.all.first_where(it => it.plots().has(play.chosen))
+  landmark = play.game.landmarks().first_where(it => it.plots().has(play.chosen))
   title = landmark?.title else if is_paved(play.chosen) { "Market paving" } else { "Open ground" }
 
   <h2>{title} " " <small>{words.address(play.chosen)}</small></h2>
