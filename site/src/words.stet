@@ -14,6 +14,8 @@ pub table excuse(refusal: Refusal) -> Text {
   :too_small => "A clump needs {fewest_to_divide} shoots to be divided."
   :no_plug   => "You have no more plugs of that grass."
   :no_chores => "That's all you can do this season. Let the wind blow."
+  :road_shut => "The road there is still shut."
+  :letter_owed => "A letter is on its way. Read it before you go."
 }
 
 pub table habit(variety: Variety) -> Str {

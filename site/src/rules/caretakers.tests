@@ -1,5 +1,8 @@
 // Ways to play, for the tests that need a game in progress.
+import json
 import ./game { Game, Job }
+import ./journey { Journey }
+import ./place { Place }
 import ./plot { Plot, all_plots }
 import ./sand { Sand }
 import ./traits { Variety }
@@ -50,4 +53,25 @@ fn mend_gap(edit game: Game) {
     plot => (in_row[plot.row], game.sand.depth(plot) / 600, (plot.column - 17).abs())
   ) else return
   game.work(:divide(from), to) catch _ { return }
+}
+
+// A market with no sand on it, which is won by letting the wind blow in this season of its game.
+pub fn swept(place: Place, season: Int = 1) -> Game {
+  text = json.encode(Game.on(Sand(all_plots.map(_ => 0)), 1, place))
+  json.try_decode<Game>(text.replace(`"seasons_past":0`, "\"seasons_past\":{season - 1}"))
+    else panic("only the date has changed")
+}
+
+// The game after its winning season, with the letter closed.
+pub fn celebrated(eve: Game) -> Game {
+  var won = neglected(eve, 1)
+  won.close_letter()
+  won
+}
+
+// A journey that has got as far as the last of these games.
+pub fn journey_of(games: [Game]) -> Journey {
+  here = games[games.size - 1].place
+  json.try_decode<Journey>("\{\"games\":{json.encode(games)},\"here\":\"{here.name}\"}")
+    else panic("the road leads through these games")
 }

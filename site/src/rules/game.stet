@@ -69,7 +69,20 @@ pub type Game {
 
 pub Game is Json
 
+// It's spring of year 1, with nine plugs, four chores and no grass.
+pub spec fn Game.is_unplayed(self) -> Bool {
+  @date.seasons_past == 0
+    and (every variety: Variety { @plugs_of(variety) == 3 })
+    and @chores == 4
+    and @meadow.clumps.is_empty()
+    and @finds.is_empty()
+    and @report is none
+    and @market_day is none
+}
+
 pub fn Game.new(seed: Int, place: Place = :old_market) -> Game {
+  claim result.place == place and result.is_unplayed()
+
   var rng = random.new(seed)
   Game.on(market.buried(place, edit rng), seed, place)
 }
@@ -90,6 +103,10 @@ pub fn Game.found_on(self, landmark: Landmark) -> Date? {
 }
 
 pub fn Game.has_closed_letter(self) -> Bool { @market_day is not none and not @is_letter_owed }
+
+pub spec fn Game.is_closed_from(self, earlier: Game) -> Bool {
+  identical(self, Game { ..earlier, is_letter_owed: false })
+}
 
 pub fn Game.close_letter(edit self) {
   claim identical(self, Game { ..old self, is_letter_owed: false })

@@ -13,7 +13,7 @@ import ./wind { Percent }
 pub const vigor_to_seed = 85
 const seedlings_a_year = 3
 
-pub type Refusal = paved | taken | no_clump | too_small | no_plug | no_chores
+pub type Refusal = paved | taken | no_clump | too_small | no_plug | no_chores | road_shut | letter_owed
 
 // What became of the grass in a season.
 pub data Fortunes { starved: Size = 0, smothered: Size = 0, runners: Size = 0, seedlings: Size = 0 }
