@@ -7,6 +7,7 @@ import ./words { grains }
 pub fn instruction(job: Job) -> Text {
   match job {
     :plant(variety) => "Choose a plot inside the stakes for {variety.title}."
+    :plant_cutting(_) => "Choose a plot inside the stakes for the cutting. It takes no chore."
     :divide(_) => "Choose a plot for the new piece. It will keep its parent's traits."
     :move(_) => "Choose a plot to move the clump to."
   }

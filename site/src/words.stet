@@ -8,14 +8,17 @@ import ./rules/traits { Variety }
 import ./rules/market { Landmark }
 
 pub table excuse(refusal: Refusal) -> Text {
-  :paved     => "There's paving under there. Plant inside the stakes."
-  :taken     => "A clump already grows there."
-  :no_clump  => "Choose a clump first."
-  :too_small => "A clump needs {fewest_to_divide} shoots to be divided."
-  :no_plug   => "You have no more plugs of that grass."
-  :no_chores => "That's all you can do this season. Let the wind blow."
-  :road_shut => "The road there is still shut."
-  :letter_owed => "A letter is on its way. Read it before you go."
+  :paved            => "There's paving under there. Plant inside the stakes."
+  :taken            => "A clump already grows there."
+  :no_clump         => "Choose a clump first."
+  :too_small        => "A clump needs {fewest_to_divide} shoots to be divided."
+  :no_plug          => "You have no more plugs of that grass."
+  :no_chores        => "That's all you can do this season. Let the wind blow."
+  :too_small_to_cut => "A clump needs {fewest_to_divide} shoots to give a cutting."
+  :satchel_full     => "The satchel is full. Plant a cutting, or throw one away."
+  :no_cutting       => "That cutting is no longer in the satchel."
+  :road_shut        => "The road there is still shut."
+  :letter_owed      => "A letter is on its way. Read it before you go."
 }
 
 pub table habit(variety: Variety) -> Str {
@@ -34,24 +37,24 @@ pub table story(landmark: Landmark) -> Str {
   :great_fountain   => "Its basin is full of coins, and some of those wishes were for this."
   :fruit            => "A date stone has sprouted under the counter."
   :tea              => "Two cups were left out, and a game of stones half played."
-  :toll_arch => "The board still asks a penny a camel, and nothing for the wind."
-  :trough => "Its rim is worn into dips, one for each chin."
-  :windmill => "The miller had tied down the sails with her apron."
-  :ropes => "Every coil is marked with the name of the roof that it was to hold on."
-  :forge => "On the anvil is a weathercock, which has only ever needed to point one way."
-  :felt => "All of the hats have two chin straps."
-  :inn => "The last line in the guest book says: Staying until it drops."
-  :kites => "They were sold by the weight of the child."
-  :bell => "The wind rang it day and night, so people woke only when it stopped."
-  :bitter_well => "A cup hangs on a chain, for strangers who won't be told."
-  :scales => "One pan holds salt and the other silver, and they still balance."
-  :salt => "Each cone bears the thumbprint of whoever raked it."
-  :mother_well => "The rope has a knot for every child who was born here."
-  :dovecote => "One message was never untied. It says: Rain here. Sending some."
-  :glass => "The smallest bottles were for keeping dew."
-  :sweet_well => "Someone had put the lid on, and a stone on the lid."
-  :pickles => "The lemons are just about ready."
-  :bathhouse => "The whole town bathed in one bucket, and then gave it to the palms."
+  :toll_arch        => "The board still asks a penny a camel, and nothing for the wind."
+  :trough           => "Its rim is worn into dips, one for each chin."
+  :windmill         => "The miller had tied down the sails with her apron."
+  :ropes            => "Every coil is marked with the name of the roof that it was to hold on."
+  :forge            => "On the anvil is a weathercock, which has only ever needed to point one way."
+  :felt             => "All of the hats have two chin straps."
+  :inn              => "The last line in the guest book says: Staying until it drops."
+  :kites            => "They were sold by the weight of the child."
+  :bell             => "The wind rang it day and night, so people woke only when it stopped."
+  :bitter_well      => "A cup hangs on a chain, for strangers who won't be told."
+  :scales           => "One pan holds salt and the other silver, and they still balance."
+  :salt             => "Each cone bears the thumbprint of whoever raked it."
+  :mother_well      => "The rope has a knot for every child who was born here."
+  :dovecote         => "One message was never untied. It says: Rain here. Sending some."
+  :glass            => "The smallest bottles were for keeping dew."
+  :sweet_well       => "Someone had put the lid on, and a stone on the lid."
+  :pickles          => "The lemons are just about ready."
+  :bathhouse        => "The whole town bathed in one bucket, and then gave it to the palms."
 }
 
 pub table origin(origin: Origin) -> Str {
@@ -59,6 +62,7 @@ pub table origin(origin: Origin) -> Str {
   :division  => "Division"
   :runner    => "Runner"
   :seedling  => "Seedling"
+  :cutting   => "Cutting"
 }
 
 pub fn grains(count: Int) -> Text { count.with_noun("grain", "grains") }

@@ -41,7 +41,9 @@ pub fn Landscape.new(scene: Scene) -> Landscape {
 
 fn painted_ground(scene: Scene) -> OffscreenCanvas {
   pixels = ImageData(pixels_across, pixels_down)
-  pixels.data.update((edit bytes) => ground.paint(edit bytes, Relief(scene.depths, scene.place), scene.daylight))
+  pixels.data.update(
+    (edit bytes) => ground.paint(edit bytes, Relief(scene.depths, scene.place), scene.daylight)
+  )
   canvas = OffscreenCanvas(pixels_across, pixels_down)
   canvas.get_context("2d")?.put_image_data(pixels, 0, 0)
   canvas

@@ -38,24 +38,24 @@ pub table shapes_of(landmark: Landmark) -> List<Shape> {
   :pots             => stall(0xc9772b, [0xd9835a, tile, 0xe8c9a0, 0xb85c38], jar)
   :fruit            => stall(0x4d8a3c, [0xf28c1e, 0xc22f3e, 0xe8d23a, 0x8e4a8e], fruit_pile)
   :tea              => stall(0x1f7f86, [0xd8dde0, brass, 0x7cc4b8, 0xd8dde0], teapot)
-  :toll_arch => toll_arch()
-  :trough => basin(70) + [box(granite, -27, 17, 9, 24), box(brass, -19, 33, 9, 3)]
-  :windmill => windmill()
-  :ropes => booth(0x2f5d62, [0xe0c48c, 0xb98a4e, 0xf0e0b8, 0xc9a063], coil)
-  :forge => [box(brick, 19, 30, 11, 40)] + house(58, 30) + [box(0xff9f43, 0, 0, 8, 11)]
-  :felt => booth(0x8f2f3a, [0xc8442c, linen, 0x5a7fc0, 0xf0b21e], hat)
-  :inn => house(72, 50) + [box(wood, 43, 42, 16, 2), box(brass, 45, 31, 9, 10)]
-  :kites => booth(0x33478f, [0xf0b21e, 0xc8442c, linen, 0x2a9d8f], "m0 -1 l-6 -11 l6 -6 l6 6 z")
-  :bell => bell_tower()
-  :bitter_well => well(40, 0x7a3b7e)
-  :scales => domed(60, brass) + [shape(wood, balance)]
-  :salt => tent(0x238799, [0xffffff, 0xf6d5d0, 0xffffff, 0xdfe6ea], "m-6 0 l6 -15 l6 15 z")
-  :mother_well => palm(-36, 62) + palm(37, 50) + well(60, tile)
-  :dovecote => dovecote()
-  :glass => tent(0xb0306a, [0x7cc4b8, 0x6f9be0, 0xf0c04a, 0xb9e3a5], "m-4 0 v-8 l3 -2 v-5 h2 v5 l3 2 v8 z")
-  :sweet_well => palm(28, 54) + well(40, 0x4d8a3c)
-  :pickles => tent(0xd98a1f, [0xe8d23a, 0x8c9a2e, 0xc22f3e, 0xe8d23a], jar)
-  :bathhouse => palm(-40, 58) + domed(74, tile)
+  :toll_arch        => toll_arch()
+  :trough           => basin(70) + [box(granite, -27, 17, 9, 24), box(brass, -19, 33, 9, 3)]
+  :windmill         => windmill()
+  :ropes            => booth(0x2f5d62, [0xe0c48c, 0xb98a4e, 0xf0e0b8, 0xc9a063], coil)
+  :forge            => [box(brick, 19, 30, 11, 40)] + house(58, 30) + [box(0xff9f43, 0, 0, 8, 11)]
+  :felt             => booth(0x8f2f3a, [0xc8442c, linen, 0x5a7fc0, 0xf0b21e], hat)
+  :inn              => house(72, 50) + [box(wood, 43, 42, 16, 2), box(brass, 45, 31, 9, 10)]
+  :kites            => booth(0x33478f, [0xf0b21e, 0xc8442c, linen, 0x2a9d8f], "m0 -1 l-6 -11 l6 -6 l6 6 z")
+  :bell             => bell_tower()
+  :bitter_well      => well(40, 0x7a3b7e)
+  :scales           => domed(60, brass) + [shape(wood, balance)]
+  :salt             => tent(0x238799, [0xffffff, 0xf6d5d0, 0xffffff, 0xdfe6ea], "m-6 0 l6 -15 l6 15 z")
+  :mother_well      => palm(-36, 62) + palm(37, 50) + well(60, tile)
+  :dovecote         => dovecote()
+  :glass            => tent(0xb0306a, [0x7cc4b8, 0x6f9be0, 0xf0c04a, 0xb9e3a5], "m-4 0 v-8 l3 -2 v-5 h2 v5 l3 2 v8 z")
+  :sweet_well       => palm(28, 54) + well(40, 0x4d8a3c)
+  :pickles          => tent(0xd98a1f, [0xe8d23a, 0x8c9a2e, 0xc22f3e, 0xe8d23a], jar)
+  :bathhouse        => palm(-40, 58) + domed(74, tile)
 }
 
 const lantern = "m-2 -1 l-3 -6 l4 -5 v-6 h2 v6 l4 5 l-3 6 z"
@@ -145,13 +145,21 @@ fn great_fountain() -> List<Shape> {
 
 // Gale Gap's stalls have stone walls and a pitched roof, since no awning would last.
 fn booth(roof: Int, ware_colors: [Int], ware: Str) -> List<Shape> {
-  walls: List<Shape> = [box(granite, 0, 0, 72, 42), box(gloom, 0, 17, 62, 22), box(wood, 0, 15, 68, 3)]
+  walls: List<Shape> = [
+    box(granite, 0, 0, 72, 42),
+    box(gloom, 0, 17, 62, 22),
+    box(wood, 0, 15, 68, 3),
+  ]
   walls + wares(ware_colors, ware) + [shape(roof, "M-41 -40 L0 -64 L41 -40 z")]
 }
 
 fn house(width: Int, height: Int) -> List<Shape> {
   roof = "M{-width / 2 - 4} {-height} l14 -19 h{width - 20} l14 19 z"
-  var shapes: List<Shape> = [box(granite, 0, 0, width, height), shape(slate, roof), box(gloom, 0, 0, 14, 21)]
+  var shapes: List<Shape> = [
+    box(granite, 0, 0, width, height),
+    shape(slate, roof),
+    box(gloom, 0, 0, 14, 21),
+  ]
   for sill in 13..height - 10 by 21 {
     for x in [-width / 3, width / 3] { shapes.push(box(0xffd166, x, sill, 8, 9)) }
   }
@@ -220,7 +228,8 @@ fn well(width: Int, roof: Int) -> List<Shape> {
 fn palm(x: Int, height: Int) -> List<Shape> {
   var shapes: List<Shape> = [shape(wood, "M{x - 3} 0 l2 {-height} h2 l2 {height} z")]
   for (reach, droop) in [(-20, 11), (-19, -4), (-6, -15), (9, -14), (20, -2), (18, 12)] {
-    frond = "q{reach / 2} {droop / 2 - 11} {reach} {droop} q{-reach / 2} {-droop / 2} {-reach} {-droop}"
+    frond =
+      "q{reach / 2} {droop / 2 - 11} {reach} {droop} q{-reach / 2} {-droop / 2} {-reach} {-droop}"
     shapes.push(shape(0x3d7a45, "M{x} {-height} {frond}"))
   }
 
@@ -237,7 +246,10 @@ fn domed(width: Int, dome: Int) -> List<Shape> {
 }
 
 fn dovecote() -> List<Shape> {
-  var shapes: List<Shape> = [shape(adobe, "M-23 0 Q-19 -72 0 -74 Q19 -72 23 0 z"), disc(linen, 0, 73, 3)]
+  var shapes: List<Shape> = [
+    shape(adobe, "M-23 0 Q-19 -72 0 -74 Q19 -72 23 0 z"),
+    disc(linen, 0, 73, 3),
+  ]
   for perch in [16, 32, 48] {
     shapes.push(box(linen, 0, perch - 2, 52 - perch / 3, 2))
     for x in [-9, 0, 9] { shapes.push(disc(gloom, x, perch + 1, 2)) }

@@ -1,11 +1,13 @@
 // Ways to play, for the tests that need a game in progress.
 import json
+import ./clump { Clump }
+import ./cutting { Cutting }
 import ./game { Game, Job }
 import ./journey { Journey }
 import ./place { Place }
 import ./plot { Plot, all_plots }
 import ./sand { Sand }
-import ./traits { Variety }
+import ./traits { Traits, Variety }
 
 pub const lone_plot = Plot(10, 10)
 
@@ -70,8 +72,32 @@ pub fn celebrated(eve: Game) -> Game {
 }
 
 // A journey that has got as far as the last of these games.
-pub fn journey_of(games: [Game]) -> Journey {
+pub fn journey_of(games: [Game], satchel: [Cutting] = []) -> Journey {
   here = games[games.size - 1].place
-  json.try_decode<Journey>("\{\"games\":{json.encode(games)},\"here\":\"{here.name}\"}")
+  json.try_decode<Journey>(json.fill(`{"games": ?, "here": ?, "satchel": ?}`, games, here, satchel))
     else panic("the road leads through these games")
+}
+
+pub fn seedling(traits: Traits, shoots: Int, vigor: Int) -> Clump {
+  text =
+    json.fill(`{"traits": ?, "origin": "seedling", "shoots": ?, "vigor": ?}`, traits, shoots, vigor)
+  json.try_decode<Clump>(text) else panic("a clump can have these")
+}
+
+pub fn cutting_of(take parent: Clump) -> Cutting {
+  Cutting { clump: parent.split(:cutting), place: :old_market, plot: lone_plot }
+}
+
+pub const fine_traits = Traits { variety: :ladder, climb: 9, spread: 3, thrift: 2 }
+
+// The game with a fine seedling of vigor 85 on the lone plot.
+pub fn with_seedling(take game: Game, shoots: Int) -> Game {
+  carried = Cutting {
+    clump: seedling(fine_traits, shoots, 85),
+    place: :old_market,
+    plot: lone_plot,
+  }
+
+  game.work(:plant_cutting(carried), lone_plot) catch _ { panic("the plot is free") }
+  game
 }

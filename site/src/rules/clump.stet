@@ -18,7 +18,7 @@ pub type Shoots = Int where 1 <= it <= most_shoots
 pub data Growth { burial: Grains, climbing: Size, spreading: Size }
 pub Growth is Json
 
-pub type Origin = inherited | division | runner | seedling
+pub type Origin = inherited | division | runner | seedling | cutting
 pub Origin is Json
 
 pub type Prospect = smother | starve | weaken | thrive

@@ -3,6 +3,7 @@ import json { Json }
 import random
 import ./calendar { Date }
 import ./clump { Clump, Prospect, fewest_to_divide, leaf_height }
+import ./cutting { Cutting }
 import ./market { Landmark, landmarks_of }
 import ./meadow { Fortunes, Meadow, Refusal }
 import ./place { Place }
@@ -15,7 +16,7 @@ import ./wind
 pub const chores_a_season = 4
 const plugs_of_each = 3
 
-pub type Job = plant(Variety) | divide(from: Plot) | move(from: Plot)
+pub type Job = plant(Variety) | plant_cutting(Cutting) | divide(from: Plot) | move(from: Plot)
 
 pub data Find { landmark: Landmark, date: Date }
 pub Find is Json
@@ -118,6 +119,7 @@ pub fn Game.close_letter(edit self) {
 pub fn Game.hindrance(self, job: Job) -> Refusal? {
   match job {
     :plant(variety) => if @plugs.has(variety) { none } else { :no_plug }
+    :plant_cutting(_) => none
     :divide(from) | :move(from) => {
       clump = @meadow.clumps.get(from) else return :no_clump
       if @chores == 0 { return :no_chores }
@@ -129,6 +131,7 @@ pub fn Game.hindrance(self, job: Job) -> Refusal? {
 spec fn Game.can_afford(self, job: Job) -> Bool {
   match job {
     :plant(variety) => @plugs.has(variety)
+    :plant_cutting(_) => true
     :divide(from) => @chores > 0 and @meadow.can_divide(from)
     :move(from) => @chores > 0 and @meadow.clumps.has(from)
   }
@@ -144,14 +147,15 @@ pub fn Game.work(edit self, job: Job, to: Plot) {
   claim if succeeds {
     match job {
       :plant(variety) => @meadow.is_planted(old @meadow, variety, to)
+      :plant_cutting(cutting) => @meadow.has_gained(old @meadow, cutting.clump, to)
       :divide(from) => @meadow.is_divided(old @meadow, from, to)
       :move(from) => @meadow.is_moved(old @meadow, from, to)
     }
   }
 
-  // Planting takes one plug of that grass, and anything else takes one chore.
+  // Planting takes one plug of that grass, and only dividing or moving takes a chore.
   claim if succeeds {
-    @chores == old @chores - if job is :plant(_) { 0 } else { 1 }
+    @chores == old @chores - if job is :plant(_) | :plant_cutting(_) { 0 } else { 1 }
   }
 
   claim if succeeds {
@@ -160,10 +164,13 @@ pub fn Game.work(edit self, job: Job, to: Plot) {
     }
   }
 
-  // No job makes a shoot or loses one, apart from those that come with a plug.
-  claim if job is not :plant(_) { @meadow.shoots() == old @meadow.shoots() }
+  // No job makes a shoot or loses one, apart from those that come with a plug or a cutting.
+  claim if job is not :plant(_) {
+    @meadow.shoots()
+      == old @meadow.shoots() + if job is :plant_cutting(it) { it.clump.shoots } else { 0 }
+  }
 
-  if job is not :plant(_) and @chores == 0 { fail Refusal.no_chores }
+  if job is :divide(_) | :move(_) and @chores == 0 { fail Refusal.no_chores }
   match job {
     :plant(variety) => {
       plug = @plugs.find(variety) else fail Refusal.no_plug
@@ -171,11 +178,31 @@ pub fn Game.work(edit self, job: Job, to: Plot) {
       _ = @plugs.remove(plug)
       return
     }
+    :plant_cutting(cutting) => return @meadow.plant_cutting(cutting, to)
     :divide(from) => @meadow.divide(from, to)
     :move(from) => @meadow.move(from, to)
   }
 
   @chores -= 1
+}
+
+pub fn Game.take_cutting(edit self, from: Plot) -> Cutting {
+  claim succeeds == (old @chores > 0 and old @meadow.can_divide(from))
+  claim if fails { identical(self, old self) } else { @has_given(old self, from, result) }
+
+  if not @meadow.clumps.has(from) { fail Refusal.no_clump }
+  if @chores == 0 { fail Refusal.no_chores }
+  clump = @meadow.cut(from)
+  @chores -= 1
+  Cutting { clump, place: @place, plot: from }
+}
+
+// The cutting has cost one chore and half of its parent's shoots, and nothing else.
+pub spec fn Game.has_given(self, earlier: Game, from: Plot, cutting: Cutting) -> Bool {
+  @meadow.is_cut(earlier.meadow, from, cutting.clump)
+    and (cutting.place, cutting.plot) == (@place, from)
+    and @chores == earlier.chores - 1
+    and identical(self, Game { ..earlier, meadow: @meadow, chores: @chores })
 }
 
 // The sand as this season will leave it, if the grass stays where it is.
@@ -295,7 +322,10 @@ fn roots_left(clump: Clump?, fresh: Int) -> Variety? {
 // Each of the place's landmarks is found in the first season that leaves it clear, and market day
 // is the first that leaves them all so.
 spec fn Game.has_noted_finds(self, finds: [Find], market_day: Date?, ended: Date) -> Bool {
-  is_all_clear = every landmark in Landmark.all { landmark.place != @place or landmark.is_uncovered(@sand) }
+  is_all_clear = every landmark in Landmark.all {
+    landmark.place != @place or landmark.is_uncovered(@sand)
+  }
+
   @finds.size >= finds.size
     and @finds[..finds.size] == finds
     and (every find in @finds[finds.size..] {
@@ -305,7 +335,9 @@ spec fn Game.has_noted_finds(self, finds: [Find], market_day: Date?, ended: Date
         and not finds.any(it => it.landmark == find.landmark)
     })
     and (every landmark in Landmark.all {
-      landmark.place != @place or not landmark.is_uncovered(@sand) or @finds.any(find => find.landmark == landmark)
+      landmark.place != @place
+        or not landmark.is_uncovered(@sand)
+        or @finds.any(find => find.landmark == landmark)
     })
     and @market_day == if market_day is none and is_all_clear { some(ended) } else { market_day }
 }

@@ -1,15 +1,22 @@
-// The whole journey: a game for each place that has been reached, and the road between them.
+// The whole journey: a game for each place that has been reached, and the satchel that goes
+// from one to another.
 import json { Json }
+import ./cutting { Cutting }
 import ./game { Game, Job }
 import ./meadow { Refusal }
 import ./place { Place }
 import ./plot { Plot }
 
+pub const satchel_size = 6
+
 pub type Journey {
   // These are in the road's order. A place has no game until it's first visited.
   pub readonly games: List<Game>,
   pub readonly here: Place = :old_market,
+  pub readonly satchel: List<Cutting> = [],
 }
+  claim @satchel.size <= satchel_size
+  claim every method except [take_cutting, work, throw_away] { @satchel == old @satchel }
   claim Int(@here) < @games.size
   claim every i in 0..@games.size { Int(@games[i].place) == i }
   // Nobody gets past a place without winning it, or leaves a letter behind unread.
@@ -69,7 +76,64 @@ pub fn Journey.work(edit self, job: Job, to: Plot) {
     after_job(old @game(), job, to) returns alone and identical(@game(), alone)
   }
 
+  claim succeeds
+    == (old @game().hindrance(job) is none
+      and old @game().meadow.has_room(to)
+      and if job is :plant_cutting(cutting) { old @satchel.has(cutting) })
+
+  // A cutting that's planted leaves the satchel, and nothing else does.
+  claim if succeeds {
+    if job is :plant_cutting(cutting) {
+      @has_given_up(old @satchel, cutting)
+    } else {
+      @satchel == old @satchel
+    }
+  }
+
+  claim if job is not :plant(_) { @shoots() == old @shoots() }
+
+  :plant_cutting(cutting) = job else return @games[Int(@here)].work(job, to)
+  slot = @satchel.find(cutting) else fail Refusal.no_cutting
   @games[Int(@here)].work(job, to)
+  _ = @satchel.remove(slot)
+}
+
+pub fn Journey.take_cutting(edit self, from: Plot) {
+  claim succeeds
+    == (old @satchel.size < 6 and old @game().chores > 0 and old @game().meadow.can_divide(from))
+  claim if fails { identical(self, old self) }
+  claim if succeeds {
+    @satchel.last() is some(cutting)
+      and @satchel == old @satchel + [cutting]
+      and @game().has_given(old @game(), from, cutting)
+      and old @game().meadow.clumps.get(from)?.traits == cutting.clump.traits
+  }
+
+  claim @shoots() == old @shoots()
+
+  if @satchel.size == satchel_size { fail Refusal.satchel_full }
+  cutting = @games[Int(@here)].take_cutting(from)
+  @satchel.push(cutting)
+}
+
+pub fn Journey.throw_away(edit self, slot: Size) {
+  require slot < @satchel.size
+  claim @satchel == old @satchel[..slot] + old @satchel[slot + 1..]
+  claim identical(@games, old @games)
+
+  _ = @satchel.remove(slot)
+}
+
+// The shoots that are in the ground here or in the satchel. A cutting that was copied or lost on
+// its way from one to the other would change this.
+spec fn Journey.shoots(self) -> Int {
+  @game().meadow.shoots() + @satchel.sum(cutting => cutting.clump.shoots)
+}
+
+spec fn Journey.has_given_up(self, earlier: [Cutting], cutting: Cutting) -> Bool {
+  any slot in 0..earlier.size {
+    earlier[slot] == cutting and @satchel == earlier[..slot] + earlier[slot + 1..]
+  }
 }
 
 pub fn Journey.pass_season(edit self) {

@@ -1,4 +1,7 @@
-import ./caretakers { celebrated, journey_of, swept }
+import ./caretakers {
+  celebrated, cutting_of, fine_traits, journey_of, lone_plot, seedling, swept, with_seedling,
+}
+import ./traits { Variety }
 
 fn open_places(journey: Journey) -> List<Place> {
   Place.all.filter(place => journey.is_open(place))
@@ -38,4 +41,57 @@ test "a place stands still while the caretaker is away" {
   expect journey.game() == home
   journey.travel(:gale_gap)
   expect journey.game() == away and away.date.title() == "Autumn, year 2"
+}
+
+test "a cutting keeps its figures for eight seasons, and is planted for no chore" {
+  var journey = Journey(with_seedling(Game(1), 41))
+  journey.take_cutting(lone_plot)
+  expect journey.game().meadow.clumps.get(lone_plot)?.shoots == 21 and journey.game().chores == 3
+
+  for _ in 0..8 { journey.pass_season() }
+  journey.work(:plant(:lace), Plot(0, 0))
+  for row in 0..4 { journey.work(:move(Plot(0, row)), Plot(0, row + 1)) }
+  cutting = copy journey.satchel[0]
+  journey.work(:plant_cutting(cutting), Plot(3, 3))
+  clump = journey.game().meadow.clumps.get(Plot(3, 3)) else panic("it was planted")
+  expect (clump.traits, clump.shoots, clump.vigor) == (fine_traits, 20, 85)
+  expect journey.satchel.is_empty() and journey.game().chores == 0
+  expect journey.work(:plant_cutting(cutting), Plot(4, 4)) fails Refusal.no_cutting
+}
+
+test "a cutting needs a clump with 16 shoots" {
+  var small = Journey(with_seedling(Game(1), 15)), enough = Journey(with_seedling(Game(1), 16))
+  expect small.take_cutting(lone_plot) fails Refusal.too_small_to_cut
+  expect enough.take_cutting(Plot(0, 0)) fails Refusal.no_clump
+  enough.take_cutting(lone_plot)
+  expect enough.satchel.map(cutting => cutting.clump.shoots) == [8]
+}
+
+test "of two cuttings that are alike, planting takes just one" {
+  twin = cutting_of(seedling(fine_traits, 40, 85))
+  var journey = journey_of([Game(1)], [twin, twin])
+  journey.work(:plant_cutting(twin), lone_plot)
+  expect journey.satchel == [twin]
+}
+
+test "a variety that dies out comes back as one plug, whatever is in the satchel" {
+  lace = cutting_of(seedling(Variety.lace.traits(), 40, 85))
+  var journey = journey_of([Game(1)], [lace])
+
+  // A wall of other grass takes all of their sand.
+  wall = cutting_of(seedling(fine_traits, 60, 100))
+  for column in 4..8 {
+    for row in 5..16 {
+      journey.games[0].work(:plant_cutting(wall), Plot(column, row))
+    }
+  }
+
+  for row in 9..12 { journey.work(:plant(:lace), Plot(12, row)) }
+  while journey.game().meadow.clumps.any((_, clump) => clump.traits.variety == :lace) {
+    expect journey.game().plugs_of(:lace) == 0
+    journey.pass_season()
+  }
+
+  expect journey.game().report?.fortunes.smothered == 0
+  expect journey.game().plugs_of(:lace) == 1 and journey.satchel == [lace]
 }

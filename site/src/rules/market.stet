@@ -12,33 +12,33 @@ pub const first_paved_column = 22
 pub const ankle_depth = 60
 
 pub table Landmark | title: Str         | place: Place | middle: Plot {
-  gate             | "West Gate"        | :old_market | Plot(26, 10)
-  spices           | "Spice Stall"      | :old_market | Plot(28, 6)
-  cloth            | "Dyer's Stall"     | :old_market | Plot(28, 14)
-  swallow_fountain | "Swallow Fountain" | :old_market | Plot(30, 10)
-  lamps            | "Lamp Stall"       | :old_market | Plot(32, 5)
-  pots             | "Potter's Stall"   | :old_market | Plot(32, 15)
-  great_fountain   | "Great Fountain"   | :old_market | Plot(34, 10)
-  fruit            | "Fruit Stall"      | :old_market | Plot(36, 6)
-  tea              | "Tea Stall"        | :old_market | Plot(36, 14)
-  toll_arch | "Toll Arch" | :gale_gap | Plot(25, 10)
-  trough | "Camel Trough" | :gale_gap | Plot(27, 14)
-  windmill | "Windmill" | :gale_gap | Plot(28, 7)
-  ropes | "Roper's Stall" | :gale_gap | Plot(30, 13)
-  forge | "Forge" | :gale_gap | Plot(31, 7)
-  felt | "Felt Stall" | :gale_gap | Plot(34, 13)
-  inn | "Drovers' Inn" | :gale_gap | Plot(34, 8)
-  kites | "Kite Stall" | :gale_gap | Plot(37, 12)
-  bell | "Storm Bell" | :gale_gap | Plot(38, 8)
-  bitter_well | "Bitter Well" | :salt_wells | Plot(25, 13)
-  scales | "Weighing House" | :salt_wells | Plot(26, 8)
-  salt | "Salter's Stall" | :salt_wells | Plot(29, 15)
-  mother_well | "Mother Well" | :salt_wells | Plot(30, 10)
-  dovecote | "Dovecote" | :salt_wells | Plot(30, 5)
-  glass | "Glass Stall" | :salt_wells | Plot(33, 13)
-  sweet_well | "Sweet Well" | :salt_wells | Plot(34, 7)
-  pickles | "Pickle Stall" | :salt_wells | Plot(37, 11)
-  bathhouse | "Bathhouse" | :salt_wells | Plot(38, 6)
+  gate             | "West Gate"        | :old_market  | Plot(26, 10)
+  spices           | "Spice Stall"      | :old_market  | Plot(28, 6)
+  cloth            | "Dyer's Stall"     | :old_market  | Plot(28, 14)
+  swallow_fountain | "Swallow Fountain" | :old_market  | Plot(30, 10)
+  lamps            | "Lamp Stall"       | :old_market  | Plot(32, 5)
+  pots             | "Potter's Stall"   | :old_market  | Plot(32, 15)
+  great_fountain   | "Great Fountain"   | :old_market  | Plot(34, 10)
+  fruit            | "Fruit Stall"      | :old_market  | Plot(36, 6)
+  tea              | "Tea Stall"        | :old_market  | Plot(36, 14)
+  toll_arch        | "Toll Arch"        | :gale_gap    | Plot(25, 10)
+  trough           | "Camel Trough"     | :gale_gap    | Plot(27, 14)
+  windmill         | "Windmill"         | :gale_gap    | Plot(28, 7)
+  ropes            | "Roper's Stall"    | :gale_gap    | Plot(30, 13)
+  forge            | "Forge"            | :gale_gap    | Plot(31, 7)
+  felt             | "Felt Stall"       | :gale_gap    | Plot(34, 13)
+  inn              | "Drovers' Inn"     | :gale_gap    | Plot(34, 8)
+  kites            | "Kite Stall"       | :gale_gap    | Plot(37, 12)
+  bell             | "Storm Bell"       | :gale_gap    | Plot(38, 8)
+  bitter_well      | "Bitter Well"      | :salt_wells  | Plot(25, 13)
+  scales           | "Weighing House"   | :salt_wells  | Plot(26, 8)
+  salt             | "Salter's Stall"   | :salt_wells  | Plot(29, 15)
+  mother_well      | "Mother Well"      | :salt_wells  | Plot(30, 10)
+  dovecote         | "Dovecote"         | :salt_wells  | Plot(30, 5)
+  glass            | "Glass Stall"      | :salt_wells  | Plot(33, 13)
+  sweet_well       | "Sweet Well"       | :salt_wells  | Plot(34, 7)
+  pickles          | "Pickle Stall"     | :salt_wells  | Plot(37, 11)
+  bathhouse        | "Bathhouse"        | :salt_wells  | Plot(38, 6)
 }
 
 pub Landmark is Json

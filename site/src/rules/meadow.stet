@@ -3,6 +3,7 @@ import json { Json }
 import random { Rng }
 import ./calendar { Season }
 import ./clump { Clump, fewest_to_divide, leaf_height, most_shoots }
+import ./cutting { Cutting }
 import ./market { is_paved }
 import ./plot { Plot, plot_count }
 import ./sand { Sand }
@@ -13,7 +14,18 @@ import ./wind { Percent }
 pub const vigor_to_seed = 85
 const seedlings_a_year = 3
 
-pub type Refusal = paved | taken | no_clump | too_small | no_plug | no_chores | road_shut | letter_owed
+pub type Refusal =
+  | paved
+  | taken
+  | no_clump
+  | too_small
+  | no_plug
+  | no_chores
+  | too_small_to_cut
+  | satchel_full
+  | no_cutting
+  | road_shut
+  | letter_owed
 
 // What became of the grass in a season.
 pub data Fortunes { starved: Size = 0, smothered: Size = 0, runners: Size = 0, seedlings: Size = 0 }
@@ -77,6 +89,19 @@ pub spec fn Meadow.is_moved(self, earlier: Meadow, from: Plot, to: Plot) -> Bool
     and @differs_only_at(earlier, from, to)
 }
 
+// The parent is left as dividing would leave it.
+pub spec fn Meadow.is_cut(self, earlier: Meadow, from: Plot, piece: Clump) -> Bool {
+  earlier.clumps.get(from) is some(parent)
+    and @clumps.get(from) is some(rest)
+    and parent.splits_into(rest, piece)
+    and piece.origin == :cutting
+    and @differs_only_at(earlier, from, from)
+}
+
+pub spec fn Meadow.has_gained(self, earlier: Meadow, clump: Clump, to: Plot) -> Bool {
+  @clumps.get(to) == clump and @differs_only_at(earlier, to, to)
+}
+
 pub fn Meadow.plant(edit self, variety: Variety, to: Plot) {
   claim succeeds == old @has_room(to)
   claim if fails { identical(self, old self) } else { @is_planted(old self, variety, to) }
@@ -103,6 +128,23 @@ pub fn Meadow.move(edit self, from: Plot, to: Plot) {
   if @obstacle(to) is some(refusal) { fail refusal }
   clump = @clumps.swap_remove(from) else fail Refusal.no_clump
   @clumps[to] = clump.lifted()
+}
+
+pub fn Meadow.cut(edit self, from: Plot) -> Clump {
+  claim succeeds == old @can_divide(from)
+  claim if fails { identical(self, old self) } else { @is_cut(old self, from, result) }
+
+  edit clump = @clumps.get(from) else fail Refusal.no_clump
+  if clump.shoots < fewest_to_divide { fail Refusal.too_small_to_cut }
+  clump.split(:cutting)
+}
+
+pub fn Meadow.plant_cutting(edit self, cutting: Cutting, to: Plot) {
+  claim succeeds == old @has_room(to)
+  claim if fails { identical(self, old self) } else { @has_gained(old self, cutting.clump, to) }
+
+  if @obstacle(to) is some(refusal) { fail refusal }
+  @clumps[to] = cutting.clump
 }
 
 // How much the grass slows the wind on each plot. Leaves lean over the plots on either side.
