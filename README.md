@@ -25,6 +25,19 @@ It's written in Stet, whose pages are experimental. It has been tried only in Ch
 - Each place is a game of its own, with nine landmarks. It begins in spring of year 1 with nine plugs, and stands still while you're away. Only the satchel travels.
 - Taking, planting or throwing away a cutting is one step for Undo, and so is travelling. **Start over** begins the whole journey again. A save from before the road opens as the Old Market, with an empty satchel.
 
+### What good cuttings are worth
+
+Each cell is 20 drawn games, and gives the wins within twelve years and the mean seasons that they took. site/src/rules/trials.tests plays them.
+
+| Place | Pieces go near | Six cuttings with a 9 in its trait | Two cuttings of each inherited grass |
+|-|-|-|-|
+| Gale Gap (climb) | plot 13 | 20 wins, in 13.8 seasons | 20 wins, in 22.3 seasons |
+| Gale Gap (climb) | plot 18 | 20 wins, in 11.6 seasons | 11 wins, in 22.4 seasons |
+| Salt Wells (thrift) | plot 13 | 20 wins, in 31.1 seasons | 7 wins, in 42.0 seasons |
+| Salt Wells (thrift) | plot 18 | 20 wins, in 27.8 seasons | 4 wins, in 39.5 seasons |
+
+Every cutting has 20 shoots and a vigor of 85, and the grass and other traits of those with a 9 are drawn as a seedling's are. They go with the nine plugs in a line on plot 13. Then each chore divides the clump that has the most of the trait into the row that has the least grass.
+
 ## The rules
 
 ### Proved

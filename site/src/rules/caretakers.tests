@@ -49,12 +49,15 @@ pub fn tended(take game: Game, seasons: Int) -> Game {
 fn mend_gap(edit game: Game) {
   clumps = game.meadow.clumps
   from = clumps.keys().max_by(plot => clumps.get(plot)?.shoots else 0) else return
+  game.work(:divide(from), widest_gap(game, 17) else return) catch _ { return }
+}
+
+// A low, free plot near this column, in the row that has the least grass.
+pub fn widest_gap(game: Game, column: Int) -> Plot? {
+  clumps = game.meadow.clumps
   free = all_plots.filter(plot => 3 <= plot.row <= 17 and game.meadow.obstacle(plot) is none)
   in_row = List.filled_by(20, row => clumps.count((plot, _) => plot.row == row))
-  to = free.min_by(
-    plot => (in_row[plot.row], game.sand.depth(plot) / 600, (plot.column - 17).abs())
-  ) else return
-  game.work(:divide(from), to) catch _ { return }
+  free.min_by(plot => (in_row[plot.row], game.sand.depth(plot) / 600, (plot.column - column).abs()))
 }
 
 // A market with no sand on it, which is won by letting the wind blow in this season of its game.

@@ -11,6 +11,8 @@ pub const first_paved_column = 22
 // A landmark is clear when no plot of it has more sand than this.
 pub const ankle_depth = 60
 
+// Gale Gap stands well back from the long lee of its dunes, and Salt Wells within reach of its
+// wind.
 pub table Landmark | title: Str         | place: Place | middle: Plot {
   gate             | "West Gate"        | :old_market  | Plot(26, 10)
   spices           | "Spice Stall"      | :old_market  | Plot(28, 6)
@@ -21,24 +23,24 @@ pub table Landmark | title: Str         | place: Place | middle: Plot {
   great_fountain   | "Great Fountain"   | :old_market  | Plot(34, 10)
   fruit            | "Fruit Stall"      | :old_market  | Plot(36, 6)
   tea              | "Tea Stall"        | :old_market  | Plot(36, 14)
-  toll_arch        | "Toll Arch"        | :gale_gap    | Plot(25, 10)
-  trough           | "Camel Trough"     | :gale_gap    | Plot(27, 14)
-  windmill         | "Windmill"         | :gale_gap    | Plot(28, 7)
-  ropes            | "Roper's Stall"    | :gale_gap    | Plot(30, 13)
-  forge            | "Forge"            | :gale_gap    | Plot(31, 7)
-  felt             | "Felt Stall"       | :gale_gap    | Plot(34, 13)
-  inn              | "Drovers' Inn"     | :gale_gap    | Plot(34, 8)
-  kites            | "Kite Stall"       | :gale_gap    | Plot(37, 12)
-  bell             | "Storm Bell"       | :gale_gap    | Plot(38, 8)
-  bitter_well      | "Bitter Well"      | :salt_wells  | Plot(25, 13)
-  scales           | "Weighing House"   | :salt_wells  | Plot(26, 8)
-  salt             | "Salter's Stall"   | :salt_wells  | Plot(29, 15)
-  mother_well      | "Mother Well"      | :salt_wells  | Plot(30, 10)
-  dovecote         | "Dovecote"         | :salt_wells  | Plot(30, 5)
-  glass            | "Glass Stall"      | :salt_wells  | Plot(33, 13)
-  sweet_well       | "Sweet Well"       | :salt_wells  | Plot(34, 7)
-  pickles          | "Pickle Stall"     | :salt_wells  | Plot(37, 11)
-  bathhouse        | "Bathhouse"        | :salt_wells  | Plot(38, 6)
+  toll_arch        | "Toll Arch"        | :gale_gap    | Plot(30, 10)
+  trough           | "Camel Trough"     | :gale_gap    | Plot(31, 14)
+  windmill         | "Windmill"         | :gale_gap    | Plot(32, 7)
+  ropes            | "Roper's Stall"    | :gale_gap    | Plot(34, 12)
+  forge            | "Forge"            | :gale_gap    | Plot(35, 9)
+  felt             | "Felt Stall"       | :gale_gap    | Plot(35, 15)
+  inn              | "Drovers' Inn"     | :gale_gap    | Plot(36, 6)
+  kites            | "Kite Stall"       | :gale_gap    | Plot(38, 13)
+  bell             | "Storm Bell"       | :gale_gap    | Plot(38, 9)
+  bitter_well      | "Bitter Well"      | :salt_wells  | Plot(24, 12)
+  scales           | "Weighing House"   | :salt_wells  | Plot(25, 8)
+  salt             | "Salter's Stall"   | :salt_wells  | Plot(27, 15)
+  mother_well      | "Mother Well"      | :salt_wells  | Plot(29, 10)
+  dovecote         | "Dovecote"         | :salt_wells  | Plot(28, 5)
+  glass            | "Glass Stall"      | :salt_wells  | Plot(31, 14)
+  sweet_well       | "Sweet Well"       | :salt_wells  | Plot(32, 8)
+  pickles          | "Pickle Stall"     | :salt_wells  | Plot(34, 12)
+  bathhouse        | "Bathhouse"        | :salt_wells  | Plot(35, 6)
 }
 
 pub Landmark is Json
@@ -82,11 +84,11 @@ data Dunes { height: F64, pitch: F64, hollow_depth: F64 }
 
 table dunes_of(place: Place) -> Dunes {
   :old_market => Dunes { height: 60.0, pitch: 0.62, hollow_depth: 165.0 }
-  :gale_gap   => Dunes { height: 110.0, pitch: 0.5, hollow_depth: 260.0 }
-  :salt_wells => Dunes { height: 22.0, pitch: 1.1, hollow_depth: 130.0 }
+  :gale_gap   => Dunes { height: 80.0, pitch: 0.5, hollow_depth: 260.0 }
+  :salt_wells => Dunes { height: 12.0, pitch: 1.1, hollow_depth: 110.0 }
 }
 
-// Wandering ridges, which thin out at the market's west end so that it's the first to be found.
+// Wandering ridges, which give way to a hollow at the west end of the paving.
 pub fn buried(place: Place, edit rng: Rng) -> Sand {
   dunes = dunes_of(place)
   (ridge_phase, bend_phase) = (rng.float() * 7.0, rng.float() * 7.0)
@@ -104,7 +106,7 @@ fn bump(x: F64, y: F64) -> F64 { (-x * x - y * y).exp() }
 
 test "everything starts well buried, on the paving" (seed: u8) {
   var rng = random.new(seed)
-  (place, least) = each((Place.old_market, 100), (Place.gale_gap, 100), (Place.salt_wells, 40))
+  (place, least) = each((Place.old_market, 100), (Place.gale_gap, 100), (Place.salt_wells, 30))
   sand = buried(place, edit rng)
   for landmark in landmarks_of(place) {
     expect landmark.sand_to_go(sand) > least

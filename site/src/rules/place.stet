@@ -4,10 +4,11 @@ import ./sand { Grains }
 
 // `gust_load` is what a gust brings in along each track, and `desert_depth` is the depth of the
 // open desert that it comes from. Above `windswept_depth`, a dune stands in much faster air.
+// trials.tests says how these numbers play.
 pub table Place | title: Str   | gust_load: Grains | desert_depth: Grains | windswept_depth: Grains {
   old_market    | "Old Market" | 100               | 300                  | 780
-  gale_gap      | "Gale Gap"   | 170               | 420                  | 1200
-  salt_wells    | "Salt Wells" | 35                | 180                  | 500
+  gale_gap      | "Gale Gap"   | 250               | 340                  | 660
+  salt_wells    | "Salt Wells" | 13                | 110                  | 400
 }
 
 pub Place is Json
