@@ -85,7 +85,8 @@ test "an arrow, Undo's keys and Tab go on repeating while they're held" {
 }
 
 fn seasons_past(tab: BrowserTab) -> Int {
-  read_save(tab.stored(:local, "game") else "")?.date.seasons_past else panic("the game is saved")
+  read_save(tab.stored(:local, "game") else "")?.game().date.seasons_past
+    else panic("the game is saved")
 }
 
 test "whichever key is held, and wherever, only the wind's own pass a season, and just one" {

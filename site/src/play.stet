@@ -1,20 +1,26 @@
-// The game that's being played, and everything that changes it.
+// The journey that's being played, and everything that changes it.
 import storage
 import extra/undo
 import widgets/dialog
 import widgets/toasts
 import ./picture/camera { Point }
 import ./rules/game { Find, Game, Job }
+import ./rules/journey { Journey }
 import ./rules/plot { Plot }
 import ./rules/save { read_save }
 import ./words
 
-live saved =
-  storage.slot("game", Game(0), from_text: read_save, on.outside_change: follow_other_tab())
+live saved = storage.slot(
+  "game",
+  Journey(Game(0)),
+  from_text: read_save,
+  on.outside_change: follow_other_tab(),
+)
 
-pub var game = @saved.found else new_game()
-pub var history = undo.History<Game>.new(max_steps: 60)
+pub var journey = @saved.found else new_journey()
+pub var history = undo.History<Journey>.new(max_steps: 60)
 
+pub live game: Game = @journey.game()
 pub live forecast = @game.forecast()
 
 // The plot that's being looked at, and the job that's waiting for somewhere to be done.
@@ -54,7 +60,7 @@ fn tried_game() -> Game? {
   tried
 }
 
-fn new_game() -> Game { Game(Random.below(1_000_000)) }
+fn new_journey() -> Journey { Journey(Game(Random.below(1_000_000))) }
 
 task warn_of_unreadable_save {
   run while @saved.is_unreadable
@@ -67,33 +73,33 @@ fn follow_other_tab() {
   found = @saved.found else return
 
   // If the other tab has only closed the letter, there's no work of its for Undo to erase.
-  @game.close_letter()
-  if @game == found { return }
+  @journey.close_letter()
+  if @journey == found { return }
 
-  @game = found
+  @journey = found
   @history.clear()
   @job = none
 }
 
-fn go_on_to(take next: Game) {
-  @history.record(replace(edit @game, next))
-  @saved.set(@game)
+fn go_on_to(take next: Journey) {
+  @history.record(replace(edit @journey, next))
+  @saved.set(@journey)
 }
 
 pub fn take_back() {
   @job = none
   was_closed = @game.has_closed_letter()
-  if not @history.undo(edit @game) { return }
+  if not @history.undo(edit @journey) { return }
 
   // The step may have been recorded while the letter was still owed.
-  if was_closed { @game.close_letter() }
-  @saved.set(@game)
+  if was_closed { @journey.close_letter() }
+  @saved.set(@journey)
 }
 
 // This isn't a step for Undo.
 pub fn close_letter() {
-  @game.close_letter()
-  @saved.set(@game)
+  @journey.close_letter()
+  @saved.set(@journey)
 }
 
 pub action start_over() {
@@ -102,15 +108,15 @@ pub action start_over() {
   detail = "The sand will bury the market again, and your grass with it."
   if await dialog.confirm("Start over?", detail: detail, accept: "Bury it", is_destructive: true) {
     @job = none
-    go_on_to(new_game())
+    go_on_to(new_journey())
   }
 }
 
 pub fn pass_season() {
   @job = none
-  var next = @game
+  var next = @journey
   next.pass_season()
-  announce(next.finds[@game.finds.size..])
+  announce(next.game().finds[@game.finds.size..])
   go_on_to(next)
 }
 
@@ -143,7 +149,7 @@ pub fn choose(plot: Plot) { @chosen = plot }
 // Chooses the plot, and does the job that's in hand there.
 pub fn work_on(plot: Plot) {
   in_hand = @job else return choose(plot)
-  var next = @game
+  var next = @journey
   next.work(in_hand, plot) catch refusal { return toasts.show(words.excuse(refusal)) }
   go_on_to(next)
   @chosen = plot

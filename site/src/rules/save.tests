@@ -1,9 +1,12 @@
-import ./caretakers { lone_plot, neglected, tended, with_belt, with_lone_clump }
+import ./caretakers {
+  celebrated, cutting_of, fine_traits, journey_of, seedling, swept, lone_plot, neglected, tended,
+  with_belt, with_lone_clump,
+}
 import ./plot { all_plots }
 import ./sand { Sand }
 
 // A clump in its sixth season, whose plot has a layer of old sand and one for each of two years.
-pub fn sample_save() -> Text { json.encode(neglected(with_lone_clump(:ladder), 5)) }
+pub fn sample_save() -> Text { json.encode(Journey(neglected(with_lone_clump(:ladder), 5))) }
 
 // Puts `value` in place of the number that follows the first `label`.
 pub fn with_number(text: Str, label: Str, value: Int) -> Text {
@@ -62,12 +65,12 @@ test "a save can't remember what hasn't happened yet" {
 test "a save can't owe a letter for a win that it hasn't had" {
   owing = sample_save().replace(`"is_letter_owed":false`, `"is_letter_owed":true`)
   expect read_save(owing) is none
-  expect read_save(json.encode(tended(with_belt(2), 24)))?.is_letter_owed == true
+  expect read_save(json.encode(tended(with_belt(2), 24)))?.game().is_letter_owed == true
 }
 
 test "a save can't have more than three plugs of one grass" {
   with_more = sample_save().replace(`"plugs":[`, `"plugs":["ladder",`)
-  expect read_save(with_more)?.plugs_of(:ladder) == 3
+  expect read_save(with_more)?.game().plugs_of(:ladder) == 3
   expect read_save(with_more.replace(`"plugs":[`, `"plugs":["ladder",`)) is none
 }
 
@@ -90,14 +93,14 @@ test "whichever count is changed, a save is either set aside or can be played" {
     + " thrift shoots vigor cover burial climbing spreading chores starved"
   label = each(counts.words().list())
   for value in [Int.min_value(), -1, 0, 1, 1 << 31, 1 << 56, Int.max_value()] {
-    game = read_save(with_number(text, "\"{label}\":", value)) else continue
+    game = read_save(with_number(text, "\"{label}\":", value))?.game() else continue
     expect tended(game, 1).date == game.date.next()
   }
 }
 
 test "a century's game is nowhere near the limits" {
   game = neglected(tended(with_belt(2), 24), 400)
-  expect read_save(json.encode(game)) == game
+  expect read_save(json.encode(Journey(game))) == Journey(game)
   expect game.sand.depths.all(depth => depth < deepest / 20)
   expect game.sand.blown_in / game.date.year() * last_year < most_blown
 }
@@ -105,7 +108,44 @@ test "a century's game is nowhere near the limits" {
 test "every save of a whole game is read back as it was" {
   var game = with_belt(each(1, 2))
   for _ in 0..24 {
-    expect read_save(json.encode(game)) == game
+    expect read_save(json.encode(Journey(game))) == Journey(game)
     game = tended(game, 1)
   }
+}
+
+// A save as it was written before there was a road.
+pub fn roadless_save(game: Game) -> Text { json.encode(game).replace(`"place":"old_market",`, "") }
+
+test "a save from before the road is the Old Market, with the road open if its letter was closed" {
+  var game = tended(with_belt(2), each(3, 24))
+  if each(true, false) { game.close_letter() }
+  expect not roadless_save(game).contains("place")
+  journey = read_save(roadless_save(game)) else panic("it can be read")
+  expect journey.games == [game] and journey.here == :old_market and journey.satchel.is_empty()
+  expect journey.is_open(:gale_gap) == game.has_closed_letter()
+}
+
+fn far_journey(cuttings: Size) -> Journey {
+  satchel = List.filled(cuttings, cutting_of(seedling(fine_traits, 41, 85)))
+  journey_of([celebrated(swept(:old_market)), swept(:gale_gap, 100)], satchel)
+}
+
+test "a journey is read back with all its places and cuttings" {
+  expect read_save(json.encode(far_journey(6))) == far_journey(6)
+}
+
+test "a save can't be further along the road than it has won, or have an impossible satchel" {
+  seventh = json.encode(far_journey(1).satchel[0])
+  (good, bad) = each(
+    (`"here":"gale_gap"`, `"here":"salt_wells"`),
+    (`"place":"gale_gap"`, `"place":"salt_wells"`),
+    (`"market_day":{"seasons_past":0},`, ""),
+    (`0},"is_letter_owed":false`, `0},"is_letter_owed":true`),
+    (`"seasons_past":99`, `"seasons_past":4000000000`),
+    (`"vigor":85`, `"vigor":0`),
+    (`"cover":0`, `"cover":1`),
+    (`"satchel":[`, "\"satchel\":[{seventh},"),
+  )
+  expect read_save(json.encode(far_journey(6)).replace(good, bad)) is none
+  expect read_save(json.encode(Game(1, :gale_gap))) is none
 }
