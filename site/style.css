@@ -51,6 +51,17 @@ canvas { display: block; width: 100% }
 
 aside { display: grid; gap: 0.9rem }
 
+.signpost {
+  display: flex;
+  flex-wrap: wrap;
+  align-items: center;
+  gap: 0.3rem 0.4rem;
+
+  h2 { flex: 1 0 100%; font-size: 1.3rem }
+  button { flex: 1 0 auto }
+  small { color: var(--muted-foreground) }
+}
+
 .nursery {
   display: grid;
   gap: 0.3rem;
@@ -138,7 +149,8 @@ h2 {
     font: 600 1.2rem var(--font-heading);
   }
 
-  footer { display: grid; grid-template-columns: 1fr 1fr; gap: 0.5rem; margin-top: auto }
+  footer { display: flex; flex-wrap: wrap; gap: 0.3rem; margin-top: auto }
+  footer button { flex: 1 0 auto; gap: 0.25rem; padding-inline: 0.35rem }
   .story { font: italic 1.05rem/1.35 var(--font-heading) }
   .story small { display: block; margin-top: 0.3rem; font: 0.8rem var(--font-sans) }
 }
@@ -201,6 +213,7 @@ h2 {
 
 dialog h2 { margin-bottom: 1rem }
 dialog.roster { width: min(56rem, 100vw - 2rem); max-width: none }
+dialog.satchel { width: min(65rem, 100vw - 2rem); max-width: none }
 
 dialog.letter {
   width: min(38rem, 100vw - 2rem);
@@ -215,7 +228,9 @@ dialog.letter {
 @media (max-width: 62rem) {
   main { grid-template-columns: minmax(0, 1fr); padding-inline: 0.6rem }
   aside { display: contents }
-  .masthead, .nursery { order: -1 }
+  .masthead, .signpost, .nursery { order: -1 }
+  .signpost h2 { flex-basis: auto; font-size: 1.15rem }
+  .signpost button { flex-grow: 0 }
   .nursery { grid-template-columns: repeat(auto-fit, minmax(15rem, 1fr)) }
   .trench header { inset-inline: 31% auto }
   .masthead { flex-wrap: wrap; justify-content: space-between; gap: 0.3rem 0.5rem }

@@ -13,6 +13,8 @@ import ./views/masthead { Masthead }
 import ./views/notices { Account, Hint }
 import ./views/nursery { Nursery }
 import ./views/roster { Roster }
+import ./views/satchel { Satchel }
+import ./views/signpost { Signpost }
 import ./views/trench { Trench }
 
 view Page() {
@@ -29,7 +31,7 @@ view Page() {
       <div class="pictures" id="pictures"><Dunes/><Trench/></div>
       <Account/>
     </div>
-    <aside><Nursery/><Inspector/><Finds/></aside>
+    <aside><Signpost/><Nursery/><Inspector/><Finds/></aside>
     <Popup/>
     if play.game.is_letter_owed and play.game.market_day is some(date) {
       <MarketDay won_on={date} on.close={play.close_letter()}/>
@@ -46,5 +48,6 @@ view Popup() {
   match popup {
     :help => <Help on.close={play.show(none)}/>
     :roster => <Roster on.close={play.show(none)}/>
+    :satchel => <Satchel on.close={play.show(none)}/>
   }
 }

@@ -39,7 +39,7 @@ pub live aimed: Plot? = match @sight {
 
 pub var shows_forecast = false
 
-pub type Popup = help | roster
+pub type Popup = help | roster | satchel
 pub var popup: Popup? = none
 
 // The game as it would be if the job in hand were done where it's aimed.
@@ -136,6 +136,21 @@ pub fn take_up(wanted: Job) {
   if @game.hindrance(wanted) is some(refusal) { return toasts.show(words.excuse(refusal)) }
   @job = if @job == wanted { none } else { wanted }
   Window.focus("dunes")
+}
+
+pub fn take_cutting() {
+  var next = @journey
+  next.take_cutting(@chosen) catch refusal { return toasts.show(words.excuse(refusal)) }
+  @job = none
+  go_on_to(next)
+  toasts.show("The satchel now holds {@journey.satchel.size.with_noun("cutting", "cuttings")}.")
+}
+
+pub fn throw_away(slot: Size) {
+  var next = @journey
+  next.throw_away(slot)
+  @job = none
+  go_on_to(next)
 }
 
 pub fn put_down() { @job = none }

@@ -4,6 +4,8 @@ import test_tabs { BrowserTab, TestColor, css, open_blank_tab, wait }
 import ./picture/camera { Point }
 import ./picture/ground { speckle }
 import ./rules/game { Game }
+import ./rules/journey { Journey }
+import ./rules/save { read_save }
 import ./rules/plot { Plot }
 
 pub fn open_page(game: Game? = none) -> BrowserTab {
@@ -13,6 +15,16 @@ pub fn open_page(game: Game? = none) -> BrowserTab {
   tab.visit("/")
   if game is some(saved) { tab.store(:local, "game", json.encode(saved)) }
   tab
+}
+
+pub fn open_journey(journey: Journey) -> BrowserTab {
+  tab = open_page()
+  tab.store(:local, "game", json.encode(journey))
+  tab
+}
+
+pub fn saved_journey(tab: BrowserTab) -> Journey {
+  read_save(tab.stored(:local, "game") else "") else panic("the journey is saved")
 }
 
 // Both canvases are 1,200 wide to what draws on them.

@@ -48,6 +48,11 @@ fn step(east: Int, south: Int) {
   play.aim(:chosen_plot)
 }
 
+// An Enter that's still down from taking up a job mustn't do it too.
+fn confirm(event: KeyEvent) {
+  if not event.repeat { play.work_on(play.aimed else play.chosen) }
+}
+
 fn animate(canvas: HTMLCanvasElement) {
   pen = canvas.get_context("2d") else return
   var landscape = Landscape(@scene)
@@ -82,6 +87,6 @@ pub view Dunes() {
     on.keydown.right.prevent={step(1, 0)}
     on.keydown.up.prevent={step(0, -1)}
     on.keydown.down.prevent={step(0, 1)}
-    on.keydown.enter={play.work_on(play.aimed else play.chosen)}
+    on.keydown.enter={confirm(event)}
   ></canvas>
 }

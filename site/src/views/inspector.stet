@@ -29,7 +29,7 @@ view GroundCard() {
     </p>
   } else {
     <p class="muted">
-      "Choose a clump on the dunes to see how it's growing, and to divide or move it."
+      "Choose a clump on the dunes to see how it's growing, and to divide it, move it or take a cutting."
     </p>
   }
 }
@@ -75,6 +75,7 @@ view ClumpCard(clump: Clump) {
   <footer>
     <JobButton job={:divide(play.chosen)}><Icon name={icons.split}/>"Divide"</JobButton>
     <JobButton job={:move(play.chosen)}><Icon name={icons.shovel}/>"Move"</JobButton>
+    <button on.click={play.take_cutting()}><Icon name={icons.scissors}/>"Take a cutting"</button>
   </footer>
 }
 

@@ -16,7 +16,7 @@ pub view Masthead() {
       <button class="ghost" on.click={play.start_over()}>"Start over"</button>
       <button class="ghost" on.click={play.show(:help)}>"Help"</button>
     </div>
-    <p class="chores" data-tip="Dividing or moving a clump takes one chore." tabindex="0">
+    <p class="chores" data-tip="Dividing, moving or taking a cutting is one chore." tabindex="0">
       <span>
         for chore in 0..chores_a_season {
           <span class.spent={chore >= play.game.chores}><Icon name={icons.shovel}/></span>

@@ -1,0 +1,142 @@
+import test_tabs { BrowserTab, css }
+import ../rules/caretakers {
+  cutting_of, fine_traits, journey_of, lone_plot, seedling, with_seedling,
+}
+import ../rules/game { Game }
+import ../rules/journey { Journey }
+import ../rules/plot { Plot, all_plots }
+import ../rules/sand { Sand }
+import ../visitor { aim_at, click_plot, hold, open_journey, saved_journey }
+
+with test_tabs
+
+// A seedling on level desert, and a satchel whose cuttings have 10 shoots, 11, 12 and so on.
+fn sample(shoots: Int, carried: Size = 0) -> Journey {
+  satchel = List.filled_by(carried, i => cutting_of(seedling(fine_traits, 20 + 2 * i, 85)))
+  journey_of([with_seedling(Game.on(Sand(all_plots.map(_ => 300)), 1), shoots)], satchel)
+}
+
+fn open_on_seedling(journey: Journey) -> BrowserTab {
+  tab = open_journey(journey)
+  click_plot(tab, lone_plot)
+  tab
+}
+
+fn listed(tab: BrowserTab, cells: Str = "td:not(:has(button))") -> Text {
+  tab.click("Satchel")
+  found = tab.texts(css(".satchel {cells}")).filter(cell => cell != "").join("|")
+  tab.click("Close")
+  found
+}
+
+fn listed_shoots(tab: BrowserTab) -> Text { listed(tab, "td:nth-child(7)") }
+
+fn gauges(tab: BrowserTab) -> Text { tab.texts(css(".inspector dd")).join(" ") }
+
+test "a cutting is listed as it was taken, and is planted so after eight seasons, with no chores" {
+  set_time_limit(2m)
+  tab = open_on_seedling(sample(41))
+  tab.click("Take a cutting")
+  expect gauges(tab) == "9 3 2 85 21" and tab.is_visible("3 chores left")
+  for _ in 0..8 { tab.press("w") }
+  expect listed(tab) == "Widow's Ladder|Old Market, row 11, plot 11|9|3|2|85|20"
+
+  for _ in 0..4 {
+    for key in ["m", "left", "enter"] { tab.press(key) }
+  }
+
+  expect tab.is_visible("0 chores left")
+  tab.press("s")
+  tab.press_in("Plant cutting 1", "enter")
+  for key in ["left", "enter"] { tab.press(key) }
+  expect tab.texts(css(".inspector h2")) == ["Widow's Ladder Cutting"]
+  expect gauges(tab) == "9 3 2 85 20" and tab.texts(css("#carried")) == ["0 of 6"]
+}
+
+test "a clump of 15 shoots gives no cutting, and one of 16 gives a cutting of 8" {
+  shoots = each(15, 16)
+  tab = open_on_seedling(sample(shoots))
+  tab.click("Take a cutting")
+  expect tab.is_visible("A clump needs 16 shoots to give a cutting.") == (shoots == 15)
+  expect listed_shoots(tab) == if shoots == 15 { "" } else { "8" }
+}
+
+test "with a full satchel or no chores, the page says why not, and nothing changes" {
+  var tired = sample(41)
+  for _ in 0..2 {
+    tired.work(:move(lone_plot), Plot(0, 0))
+    tired.work(:move(Plot(0, 0)), lone_plot)
+  }
+
+  (journey, excuse) = each(
+    (sample(41, carried: 6), "The satchel is full. Plant a cutting, or throw one away."),
+    (tired, "That's all you can do this season. Let the wind blow."),
+  )
+  tab = open_on_seedling(journey)
+  tab.click("Take a cutting")
+  expect tab.is_visible(excuse) and tab.is_disabled("Undo") and saved_journey(tab) == journey
+}
+
+test "a cutting that's thrown away is gone from the hand too, and Undo brings back the same six" {
+  tab = open_journey(sample(41, carried: 6))
+  for button in ["Satchel", "Plant cutting 3", "Satchel"] { tab.click(button) }
+  tab.double_click("Throw away cutting 3")
+  tab.click("Close")
+  expect listed_shoots(tab) == "10|11|13|14|15" and not tab.is_visible("Put it down")
+  tab.click("Undo")
+  expect listed_shoots(tab) == "10|11|12|13|14|15" and tab.is_disabled("Undo")
+}
+
+test "a cutting is aimed and refused like a plug, and planting it is one step" {
+  journey = sample(41, carried: 3)
+  tab = open_journey(journey)
+  for button in ["Satchel", "Plant cutting 2"] { tab.click(button) }
+  for plot in [Plot(30, 2), lone_plot] { click_plot(tab, plot) }
+  expect tab.is_visible("There's paving under there. Plant inside the stakes.")
+  expect tab.is_visible("A clump already grows there.") and saved_journey(tab) == journey
+
+  aim_at(tab, Plot(4, 4))
+  preview = tab.texts(css(".hint p"))
+  click_plot(tab, Plot(4, 4))
+  expect tab.texts(css(".outlook")) == preview
+  expect gauges(tab) == "9 3 2 85 11" and listed_shoots(tab) == "10|12"
+  tab.click("Undo")
+  expect saved_journey(tab) == journey and tab.is_disabled("Undo")
+}
+
+test "a held T takes one cutting, which is one step" {
+  tab = open_on_seedling(sample(60))
+  hold(tab, "t", 3)
+  expect listed_shoots(tab) == "30"
+  tab.click("Undo")
+  expect saved_journey(tab) == sample(60) and tab.is_disabled("Undo")
+}
+
+test "a held Enter throws away one cutting" {
+  tab = open_journey(sample(41, carried: 3))
+  tab.press("s")
+  tab.focus("Throw away cutting 1")
+  hold(tab, "enter", 3)
+  expect saved_journey(tab).satchel.size == 2
+}
+
+test "a held Enter takes a cutting in hand, and doesn't plant it unaimed" {
+  tab = open_journey(sample(41, carried: 1))
+  tab.press("s")
+  tab.focus("Plant cutting 1")
+  hold(tab, "enter", 3)
+  expect tab.is_visible("Put it down") and saved_journey(tab).satchel.size == 1
+}
+
+test "two tabs that hold the same cutting plant it once" {
+  (first, second) = (open_journey(sample(41, carried: 1)), open_journey(sample(41, carried: 1)))
+  for button in ["Satchel", "Plant cutting 1"] {
+    first.click(button)
+    second.click(button)
+  }
+
+  click_plot(first, Plot(4, 4))
+  click_plot(second, Plot(4, 14))
+  expect saved_journey(second).game().meadow.clumps.keys() == [lone_plot, Plot(4, 4)]
+  expect second.texts(css("#carried")) == ["0 of 6"]
+}

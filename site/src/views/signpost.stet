@@ -1,0 +1,20 @@
+// Where the caretaker is, and what they carry.
+import icons { Icon }
+import ../play
+import ../rules/journey { satchel_size }
+
+pub view Signpost() {
+  <section class="signpost" aria-label="The journey">
+    <h2>{play.game.place.title}</h2>
+    <button
+      class="small"
+      aria-label="Satchel"
+      aria-describedby="carried"
+      on.click={play.show(:satchel)}
+    >
+      <Icon name={icons.backpack}/>
+      "Satchel"
+      <small id="carried">"{play.journey.satchel.size} of {satchel_size}"</small>
+    </button>
+  </section>
+}
