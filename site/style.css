@@ -215,13 +215,44 @@ dialog h2 { margin-bottom: 1rem }
 dialog.roster { width: min(56rem, 100vw - 2rem); max-width: none }
 dialog.satchel { width: min(65rem, 100vw - 2rem); max-width: none }
 
+dialog.road {
+  width: min(34rem, 100vw - 2rem);
+  max-width: none;
+
+  ol { margin: 1rem 0 0; padding: 0; list-style: none }
+  li { position: relative; margin: 0; padding: 0 0 1.2rem 3.8rem }
+  li:not(:last-child)::before { content: ""; position: absolute; inset: 3rem auto 0 1.4rem; border-left: 0.2rem solid #c08a3e }
+  li:has(+ .shut)::before { border-left: 0.2rem dotted var(--rule) }
+  h3 { display: flex; flex-wrap: wrap; align-items: baseline; justify-content: space-between; margin: 0; font: 600 1.15rem var(--font-heading) }
+  small { font: 0.8rem var(--font-sans); color: var(--muted-foreground) }
+  li p { margin: 0.2rem 0 0.5rem }
+  strong { color: var(--primary-text) }
+
+  .emblem {
+    position: absolute;
+    left: 0;
+    display: grid;
+    place-items: center;
+    width: 3rem;
+    height: 3rem;
+    border-radius: 50%;
+    background: #f3d9a8;
+    color: #4a2f20;
+    font-size: 1.4rem;
+  }
+
+  .stop-gale_gap .emblem { background: #e39a73 }
+  .stop-salt_wells .emblem { background: #cfe6e8 }
+  .shut .emblem { opacity: 0.4 }
+}
+
 dialog.letter {
   width: min(38rem, 100vw - 2rem);
   max-width: none;
   background: var(--paper);
 
   h2 { font-size: 1.7rem; font-style: italic; font-weight: 500 }
-  p { font: 1.08rem/1.4 var(--font-heading); color: inherit }
+  p, li { font: 1.08rem/1.4 var(--font-heading); color: inherit }
 }
 
 /* On a narrow screen the pictures scroll sideways, so that a plot stays big enough to touch. */

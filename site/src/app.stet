@@ -12,6 +12,7 @@ import ./views/market_day { MarketDay }
 import ./views/masthead { Masthead }
 import ./views/notices { Account, Hint }
 import ./views/nursery { Nursery }
+import ./views/road { RoadMap }
 import ./views/roster { Roster }
 import ./views/satchel { Satchel }
 import ./views/signpost { Signpost }
@@ -48,6 +49,7 @@ view Popup() {
   match popup {
     :help => <Help on.close={play.show(none)}/>
     :roster => <Roster on.close={play.show(none)}/>
+    :road => <RoadMap on.close={play.show(none)}/>
     :satchel => <Satchel on.close={play.show(none)}/>
   }
 }

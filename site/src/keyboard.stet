@@ -13,6 +13,7 @@ pub type Order =
   | forecast
   | roster
   | satchel
+  | road
   | undo
   | help
 
@@ -28,6 +29,7 @@ pub const commands: List<Command<Order>> = [
   Command { id: Order.forecast, label: "Show or hide the forecast", keys: "f" },
   Command { id: Order.roster, label: "List your clumps", keys: "c" },
   Command { id: Order.satchel, label: "Open the satchel", keys: "s" },
+  Command { id: Order.road, label: "Open the road map", keys: "r" },
   Command { id: Order.undo, label: "Undo", keys: "mod+z" },
   Command { id: Order.help, label: "Help", keys: "?" },
 ]
@@ -47,6 +49,7 @@ pub fn hear(event: KeyEvent) {
     :forecast => play.toggle_forecast()
     :roster => play.show(:roster)
     :satchel => play.show(:satchel)
+    :road => play.show(:road)
     :undo => play.take_back()
     :help => play.show(:help)
   }

@@ -6,6 +6,7 @@ import widgets/toasts
 import ./picture/camera { Point }
 import ./rules/game { Find, Game, Job }
 import ./rules/journey { Journey }
+import ./rules/place { Place }
 import ./rules/plot { Plot }
 import ./rules/save { read_save }
 import ./words
@@ -39,7 +40,7 @@ pub live aimed: Plot? = match @sight {
 
 pub var shows_forecast = false
 
-pub type Popup = help | roster | satchel
+pub type Popup = help | roster | satchel | road
 pub var popup: Popup? = none
 
 // The game as it would be if the job in hand were done where it's aimed.
@@ -105,11 +106,20 @@ pub fn close_letter() {
 pub action start_over() {
   skip if running
 
-  detail = "The sand will bury the market again, and your grass with it."
+  detail = "The whole journey begins again. The sand will bury every market and its grass,"
+    + " the road will shut, and the satchel will be empty."
   if await dialog.confirm("Start over?", detail: detail, accept: "Bury it", is_destructive: true) {
     @job = none
     go_on_to(new_journey())
   }
+}
+
+pub fn travel(to: Place) {
+  var next = @journey
+  next.travel(to) catch refusal { return toasts.show(words.excuse(refusal)) }
+  @job = none
+  @popup = none
+  go_on_to(next)
 }
 
 pub fn pass_season() {

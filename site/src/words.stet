@@ -2,6 +2,7 @@
 import ./rules/clump { Origin, fewest_to_divide }
 import ./rules/game { Game }
 import ./rules/meadow { Refusal }
+import ./rules/place { Place }
 import ./rules/plot { Plot }
 import ./rules/sand { Sand }
 import ./rules/traits { Variety }
@@ -25,6 +26,18 @@ pub table habit(variety: Variety) -> Str {
   :ladder   => "Climbs through deep drifts. Put it in front."
   :lace     => "Spreads by runners. A gale can smother it."
   :patience => "Lives on the little sand that gets through."
+}
+
+pub table demand(place: Place) -> Str {
+  :old_market => "A fair wind, in which any grass will do. Raise good seedlings here."
+  :gale_gap   => "Heavy sand, which calls for climb. It smothers a slow climber in a season."
+  :salt_wells => "A thin wind, which calls for thrift. It starves a grass that needs much sand."
+}
+
+pub table cheer(place: Place) -> Str {
+  :old_market => "Every stall of the Old Market is open, both fountains are running, and nobody dug them out."
+  :gale_gap   => "The forge is lit at Gale Gap, the inn is full, and nobody can hear the bell for the haggling."
+  :salt_wells => "There's water in every bucket at Salt Wells, and the doves have come home."
 }
 
 pub table story(landmark: Landmark) -> Str {

@@ -103,6 +103,8 @@ pub fn Game.found_on(self, landmark: Landmark) -> Date? {
   @finds.first_where(find => find.landmark == landmark)?.date
 }
 
+pub fn Game.seasons_to_win(self) -> Int? { (try @market_day).seasons_past + 1 }
+
 pub fn Game.has_closed_letter(self) -> Bool { @market_day is not none and not @is_letter_owed }
 
 pub spec fn Game.is_closed_from(self, earlier: Game) -> Bool {

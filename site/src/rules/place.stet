@@ -14,3 +14,4 @@ pub table Place | title: Str   | gust_load: Grains | desert_depth: Grains | wind
 pub Place is Json
 
 pub fn Place.previous(self) -> Place? { Place.all.get(Int(self) - 1) }
+pub fn Place.next(self) -> Place? { Place.all.get(Int(self) + 1) }

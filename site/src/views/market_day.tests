@@ -8,13 +8,13 @@ import ../visitor { click_here, open_page }
 with test_tabs
 
 // A game that will be won by letting the wind blow once more.
-fn on_the_eve() -> Game {
+pub fn on_the_eve() -> Game {
   var game = with_belt(2)
   while neglected(game, 1).market_day is none { game = tended(game, 1) }
   game
 }
 
-fn letter_comes(tab: BrowserTab) -> Bool {
+pub fn letter_comes(tab: BrowserTab) -> Bool {
   wait(4s)
   tab.is_visible("Keep tending")
 }

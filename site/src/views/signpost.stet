@@ -6,6 +6,7 @@ import ../rules/journey { satchel_size }
 pub view Signpost() {
   <section class="signpost" aria-label="The journey">
     <h2>{play.game.place.title}</h2>
+    <button class="small" on.click={play.show(:road)}><Icon name={icons.map}/>"Road map"</button>
     <button
       class="small"
       aria-label="Satchel"

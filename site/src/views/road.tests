@@ -1,0 +1,133 @@
+import test_tabs { BrowserTab, css, wait }
+import ../rules/caretakers { celebrated, journey_of, swept }
+import ../rules/journey { Journey }
+import ../rules/plot { Plot }
+import ../rules/save { roadless_save }
+import ../visitor { open_journey, open_page, saved_journey }
+import ./market_day { letter_comes, on_the_eve }
+
+with test_tabs
+
+fn standings(tab: BrowserTab) -> Text {
+  tab.press("r")
+  found = tab.texts(css(".road h3 small")).join(", ")
+  expect tab.count(css(".road li button")) == 2 - tab.count(css(".shut"))
+  tab.press("escape")
+  found
+}
+
+fn travel(tab: BrowserTab, to: Place) {
+  for button in ["Road map", "Travel to {to.title}"] { tab.click(button) }
+}
+
+fn whereabouts(tab: BrowserTab) -> Text {
+  tab.texts(css(".chores, .date strong, .signpost h2")).reversed().join(", ")
+}
+
+test "the road opens as the letter is closed, and shuts if the win is undone" {
+  set_time_limit(2m)
+  tab = open_page(on_the_eve())
+  expect standings(tab) == "Open, Shut, Shut"
+  tab.click("Let the wind blow")
+  expect standings(tab) == "Won in 18 seasons, Shut, Shut" and letter_comes(tab)
+  tab.click("Keep tending")
+  expect standings(tab) == "Won in 18 seasons, Open, Shut"
+
+  travel(tab, :gale_gap)
+  first_visit = saved_journey(tab)
+  expect whereabouts(tab) == "Gale Gap, Spring, year 1, 4 chores left"
+  expect tab.texts(css(".plugs")) == ["3 plugs", "3 plugs", "3 plugs"]
+  expect first_visit.game().meadow.clumps.is_empty() and tab.is_visible("Toll Arch")
+  tab.click("Undo")
+  expect whereabouts(tab).starts_with("Old Market") and not letter_comes(tab)
+  travel(tab, :gale_gap)
+  expect saved_journey(tab) == first_visit
+  for _ in 0..2 { tab.click("Undo") }
+  expect standings(tab) == "Open, Shut, Shut"
+}
+
+test "a place is found as it was left, even after a reload" {
+  set_time_limit(2m)
+  var home = celebrated(on_the_eve())
+  for row, plot in home.meadow.clumps.keys()[..3] { home.work(:move(plot), Plot(2, row)) }
+  tab = open_page(home)
+  as_left = tab.texts(css(".land, aside"))
+  travel(tab, :gale_gap)
+  for _ in 0..6 { tab.click("Let the wind blow") }
+  tab.reload()
+  travel(tab, :old_market)
+  expect whereabouts(tab) == "Old Market, Autumn, year 5, 1 chore left"
+    and tab.texts(css(".land, aside")) == as_left
+  expect saved_journey(tab).game() == home
+    and saved_journey(tab).game().forecast() == home.forecast()
+  travel(tab, :gale_gap)
+  expect whereabouts(tab) == "Gale Gap, Autumn, year 2, 4 chores left"
+}
+
+test "each place has its own letter, and the last lists every win" {
+  set_time_limit(2m)
+  tab = open_journey(journey_of([celebrated(on_the_eve()), swept(:gale_gap, 14)]))
+  tab.click("Let the wind blow")
+  wait(1s)
+  tab.reload()
+  expect letter_comes(tab) and tab.has_text(css(".tally"), "It took 14 seasons.")
+  expect tab.has_text(css(".letter"), "at Gale Gap") and tab.count(css(".wins")) == 0
+  tab.click("Keep tending")
+  travel(tab, :old_market)
+  expect not letter_comes(tab) and standings(tab) == "Won in 18 seasons, Won in 14 seasons, Open"
+
+  last = open_journey(journey_of(saved_journey(tab).games + [swept(:salt_wells, 30)]))
+  tab.close()
+  for _ in 0..2 { last.click("Let the wind blow") }
+  expect letter_comes(last) and last.has_text(css(".letter"), "at Salt Wells")
+  expect last.texts(css(".wins li"))
+    == ["Old Market: 18 seasons", "Gale Gap: 14 seasons", "Salt Wells: 30 seasons"]
+}
+
+test "travel is refused while a letter is on its way" {
+  tab = open_journey(journey_of([celebrated(swept(:old_market)), swept(:gale_gap)]))
+  tab.click("Let the wind blow")
+  travel(tab, :old_market)
+  expect tab.is_visible("A letter is on its way. Read it before you go.")
+  expect saved_journey(tab).here == :gale_gap and letter_comes(tab)
+}
+
+test "an older save has its road open, and starting over takes the whole journey until it's undone" {
+  set_time_limit(2m)
+  home = celebrated(on_the_eve())
+  tab = open_page()
+  tab.store(:local, "game", roadless_save(home))
+  tab.reload()
+  expect whereabouts(tab) == "Old Market, Autumn, year 5, 4 chores left"
+  expect tab.is_visible("0 of 6") and standings(tab) == "Won in 18 seasons, Open, Shut"
+
+  tab.click("Clumps")
+  tab.click(tab.texts(css(".roster .link"))[0])
+  tab.click("Take a cutting")
+  travel(tab, :gale_gap)
+  tab.click("Start over")
+  expect tab.has_text(css("dialog"), "The whole journey begins again.")
+  tab.click("Bury it")
+  expect whereabouts(tab) == "Old Market, Spring, year 1, 4 chores left"
+  expect tab.is_visible("0 of 6") and standings(tab) == "Open, Shut, Shut"
+  tab.click("Undo")
+  expect whereabouts(tab).starts_with("Gale Gap") and tab.is_visible("1 of 6")
+}
+
+test "travelling puts down the job in hand, and a second tab follows" {
+  (first, second) = (open_journey(Journey(celebrated(swept(:old_market)))), open_page())
+  first.click("Plant Camel Lace")
+  second.click("Plant Camel Lace")
+  expect first.is_visible("Put it down")
+  travel(first, :gale_gap)
+  expect not first.is_visible("Put it down") and not second.is_visible("Put it down")
+  expect whereabouts(second).starts_with("Gale Gap")
+}
+
+test "the road map says what each place asks of a grass" {
+  tab = open_page()
+  tab.click("Road map")
+  expect tab.has_text(css(".stop-old_market"), "You are here")
+  expect tab.has_text(css(".stop-gale_gap"), "calls for climb")
+  expect tab.has_text(css(".stop-salt_wells"), "calls for thrift")
+}
