@@ -1,6 +1,7 @@
 // Draws a section: a band of sand for each year, and the roots that have climbed through them.
 import browser
 import ../rules/market { first_paved_column }
+import ../rules/place { Place }
 import ../rules/plot { columns }
 import ./buildings { draw_building }
 import ./camera { Point, plot_width, width }
@@ -15,7 +16,12 @@ pub const height = 240.0
 const floor_y = 228.0
 const west_edge = 10.0
 
-const old_sand = "#c9a47a"
+table old_sand(place: Place) -> Str {
+  :old_market => "#c9a47a"
+  :gale_gap   => "#bd7c58"
+  :salt_wells => "#c2bac4"
+}
+
 const bands = ["#f6dfac", "#dfa768", "#fbeccb", "#d4916a", "#eec57f", "#e3cdb0"]
 
 pub fn column_at(x: F64) -> Int {
@@ -59,7 +65,7 @@ fn Cutaway.draw_band(self, section: Section, year: Int) {
   @pen.line_to(width, height)
   @pen.line_to(0, height)
   stroke(@pen, "#7a4a2a70", 1.4)
-  fill(@pen, if year == 0 { old_sand } else { bands[(year - 1) % bands.size] })
+  fill(@pen, if year == 0 { old_sand(section.place) } else { bands[(year - 1) % bands.size] })
 }
 
 fn Cutaway.draw_buildings(self, section: Section) {

@@ -1,5 +1,6 @@
 // Streaks of blowing sand, which thin out behind grass. They're only a picture of the wind.
 import browser
+import ../rules/place { Place }
 import ../rules/plot { all_plots, columns, rows }
 import ../rules/wind { Percent }
 import ./drawing { Pen, stroke }
@@ -26,9 +27,10 @@ pub fn Breeze.advance(edit self, seconds: F64, is_blowing: Bool) {
   @run += seconds * (2.5 + 24.0 * @gale)
 }
 
-pub fn Breeze.draw(self, pen: Pen, relief: Relief, dust: [F64]) {
+pub fn Breeze.draw(self, pen: Pen, place: Place, relief: Relief, dust: [F64]) {
+  thickness = (F64(place.gust_load) / 100.0).sqrt()
   pen.begin_path()
-  for i in 0..(240.0 + 700.0 * @gale).to_int_clamped(0, 940) {
+  for i in 0..((240.0 + 700.0 * @gale) * thickness).to_int_clamped(0, 1500) {
     streak = F64(i)
     x = fraction(speckle(streak, 1.0) + @run * (1.0 + 0.6 * speckle(streak, 2.0)) / 50.0) * 50.0
       - 5.0

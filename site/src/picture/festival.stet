@@ -1,21 +1,28 @@
 // Bunting and kites, for when the whole market is clear.
 import browser
 import ../rules/market { Landmark }
+import ../rules/place { Place }
 import ./camera { Point }
 import ./color { mix }
 import ./drawing { Pen, placed, stroke, trace_line }
 
 const colors = ["#c8442c", "#f0b21e", "#238799", "#fcf3df", "#7a3b7e"]
 
-const strung: [(Landmark, Landmark)] = [
-  (:spices, :lamps), (:lamps, :fruit), (:cloth, :pots), (:pots, :tea),
-]
+table strung(place: Place) -> List<(Landmark, Landmark)> {
+  :old_market => [(:spices, :lamps), (:lamps, :fruit), (:cloth, :pots), (:pots, :tea)]
+  :gale_gap   => [(:toll_arch, :windmill), (:windmill, :inn), (:inn, :bell), (:ropes, :kites)]
+  :salt_wells => [(:scales, :dovecote), (:dovecote, :bathhouse), (:salt, :glass), (:glass, :pickles)]
+}
 
-const kite_flyers: [Landmark] = [:spices, :lamps, :fruit]
+table kite_flyers(place: Place) -> List<Landmark> {
+  :old_market => [:spices, :lamps, :fruit]
+  :gale_gap   => [:toll_arch, :inn, :kites]
+  :salt_wells => [:scales, :dovecote, :bathhouse]
+}
 
-pub fn draw_festival(pen: Pen, seconds: F64) {
-  for (from, to) in strung { draw_bunting(pen, pole_top(from), pole_top(to)) }
-  for i, stall in kite_flyers {
+pub fn draw_festival(pen: Pen, place: Place, seconds: F64) {
+  for (from, to) in strung(place) { draw_bunting(pen, pole_top(from), pole_top(to)) }
+  for i, stall in kite_flyers(place) {
     hand = pole_top(stall)
     drift = seconds * 0.7 + 2.0 * F64(i)
     kite = Point { x: hand.x + 70.0 + 14.0 * drift.sin(), y: 70.0 + 22.0 * (drift * 0.6).cos() }
@@ -28,7 +35,10 @@ pub fn draw_festival(pen: Pen, seconds: F64) {
 fn pole_top(stall: Landmark) -> Point {
   foot = camera.center(stall.middle, 0.0)
   scale = camera.scale_at(F64(stall.middle.row))
-  Point { x: foot.x + 34.0 * scale, y: foot.y - 62.0 * scale }
+
+  // The Old Market's stalls have a pole at the corner. Elsewhere, a cord is tied to the roof.
+  east = if stall.place == :old_market { 34.0 } else { 0.0 }
+  Point { x: foot.x + east * scale, y: foot.y - 62.0 * scale }
 }
 
 fn sagging(from: Point, to: Point) -> List<Point> {

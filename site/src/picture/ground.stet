@@ -1,5 +1,6 @@
 // Paints the ground a pixel at a time: rippled sand, and the floor where that has blown thin.
 import ../rules/market { Landmark, ankle_depth, first_paved_column }
+import ../rules/place { Place }
 import ./camera
 import ./color { Color, hex }
 import ./daylight { Daylight }
@@ -14,14 +15,14 @@ const slices_a_row = 24.0
 const slice_count = 660
 
 // Four bytes for each pixel, which are clear where the sky shows.
-pub fn paint(edit pixels: [u8], relief: Relief, daylight: Daylight) {
+pub fn paint(edit pixels: [u8], place: Place, relief: Relief, daylight: Daylight) {
   pixels.fill(0)
 
   // A slice shows only where it rises above those in front of it.
   var skyline = List.filled(pixels_across, u16(pixels_down))
   for slice in 0..slice_count {
     y = nearest_y - F64(slice) / slices_a_row
-    paint_slice(edit pixels, edit skyline, relief, y, hazed(daylight, y))
+    paint_slice(edit pixels, edit skyline, place, relief, y, hazed(daylight, y))
   }
 }
 
@@ -34,7 +35,14 @@ fn hazed(daylight: Daylight, y: F64) -> Daylight {
   }
 }
 
-fn paint_slice(edit pixels: [u8], edit skyline: [u16], relief: Relief, y: F64, daylight: Daylight) {
+fn paint_slice(
+  edit pixels: [u8],
+  edit skyline: [u16],
+  place: Place,
+  relief: Relief,
+  y: F64,
+  daylight: Daylight,
+) {
   transect = relief.transect(y)
   west = camera.map_x(0.0, y)
   step = camera.map_x(1.0, y) - west
@@ -53,7 +61,9 @@ fn paint_slice(edit pixels: [u8], edit skyline: [u16], relief: Relief, y: F64, d
     light = between(transect.lights, position) + 0.085 * ripple + 0.05 * speckle(x, y)
     var color = daylight.shaded.toward(daylight.sunlit, light)
     bareness = (F64(ankle_depth) + 28.0 - depth - 26.0 * ripple) / 60.0
-    if bareness > 0.0 { color = color.toward(floor_color(x, y), min(bareness, 0.85)) }
+    if bareness > 0.0 {
+      color = color.toward(floor_color(place, x, y), min(bareness, 0.85))
+    }
 
     for down in top..Int(bottom) { put(edit pixels, (down * pixels_across + across) * 4, color) }
     skyline[across] = u16(top)
@@ -81,11 +91,16 @@ pub fn speckle(x: F64, y: F64) -> F64 {
   fraction(seed * seed) - 0.5
 }
 
-fn floor_color(x: F64, y: F64) -> Color {
+fn floor_color(place: Place, x: F64, y: F64) -> Color {
   if x < F64(first_paved_column) { return clay.toward(grout, 0.3 + 0.4 * speckle(x, y)) }
 
-  // Rings of mosaic surround the fountains.
-  ring = min(distance(x, y, :swallow_fountain) * 1.25, distance(x, y, :great_fountain))
+  // Rings of mosaic surround the water.
+  ring = match place {
+    :old_market => min(distance(x, y, :swallow_fountain) * 1.25, distance(x, y, :great_fountain))
+    :gale_gap => distance(x, y, :trough) * 1.4
+    :salt_wells => distance(x, y, :mother_well)
+  }
+
   if ring < 2.4 {
     tile = if 1.9 < ring < 2.15 { white_tile } else { blue_tile }
     return tile.toward(grout, 0.2 + 0.35 * speckle((x * 7.0).floor(), (y * 7.0).floor()))

@@ -42,7 +42,12 @@ pub fn Landscape.new(scene: Scene) -> Landscape {
 fn painted_ground(scene: Scene) -> OffscreenCanvas {
   pixels = ImageData(pixels_across, pixels_down)
   pixels.data.update(
-    (edit bytes) => ground.paint(edit bytes, Relief(scene.depths, scene.place), scene.daylight)
+    (edit bytes) => ground.paint(
+      edit bytes,
+      scene.place,
+      Relief(scene.depths, scene.place),
+      scene.daylight,
+    )
   )
   canvas = OffscreenCanvas(pixels_across, pixels_down)
   canvas.get_context("2d")?.put_image_data(pixels, 0, 0)
@@ -56,6 +61,8 @@ pub fn Landscape.stir(edit self, seconds: F64) {
 }
 
 pub fn Landscape.ease_toward(edit self, goal: Scene, seconds: F64) {
+  // One place doesn't blow into another.
+  if goal.place != @goal.place { self = Landscape(goal) }
   if goal != @goal {
     if not goal.has_ground_of(@goal) { @goal_ground = painted_ground(goal) }
     @goal = goal
@@ -81,7 +88,7 @@ fn Landscape.fade_ground(self, part: F64) {
 }
 
 pub fn Landscape.draw(self, pen: Pen, marks: Marks) {
-  draw_sky(pen, @shown.daylight, @seconds)
+  draw_sky(pen, @shown.place, @shown.daylight, @seconds)
   pen.draw_image(@ground, 0, 0)
   marks.draw_under_grass(pen, @relief)
 
@@ -91,7 +98,7 @@ pub fn Landscape.draw(self, pen: Pen, marks: Marks) {
   }
 
   @draw_market(pen)
-  @breeze.draw(pen, @relief, @shown.dust)
+  @breeze.draw(pen, @shown.place, @relief, @shown.dust)
   marks.draw_over_grass(pen, @relief)
   if marks.aimed is some(plot) and marks.held is some(tuft) {
     pen.global_alpha = 0.6
@@ -107,7 +114,7 @@ fn Landscape.draw_market(self, pen: Pen) {
   }
 
   pen.global_alpha = @shown.lives.min() else 0.0
-  if pen.global_alpha > 0.0 { draw_festival(pen, @seconds) }
+  if pen.global_alpha > 0.0 { draw_festival(pen, @shown.place, @seconds) }
   pen.global_alpha = 1
 }
 

@@ -25,7 +25,7 @@ pub fn Scene.new(game: Game) -> Scene {
     dust: dustiness(game.meadow.drag()),
     tufts: all_plots.map(plot => game.meadow.clumps.get(plot).map(clump => Tuft(clump))),
     lives: game.landmarks().map(landmark => if landmark.is_clear(game.sand) { 1.0 } else { 0.0 }),
-    daylight: daylight_in(game.date.season()),
+    daylight: daylight_in(game.place, game.date.season()),
   }
 }
 

@@ -1,6 +1,7 @@
 // One row of the map, as the cutaway sees it.
 import ../rules/game { Game }
 import ../rules/market { Landmark }
+import ../rules/place { Place }
 import ../rules/plot { Plot, Row, columns }
 import ../rules/strata { Strata }
 import ./daylight { Daylight, daylight_in }
@@ -11,18 +12,19 @@ pub data Core { strata: Strata, tuft: Tuft? }
 
 pub data Building { landmark: Landmark, is_clear: Bool }
 
-pub data Section { cores: List<Core>, buildings: List<Building>, daylight: Daylight }
+pub data Section { place: Place, cores: List<Core>, buildings: List<Building>, daylight: Daylight }
 
 pub fn Section.new(game: Game, row: Row) -> Section {
   plots = List.filled_by(columns, column => Plot(column, row))
   in_row = game.landmarks().filter(landmark => landmark.middle.row == row)
   Section {
+    place: game.place,
     cores: plots.map(plot => Core {
       strata: game.strata[plot.index()],
       tuft: game.meadow.clumps.get(plot).map(clump => Tuft(clump)),
     }),
     buildings: in_row.map(it => Building { landmark: it, is_clear: it.is_clear(game.sand) }),
-    daylight: daylight_in(game.date.season()),
+    daylight: daylight_in(game.place, game.date.season()),
   }
 }
 

@@ -12,7 +12,7 @@ const wood = 0x6e4529
 const linen = 0xfcf3df
 const tile = 0x238799
 const brass = 0xe9b23c
-const granite = 0xb4b2ad
+const granite = 0xdcd8ce
 const slate = 0x3f4a5c
 const adobe = 0xd99a78
 const gloom = 0x4a3026
@@ -39,7 +39,7 @@ pub table shapes_of(landmark: Landmark) -> List<Shape> {
   :fruit            => stall(0x4d8a3c, [0xf28c1e, 0xc22f3e, 0xe8d23a, 0x8e4a8e], fruit_pile)
   :tea              => stall(0x1f7f86, [0xd8dde0, brass, 0x7cc4b8, 0xd8dde0], teapot)
   :toll_arch        => toll_arch()
-  :trough           => basin(70) + [box(granite, -27, 17, 9, 24), box(brass, -19, 33, 9, 3)]
+  :trough           => basin(70) + [box(granite, -27, 17, 9, 42), box(brass, -19, 48, 9, 3)]
   :windmill         => windmill()
   :ropes            => booth(0x2f5d62, [0xe0c48c, 0xb98a4e, 0xf0e0b8, 0xc9a063], coil)
   :forge            => [box(brick, 19, 30, 11, 40)] + house(58, 30) + [box(0xff9f43, 0, 0, 8, 11)]

@@ -1,12 +1,14 @@
-// The sky, and the far dunes along the horizon.
+// The sky, and what stands along the horizon.
 import browser
+import ../rules/place { Place }
 import ./camera { Point, width }
+import ./color { hex }
 import ./daylight { Daylight }
 import ./drawing { Pen, fill, trace_line, trace_oval }
 
 const horizon = 105.0
 
-pub fn draw_sky(pen: Pen, daylight: Daylight, seconds: F64) {
+pub fn draw_sky(pen: Pen, place: Place, daylight: Daylight, seconds: F64) {
   air = pen.create_linear_gradient(0, 0, 0, horizon)
   air.add_color_stop(0, daylight.sky.css())
   air.add_color_stop(0.9, daylight.haze.css())
@@ -21,7 +23,11 @@ pub fn draw_sky(pen: Pen, daylight: Daylight, seconds: F64) {
   pen.fill_rect(0, 0, 200, 180)
 
   for cloud in 0..5 { draw_cloud(pen, F64(cloud), seconds) }
-  for range in 0..3 { draw_far_dunes(pen, F64(range), daylight) }
+  match place {
+    :old_market => for range in 0..3 { draw_far_dunes(pen, F64(range), daylight) }
+    :gale_gap => draw_cliffs(pen, daylight)
+    :salt_wells => draw_brine_lake(pen, daylight)
+  }
 }
 
 fn draw_cloud(pen: Pen, cloud: F64, seconds: F64) {
@@ -43,4 +49,37 @@ fn draw_far_dunes(pen: Pen, range: F64, daylight: Daylight) {
   pen.line_to(width, camera.height)
   pen.line_to(0, camera.height)
   fill(pen, daylight.haze.toward(daylight.shaded, 0.16 + range * 0.1).css())
+}
+
+const far_cliffs = "M0 590 V78 h150 l30 -34 h120 l25 22 h150 l50 44 h150 l40 -52 h110 l30 -26 h190 l25 20 h130 V590 z"
+const near_cliffs = "M0 590 V96 h190 l24 -62 l18 -18 h110 l16 34 l44 8 l22 52 l60 34 h260 l50 -40 l16 -58 l40 -8 l14 -30 h150 l20 40 h70 l14 -26 h82 V590 z"
+
+fn draw_cliffs(pen: Pen, daylight: Daylight) {
+  pen.fill_style = daylight.haze.toward(daylight.shaded, 0.4).css()
+  pen.fill(Path2D(far_cliffs))
+
+  pen.save()
+  pen.clip(Path2D(near_cliffs))
+  for bed in 0..12 {
+    pen.fill_style =
+      daylight.haze.toward(daylight.shaded, 0.95 - 0.03 * F64(bed) - 0.07 * F64(bed % 2)).css()
+    pen.fill_rect(0, 13.0 * F64(bed), width, camera.height)
+  }
+
+  pen.restore()
+}
+
+fn draw_brine_lake(pen: Pen, daylight: Daylight) {
+  pen.fill_style = daylight.sky.toward(hex(0x2fc4b8), 0.6).css()
+  pen.fill_rect(0, horizon - 6.0, width, camera.height)
+  for bar in 0..14 {
+    trace_oval(
+      pen,
+      F64(bar * 263 % 1200),
+      horizon + F64(bar * 7 % 26),
+      F64(40 + bar * 37 % 70),
+      1.5,
+    )
+    fill(pen, daylight.haze.css())
+  }
 }

@@ -1,9 +1,11 @@
 import test_tabs { BrowserTab, css, wait }
+import ../picture/camera { Point }
+import ../rules/game { Game }
 import ../rules/caretakers { celebrated, journey_of, swept }
 import ../rules/journey { Journey }
 import ../rules/plot { Plot }
 import ../rules/save { roadless_save }
-import ../visitor { open_journey, open_page, saved_journey }
+import ../visitor { color_at, open_journey, open_page, saved_journey }
 import ./market_day { letter_comes, on_the_eve }
 
 with test_tabs
@@ -130,4 +132,14 @@ test "the road map says what each place asks of a grass" {
   expect tab.has_text(css(".stop-old_market"), "You are here")
   expect tab.has_text(css(".stop-gale_gap"), "calls for climb")
   expect tab.has_text(css(".stop-salt_wells"), "calls for thrift")
+}
+
+test "the sand is gold at the Old Market, red at Gale Gap and white at Salt Wells" {
+  place = each(Place.all)
+  behind = Place.all[..Int(place)].map(it => celebrated(swept(it)))
+  tab = open_journey(journey_of(behind + [Game(1, place)]))
+  wait(2s)
+  sand = color_at(tab, "#dunes", Point { x: 300.0, y: 450.0 })
+  expect (Int(sand.r) - Int(sand.g) > 50) == (place == :gale_gap)
+  expect (Int(sand.r) - Int(sand.b) < 20) == (place == :salt_wells)
 }
