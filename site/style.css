@@ -43,6 +43,9 @@ main {
 canvas { display: block; width: 100% }
 #dunes { aspect-ratio: 1200 / 590; cursor: crosshair; outline-offset: -3px }
 
+/* Two quick taps mustn't zoom, and the hint has to come into view along with the dunes. */
+#dunes { touch-action: manipulation; scroll-margin-top: 5.5rem }
+
 .land {
   overflow: hidden;
   border-radius: 0.6rem;
@@ -201,6 +204,17 @@ h2 {
   p { flex: 1; margin: 0; font: 1.05rem/1.2 var(--font-heading) }
   label { flex: none; font-size: 0.875rem }
   &.busy { background: light-dark(#e6efd9, #2b3a28) }
+}
+
+.cautions {
+  position: relative;
+  z-index: 1;
+  display: flow-root;
+  height: 0;
+  padding-inline: 0.4rem;
+  pointer-events: none;
+
+  p { width: fit-content; margin: 0.25rem auto 0; padding: 0.15rem 0.6rem; border-radius: 0.4rem; background: var(--card); font-size: 0.85rem; line-height: 1.25 }
 }
 
 .account {

@@ -10,7 +10,7 @@ import ./views/help { Help }
 import ./views/inspector { Inspector }
 import ./views/market_day { MarketDay }
 import ./views/masthead { Masthead }
-import ./views/notices { Account, Hint }
+import ./views/notices { Account, Cautions, Hint }
 import ./views/nursery { Nursery }
 import ./views/road { RoadMap }
 import ./views/roster { Roster }
@@ -29,6 +29,7 @@ view Page() {
     <Masthead/>
     <div class="land">
       <Hint/>
+      <Cautions/>
       <div class="pictures" id="pictures"><Dunes/><Trench/></div>
       <Account/>
     </div>

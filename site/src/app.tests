@@ -65,8 +65,11 @@ test "the page fits a phone, where a finger can plant" {
   tab.resize(390, 800)
   tab.visit("/")
   tab.tap("Plant Camel Lace")
-  tab.finger_down(css("#dunes"), 300.0, 220.0)
-  tab.finger_up()
+  for _ in 0..2 {
+    tab.finger_down(css("#dunes"), 300.0, 220.0)
+    tab.finger_up()
+  }
+
   expect tab.texts(css(".plugs")) == ["3 plugs", "2 plugs", "3 plugs"]
   expect tab.bounding_box(css("#dunes")).x < -200.0
   expect not tab.overflows_horizontally(css("html"))

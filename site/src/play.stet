@@ -28,14 +28,16 @@ pub live forecast = @game.forecast()
 pub var chosen = Plot(13, 10)
 pub var job: Job? = none
 
-// The arrow keys aim at the chosen plot, and the pointer at whichever plot is under it by now.
-pub type Sight = nowhere | chosen_plot | pointer(Point)
-var sight = Sight.nowhere
+// The arrow keys aim at the chosen plot, and the pointer at whichever plot is under it by now. A
+// finger can't hover, so it aims at the plot that it last tapped.
+pub type Sight = nowhere | chosen_plot | pointer(Point) | tapped(Plot)
+pub var sight = Sight.nowhere
 
 pub live aimed: Plot? = match @sight {
   :nowhere => none
   :chosen_plot => @chosen
   :pointer(point) => plot_under(point)
+  :tapped(plot) => if @job is none { none } else { plot }
 }
 
 pub var shows_forecast = false
@@ -145,6 +147,7 @@ pub fn show(wanted: Popup?) { @popup = wanted }
 pub fn take_up(wanted: Job) {
   if @game.hindrance(wanted) is some(refusal) { return toasts.show(words.excuse(refusal)) }
   @job = if @job == wanted { none } else { wanted }
+  if @sight is :tapped(_) { @sight = :nowhere }
   Window.focus("dunes")
 }
 
@@ -179,4 +182,15 @@ pub fn work_on(plot: Plot) {
   go_on_to(next)
   @chosen = plot
   if in_hand is not :plant(_) or @game.hindrance(in_hand) is not none { @job = none }
+}
+
+// With a job in hand, the first tap aims, and a second on the same plot does the job.
+pub fn tap(plot: Plot) {
+  if @job is none or @sight == :tapped(plot) {
+    @sight = :nowhere
+    return work_on(plot)
+  }
+
+  @sight = :tapped(plot)
+  if @game.meadow.obstacle(plot) is some(refusal) { toasts.show(words.excuse(refusal)) }
 }

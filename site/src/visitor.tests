@@ -23,6 +23,16 @@ pub fn open_journey(journey: Journey) -> BrowserTab {
   tab
 }
 
+pub fn open_phone(journey: Journey) -> BrowserTab {
+  tab = open_blank_tab()
+  tab.add_touch_screen()
+  tab.resize(390, 800)
+  tab.set_frame_rate(4)
+  tab.visit("/")
+  tab.store(:local, "game", json.encode(journey))
+  tab
+}
+
 pub fn saved_journey(tab: BrowserTab) -> Journey {
   read_save(tab.stored(:local, "game") else "") else panic("the journey is saved")
 }
@@ -38,6 +48,13 @@ pub fn aim_at(tab: BrowserTab, plot: Plot, depth: Int = 300) {
 pub fn click_plot(tab: BrowserTab, plot: Plot, depth: Int = 300) {
   aim_at(tab, plot, depth)
   click_here(tab)
+}
+
+pub fn tap_plot(tab: BrowserTab, plot: Plot) {
+  point = camera.center(plot, 300.0)
+  tab.finger_down(css("#dunes"), point.x * scale(tab), point.y * scale(tab))
+  tab.finger_move(css("#dunes"), point.x * scale(tab) + 1.0, point.y * scale(tab))
+  tab.finger_up()
 }
 
 pub fn click_here(tab: BrowserTab) {

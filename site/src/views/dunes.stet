@@ -33,6 +33,8 @@ fn point_of(event: PointerEvent) -> Point {
   Point { x: event.x * scale, y: event.y * scale }
 }
 
+fn is_touch(event: PointerEvent) -> Bool { event.touch or event.pen }
+
 // Chooses the plot. If a narrow window shows only part of the map, that's scrolled to take it in.
 pub fn go_to(plot: Plot) {
   play.choose(plot)
@@ -73,6 +75,14 @@ fn animate(canvas: HTMLCanvasElement) {
 }
 
 pub view Dunes() {
+  // Some browsers call every click a mouse's, so this goes by the pointer that was last lifted.
+  var is_tapping = false
+
+  fn click(point: Point) {
+    plot = play.plot_under(point) else return
+    if @is_tapping { play.tap(plot) } else { play.work_on(plot) }
+  }
+
   // allow(a11y): the arrow keys and Enter do all that a click does.
   <canvas
     id="dunes"
@@ -80,9 +90,10 @@ pub view Dunes() {
     role="application"
     aria-label="The dunes. The arrow keys choose a plot, and Enter plants there."
     on.mount={await animate(element)}
-    on.pointermove={play.aim(:pointer(point_of(event)))}
-    on.pointerleave={play.aim(:nowhere)}
-    on.click={if play.plot_under(point_of(event)) is some(plot) { play.work_on(plot) }}
+    on.pointermove={if not is_touch(event) { play.aim(:pointer(point_of(event))) }}
+    on.pointerleave={if not is_touch(event) { play.aim(:nowhere) }}
+    on.pointerup={@is_tapping = is_touch(event)}
+    on.click={click(point_of(event))}
     on.keydown.left.prevent={step(-1, 0)}
     on.keydown.right.prevent={step(1, 0)}
     on.keydown.up.prevent={step(0, -1)}

@@ -2,10 +2,12 @@ import json
 import random
 import test_tabs { BrowserTab, css }
 import ../picture/camera
-import ../rules/caretakers { with_lone_clump }
+import ../rules/caretakers { lone_plot, with_lone_clump, with_seedling }
 import ../rules/game { Game }
-import ../rules/plot { Plot }
-import ../visitor { aim_at, click_here, is_green, open_page }
+import ../rules/journey { Journey }
+import ../rules/plot { Plot, all_plots }
+import ../rules/sand { Sand }
+import ../visitor { aim_at, click_here, is_green, open_page, open_phone, tap_plot }
 
 with test_tabs
 
@@ -108,4 +110,21 @@ test "in a narrow window, whichever plot the keyboard chooses comes into view" {
       tab.press_in(css("#dunes"), key)
     }
   }
+}
+
+test "every job takes two taps, and a tap for an earlier job doesn't count" {
+  job = each("Plant Camel Lace", "Divide", "Move")
+  tab = open_phone(Journey(with_seedling(Game.on(Sand(all_plots.map(_ => 300)), 1), 40)))
+  tap_plot(tab, lone_plot)
+  tab.tap("Plant Red Patience")
+  tap_plot(tab, Plot(14, 4))
+  tab.tap(job)
+  tap_plot(tab, Plot(14, 4))
+  expect tab.is_disabled("Undo")
+  tap_plot(tab, lone_plot)
+  expect tab.is_visible("A clump already grows there.") and tab.count(css(".cautions p")) == 0
+  tap_plot(tab, Plot(14, 4))
+  expect tab.is_disabled("Undo") and tab.bounding_box(css(".hint")).y >= 0.0
+  tap_plot(tab, Plot(14, 4))
+  expect not tab.is_disabled("Undo")
 }

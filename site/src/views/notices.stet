@@ -34,6 +34,15 @@ pub view Hint() {
   </div>
 }
 
+// These lie over the sky, so that the map doesn't move under a finger when one comes.
+pub view Cautions() {
+  <div class="cautions" role="status">
+    if play.trial is not none and play.sight is :tapped(_) {
+      <p>"Tap the same plot again to plant."</p>
+    }
+  </div>
+}
+
 pub view Account() {
   <p class="account" role="status">
     if play.game.report is some(report) { {guide.account(report)} }

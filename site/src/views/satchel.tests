@@ -1,4 +1,4 @@
-import test_tabs { BrowserTab, css }
+import test_tabs { BrowserTab, css, wait }
 import ../rules/caretakers {
   cutting_of, fine_traits, journey_of, lone_plot, seedling, with_seedling,
 }
@@ -6,7 +6,7 @@ import ../rules/game { Game }
 import ../rules/journey { Journey }
 import ../rules/plot { Plot, all_plots }
 import ../rules/sand { Sand }
-import ../visitor { aim_at, click_plot, hold, open_journey, saved_journey }
+import ../visitor { aim_at, click_plot, hold, open_journey, open_phone, saved_journey, tap_plot }
 
 with test_tabs
 
@@ -139,4 +139,21 @@ test "two tabs that hold the same cutting plant it once" {
   click_plot(second, Plot(4, 14))
   expect saved_journey(second).game().meadow.clumps.keys() == [lone_plot, Plot(4, 4)]
   expect second.texts(css("#carried")) == ["0 of 6"]
+}
+
+test "each first tap shows a plot's outlook, and a second on the same plot plants the cutting" {
+  journey = sample(41, carried: 1)
+  tab = open_phone(journey)
+  for button in ["Satchel", "Plant cutting 1"] { tab.tap(button) }
+  wait(1s)
+  previews = [Plot(12, 10), Plot(14, 4)].map(plot => {
+    tap_plot(tab, plot)
+    expect tab.has_text(css(".hint"), "This season's wind") and saved_journey(tab) == journey
+    tab.texts(css(".hint p"))
+  })
+
+  expect previews[0] != previews[1] and tab.is_visible("Tap the same plot again to plant.")
+  tap_plot(tab, Plot(14, 4))
+  expect saved_journey(tab).game().meadow.clumps.keys() == [lone_plot, Plot(14, 4)]
+  expect tab.texts(css(".outlook")) == previews[1] and tab.count(css(".cautions p")) == 0
 }
