@@ -19,10 +19,12 @@ import ./views/signpost { Signpost }
 import ./views/trench { Trench }
 
 view Page() {
-  // A phone shows only part of the map, and that should take in the market's gate.
-  task show_the_gate {
+  // A phone shows only part of the map, and that should be where a belt does well.
+  task show_upwind_ground {
+    restart on play.journey.here
+
     await next_draw()
-    Window.scroll("pictures", 220, 0)
+    Window.scroll("pictures", 50, 0)
   }
 
   <main on.keydown={keyboard.hear(event)}>

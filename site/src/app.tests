@@ -71,7 +71,7 @@ test "the page fits a phone, where a finger can plant" {
   }
 
   expect tab.texts(css(".plugs")) == ["3 plugs", "2 plugs", "3 plugs"]
-  expect tab.bounding_box(css("#dunes")).x < -200.0
+  expect -50.0 < tab.bounding_box(css("#dunes")).x < 0.0
   expect not tab.overflows_horizontally(css("html"))
 }
 

@@ -1,6 +1,7 @@
 // The line of advice above the dunes, and the account of the last season below them.
 import ./rules/clump { fewest_to_divide }
 import ./rules/game { Game, Job, Report }
+import ./rules/plot { Plot }
 import ./rules/sand { Sand }
 import ./words { grains }
 
@@ -11,6 +12,11 @@ pub fn instruction(job: Job) -> Text {
     :divide(_) => "Choose a plot for the new piece. It will keep its parent's traits."
     :move(_) => "Choose a plot to move the clump to."
   }
+}
+
+// A belt that's begun on plots 18 to 22 builds its dune over the market.
+pub fn is_poor_start(game: Game, plot: Plot) -> Bool {
+  game.place == :old_market and game.date.seasons_past == 0 and 18 <= plot.column + 1 <= 22
 }
 
 // The most useful thing to do next.

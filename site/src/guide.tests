@@ -42,3 +42,12 @@ test "an outlook gives a figure just when the sand will change" {
   expect outlook.contains("as it is") == (fresh == 0)
   expect outlook.ends_with(", and the clump will weaken.") == (plot == lone_plot)
 }
+
+test "only plots 18 to 22 are a poor start, and only in the Old Market's first season" {
+  plot = Plot(each(0..40), 4)
+  expect is_poor_start(Game(1), plot) == [17, 18, 19, 20, 21].has(plot.column)
+  expect not is_poor_start(
+    each(neglected(Game(1), 1), Game(1, :gale_gap), Game(1, :salt_wells)),
+    plot,
+  )
+}

@@ -2,7 +2,7 @@ import json
 import random
 import test_tabs { BrowserTab, css }
 import ../picture/camera
-import ../rules/caretakers { lone_plot, with_lone_clump, with_seedling }
+import ../rules/caretakers { celebrated, lone_plot, swept, with_lone_clump, with_seedling }
 import ../rules/game { Game }
 import ../rules/journey { Journey }
 import ../rules/plot { Plot, all_plots }
@@ -85,9 +85,18 @@ fn is_in_view(tab: BrowserTab, plot: Plot) -> Bool {
 
 test "in a narrow window, the arrow keys scroll the map" {
   tab = open_narrow_page(with_lone_clump(:ladder))
-  expect not is_in_view(tab, Plot(3, 10))
-  for _ in 0..10 { tab.press_in(css("#dunes"), "left") }
-  expect is_in_view(tab, Plot(3, 10))
+  expect not is_in_view(tab, Plot(0, 10))
+  for _ in 0..13 { tab.press_in(css("#dunes"), "left") }
+  expect is_in_view(tab, Plot(0, 10))
+}
+
+test "a narrow window opens on the ground upwind, and does so again after a journey" {
+  tab = open_narrow_page(celebrated(swept(:old_market)))
+  expect is_in_view(tab, Plot(2, 10)) and is_in_view(tab, Plot(16, 10))
+  tab.click(css(".finds li:last-child button"))
+  expect not is_in_view(tab, Plot(12, 10))
+  for button in ["Road map", "Travel to Gale Gap", "Plant Camel Lace"] { tab.click(button) }
+  expect is_in_view(tab, Plot(2, 10)) and is_in_view(tab, Plot(16, 10))
 }
 
 test "in a narrow window, whichever plot the keyboard chooses comes into view" {

@@ -37,6 +37,11 @@ pub view Hint() {
 // These lie over the sky, so that the map doesn't move under a finger when one comes.
 pub view Cautions() {
   <div class="cautions" role="status">
+    if play.job is not none and play.aimed is some(plot) and guide.is_poor_start(play.game, plot) {
+      <p class="danger">
+        "Too near the market: a dune here would bury it. Start further upwind, to the left."
+      </p>
+    }
     if play.trial is not none and play.sight is :tapped(_) {
       <p>"Tap the same plot again to plant."</p>
     }

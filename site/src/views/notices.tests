@@ -22,6 +22,22 @@ test "aiming a plug says what it would get, and plants nothing" {
   expect hint_in(tab).starts_with("A market sleeps")
 }
 
+test "aiming too near the market brings a warning beside the outlook, and doesn't stop the job" {
+  tab = open_page(with_lone_clump(:ladder))
+  map = tab.bounding_box(css("#dunes"))
+  aim_at(tab, Plot(17, 4))
+  expect tab.count(css(".cautions p")) == 0
+  tab.press("2")
+  expect tab.has_text(css(".cautions"), "Too near the market")
+  expect hint_in(tab).starts_with("This season's wind") and tab.bounding_box(css("#dunes")) == map
+  for _ in 0..3 { tab.press("right") }
+  expect tab.count(css(".cautions p")) == 0
+  tab.press("right")
+  expect tab.is_visible("Row 11, plot 18") and tab.has_text(css(".cautions"), "Too near the market")
+  tab.press("enter")
+  expect tab.texts(css(".inspector h2")) == ["Camel Lace Inherited"]
+}
+
 test "the account agrees with a count of the sand" {
   tab = open_page(with_lone_clump(:ladder))
   tab.click("Let the wind blow")
