@@ -226,8 +226,7 @@ h2 {
 }
 
 dialog h2 { margin-bottom: 1rem }
-dialog.roster { width: min(56rem, 100vw - 2rem); max-width: none }
-dialog.satchel { width: min(65rem, 100vw - 2rem); max-width: none }
+dialog.roster, dialog.satchel { width: min(65rem, 100vw - 2rem); max-width: none }
 
 dialog.road {
   width: min(34rem, 100vw - 2rem);

@@ -1,5 +1,5 @@
 import test_tabs { css }
-import ../rules/caretakers { neglected, with_lone_clump }
+import ../rules/caretakers { neglected, tended, with_belt, with_lone_clump }
 import ../visitor { open_page }
 
 with test_tabs
@@ -22,4 +22,19 @@ test "an empty roster says what to do" {
   tab = open_page()
   tab.click("Clumps")
   expect tab.is_visible("Nothing is growing. Plant a plug first.")
+}
+
+test "the roster marks just the clumps that then die, and says how" {
+  game = tended(with_belt(2), each(3, 13))
+  later = neglected(game, 1)
+  fortunes = later.report?.fortunes else panic("a season has passed")
+  dead =
+    game.meadow.clumps.keys().filter(plot => later.meadow.clumps.get(plot)?.last_growth is none)
+  tab = open_page(game)
+  tab.resize(1440, 5000)
+  tab.click("Clumps")
+  marked = tab.texts(css(".roster tr:has(.danger) .link"))
+  expect dead.size > 0 and marked.sorted() == dead.map(words.address).sorted()
+  expect tab.count(css(".roster .danger", text: "Will starve")) == fortunes.starved
+  expect tab.count(css(".roster .danger", text: "Will smother")) == fortunes.smothered
 }
