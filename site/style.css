@@ -268,6 +268,9 @@ dialog.letter {
   p, li { font: 1.08rem/1.4 var(--font-heading); color: inherit }
 }
 
+/* The focus starts on the footer's button, and mustn't scroll a long dialog away from its top. */
+dialog:is(.letter, .road) footer { position: sticky; bottom: 0 }
+
 /* On a narrow screen the pictures scroll sideways, so that a plot stays big enough to touch. */
 @media (max-width: 62rem) {
   main { grid-template-columns: minmax(0, 1fr); padding-inline: 0.6rem }

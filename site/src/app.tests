@@ -79,3 +79,14 @@ test "random clicks break nothing" {
   set_time_limit(120s)
   open_page(tended(with_belt(1), 5)).run_random_steps(60)
 }
+
+test "on a phone, Help opens at its top, and explains the road, the satchel and the taps" {
+  tab = open_page()
+  tab.resize(390, 700)
+  tab.click("Help")
+  wait(1s)
+  expect tab.bounding_box(css(".letter h2")).y > 0.0
+  for phrase in ["Road map", "Satchel keeps 6", "tap it again"] {
+    expect tab.has_text(css(".letter"), phrase)
+  }
+}

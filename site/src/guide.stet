@@ -1,6 +1,8 @@
 // The line of advice above the dunes, and the account of the last season below them.
 import ./rules/clump { fewest_to_divide }
 import ./rules/game { Game, Job, Report }
+import ./rules/journey { Journey }
+import ./rules/place { Place }
 import ./rules/plot { Plot }
 import ./rules/sand { Sand }
 import ./words { grains }
@@ -19,26 +21,61 @@ pub fn is_poor_start(game: Game, plot: Plot) -> Bool {
   game.place == :old_market and game.date.seasons_past == 0 and 18 <= plot.column + 1 <= 22
 }
 
+table trait_for(place: Place) -> Str? {
+  :old_market => none
+  :gale_gap   => "climb"
+  :salt_wells => "thrift"
+}
+
 // The most useful thing to do next.
-pub fn advice(game: Game, forecast: Sand) -> Text {
+pub fn advice(journey: Journey, forecast: Sand) -> Text {
+  game = journey.game()
   clumps = game.meadow.clumps
+  doomed = clumps.count((plot, _) => game.is_doomed(plot, forecast))
+  warning = "{doomed.with_noun("clump", "clumps")} marked in red won't last the season."
+  if game.place.next() is some(next)
+      and journey.is_open(next)
+      and journey.game_at(next) is none
+      and trait_for(next) is some(wanted) {
+    if doomed > 0 {
+      return "The road to {next.title} is open, so take cuttings for {wanted}. {warning}"
+    }
+
+    return "The road to {next.title} is open. Take cuttings that have the most {wanted}, and see the Road map."
+  }
+
+  if clumps.is_empty() and trait_for(game.place) is some(wanted) {
+    ending = if journey.satchel.is_empty() {
+      "or go back for cuttings"
+    } else {
+      "with the cuttings in your Satchel"
+    }
+
+    return "{game.place.title} calls for {wanted}. Plant a line across the wind, {ending}."
+  }
+
   if clumps.is_empty() {
     return "A market sleeps under this sand. Pick a grass, and plant a line of it across the wind, inside the stakes."
   }
 
   if game.date.seasons_past == 0 {
+    if not journey.satchel.is_empty() {
+      return "Add the cuttings in your Satchel to the line. They take no chore."
+    }
+
     if game.plugs.is_empty() { return "Now let the wind blow, and see the grass climb." }
     return "Plant the rest in a line from north to south, and leave its dune room to grow."
   }
 
   if game.chores == 0 { return "That's a season's work. Let the wind blow." }
-  doomed = clumps.count((plot, _) => game.is_doomed(plot, forecast))
-  if doomed > 0 {
-    return "{doomed.with_noun("clump", "clumps")} marked in red won't last the season. Move what you want to save."
-  }
+  if doomed > 0 { return "{warning} Move what you want to save." }
 
   if clumps.all((_, clump) => clump.shoots < fewest_to_divide) {
     return "Nothing is big enough to divide yet. Let the wind blow."
+  }
+
+  if trait_for(game.place) is some(wanted) {
+    return "Divide the clumps that have the most {wanted}, and plant low ground where dust still blows through."
   }
 
   if game.finds.is_empty() {

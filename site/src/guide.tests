@@ -1,5 +1,8 @@
 import ./rules/calendar { Date }
-import ./rules/caretakers { lone_plot, neglected, tended, with_belt, with_lone_clump }
+import ./rules/caretakers {
+  celebrated, cutting_of, fine_traits, journey_of, seedling, swept, lone_plot, neglected, tended,
+  with_belt, with_lone_clump,
+}
 import ./rules/meadow { Fortunes }
 import ./rules/plot { Plot }
 
@@ -11,7 +14,9 @@ test "an account names only what happened" {
       + " 3 seedlings came up. 2 clumps starved. 1 clump was smothered."
 }
 
-fn advises(game: Game, opening: Str) -> Bool { advice(game, game.forecast()).starts_with(opening) }
+fn advises(game: Game, opening: Str) -> Bool {
+  advice(Journey(game), game.forecast()).starts_with(opening)
+}
 
 test "the advice follows the game" {
   expect advises(Game(1), "A market sleeps")
@@ -24,6 +29,39 @@ test "the advice follows the game" {
   expect advises(game, "Nothing is big enough")
   for row in lone_plot.row..14 { game.work(:move(Plot(10, row)), Plot(10, row + 1)) }
   expect advises(game, "That's a season's work")
+}
+
+// A journey at each point where the road or the satchel changes the advice.
+pub fn stages_of_the_road() -> List<Journey> {
+  var won = tended(with_belt(2), 24)
+  won.close_letter()
+  behind: List<Game> = [won, celebrated(swept(:gale_gap))]
+  cutting = cutting_of(seedling(fine_traits, 40, 85))
+  var journey = journey_of(behind + [Game(1, :salt_wells)], [cutting, cutting])
+  var stages: List<Journey> = [
+    Journey(won),
+    journey_of(behind),
+    journey_of([won, Game(1, :gale_gap)]),
+    journey,
+  ]
+  journey.work(:plant_cutting(cutting), lone_plot)
+  stages.push(journey)
+  journey.pass_season()
+  stages.push(journey)
+  journey.travel(:old_market)
+  stages + [journey]
+}
+
+test "the advice leads along the road, and drops it once it has been taken" {
+  expect stages_of_the_road().map(journey => advice(journey, journey.game().forecast())) == [
+    "The road to Gale Gap is open, so take cuttings for climb. 1 clump marked in red won't last the season.",
+    "The road to Salt Wells is open. Take cuttings that have the most thrift, and see the Road map.",
+    "Gale Gap calls for climb. Plant a line across the wind, or go back for cuttings.",
+    "Salt Wells calls for thrift. Plant a line across the wind, with the cuttings in your Satchel.",
+    "Add the cuttings in your Satchel to the line. They take no chore.",
+    "Divide the clumps that have the most thrift, and plant low ground where dust still blows through.",
+    "1 clump marked in red won't last the season. Move what you want to save.",
+  ]
 }
 
 test "an outlook says when sand will be lost" {

@@ -1,7 +1,9 @@
 import widgets/dialog
 import widgets/shortcuts
 import ../keyboard
+import ../rules/clump { fewest_to_divide }
 import ../rules/game { chores_a_season }
+import ../rules/journey { satchel_size }
 
 pub view Help(on.close) {
   <dialog.Dialog class="letter" aria-label="Help" on.close={on.close()}>
@@ -20,6 +22,13 @@ pub view Help(on.close) {
       "but autumn's seedlings are not, so look them over. When a dune grows too tall to feed its "
       "grass, start another upwind. Have all nine places clear at once, and it's market day."
     </p>
+    <p>
+      "Market day's letter opens the road. Gale Gap calls for climb and Salt Wells for thrift, so take "
+      "cuttings of your best seedlings before you open the Road map. Each needs a chore and "
+      "{fewest_to_divide} shoots. The Satchel keeps {satchel_size} unchanged, and planting one takes no chore. "
+      "A place stands still while you're away."
+    </p>
+    <p>"On a touch screen, tap a plot to see its outlook, and tap it again to plant."</p>
     <details>
       <summary>"Keys"</summary>
       <small>"On the dunes, the arrow keys choose a plot, and Enter plants there."</small>

@@ -11,7 +11,7 @@ live hint = if play.trial is some(trial) and play.aimed is some(plot) {
 } else if play.job is some(job) {
   guide.instruction(job)
 } else {
-  guide.advice(play.game, play.forecast)
+  guide.advice(play.journey, play.forecast)
 }
 
 pub view Hint() {

@@ -1,5 +1,6 @@
 import json
 import test_tabs { BrowserTab, css, wait }
+import ../guide { stages_of_the_road }
 import ../picture/camera { Point }
 import ../rules/caretakers { lone_plot, neglected, tended, with_belt, with_lone_clump }
 import ../rules/game { Game }
@@ -94,6 +95,14 @@ test "at any width, each hint has room, and its bar keeps one height" {
     tab.store(:local, "game", json.encode(game))
     expect_steady_hint(tab, edit heights)
   }
+
+  for journey in stages_of_the_road() {
+    tab.store(:local, "game", json.encode(journey))
+    expect_steady_hint(tab, edit heights)
+  }
+
+  for button in ["Satchel", "Plant cutting 1"] { tab.click(button) }
+  expect_steady_hint(tab, edit heights)
 
   // A job's instructions and its preview share the bar with a button.
   tab.store(:local, "game", json.encode(with_lone_clump(:ladder)))
