@@ -169,7 +169,8 @@ pub fn Game.work(edit self, job: Job, to: Plot) {
   // No job makes a shoot or loses one, apart from those that come with a plug or a cutting.
   claim if job is not :plant(_) {
     @meadow.shoots()
-      == old @meadow.shoots() + if job is :plant_cutting(it) { it.clump.shoots } else { 0 }
+      == old @meadow.shoots()
+        + if succeeds and job is :plant_cutting(it) { it.clump.shoots } else { 0 }
   }
 
   if job is :divide(_) | :move(_) and @chores == 0 { fail Refusal.no_chores }
@@ -354,13 +355,13 @@ fn Game.note_finds(edit self, ended: Date) {
     is_letter_owed: @is_letter_owed,
   })
 
-  for landmark in @landmarks() {
-    if landmark.is_clear(@sand) and @found_on(landmark) is none {
+  for landmark in Landmark.all {
+    if landmark.place == @place and landmark.is_clear(@sand) and @found_on(landmark) is none {
       @finds.push(Find { landmark, date: ended })
     }
   }
 
-  if @market_day is none and @clear_count() == @landmarks().size {
+  if @market_day is none and @landmarks().all(landmark => landmark.is_clear(@sand)) {
     @market_day = ended
     @is_letter_owed = true
   }
