@@ -19,8 +19,8 @@ pub fn with_lone_clump(variety: Variety) -> Game {
 }
 
 // A new game with all nine plugs in a line across the wind.
-pub fn with_belt(seed: Int) -> Game {
-  var game = Game(seed)
+pub fn with_belt(seed: Int, place: Place = :old_market) -> Game {
+  var game = Game(seed, place)
   for i in 0..9 {
     game.work(:plant(Variety.all[i % 3]), Plot(12, 6 + i)) catch _ { panic("the plot is free") }
   }

@@ -73,6 +73,11 @@ test "a century's game is still small enough to save" {
   expect json.encode(neglected(with_belt(3), 400)).size < 1_000_000
 }
 
+test "a century at a later place is small enough to save too" {
+  expect json.encode(neglected(tended(with_belt(3, each(:gale_gap, :salt_wells)), 48), 400)).size
+    < 1_000_000
+}
+
 test "a saved game goes on as it would have" {
   game = tended(with_belt(1), 6)
   expect neglected(json.decode<Game>(json.encode(game)), 2) == neglected(game, 2)

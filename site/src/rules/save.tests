@@ -2,6 +2,7 @@ import ./caretakers {
   celebrated, cutting_of, fine_traits, journey_of, seedling, swept, lone_plot, neglected, tended,
   with_belt, with_lone_clump,
 }
+import ./place { Place }
 import ./plot { all_plots }
 import ./sand { Sand }
 
@@ -99,8 +100,9 @@ test "whichever count is changed, a save is either set aside or can be played" {
 }
 
 test "a century's game is nowhere near the limits" {
-  game = neglected(tended(with_belt(2), 24), 400)
-  expect read_save(json.encode(Journey(game))) == Journey(game)
+  game = neglected(tended(with_belt(2, each(Place.all)), 24), 400)
+  journey = journey_of(Place.all[..Int(game.place)].map(it => celebrated(swept(it))) + [game])
+  expect read_save(json.encode(journey)) == journey
   expect game.sand.depths.all(depth => depth < deepest / 20)
   expect game.sand.blown_in / game.date.year() * last_year < most_blown
 }

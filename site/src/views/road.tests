@@ -1,7 +1,9 @@
 import test_tabs { BrowserTab, css, wait }
 import ../picture/camera { Point }
 import ../rules/game { Game }
-import ../rules/caretakers { celebrated, journey_of, swept }
+import ../rules/caretakers {
+  celebrated, cutting_of, fine_traits, seedling, tended, with_belt, journey_of, swept,
+}
 import ../rules/journey { Journey }
 import ../rules/plot { Plot }
 import ../rules/save { roadless_save }
@@ -86,6 +88,16 @@ test "each place has its own letter, and the last lists every win" {
     == ["Old Market: 18 seasons", "Gale Gap: 14 seasons", "Salt Wells: 30 seasons"]
 }
 
+test "a letter stays closed when Undo goes back down the road to a step that owed it" {
+  tab = open_page(swept(:old_market))
+  for _ in 0..2 { tab.click("Let the wind blow") }
+  expect letter_comes(tab)
+  tab.click("Keep tending")
+  travel(tab, :gale_gap)
+  for _ in 0..2 { tab.click("Undo") }
+  expect not letter_comes(tab) and standings(tab) == "Won in 1 season, Open, Shut"
+}
+
 test "travel is refused while a letter is on its way" {
   tab = open_journey(journey_of([celebrated(swept(:old_market)), swept(:gale_gap)]))
   tab.click("Let the wind blow")
@@ -142,4 +154,11 @@ test "the sand is gold at the Old Market, red at Gale Gap and white at Salt Well
   sand = color_at(tab, "#dunes", Point { x: 300.0, y: 450.0 })
   expect (Int(sand.r) - Int(sand.g) > 50) == (place == :gale_gap)
   expect (Int(sand.r) - Int(sand.b) < 20) == (place == :salt_wells)
+}
+
+test "random clicks on the road break nothing" {
+  set_time_limit(3m)
+  satchel = List.filled(5, cutting_of(seedling(fine_traits, 40, 85)))
+  games: List<Game> = [celebrated(on_the_eve()), tended(with_belt(1, :gale_gap), 5)]
+  open_journey(journey_of(games, satchel)).run_random_steps(60)
 }

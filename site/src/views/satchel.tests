@@ -128,6 +128,16 @@ test "a held Enter takes a cutting in hand, and doesn't plant it unaimed" {
   expect tab.is_visible("Put it down") and saved_journey(tab).satchel.size == 1
 }
 
+test "a double click plants nothing unaimed, though the dunes lie under the button" {
+  tab = open_journey(sample(41, carried: 6))
+  tab.resize(390, 1800)
+  tab.press("s")
+  (button, map) = (tab.bounding_box("Plant cutting 2"), tab.bounding_box(css("#dunes")))
+  expect map.y + 120.0 < button.y < map.y + map.height - 40.0
+  tab.double_click("Plant cutting 2")
+  expect tab.is_visible("Put it down") and saved_journey(tab).satchel.size == 6
+}
+
 test "two tabs that hold the same cutting plant it once" {
   (first, second) = (open_journey(sample(41, carried: 1)), open_journey(sample(41, carried: 1)))
   for button in ["Satchel", "Plant cutting 1"] {
