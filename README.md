@@ -1,6 +1,6 @@
 # Grass That Loves Burial
 
-A slow game about dune grass, drawn on a 2D canvas. An old market lies under the sand, and you can't dig. Plant grass upwind of it: the grass takes the sand out of the wind and climbs up through the dune that it makes, and the hungry wind scours the market clear. A cutaway shows each year's layer, and the roots that grew through it.
+A slow game about dune grass, drawn on a 2D canvas. An old market lies under the sand, and you can't dig. Plant grass upwind of it: the grass takes the sand out of the wind and climbs up through the dune that it makes, and the hungry wind scours the market clear. A cutaway shows each year's layer, and the roots that grew through it. Then carry your best grass down the road to two more markets.
 
 It's written in Stet, whose pages are experimental. It has been tried only in Chromium.
 
@@ -16,7 +16,7 @@ It's written in Stet, whose pages are experimental. It has been tried only in Ch
 4. Autumn's seedlings usually differ from their parents. **Clumps** sorts them all by trait, so you can divide the best, and says which won't last the season.
 5. Have the gate, both fountains and all six stalls clear at once, and it's market day. Steady tending takes about five years.
 
-**Help** lists the keys. Each press of W passes one season however long it's held, and so does Enter or Space on **Let the wind blow**. The game is saved in the browser, and **Undo** goes back up to 60 steps until you reload. In a narrow window the map scrolls sideways, and follows the arrow keys and the lists.
+**Help** lists the keys. Each press of W passes one season however long it's held, and so does Enter or Space on **Let the wind blow**. The whole journey is saved in the browser, and **Undo** goes back up to 60 steps until you reload. In a narrow window the map opens on the ground upwind, scrolls sideways, and follows the arrow keys and the lists.
 
 ## The journey
 
@@ -42,45 +42,54 @@ Every cutting has 20 shoots and a vigor of 85, and the grass and other traits of
 
 ### Proved
 
-These are proved in site/src/rules. What a job or a season does is claimed of `Game.work` and `Game.pass_season`, which are the calls that the page makes. Nothing is assumed, but a proof says nothing about a call that panics, as one would if a count overflowed.
+These are proved in site/src/rules. What a job or a season does is claimed of `Game.work` and `Game.pass_season`. The page makes those calls through `Journey`, which is proved to leave the place's game just as they would. The rules hold in every place. Nothing is assumed, but a proof says nothing about a call that panics, as one would if a count overflowed.
 
 - **Sand is counted in whole grains, and enters or leaves only at the edges.** No plot holds less than none, and the map's total is always what it began with, plus what blew in, less what blew out. Only a gust brings sand in or takes it out. It follows an unbroken track from edge to edge, and changes no other plot. A slide changes only two plots that touch. Nothing that the caretaker does shifts a grain.
 - **A clump divides its growth by how deeply it was buried.** In every season, each clump that survives is buried by the sand that fell on its own plot, and any that it was still under. It climbs just enough to get clear, or as far as it can, and spreads with all the rest. Given the same growth, deeper burial never means less climbing or more spreading.
 - **A transplanted piece keeps exactly its parent's traits.** Dividing leaves the parent where it was, and gives the piece half of its shoots. Moving takes the whole clump, and leaves its plot empty. Neither loses a shoot or touches another clump.
-- **Planting takes one plug of that grass, and dividing or moving takes one chore.** A job succeeds just when there's that plug or chore, a clump that will do and a free, unpaved plot. Otherwise it changes nothing. Each season brings four chores, and a variety that has died out comes back as one plug.
+- **Planting takes one plug of that grass or one cutting, and dividing or moving takes one chore.** A job succeeds just when there's that plug, cutting or chore, a clump that will do and a free, unpaved plot. Otherwise it changes nothing. Each season brings four chores, and a variety that has died out comes back as one plug, whatever is in the satchel.
 - **Grass weakens without fresh sand,** and gains vigor, up to 100, when it gets what it needs. A clump dies at no vigor, or if it ends a season under more than 50 grains that it couldn't climb through. Every other clump is still there afterward, with the same traits. Nothing grows on the paving.
 - **A season turns out as it was forecast.** The sand is just what the forecast said, and the clumps that it dooms are the ones that die.
 - **Seedlings are the only source of new traits.** A season brings no new clump but a spring's runner or an autumn's seedling. A full clump with a spread of 6 or more roots half of itself in the next plot each spring, unless it's left with no free plot beside it, and that piece has its parent's traits. At most three seedlings come up, each within two plots of a strong clump of its own variety, and within two points of that clump in every trait.
 - **Each plot's layers add up to its sand, and lie in order of their years.** Fresh sand goes on top, marked with its year. It has a grass's roots in it just where a clump of that grass lived through the season, and climbed to within 50 grains of the top. Lost sand comes off the top, and nothing below is rewritten.
 - **A season's report is true.** Its sand in and out are what crossed the edges, they match the change on the map, and it counts the starved, the smothered, the runners and the seedlings.
-- **A landmark is found in the first season that leaves none of its three plots with over 60 grains,** and market day is the first that leaves them all so.
+- **A landmark is found in the first season that leaves none of its three plots with over 60 grains,** and market day is the first that leaves all of that place's so.
 - **Market day's letter is owed from the winning season until it's closed.** No season or job ends that, or makes it owed again, or changes the day of the win. Closing it changes nothing else in the game. Showing it, saving it and what Undo does to it are only tested.
+- **A cutting is never copied or lost.** Taking one succeeds just when there's a chore, a clump of 16 shoots and fewer than six in the satchel, and otherwise changes nothing. It has exactly its parent's traits and vigor, and half of its shoots, and records where it was taken. It doesn't change in the satchel, and leaves once, by being thrown away or by being planted as just that clump, for no chore. Taking or planting it leaves as many shoots in the ground and the satchel together as there were.
+- **A place is found exactly as it was left.** Nothing changes a place that the player isn't in, and travelling changes no place and no cutting. A new place begins in spring of year 1, with nine plugs, four chores and no grass.
+- **The road is open just as far as the letters have been closed.** Travel succeeds just when every earlier place has been won and its letter closed, and no letter is owed here.
 
 ### Checked when a save is read
 
 A save that fails one of these checks, or can't be read at all, is set aside. The page says so, and a new game starts. The save's text is kept in the browser, under "game.unread", once the new game is saved.
 
-- Its sand and layers add up, and the layers are in order. Every clump is alive, off the paving, and grew by no more than ten measures. There are at most four chores, and three plugs of each grass. No letter is owed without a win. No layer, find or report is from the future, and the report has no more sand than has ever blown. It's proved that play never breaks these.
-- It's no later than the year 1,000,000,000, no plot is over 100,000 grains deep, and no more than 10^15 grains have blown in or out. It's only tested that a century's game stays far inside these limits, and that a game at them can be played. One that's played past them is set aside at the next reload.
+- Its places are in the road's order, and each but the last is won, with its letter closed. The player is in one of them, and no other owes a letter. There are at most six cuttings, each alive and under no sand.
+- In each place, the sand and layers add up, and the layers are in order. Every clump is alive, off the paving, and grew by no more than ten measures. There are at most four chores, and three plugs of each grass. No letter is owed without a win. No layer, find or report is from the future, and the report has no more sand than has ever blown. It's proved that play never breaks these.
+- No place is later than the year 1,000,000,000, no plot is over 100,000 grains deep, and no more than 10^15 grains have blown in or out. It's only tested that a century's game stays far inside these limits, and that a game at them can be played. One that's played past them is set aside at the next reload.
 
 A save that's edited within these rules is believed, even if no game could have led to it. Its layers have no limit, so one that's edited to have thousands is believed too, and can make the page slow.
 
 ### Only tested
 
 - The wind's behavior: that grass collects sand, that the ground behind it is scoured, which way the wind veers, that steep sand slides, and that a tended belt can clear the market while bare sand doesn't.
-- What the proofs take as defined: which plots are on the edge, touch or are paved, which season and year a date is, and the tuned numbers, such as how much sand a clump needs, how far it climbs and how much vigor it gains.
+- That without cuttings the Old Market turns out exactly as it did before there was a road. Three games of about ten years are compared with checksums from the earlier code.
+- What good cuttings are worth, in the table above. That a first visit that's undone and made again finds the same dunes, and that a save from before the road opens.
+- What the proofs take as defined: which plots are on the edge, touch or are paved, where each place's landmarks stand, which season and year a date is, and the tuned numbers, such as how much sand a clump needs, how far it climbs and how much vigor it gains.
 - That any seedlings come up, and that they can be better or worse than their parents.
 - That a letter that's owed comes after three seconds, even after a reload, and counts the seasons up to the win. Once it's closed, in any tab, it stays closed through reloads and an Undo of later steps. Closing it isn't a step for Undo, and a key that's already held when it comes doesn't close it. Undoing the win takes it back, and winning again brings it again. A save from before the letter was kept owes none for a win that it has had.
-- The page: that its controls do the job that they name on the plot that's previewed, and its figures, marks, advice and news of finds. That a held key passes at most one season. That the hint has room in a bar of one height, from 320 to 1,920 pixels wide, in the test browser's fonts. That every plot stays in the picture, and that the keyboard reaches the whole map and every tooltip. Saving, two tabs at once, and Undo, with its limit of 60 steps. Tests read pixels of the grass, a stall, the forecast and the cutaway. The rest of the artwork was checked only by eye, and the blowing dust is just an impression of the wind.
+- The page: that its controls do the job that they name on the plot that's previewed, and its figures, marks, advice and news of finds. The satchel, the road map, the letters, the two taps and the warning. That a held key passes at most one season. That the hint has room in a bar of one height, from 320 to 1,920 pixels wide, in the test browser's fonts. That every plot stays in the picture, and that the keyboard reaches the whole map and every tooltip. Saving, two tabs at once, and Undo, with its limit of 60 steps. Tests read pixels of the grass, a stall, each place's sand, the forecast and the cutaway. The rest of the artwork was checked only by eye, and the blowing dust is just an impression of the wind.
 
 ## Where the brief was silent
 
-The brief gives the first three of the proved rules, and says that grass weakens without sand. The others, and all of the numbers, were decided here. So was this:
+The brief gives the first three of the proved rules, and says that grass weakens without sand. Tickets gave the letter, the satchel and the road. The other rules and numbers were decided here. So was this:
 
 - A landmark that has been found can be buried again, and market day comes only once.
 - Sand that's over 1,200 grains deep is drawn flatter than it is, so that every dune stays in the picture. The cutaway is always to scale.
 - The cutaway has a limit: dead roots may turn green when the same grass is planted right over them, unless rootless sand lies between.
 - Moving a clump shakes off the sand that it had yet to climb through, and a new piece starts with none.
+- The places share their seasons, and differ in how much sand a gust carries, how deep the desert is and how tall a dune can grow.
+- Taking or throwing away a cutting puts down the job in hand. A held key or a double click throws away only one, and a held T takes only one.
+- A pen taps as a finger does. A first tap on a plot that won't do is refused at once. The warning about plots 18 to 22 doesn't stop the job.
 
 ## The code
 
