@@ -55,13 +55,13 @@ test "a place is found as it was left, even after a reload" {
   var home = celebrated(on_the_eve())
   for row, plot in home.meadow.clumps.keys()[..3] { home.work(:move(plot), Plot(2, row)) }
   tab = open_page(home)
-  as_left = tab.texts(css(".land, aside"))
+  as_left = tab.texts(css(".account, aside"))
   travel(tab, :gale_gap)
   for _ in 0..6 { tab.click("Let the wind blow") }
   tab.reload()
   travel(tab, :old_market)
   expect whereabouts(tab) == "Old Market, Autumn, year 5, 1 chore left"
-    and tab.texts(css(".land, aside")) == as_left
+    and tab.texts(css(".account, aside")) == as_left
   expect saved_journey(tab).game() == home
     and saved_journey(tab).game().forecast() == home.forecast()
   travel(tab, :gale_gap)
