@@ -269,7 +269,7 @@ dialog.letter {
 }
 
 /* The focus starts on the footer's button, and mustn't scroll a long dialog away from its top. */
-dialog:is(.letter, .road) footer { position: sticky; bottom: 0 }
+dialog:is(.letter, .road) footer { position: sticky; bottom: -1.5rem; margin-bottom: -1.5rem; padding-block: 0.5rem 1.5rem; background: inherit }
 
 /* On a narrow screen the pictures scroll sideways, so that a plot stays big enough to touch. */
 @media (max-width: 62rem) {
