@@ -63,6 +63,11 @@ pub fn advice(journey: Journey, forecast: Sand) -> Text {
       return "Add the cuttings in your Satchel to the line. They take no chore."
     }
 
+    // Gale Gap's first spring is too much for most plugs.
+    if game.place == :gale_gap and doomed > 0 {
+      return "{warning} Shelter slow climbers behind fast ones."
+    }
+
     if game.plugs.is_empty() { return "Now let the wind blow, and see the grass climb." }
     return "Plant the rest in a line from north to south, and leave its dune room to grow."
   }

@@ -22,6 +22,8 @@ test "the advice follows the game" {
   expect advises(Game(1), "A market sleeps")
   expect advises(with_lone_clump(:ladder), "Plant the rest")
   expect advises(with_belt(1), "Now let the wind blow")
+  swamped = journey_of([celebrated(swept(:old_market)), with_belt(1, :gale_gap)])
+  expect advice(swamped, swamped.game().forecast()).starts_with("7 clumps marked in red")
   expect advises(neglected(with_belt(1), 2), "Divide your best")
   expect advises(tended(with_belt(1), 12), "Tall dunes")
 
