@@ -25,6 +25,14 @@ It's written in Stet, whose pages are experimental. It has been tried only in Ch
 - Each place is a game of its own, with nine landmarks. It begins in spring of year 1 with nine plugs, and stands still while you're away. Only the satchel travels.
 - Taking, planting or throwing away a cutting is one step for Undo, and so is travelling. **Start over** begins the whole journey again. A save from before the road opens as the Old Market, with an empty satchel.
 
+### Beginning a place again
+
+- Until a place has had its market day, the Road map offers **Begin this place again** while you're there. It asks first, and says how many cuttings will come back.
+- The place goes back to how you first found it, with the same dunes and the same winds to come, and a later win counts its seasons from there. No other place changes, and nor does the road. It puts down the job in hand, and is one step for Undo.
+- The cuttings that you brought and planted there go back in the satchel as they were when you planted them, whatever became of their clumps. One that you threw away stays gone, and so does one that was already planted in a save from before this could be done.
+- A cutting counts as brought if it was in the satchel when you last arrived or began again. One that you've taken since is that place's own grass: it's kept if it's still in the satchel, and goes with the rest of the grass if you planted it.
+- The satchel still holds only six. If they won't all fit, the last to be planted come back, and the question says how many won't. Those wait, and come back if you begin the place again with room for them.
+
 ### What good cuttings are worth
 
 Each cell is 20 drawn games, and gives the wins within twelve years and the mean seasons that they took. site/src/rules/trials.tests plays them.
@@ -88,7 +96,7 @@ The brief gives the first three of the proved rules, and says that grass weakens
 - The cutaway has a limit: dead roots may turn green when the same grass is planted right over them, unless rootless sand lies between.
 - Moving a clump shakes off the sand that it had yet to climb through, and a new piece starts with none.
 - The places share their seasons, and differ in how much sand a gust carries, how deep the desert is and how tall a dune can grow.
-- Taking or throwing away a cutting puts down the job in hand. A held key or a double click throws away only one, and a held T takes only one.
+- Taking or throwing away a cutting puts down the job in hand. A held key or a double click throws away only one, and a held T takes only one. Only the latest notice of the satchel's count is shown.
 - A pen taps as a finger does. A first tap on a plot that won't do is refused at once. The warning about plots 18 to 22 doesn't stop the job.
 
 ## The code
