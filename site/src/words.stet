@@ -20,6 +20,7 @@ pub table excuse(refusal: Refusal) -> Text {
   :no_cutting       => "That cutting is no longer in the satchel."
   :road_shut        => "The road there is still shut."
   :letter_owed      => "A letter is on its way. Read it before you go."
+  :already_won      => "This place has had its market day, so it can't be begun again."
 }
 
 pub table habit(variety: Variety) -> Str {

@@ -30,6 +30,12 @@ pub type Journey {
       i == Int(old @here) or identical(@games[i], old @games[i])
     }
   }
+  // A win is never taken away.
+  claim every method {
+    every i in 0..old @games.size {
+      old @games[i].market_day is none or @games[i].market_day == old @games[i].market_day
+    }
+  }
   claim every method except [travel] { @here == old @here and @games.size == old @games.size }
 
 pub Journey is Json
@@ -68,6 +74,18 @@ pub fn Journey.travel(edit self, to: Place) {
   // The places share a seed, so a first visit that's undone and made again finds the same dunes.
   if @game_at(to) is none { @games.push(Game(@games[0].seed, to)) }
   @here = to
+}
+
+pub fn Journey.can_begin_again(self) -> Bool { @game().market_day is none }
+
+pub fn Journey.begin_again(edit self) {
+  claim succeeds == (old @game().market_day is none)
+  claim if fails { identical(self, old self) } else { @game().is_unplayed() }
+  claim if succeeds and Game(old @game().seed, @here) returns first { identical(@game(), first) }
+  claim every place: Place { @is_open(place) == old @is_open(place) }
+
+  if not @can_begin_again() { fail Refusal.already_won }
+  @games[Int(@here)] = Game(@game().seed, @here)
 }
 
 pub fn Journey.work(edit self, job: Job, to: Plot) {

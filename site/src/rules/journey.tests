@@ -95,3 +95,39 @@ test "a variety that dies out comes back as one plug, whatever is in the satchel
   expect journey.game().report?.fortunes.smothered == 0
   expect journey.game().plugs_of(:lace) == 1 and journey.satchel == [lace]
 }
+
+// Plants the nine plugs in a line on plot 13, and lets the wind blow.
+pub fn play_belt(edit journey: Journey, seasons: Int) {
+  for i in 0..9 { journey.work(:plant(Variety.all[i % 3]), Plot(12, 6 + i)) }
+  for _ in 0..seasons { journey.pass_season() }
+}
+
+test "a place that's begun again is as it was found, and the same play turns out the same" (
+  seed: u8,
+) {
+  place = each(Place.all)
+  var journey = Journey(Game(seed))
+  if place.previous() is some(previous) {
+    journey = journey_of(Place.all[..=Int(previous)].map(it => celebrated(swept(it))))
+    journey.travel(place)
+  }
+
+  arrival = copy journey
+  play_belt(edit journey, 6)
+  first_try = copy journey
+  journey.begin_again()
+  expect journey == arrival
+  play_belt(edit journey, 6)
+  expect journey == first_try
+}
+
+test "a place can't be begun again from its winning season on" {
+  var journey = Journey(swept(:old_market))
+  journey.pass_season()
+  expect journey.begin_again() fails Refusal.already_won
+  journey.close_letter()
+  journey.travel(:gale_gap)
+  expect journey.can_begin_again()
+  journey.travel(:old_market)
+  expect journey.begin_again() fails Refusal.already_won
+}

@@ -26,6 +26,7 @@ pub type Refusal =
   | no_cutting
   | road_shut
   | letter_owed
+  | already_won
 
 // What became of the grass in a season.
 pub data Fortunes { starved: Size = 0, smothered: Size = 0, runners: Size = 0, seedlings: Size = 0 }
