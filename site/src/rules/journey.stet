@@ -14,9 +14,21 @@ pub type Journey {
   pub readonly games: List<Game>,
   pub readonly here: Place = :old_market,
   pub readonly satchel: List<Cutting> = [],
+  // The satchel's first cuttings, up to this many, were in it on arriving or beginning again.
+  carried_in: Size = 0,
+  // The cuttings that were brought to the furthest place and planted before it was won, in that
+  // order. Only that place can be begun again, since the others are won.
+  pub readonly planted: List<Cutting> = [],
 }
   claim @satchel.size <= satchel_size
-  claim every method except [take_cutting, work, throw_away] { @satchel == old @satchel }
+  claim every method except [take_cutting, work, throw_away, begin_again] {
+    @satchel == old @satchel
+  }
+  claim @carried_in <= @satchel.size
+  claim every method except [travel, work, throw_away, begin_again] {
+    @carried_in == old @carried_in
+  }
+  claim every method except [travel, work, begin_again] { @planted == old @planted }
   claim Int(@here) < @games.size
   claim every i in 0..@games.size { Int(@games[i].place) == i }
   // Nobody gets past a place without winning it, or leaves a letter behind unread.
@@ -67,25 +79,58 @@ pub fn Journey.travel(edit self, to: Place) {
   // Every place is found exactly as it was left, and a new one as a game begins.
   claim every i in 0..old @games.size { identical(@games[i], old @games[i]) }
   claim if succeeds and Int(to) >= old @games.size { @game().is_unplayed() }
+  claim if succeeds and Int(to) >= old @games.size {
+    @planted.is_empty() and @is_as_first_found(old @games[0].seed)
+  } else {
+    @planted == old @planted
+  }
+
+  claim if succeeds { @brought() == @satchel }
 
   if @game().is_letter_owed { fail Refusal.letter_owed }
   if not @is_open(to) { fail Refusal.road_shut }
 
   // The places share a seed, so a first visit that's undone and made again finds the same dunes.
-  if @game_at(to) is none { @games.push(Game(@games[0].seed, to)) }
+  if @game_at(to) is none {
+    @games.push(Game(@games[0].seed, to))
+    @planted.clear()
+  }
+
   @here = to
+  @carried_in = @satchel.size
+}
+
+spec fn Journey.is_as_first_found(self, seed: Int) -> Bool {
+  if Game(seed, @here) returns first { identical(@game(), first) }
 }
 
 pub fn Journey.can_begin_again(self) -> Bool { @game().market_day is none }
 
+// How many cuttings would come back if the place were begun again.
+pub fn Journey.returning_count(self) -> Size { min(@planted.size, satchel_size - @satchel.size) }
+
 pub fn Journey.begin_again(edit self) {
   claim succeeds == (old @game().market_day is none)
-  claim if fails { identical(self, old self) } else { @game().is_unplayed() }
-  claim if succeeds and Game(old @game().seed, @here) returns first { identical(@game(), first) }
+  claim if fails { identical(self, old self) }
+  claim if succeeds {
+    @game().is_unplayed() and @is_as_first_found(old @game().seed)
+  }
+
   claim every place: Place { @is_open(place) == old @is_open(place) }
+
+  // No cutting is copied, lost or changed, and none is left waiting while there's room for it.
+  claim @planted + @satchel == old @planted + old @satchel
+  claim if succeeds { @planted.is_empty() or @satchel.size == 6 }
+  claim if succeeds { @satchel.size == old @satchel.size + old @returning_count() }
+  claim if succeeds { @brought() == @satchel }
 
   if not @can_begin_again() { fail Refusal.already_won }
   @games[Int(@here)] = Game(@game().seed, @here)
+
+  waiting = @planted.size - @returning_count()
+  @satchel = @planted[waiting..] + @satchel
+  @planted.truncate(waiting)
+  @carried_in = @satchel.size
 }
 
 pub fn Journey.work(edit self, job: Job, to: Plot) {
@@ -110,10 +155,24 @@ pub fn Journey.work(edit self, job: Job, to: Plot) {
 
   claim if job is not :plant(_) { @shoots() == old @shoots() }
 
+  // A cutting that was brought is remembered as it was planted, unless the place has been won.
+  claim if succeeds
+      and job is :plant_cutting(cutting)
+      and old @game().market_day is none
+      and (cutting.place != @here or old @brought().has(cutting)) {
+    @planted == old @planted + [cutting]
+  } else {
+    @planted == old @planted
+  }
+
   :plant_cutting(cutting) = job else return @games[Int(@here)].work(job, to)
   slot = @satchel.find(cutting) else fail Refusal.no_cutting
   @games[Int(@here)].work(job, to)
-  _ = @satchel.remove(slot)
+
+  // An older save doesn't say what was carried in, but a cutting from elsewhere must have been.
+  was_brought = slot < @carried_in or cutting.place != @here
+  if was_brought and @can_begin_again() { @planted.push(cutting) }
+  take_out(edit @satchel, edit @carried_in, slot)
 }
 
 pub fn Journey.take_cutting(edit self, from: Plot) {
@@ -139,8 +198,25 @@ pub fn Journey.throw_away(edit self, slot: Size) {
   claim @satchel == old @satchel[..slot] + old @satchel[slot + 1..]
   claim identical(@games, old @games)
 
-  _ = @satchel.remove(slot)
+  take_out(edit @satchel, edit @carried_in, slot)
 }
+
+fn take_out(edit satchel: List<Cutting>, edit carried_in: Size, slot: Size) {
+  proved require slot < satchel.size and carried_in <= satchel.size
+
+  // Those that were carried in are the same ones as before, less any that has just left.
+  claim satchel[..carried_in]
+    == if slot < old carried_in {
+      old satchel[..slot] + old satchel[slot + 1..old carried_in]
+    } else {
+      old satchel[..old carried_in]
+    }
+
+  _ = satchel.remove(slot)
+  if slot < carried_in { carried_in -= 1 }
+}
+
+spec fn Journey.brought(self) -> [Cutting] { @satchel[..@carried_in] }
 
 // The shoots that are in the ground here or in the satchel. A cutting that was copied or lost on
 // its way from one to the other would change this.

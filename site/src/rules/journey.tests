@@ -1,6 +1,7 @@
 import ./caretakers {
   celebrated, cutting_of, fine_traits, journey_of, lone_plot, seedling, swept, with_seedling,
 }
+import ./plot { all_plots }
 import ./traits { Variety }
 
 fn open_places(journey: Journey) -> List<Place> {
@@ -130,4 +131,107 @@ test "a place can't be begun again from its winning season on" {
   expect journey.can_begin_again()
   journey.travel(:old_market)
   expect journey.begin_again() fails Refusal.already_won
+}
+
+// Cuttings from the Old Market, each known by its shoots.
+pub fn cuttings_with(shoots: [Int]) -> List<Cutting> {
+  shoots.map(count => cutting_of(seedling(fine_traits, 2 * count, 85)))
+}
+
+fn shoots_of(cuttings: [Cutting]) -> List<Int> { cuttings.map(it => it.clump.shoots) }
+
+// The Old Market is won, and has clumps of 60 shoots down its first column to take cuttings from.
+fn at_gale_gap(shoots: [Int]) -> Journey {
+  var home = celebrated(swept(:old_market))
+  parent = Cutting { clump: seedling(fine_traits, 60, 85), place: :old_market, plot: lone_plot }
+  for row in 0..4 { home.work(:plant_cutting(parent), Plot(0, row)) }
+  var journey = journey_of([home], cuttings_with(shoots))
+  journey.travel(:gale_gap)
+  journey
+}
+
+// Plants that cutting on the first free plot, and gives the plot.
+pub fn plant_from(edit journey: Journey, slot: Size) -> Plot {
+  plot = all_plots.first_where(it => journey.game().meadow.obstacle(it) is none)
+    else panic("there's room")
+  journey.work(:plant_cutting(copy journey.satchel[slot]), plot)
+  plot
+}
+
+test "cuttings come back as they were planted, and only once, but not one that was thrown away" {
+  var journey = at_gale_gap([11, 12, 13, 14])
+  for slot in [0, 1] { _ = plant_from(edit journey, slot) }
+  journey.throw_away(0)
+  for _ in 0..8 { journey.pass_season() }
+  expect journey.returning_count() == 2
+  for _ in 0..2 {
+    journey.begin_again()
+    expect journey.satchel == cuttings_with([11, 13, 14]) and journey.returning_count() == 0
+  }
+}
+
+test "a cutting that's taken in a try isn't brought to it, but is brought to the next" {
+  var journey = at_gale_gap([11, 30])
+  journey.throw_away(0)
+  parent = plant_from(edit journey, 0)
+  journey.take_cutting(parent)
+  _ = plant_from(edit journey, 0)
+  expect shoots_of(journey.planted) == [30]
+
+  journey.begin_again()
+  journey.take_cutting(plant_from(edit journey, 0))
+  journey.begin_again()
+  expect shoots_of(journey.satchel) == [30, 15]
+  _ = plant_from(edit journey, 1)
+  journey.begin_again()
+  expect shoots_of(journey.satchel) == [15, 30]
+}
+
+test "what was planted outlasts a trip down the road, where planting isn't remembered" {
+  var journey = at_gale_gap([11, 12])
+  _ = plant_from(edit journey, 0)
+  journey.travel(:old_market)
+  _ = plant_from(edit journey, 0)
+  journey.take_cutting(Plot(0, 0))
+  home = copy journey.game()
+  journey.travel(:gale_gap)
+  _ = plant_from(edit journey, 0)
+  journey.begin_again()
+  expect shoots_of(journey.satchel) == [11, 30] and journey.games[0] == home
+}
+
+test "what was planted in a place that's won doesn't come back at the next" {
+  var journey = journey_of([celebrated(swept(:old_market)), swept(:gale_gap)], cuttings_with([11]))
+  _ = plant_from(edit journey, 0)
+  journey.pass_season()
+  journey.close_letter()
+  journey.travel(:salt_wells)
+  journey.begin_again()
+  expect journey.satchel.is_empty()
+}
+
+// Six cuttings are planted at Gale Gap, and two more have been fetched since.
+pub fn overladen() -> Journey {
+  var journey = at_gale_gap([11, 12, 13, 14, 15, 16])
+  for _ in 0..6 { _ = plant_from(edit journey, 0) }
+  journey.travel(:old_market)
+  for row in 0..2 { journey.take_cutting(Plot(0, row)) }
+  journey.travel(:gale_gap)
+  journey
+}
+
+test "cuttings that don't fit in the satchel wait for a beginning that has room" {
+  var journey = overladen()
+  expect journey.returning_count() == 4
+  journey.begin_again()
+  expect shoots_of(journey.satchel) == [13, 14, 15, 16, 30, 30]
+
+  // The next try's cuttings come back ahead of those that are waiting.
+  for _ in 0..6 { _ = plant_from(edit journey, 0) }
+  journey.begin_again()
+  expect shoots_of(journey.satchel) == [13, 14, 15, 16, 30, 30]
+
+  for _ in 0..3 { journey.throw_away(3) }
+  journey.begin_again()
+  expect shoots_of(journey.satchel) == [11, 12, 13, 14, 15] and journey.planted.is_empty()
 }

@@ -2,6 +2,7 @@ import ./caretakers {
   celebrated, cutting_of, fine_traits, journey_of, seedling, swept, lone_plot, neglected, tended,
   with_belt, with_lone_clump,
 }
+import ./journey { overladen }
 import ./place { Place }
 import ./plot { all_plots }
 import ./sand { Sand }
@@ -150,4 +151,12 @@ test "a save can't be further along the road than it has won, or have an impossi
   )
   expect read_save(json.encode(far_journey(6)).replace(good, bad)) is none
   expect read_save(json.encode(Game(1, :gale_gap))) is none
+}
+
+test "a save remembers what was brought and planted, and can't make those impossible" {
+  text = json.encode(overladen())
+  expect read_save(text) == overladen()
+  expect read_save(with_number(text, `"carried_in":`, each(-1, 3))) is none
+  (head, some(planted)) = text.cut_text(`"planted":`) else panic("they're saved")
+  expect read_save("{head}\"planted\":{with_number(planted, `"vigor":`, 0)}") is none
 }
