@@ -239,7 +239,7 @@ dialog.road {
   h3 { display: flex; flex-wrap: wrap; align-items: baseline; justify-content: space-between; margin: 0; font: 600 1.15rem var(--font-heading) }
   small { font: 0.8rem var(--font-sans); color: var(--muted-foreground) }
   li p { margin: 0.2rem 0 0.5rem }
-  strong { color: var(--primary-text) }
+  strong { margin-inline-end: 0.8rem; color: var(--primary-text) }
 
   .emblem {
     position: absolute;

@@ -82,6 +82,9 @@ fn follow_other_tab() {
   @journey = found
   @history.clear()
   @job = none
+
+  // A question that's still open was about the journey as it stood before.
+  begin_again.stop()
 }
 
 fn go_on_to(take next: Journey) {
@@ -114,6 +117,24 @@ pub action start_over() {
     @job = none
     go_on_to(new_journey())
   }
+}
+
+pub action begin_again() {
+  skip if running
+
+  is_sure = await dialog.confirm(
+    "Begin {@journey.here.title} again?",
+    detail: words.fresh_try(@journey),
+    accept: "Begin again",
+    is_destructive: true,
+  )
+  if not is_sure { return }
+
+  var next = @journey
+  next.begin_again() catch refusal { return toasts.show(words.excuse(refusal)) }
+  @job = none
+  @popup = none
+  go_on_to(next)
 }
 
 pub fn travel(to: Place) {

@@ -1,6 +1,7 @@
 // What the page says about the game.
 import ./rules/clump { Origin, fewest_to_divide }
 import ./rules/game { Game }
+import ./rules/journey { Journey }
 import ./rules/meadow { Refusal }
 import ./rules/place { Place }
 import ./rules/plot { Plot }
@@ -82,6 +83,18 @@ pub table origin(origin: Origin) -> Str {
 pub fn grains(count: Int) -> Text { count.with_noun("grain", "grains") }
 
 pub fn address(plot: Plot) -> Text { "Row {plot.row + 1}, plot {plot.column + 1}" }
+
+// What beginning this place again would do.
+pub fn fresh_try(journey: Journey) -> Text {
+  returning = journey.returning_count()
+  cuttings = if returning == 0 { "No cuttings" } else { returning.with_noun("cutting", "cuttings") }
+  told = "It will be as you first found it, in spring of year 1, and no other place will change."
+    + " {cuttings} will come back to the satchel."
+
+  waiting = journey.planted.size - returning
+  if waiting == 0 { return told }
+  "{told} There's no room for {waiting} more, which will wait until you begin again with room."
+}
 
 fn sand_change(fresh: Int) -> Text {
   if fresh == 0 { return "leave the sand here as it is" }

@@ -34,22 +34,22 @@ pub fn neglected(take game: Game, seasons: Int) -> Game {
   later
 }
 
-// Each chore divides the largest clump into the row that has the least grass.
-pub fn tended(take game: Game, seasons: Int) -> Game {
+// Each chore divides the largest clump into the row that has the least grass, near `column`.
+pub fn tended(take game: Game, seasons: Int, column: Int = 17) -> Game {
   var later = game
   for _ in 0..seasons {
     if later.market_day is not none { break }
-    for _ in 0..later.chores { mend_gap(edit later) }
+    for _ in 0..later.chores { mend_gap(edit later, column) }
     later.pass_season()
   }
 
   later
 }
 
-fn mend_gap(edit game: Game) {
+fn mend_gap(edit game: Game, column: Int) {
   clumps = game.meadow.clumps
   from = clumps.keys().max_by(plot => clumps.get(plot)?.shoots else 0) else return
-  game.work(:divide(from), widest_gap(game, 17) else return) catch _ { return }
+  game.work(:divide(from), widest_gap(game, column) else return) catch _ { return }
 }
 
 // A low, free plot near this column, in the row that has the least grass.

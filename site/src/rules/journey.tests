@@ -141,7 +141,7 @@ pub fn cuttings_with(shoots: [Int]) -> List<Cutting> {
 fn shoots_of(cuttings: [Cutting]) -> List<Int> { cuttings.map(it => it.clump.shoots) }
 
 // The Old Market is won, and has clumps of 60 shoots down its first column to take cuttings from.
-fn at_gale_gap(shoots: [Int]) -> Journey {
+pub fn at_gale_gap(shoots: [Int]) -> Journey {
   var home = celebrated(swept(:old_market))
   parent = Cutting { clump: seedling(fine_traits, 60, 85), place: :old_market, plot: lone_plot }
   for row in 0..4 { home.work(:plant_cutting(parent), Plot(0, row)) }

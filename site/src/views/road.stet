@@ -41,6 +41,9 @@ view Stop(place: Place) {
     <p>{words.demand(place)}</p>
     if place == play.journey.here {
       <strong>"You are here"</strong>
+      if play.journey.can_begin_again() {
+        <button class="again" on.click={play.begin_again()}>"Begin this place again"</button>
+      }
     } else if is_open {
       <button on.click={play.travel(place)}>"Travel to {place.title}"</button>
     } else if place.previous() is some(previous) {

@@ -12,19 +12,19 @@ import ./market_day { letter_comes, on_the_eve }
 
 with test_tabs
 
-fn standings(tab: BrowserTab) -> Text {
+pub fn standings(tab: BrowserTab) -> Text {
   tab.press("r")
   found = tab.texts(css(".road h3 small")).join(", ")
-  expect tab.count(css(".road li button")) == 2 - tab.count(css(".shut"))
+  expect tab.count(css(".road li button:not(.again)")) == 2 - tab.count(css(".shut"))
   tab.press("escape")
   found
 }
 
-fn travel(tab: BrowserTab, to: Place) {
+pub fn travel(tab: BrowserTab, to: Place) {
   for button in ["Road map", "Travel to {to.title}"] { tab.click(button) }
 }
 
-fn whereabouts(tab: BrowserTab) -> Text {
+pub fn whereabouts(tab: BrowserTab) -> Text {
   tab.texts(css(".chores, .date strong, .signpost h2")).reversed().join(", ")
 }
 

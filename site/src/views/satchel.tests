@@ -22,14 +22,14 @@ fn open_on_seedling(journey: Journey) -> BrowserTab {
   tab
 }
 
-fn listed(tab: BrowserTab, cells: Str = "td:not(:has(button))") -> Text {
+pub fn listed(tab: BrowserTab, cells: Str = "td:not(:has(button))") -> Text {
   tab.click("Satchel")
   found = tab.texts(css(".satchel {cells}")).filter(cell => cell != "").join("|")
   tab.click("Close")
   found
 }
 
-fn listed_shoots(tab: BrowserTab) -> Text { listed(tab, "td:nth-child(7)") }
+pub fn listed_shoots(tab: BrowserTab) -> Text { listed(tab, "td:nth-child(7)") }
 
 fn gauges(tab: BrowserTab) -> Text { tab.texts(css(".inspector dd")).join(" ") }
 

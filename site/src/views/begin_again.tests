@@ -1,0 +1,210 @@
+// Beginning a place again, from the road map.
+import json
+import test_tabs { BrowserTab, css, wait }
+import ../rules/caretakers {
+  celebrated, cutting_of, fine_traits, journey_of, neglected, seedling, swept, tended,
+}
+import ../rules/game { Game }
+import ../rules/journey { Journey, at_gale_gap, cuttings_with, overladen, plant_from, play_belt }
+import ../visitor { hold, open_journey, open_page, open_phone, saved_journey }
+import ./market_day { letter_comes, on_the_eve }
+import ./road { standings, travel, whereabouts }
+import ./satchel { listed, listed_shoots }
+
+with test_tabs
+
+const offer = "Begin this place again"
+
+fn ask(tab: BrowserTab) {
+  for button in ["Road map", offer] { tab.click(button) }
+}
+
+fn begin_again(tab: BrowserTab, promise: Str) {
+  ask(tab)
+  expect tab.has_text(css(".confirm"), " {promise} will come back to the satchel.")
+  tab.click("Begin again")
+  expect tab.count(css("dialog")) == 0
+}
+
+fn is_offered(tab: BrowserTab) -> Bool {
+  tab.click("Road map")
+  is_there = tab.is_visible(offer)
+  tab.click("Close")
+  is_there
+}
+
+fn blow(tab: BrowserTab, seasons: Int) {
+  for _ in 0..seasons { tab.press("w") }
+}
+
+// Plants the satchel's cutting of this number one plot to the left of the chosen one.
+fn plant_cutting(tab: BrowserTab, number: Int) {
+  for button in ["Satchel", "Plant cutting {number}"] { tab.click(button) }
+  for key in ["left", "enter"] { tab.press(key) }
+}
+
+// Plants the nine plugs in a line on the chosen plot's column, and comes back to that plot.
+fn plant_plugs(tab: BrowserTab) {
+  tab.focus(css("#dunes"))
+  for _ in 0..4 { tab.press("up") }
+  for i in 0..9 {
+    for key in ["{i % 3 + 1}", "enter", "escape", "down"] { tab.press(key) }
+  }
+
+  for _ in 0..5 { tab.press("up") }
+}
+
+test "after eight seasons, Gale Gap is as it was on arrival, and so is the satchel" {
+  set_time_limit(2m)
+  tab = open_journey(journey_of([celebrated(on_the_eve())], cuttings_with([11, 12, 13])))
+  travel(tab, :gale_gap)
+  (arrival, carried) = (saved_journey(tab), listed(tab))
+  for _ in 0..3 { plant_cutting(tab, 1) }
+  tab.press("left")
+  plant_plugs(tab)
+  expect saved_journey(tab).game().meadow.clumps.size == 12
+  blow(tab, 8)
+
+  begin_again(tab, "3 cuttings")
+  expect whereabouts(tab) == "Gale Gap, Spring, year 1, 4 chores left"
+  expect tab.texts(css(".plugs")) == ["3 plugs", "3 plugs", "3 plugs"]
+  expect tab.is_visible("0 of 9 clear") and not tab.has_text(css(".land"), " blew ")
+  expect saved_journey(tab) == arrival and listed(tab) == carried
+  expect standings(tab) == "Won in 18 seasons, Open, Shut"
+}
+
+test "a cutting that starved at Salt Wells comes back as it was planted, after a reload" {
+  set_time_limit(2m)
+  won: List<Game> = [celebrated(swept(:old_market, 18)), celebrated(swept(:gale_gap, 14))]
+  tab = open_journey(journey_of(won, [cutting_of(seedling(fine_traits, 40, 85))]))
+  travel(tab, :salt_wells)
+  plant_cutting(tab, 1)
+  while not saved_journey(tab).game().meadow.clumps.is_empty() { blow(tab, 1) }
+  expect tab.has_text(css(".account"), "1 clump starved.")
+
+  tab.reload()
+  begin_again(tab, "1 cutting")
+  expect listed(tab) == "Widow's Ladder|Old Market, row 11, plot 11|9|3|2|85|20"
+  expect not letter_comes(tab) and standings(tab) == "Won in 18 seasons, Won in 14 seasons, Open"
+}
+
+test "of four cuttings, the one that was thrown away stays gone" {
+  tab = open_journey(at_gale_gap([11, 12, 13, 14]))
+  for number in [1, 2] { plant_cutting(tab, number) }
+  for button in ["Satchel", "Throw away cutting 1", "Close"] { tab.click(button) }
+  begin_again(tab, "2 cuttings")
+  expect listed_shoots(tab) == "11|13|14"
+}
+
+test "cancelling changes nothing, and accepting is one step that a second tab follows" {
+  set_time_limit(2m)
+  var journey = at_gale_gap([11, 12])
+  _ = plant_from(edit journey, 0)
+  play_belt(edit journey, 10)
+  (first, second) = (open_journey(journey), open_page())
+  for tab in [first, second] { tab.click("Plant Camel Lace") }
+  ask(first)
+  for button in ["Cancel", "Close"] { first.click(button) }
+  expect saved_journey(first) == journey and first.is_disabled("Undo")
+  expect first.is_visible("Put it down")
+
+  begin_again(first, "1 cutting")
+  for tab in [first, second] {
+    expect whereabouts(tab).starts_with("Gale Gap, Spring, year 1") and tab.is_visible("2 of 6")
+    expect not tab.is_visible("Put it down")
+  }
+
+  first.click("Undo")
+  expect saved_journey(first) == journey and first.is_disabled("Undo")
+  expect whereabouts(second).starts_with("Gale Gap, Autumn, year 3")
+}
+
+test "the Old Market's second try turns out as its first did, and counts its own seasons" {
+  set_time_limit(2m)
+  tab = open_page(Game(190))
+  tab.press_in(css("#dunes"), "left")
+  plant_plugs(tab)
+  blow(tab, 6)
+  (first_try, account) = (saved_journey(tab), tab.texts(css(".account")))
+  begin_again(tab, "No cuttings")
+  plant_plugs(tab)
+  blow(tab, 6)
+  expect saved_journey(tab) == first_try and tab.texts(css(".account")) == account
+  expect standings(tab) == "Open, Shut, Shut"
+
+  tab.store(:local, "game", json.encode(tended(saved_journey(tab).game(), 12, column: 20)))
+  expect not is_offered(tab)
+  expect letter_comes(tab) and tab.has_text(css(".tally"), "It took 18 seasons.")
+  tab.click("Keep tending")
+  expect not is_offered(tab)
+}
+
+test "it's offered only for the place where the player is, and again if the win is undone" {
+  tab = open_journey(journey_of([celebrated(swept(:old_market)), swept(:gale_gap)]))
+  blow(tab, 1)
+  expect not is_offered(tab)
+  tab.click("Undo")
+  expect is_offered(tab)
+  travel(tab, :old_market)
+  expect not is_offered(tab)
+}
+
+test "cuttings that were already planted in an older save don't come back" {
+  var journey = at_gale_gap([11, 12, 13])
+  for _ in 0..2 { _ = plant_from(edit journey, 0) }
+  older =
+    json.fill(`{"games": ?, "here": "gale_gap", "satchel": ?}`, journey.games, journey.satchel)
+  tab = open_page()
+  tab.store(:local, "game", older)
+  tab.reload()
+  begin_again(tab, "No cuttings")
+  expect listed_shoots(tab) == "13" and saved_journey(tab).game() == Game(1, :gale_gap)
+
+  // One that was still in its satchel was brought, like any other.
+  tab.store(:local, "game", older)
+  plant_cutting(tab, 1)
+  begin_again(tab, "1 cutting")
+  expect listed_shoots(tab) == "13"
+}
+
+test "the question says how many cuttings won't fit" {
+  tab = open_journey(overladen())
+  ask(tab)
+  expect tab.has_text(
+    css(".confirm"),
+    "4 cuttings will come back to the satchel. There's no room for 2 more",
+  )
+  tab.click("Begin again")
+  expect listed_shoots(tab) == "13|14|15|16|30|30"
+}
+
+test "the question is withdrawn if another tab plays on" {
+  (first, second) = (open_journey(at_gale_gap([11])), open_page())
+  ask(first)
+  plant_cutting(second, 1)
+  expect first.count(css(".confirm")) == 0
+  first.click(offer)
+  expect first.has_text(css(".confirm"), "1 cutting will come back")
+}
+
+test "the keyboard can begin again and play on, and a held Enter doesn't answer the question" {
+  tab = open_page(neglected(Game(1), 2))
+  for key in ["r", "shift+tab"] { tab.press(key) }
+  expect tab.is_focused(offer)
+  hold(tab, "enter", 3)
+  expect tab.is_focused("Cancel")
+  tab.press("escape")
+  expect tab.is_focused(offer) and whereabouts(tab).contains("Autumn, year 1")
+  for key in ["enter", "tab", "enter", "w"] { tab.press(key) }
+  expect whereabouts(tab).contains("Summer, year 1")
+}
+
+test "a finger can begin again" {
+  tab = open_phone(Journey(neglected(Game(1), 2)))
+  for button in ["Road map", offer, "Begin again"] {
+    wait(1s)
+    tab.tap(button)
+  }
+
+  expect saved_journey(tab) == Journey(Game(1))
+}
