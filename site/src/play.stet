@@ -177,7 +177,15 @@ pub fn take_cutting() {
   next.take_cutting(@chosen) catch refusal { return toasts.show(words.excuse(refusal)) }
   @job = none
   go_on_to(next)
-  toasts.show("The satchel now holds {@journey.satchel.size.with_noun("cutting", "cuttings")}.")
+  tell_satchel_count()
+}
+
+// Only a toast that has a button can be taken down, which restarting its action does.
+action tell_satchel_count() {
+  restart if running
+
+  notice = "The satchel now holds {@journey.satchel.size.with_noun("cutting", "cuttings")}."
+  _ = await toasts.show_with_button(notice, "OK", duration: 5s)
 }
 
 pub fn throw_away(slot: Size) {

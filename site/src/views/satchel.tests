@@ -112,6 +112,23 @@ test "a held T takes one cutting, which is one step" {
   expect saved_journey(tab) == sample(60) and tab.is_disabled("Undo")
 }
 
+test "three cuttings in two seconds leave one notice, which is the latest, and leave other news" {
+  var game = Game.on(Sand(all_plots.map(_ => 300)), 1)
+  parent = cutting_of(seedling(fine_traits, 60, 85))
+  for column in 11..=13 { game.work(:plant_cutting(parent), Plot(column, 10)) }
+  tab = open_journey(Journey(game))
+  for key in ["right", "t"] { tab.press_in(css("#dunes"), key) }
+  for _ in 0..3 {
+    for key in ["left", "t"] { tab.press(key) }
+    wait(500ms)
+  }
+
+  expect tab.count(css(".toast")) == 2 and tab.is_visible("Choose a clump first.")
+  expect tab.is_visible("The satchel now holds 3 cuttings.")
+  wait(5s)
+  expect tab.count(css(".toast")) == 0
+}
+
 test "a held Enter throws away one cutting" {
   tab = open_journey(sample(41, carried: 3))
   tab.press("s")
