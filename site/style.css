@@ -240,6 +240,7 @@ dialog.road {
   small { font: 0.8rem var(--font-sans); color: var(--muted-foreground) }
   li p { margin: 0.2rem 0 0.5rem }
   strong { margin-inline-end: 0.8rem; color: var(--primary-text) }
+  .again { margin-block: 0.25rem; vertical-align: baseline }
 
   .emblem {
     position: absolute;

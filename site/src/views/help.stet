@@ -28,6 +28,11 @@ pub view Help(on.close) {
       "{fewest_to_divide} shoots. The Satchel keeps {satchel_size} unchanged, and planting one takes no chore. "
       "A place stands still while you're away."
     </p>
+    <p>
+      "After a bad start, choose Begin this place again on the Road map, any time before market day. "
+      "The dunes go back to how you found them, and no other place changes. The cuttings that you "
+      "brought and planted come back as they were, as far as the satchel has room."
+    </p>
     <p>"On a touch screen, tap a plot to see its outlook, and tap it again to plant."</p>
     <details>
       <summary>"Keys"</summary>
