@@ -82,7 +82,7 @@ pub spec fn Game.is_unplayed(self) -> Bool {
 }
 
 pub fn Game.new(seed: Int, place: Place = :old_market) -> Game {
-  claim result.place == place and result.is_unplayed()
+  claim result.seed == seed and result.place == place and result.is_unplayed()
 
   var rng = random.new(seed)
   Game.on(market.buried(place, edit rng), seed, place)

@@ -42,6 +42,10 @@ pub type Journey {
       i == Int(old @here) or identical(@games[i], old @games[i])
     }
   }
+  // A place keeps the seed that its dunes and its winds come from.
+  claim every method {
+    every i in 0..old @games.size { @games[i].seed == old @games[i].seed }
+  }
   // A win is never taken away.
   claim every method {
     every i in 0..old @games.size {
@@ -165,6 +169,14 @@ pub fn Journey.work(edit self, job: Job, to: Plot) {
     @planted == old @planted
   }
 
+  claim if succeeds
+      and job is :plant_cutting(cutting)
+      and old @brought().find(cutting) is some(slot) {
+    @brought() == without(old @brought(), slot)
+  } else {
+    @brought() == old @brought()
+  }
+
   :plant_cutting(cutting) = job else return @games[Int(@here)].work(job, to)
   slot = @satchel.find(cutting) else fail Refusal.no_cutting
   @games[Int(@here)].work(job, to)
@@ -197,26 +209,22 @@ pub fn Journey.throw_away(edit self, slot: Size) {
   require slot < @satchel.size
   claim @satchel == old @satchel[..slot] + old @satchel[slot + 1..]
   claim identical(@games, old @games)
+  claim @brought()
+    == if slot < old @brought().size { without(old @brought(), slot) } else { old @brought() }
 
   take_out(edit @satchel, edit @carried_in, slot)
 }
 
 fn take_out(edit satchel: List<Cutting>, edit carried_in: Size, slot: Size) {
-  proved require slot < satchel.size and carried_in <= satchel.size
-
-  // Those that were carried in are the same ones as before, less any that has just left.
-  claim satchel[..carried_in]
-    == if slot < old carried_in {
-      old satchel[..slot] + old satchel[slot + 1..old carried_in]
-    } else {
-      old satchel[..old carried_in]
-    }
-
   _ = satchel.remove(slot)
   if slot < carried_in { carried_in -= 1 }
 }
 
 spec fn Journey.brought(self) -> [Cutting] { @satchel[..@carried_in] }
+
+spec fn without(cuttings: [Cutting], slot: Int) -> [Cutting] {
+  cuttings[..slot] + cuttings[slot + 1..]
+}
 
 // The shoots that are in the ground here or in the satchel. A cutting that was copied or lost on
 // its way from one to the other would change this.
