@@ -31,7 +31,7 @@ It's written in Stet, whose pages are experimental. It has been tried only in Ch
 - The place goes back to how you first found it, with the same dunes and the same winds to come, and a later win counts its seasons from there. No other place changes, and nor does the road. It puts down the job in hand, and is one step for Undo.
 - The cuttings that you brought and planted there go back in the satchel as they were when you planted them, whatever became of their clumps. One that you threw away stays gone, and so does one that was already planted in a save from before this could be done.
 - A cutting counts as brought if it was in the satchel when you last arrived or began again. One that you've taken since is that place's own grass: it's kept if it's still in the satchel, and goes with the rest of the grass if you planted it.
-- The satchel still holds only six. If they won't all fit, the last to be planted come back, and the question says how many won't. Those wait, and come back if you begin the place again with room for them.
+- The satchel still holds only six. If they won't all fit, the last to be planted come back, and the question says how many won't. Those wait, and come back if you begin the place again with room for them. Once it's won, nothing comes back.
 
 ### What good cuttings are worth
 
@@ -63,15 +63,17 @@ These are proved in site/src/rules. What a job or a season does is claimed of `G
 - **A season's report is true.** Its sand in and out are what crossed the edges, they match the change on the map, and it counts the starved, the smothered, the runners and the seedlings.
 - **A landmark is found in the first season that leaves none of its three plots with over 60 grains,** and market day is the first that leaves all of that place's so.
 - **Market day's letter is owed from the winning season until it's closed.** No season or job ends that, or makes it owed again, or changes the day of the win. Closing it changes nothing else in the game. Showing it, saving it and what Undo does to it are only tested.
-- **A cutting is never copied or lost.** Taking one succeeds just when there's a chore, a clump of 16 shoots and fewer than six in the satchel, and otherwise changes nothing. It has exactly its parent's traits and vigor, and half of its shoots, and records where it was taken. It doesn't change in the satchel, and leaves once, by being thrown away or by being planted as just that clump, for no chore. Taking or planting it leaves as many shoots in the ground and the satchel together as there were.
+- **A cutting is never copied or lost.** Taking one succeeds just when there's a chore, a clump of 16 shoots and fewer than six in the satchel, and otherwise changes nothing. It has exactly its parent's traits and vigor, and half of its shoots, and records where it was taken. It doesn't change in the satchel, and leaves only by being thrown away or by being planted as just that clump, for no chore. Undo apart, only beginning a place again brings one back. Taking or planting it leaves as many shoots in the ground and the satchel together as there were.
 - **A place is found exactly as it was left.** Nothing changes a place that the player isn't in, and travelling changes no place and no cutting. A new place begins in spring of year 1, with nine plugs, four chores and no grass.
+- **A place that's begun again is just as it was first found.** Beginning again succeeds just when the place hasn't been won. It leaves exactly the game that its seed begins with, as a first arrival does, and the seed never changes. What a job, a cutting or a season does to a place depends only on that place, so the same play turns out the same, so long as the satchel allows it. No other place changes, the road is as open as it was, and no win is taken away. That the page starts the Old Market from its seed is only tested.
+- **The cuttings that were brought and planted come back as they were planted.** Each is remembered once, as it's planted in a place that isn't won, and no other cutting is. Beginning again moves them to the satchel until that's full, and the rest stay remembered until the next place is reached. None is copied or changed, and none leaves the satchel. That the question gives the right count is only tested.
 - **The road is open just as far as the letters have been closed.** Travel succeeds just when every earlier place has been won and its letter closed, and no letter is owed here.
 
 ### Checked when a save is read
 
 A save that fails one of these checks, or can't be read at all, is set aside. The page says so, and a new game starts. The save's text is kept in the browser, under "game.unread", once the new game is saved.
 
-- Its places are in the road's order, and each but the last is won, with its letter closed. The player is in one of them, and no other owes a letter. There are at most six cuttings, each alive and under no sand.
+- Its places are in the road's order, and each but the last is won, with its letter closed. The player is in one of them, and no other owes a letter. There are at most six cuttings in the satchel, and no more were carried in than it holds. Those, and any that are remembered as planted, are alive and under no sand.
 - In each place, the sand and layers add up, and the layers are in order. Every clump is alive, off the paving, and grew by no more than ten measures. There are at most four chores, and three plugs of each grass. No letter is owed without a win. No layer, find or report is from the future, and the report has no more sand than has ever blown. It's proved that play never breaks these.
 - No place is later than the year 1,000,000,000, no plot is over 100,000 grains deep, and no more than 10^15 grains have blown in or out. It's only tested that a century's game stays far inside these limits, and that a game at them can be played. One that's played past them is set aside at the next reload.
 
@@ -81,22 +83,23 @@ A save that's edited within these rules is believed, even if no game could have 
 
 - The wind's behavior: that grass collects sand, that the ground behind it is scoured, which way the wind veers, that steep sand slides, and that a tended belt can clear the market while bare sand doesn't.
 - That without cuttings the Old Market turns out exactly as it did before there was a road. Three games of about ten years are compared with checksums from the earlier code.
-- What good cuttings are worth, in the table above. That a first visit that's undone and made again finds the same dunes, and that a save from before the road opens.
+- What good cuttings are worth, in the table above. That a first visit that's undone and made again finds the same dunes, and that a save from before the road opens, or from before a place could be begun again.
 - What the proofs take as defined: which plots are on the edge, touch or are paved, where each place's landmarks stand, which season and year a date is, and the tuned numbers, such as how much sand a clump needs, how far it climbs and how much vigor it gains.
 - That any seedlings come up, and that they can be better or worse than their parents.
 - That a letter that's owed comes after three seconds, even after a reload, and counts the seasons up to the win. Once it's closed, in any tab, it stays closed through reloads and an Undo of later steps. Closing it isn't a step for Undo, and a key that's already held when it comes doesn't close it. Undoing the win takes it back, and winning again brings it again. A save from before the letter was kept owes none for a win that it has had.
-- The page: that its controls do the job that they name on the plot that's previewed, and its figures, marks, advice and news of finds. The satchel, the road map, the letters, the two taps and the warning. That a held key passes at most one season. That the hint has room in a bar of one height, from 320 to 1,920 pixels wide, in the test browser's fonts. That every plot stays in the picture, and that the keyboard reaches the whole map and every tooltip. Saving, two tabs at once, and Undo, with its limit of 60 steps. Tests read pixels of the grass, a stall, each place's sand, the forecast and the cutaway. The rest of the artwork was checked only by eye, and the blowing dust is just an impression of the wind.
+- The page: that its controls do the job that they name on the plot that's previewed, and its figures, marks, advice and news of finds. The satchel and its one notice, the road map, the question before beginning again, the letters, the two taps and the warning. That a held key passes at most one season. That the hint has room in a bar of one height, from 320 to 1,920 pixels wide, in the test browser's fonts. That every plot stays in the picture, and that the keyboard reaches the whole map and every tooltip. Saving, two tabs at once, and Undo, with its limit of 60 steps. Tests read pixels of the grass, a stall, each place's sand, the forecast and the cutaway. The rest of the artwork was checked only by eye, and the blowing dust is just an impression of the wind.
 
 ## Where the brief was silent
 
-The brief gives the first three of the proved rules, and says that grass weakens without sand. Tickets gave the letter, the satchel and the road. The other rules and numbers were decided here. So was this:
+The brief gives the first three of the proved rules, and says that grass weakens without sand. Tickets gave the letter, the satchel, the road and beginning again. The other rules and numbers were decided here. So was this:
 
 - A landmark that has been found can be buried again, and market day comes only once.
 - Sand that's over 1,200 grains deep is drawn flatter than it is, so that every dune stays in the picture. The cutaway is always to scale.
 - The cutaway has a limit: dead roots may turn green when the same grass is planted right over them, unless rootless sand lies between.
 - Moving a clump shakes off the sand that it had yet to climb through, and a new piece starts with none.
 - The places share their seasons, and differ in how much sand a gust carries, how deep the desert is and how tall a dune can grow.
-- Taking or throwing away a cutting puts down the job in hand. A held key or a double click throws away only one, and a held T takes only one. Only the latest notice of the satchel's count is shown.
+- Taking or throwing away a cutting puts down the job in hand. A held key or a double click throws away only one, and a held T takes only one. Only the latest notice of the satchel's count is shown. It has an OK button, since a toast without one can't be taken down.
+- The ticket for beginning again didn't say what counts as brought, or what happens when the satchel is too full, so those rules were decided here. Cuttings that come back go at the top of the satchel, in the order that they were planted. In an older save's satchel, those from another place count as brought. The question is withdrawn if another tab plays on.
 - A pen taps as a finger does. A first tap on a plot that won't do is refused at once. The warning about plots 18 to 22 doesn't stop the job.
 
 ## The code

@@ -198,6 +198,10 @@ pub fn Journey.take_cutting(edit self, from: Plot) {
       and old @game().meadow.clumps.get(from)?.traits == cutting.clump.traits
   }
 
+  claim if succeeds {
+    after_cutting(old @game(), from) returns alone and identical(@game(), alone)
+  }
+
   claim @shoots() == old @shoots()
 
   if @satchel.size == satchel_size { fail Refusal.satchel_full }
@@ -253,6 +257,11 @@ pub fn Journey.close_letter(edit self) {
 // What a game would come to by itself, with no journey round it. Only the claims above use these.
 fn after_job(take game: Game, job: Job, to: Plot) -> Game {
   game.work(job, to)
+  game
+}
+
+fn after_cutting(take game: Game, from: Plot) -> Game {
+  _ = game.take_cutting(from)
   game
 }
 
