@@ -50,7 +50,7 @@ Every cutting has 20 shoots and a vigor of 85, and the grass and other traits of
 
 ### Proved
 
-These are proved in site/src/rules. What a job or a season does is claimed of `Game.work` and `Game.pass_season`. The page makes those calls through `Journey`, which is proved to leave the place's game just as they would. The rules hold in every place. Nothing is assumed, but a proof says nothing about a call that panics, as one would if a count overflowed.
+These are proved in site/src/rules, and hold in every place. They cover what each job, season, trip and fresh beginning does to the game. What the page shows, and that its controls ask for the right thing, are only tested. So are Undo, Start over, reloading and following another tab, which replace the whole journey. Nothing is assumed, but a proof says nothing about a step that crashes, as one would if a count overflowed.
 
 - **Sand is counted in whole grains, and enters or leaves only at the edges.** No plot holds less than none, and the map's total is always what it began with, plus what blew in, less what blew out. Only a gust brings sand in or takes it out. It follows an unbroken track from edge to edge, and changes no other plot. A slide changes only two plots that touch. Nothing that the caretaker does shifts a grain.
 - **A clump divides its growth by how deeply it was buried.** In every season, each clump that survives is buried by the sand that fell on its own plot, and any that it was still under. It climbs just enough to get clear, or as far as it can, and spreads with all the rest. Given the same growth, deeper burial never means less climbing or more spreading.
@@ -62,11 +62,11 @@ These are proved in site/src/rules. What a job or a season does is claimed of `G
 - **Each plot's layers add up to its sand, and lie in order of their years.** Fresh sand goes on top, marked with its year. It has a grass's roots in it just where a clump of that grass lived through the season, and climbed to within 50 grains of the top. Lost sand comes off the top, and nothing below is rewritten.
 - **A season's report is true.** Its sand in and out are what crossed the edges, they match the change on the map, and it counts the starved, the smothered, the runners and the seedlings.
 - **A landmark is found in the first season that leaves none of its three plots with over 60 grains,** and market day is the first that leaves all of that place's so.
-- **Market day's letter is owed from the winning season until it's closed.** No season or job ends that, or makes it owed again, or changes the day of the win. Closing it changes nothing else in the game. Showing it, saving it and what Undo does to it are only tested.
-- **A cutting is never copied or lost.** Taking one succeeds just when there's a chore, a clump of 16 shoots and fewer than six in the satchel, and otherwise changes nothing. It has exactly its parent's traits and vigor, and half of its shoots, and records where it was taken. It doesn't change in the satchel, and leaves only by being thrown away or by being planted as just that clump, for no chore. Undo apart, only beginning a place again brings one back. Taking or planting it leaves as many shoots in the ground and the satchel together as there were.
+- **Market day's letter is owed from the winning season until it's closed.** No season or job ends that, or makes it owed again, or changes the day of the win. Closing it changes nothing else in the game.
+- **A cutting in the satchel is never copied, changed or lost.** Taking one succeeds just when there's a chore, a clump of 16 shoots and fewer than six in the satchel, and otherwise changes nothing. It has exactly its parent's traits and vigor, and half of its shoots, and records where it was taken. It leaves only by being thrown away, or by being planted just as it is, for no chore. Taking or planting it neither makes nor loses a shoot.
 - **A place is found exactly as it was left.** Nothing changes a place that the player isn't in, and travelling changes no place and no cutting. A new place begins in spring of year 1, with nine plugs, four chores and no grass.
-- **A place that's begun again is just as it was first found.** Beginning again succeeds just when the place hasn't been won. It leaves exactly the game that its seed begins with, as a first arrival does, and the seed never changes. What a job, a cutting or a season does to a place depends only on that place, so the same play turns out the same, so long as the satchel allows it. No other place changes, the road is as open as it was, and no win is taken away. That the page starts the Old Market from its seed is only tested.
-- **The cuttings that were brought and planted come back as they were planted.** Each is remembered once, as it's planted in a place that isn't won, and no other cutting is. Beginning again moves them to the satchel until that's full, and the rest stay remembered until the next place is reached. None is copied or changed, and none leaves the satchel. That the question gives the right count is only tested.
+- **A place that's begun again is just as it was first found.** Beginning again succeeds just when the place hasn't been won. No other place changes, the road is as open as it was, and no win is taken away. The same jobs and seasons, in the same order and with the same cuttings, turn out the same. Planting the same plots in another order may not. For the Old Market, it's only tested that the dunes it goes back to are those that the page first showed.
+- **Cuttings that you brought and planted come back when you begin again, as far as the satchel has room.** Each comes back once, as it was when you planted it. No other cutting comes back, and those in the satchel stay there. If they won't all fit, the last to be planted come back. The rest wait behind any that you bring and plant later, and never come back once the place is won.
 - **The road is open just as far as the letters have been closed.** Travel succeeds just when every earlier place has been won and its letter closed, and no letter is owed here.
 
 ### Checked when a save is read
