@@ -6,6 +6,8 @@ import ../rules/caretakers {
 }
 import ../rules/game { Game }
 import ../rules/journey { Journey, at_gale_gap, cuttings_with, overladen, plant_from, play_belt }
+import ../rules/place { Place }
+import ../rules/plot { Plot }
 import ../visitor { hold, open_journey, open_page, open_phone, saved_journey }
 import ./market_day { letter_comes, on_the_eve }
 import ./road { standings, travel, whereabouts }
@@ -176,6 +178,33 @@ test "the question says how many cuttings won't fit" {
   )
   tab.click("Begin again")
   expect listed_shoots(tab) == "13|14|15|16|30|30"
+}
+
+test "six cuttings come back to a satchel that holds two, and no more are taken until it has five" {
+  set_time_limit(2m)
+  var journey = at_gale_gap([30, 30, 30, 30, 30, 30])
+  for _ in 0..6 { _ = plant_from(edit journey, 0) }
+  journey.travel(:old_market)
+  for row in 0..2 { journey.take_cutting(Plot(0, row)) }
+  journey.travel(:gale_gap)
+  (tab, second) = (open_journey(journey), open_page())
+  begin_again(tab, "6 cuttings")
+  expect second.texts(css("#carried")) == ["8 of 6"]
+  second.close()
+  tab.reload()
+  for place in [Place.old_market, Place.gale_gap] { travel(tab, place) }
+  expect listed_shoots(tab) == "30|30|30|30|30|30|30|30"
+
+  for carried in [7, 6] {
+    plant_cutting(tab, 1)
+    tab.click("Take a cutting")
+    expect tab.has_text(css(".toast"), "The satchel is full.")
+    expect tab.texts(css("#carried")) == ["{carried} of 6"] and tab.is_visible("4 chores left")
+  }
+
+  plant_cutting(tab, 1)
+  tab.click("Take a cutting")
+  expect listed_shoots(tab) == "30|30|30|30|30|15"
 }
 
 test "the question is withdrawn if another tab plays on" {
