@@ -122,9 +122,9 @@ pub fn Journey.begin_again(edit self) {
 
   claim every place: Place { @is_open(place) == old @is_open(place) }
 
-  // No cutting is copied, lost or changed, and none is left waiting while there's room for it.
+  // No cutting is copied, lost or changed, and none is left out of the player's reach.
   claim @planted + @satchel == old @planted + old @satchel
-  claim if succeeds { @planted.is_empty() or @satchel.size == 6 }
+  claim if succeeds { @planted.is_empty() }
   claim if succeeds { @satchel.size == old @satchel.size + old @returning_count() }
   claim if succeeds { @brought() == @satchel }
 
