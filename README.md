@@ -20,7 +20,7 @@ It's written in Stet, whose pages are experimental. It has been tried only in Ch
 
 ## The journey
 
-- **Take a cutting** needs a chore and 16 shoots. It splits the clump as dividing does, but the piece goes into a **Satchel** that holds six, where it doesn't change. It's planted like a plug, for no chore, or it can be thrown away. A variety that has died out in a place comes back there as one plug, whatever is in the satchel.
+- **Take a cutting** needs a chore and 16 shoots. It splits the clump as dividing does, but the piece goes into the **Satchel**, where it doesn't change. None can be taken while the satchel holds six or more. It's planted like a plug, for no chore, or it can be thrown away. A variety that has died out in a place comes back there as one plug, whatever is in the satchel.
 - The road runs from the Old Market to Gale Gap, whose heavy sand calls for climb, and on to Salt Wells, whose thin wind calls for thrift. Closing a place's market day letter opens the road to the next. The **Road map** leads to any open place for nothing, except while a letter is owed, and travelling puts down the job in hand.
 - Each place is a game of its own, with nine landmarks. It begins in spring of year 1 with nine plugs, and stands still while you're away. Only the satchel travels.
 - Taking, planting or throwing away a cutting is one step for Undo, and so is travelling. **Start over** begins the whole journey again. A save from before the road opens as the Old Market, with an empty satchel.
@@ -31,7 +31,7 @@ It's written in Stet, whose pages are experimental. It has been tried only in Ch
 - The place goes back to how you first found it, with the same dunes and the same winds to come, and a later win counts its seasons from there. No other place changes, and nor does the road. It puts down the job in hand, and is one step for Undo.
 - The cuttings that you brought and planted there go back in the satchel as they were when you planted them, whatever became of their clumps. One that you threw away stays gone, and so does one that was already planted in a save from before this could be done.
 - A cutting counts as brought if it was in the satchel when you last arrived or began again. One that you've taken since is that place's own grass: it's kept if it's still in the satchel, and goes with the rest of the grass if you planted it.
-- The satchel still holds only six. If they won't all fit, the last to be planted come back, and the question says how many won't. Those wait, and come back if you begin the place again with room for them. Once it's won, nothing comes back.
+- They all come back at once. If that makes more than six, the satchel holds them all, and shows how many, as in "8 of 6". Once the place is won, nothing comes back.
 
 ### What good cuttings are worth
 
@@ -66,14 +66,14 @@ These are proved in site/src/rules, and hold in every place. They cover what eac
 - **A cutting in the satchel is never copied, changed or lost.** Taking one succeeds just when there's a chore, a clump of 16 shoots and fewer than six in the satchel, and otherwise changes nothing. It has exactly its parent's traits and vigor, and half of its shoots, and records where it was taken. It leaves only by being thrown away, or by being planted just as it is, for no chore. Taking or planting it neither makes nor loses a shoot.
 - **A place is found exactly as it was left.** Nothing changes a place that the player isn't in, and travelling changes no place and no cutting. A new place begins in spring of year 1, with nine plugs, four chores and no grass.
 - **A place that's begun again is just as it was first found.** Beginning again succeeds just when the place hasn't been won. No other place changes, the road is as open as it was, and no win is taken away. The same jobs and seasons, in the same order and with the same cuttings, turn out the same. Planting the same plots in another order may not. For the Old Market, it's only tested that the dunes it goes back to are those that the page first showed.
-- **Cuttings that you brought and planted come back when you begin again, as far as the satchel has room.** Each comes back once, as it was when you planted it. No other cutting comes back, and those in the satchel stay there. If they won't all fit, the last to be planted come back. The rest wait behind any that you bring and plant later, and never come back once the place is won.
+- **Cuttings that you brought and planted all come back when you begin again.** Each comes back once, as it was when you planted it. No other cutting comes back, and those in the satchel stay there.
 - **The road is open just as far as the letters have been closed.** Travel succeeds just when every earlier place has been won and its letter closed, and no letter is owed here.
 
 ### Checked when a save is read
 
 A save that fails one of these checks, or can't be read at all, is set aside. The page says so, and a new game starts. The save's text is kept in the browser, under "game.unread", once the new game is saved.
 
-- Its places are in the road's order, and each but the last is won, with its letter closed. The player is in one of them, and no other owes a letter. There are at most six cuttings in the satchel, and no more were carried in than it holds. Those, and any that are remembered as planted, are alive and under no sand.
+- Its places are in the road's order, and each but the last is won, with its letter closed. The player is in one of them, and no other owes a letter. No more cuttings were carried in than the satchel holds. Those in it, and any that are remembered as planted, are alive and under no sand.
 - In each place, the sand and layers add up, and the layers are in order. Every clump is alive, off the paving, and grew by no more than ten measures. There are at most four chores, and three plugs of each grass. No letter is owed without a win. No layer, find or report is from the future, and the report has no more sand than has ever blown. It's proved that play never breaks these.
 - No place is later than the year 1,000,000,000, no plot is over 100,000 grains deep, and no more than 10^15 grains have blown in or out. It's only tested that a century's game stays far inside these limits, and that a game at them can be played. One that's played past them is set aside at the next reload.
 
@@ -99,7 +99,7 @@ The brief gives the first three of the proved rules, and says that grass weakens
 - Moving a clump shakes off the sand that it had yet to climb through, and a new piece starts with none.
 - The places share their seasons, and differ in how much sand a gust carries, how deep the desert is and how tall a dune can grow.
 - Taking or throwing away a cutting puts down the job in hand. A held key or a double click throws away only one, and a held T takes only one. Only the latest notice of the satchel's count is shown. It has an OK button, since a toast without one can't be taken down.
-- The ticket for beginning again didn't say what counts as brought, or what happens when the satchel is too full, so those rules were decided here. Cuttings that come back go at the top of the satchel, in the order that they were planted. In an older save's satchel, those from another place count as brought. The question is withdrawn if another tab plays on.
+- The ticket for beginning again didn't say what counts as brought, so that was decided here. Cuttings that come back go at the top of the satchel, in the order that they were planted. In an older save's satchel, those from another place count as brought. The question is withdrawn if another tab plays on.
 - A pen taps as a finger does. A first tap on a plot that won't do is refused at once. The warning about plots 18 to 22 doesn't stop the job.
 
 ## The code

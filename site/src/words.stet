@@ -88,12 +88,8 @@ pub fn address(plot: Plot) -> Text { "Row {plot.row + 1}, plot {plot.column + 1}
 pub fn fresh_try(journey: Journey) -> Text {
   returning = journey.returning_count()
   cuttings = if returning == 0 { "No cuttings" } else { returning.with_noun("cutting", "cuttings") }
-  told = "It will be as you first found it, in spring of year 1, and no other place will change."
+  "It will be as you first found it, in spring of year 1, and no other place will change."
     + " {cuttings} will come back to the satchel."
-
-  waiting = journey.planted.size - returning
-  if waiting == 0 { return told }
-  "{told} There's no room for {waiting} more, which will wait until you begin again with room."
 }
 
 fn sand_change(fresh: Int) -> Text {

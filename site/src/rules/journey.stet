@@ -7,6 +7,8 @@ import ./meadow { Refusal }
 import ./place { Place }
 import ./plot { Plot }
 
+// No cutting is taken into a satchel that holds this many, but those that come back can overfill
+// it.
 pub const satchel_size = 6
 
 pub type Journey {
@@ -20,7 +22,6 @@ pub type Journey {
   // order. Only that place can be begun again, since the others are won.
   pub readonly planted: List<Cutting> = [],
 }
-  claim @satchel.size <= satchel_size
   claim every method except [take_cutting, work, throw_away, begin_again] {
     @satchel == old @satchel
   }
@@ -111,7 +112,7 @@ spec fn Journey.is_as_first_found(self, seed: Int) -> Bool {
 pub fn Journey.can_begin_again(self) -> Bool { @game().market_day is none }
 
 // How many cuttings would come back if the place were begun again.
-pub fn Journey.returning_count(self) -> Size { min(@planted.size, satchel_size - @satchel.size) }
+pub fn Journey.returning_count(self) -> Size { @planted.size }
 
 pub fn Journey.begin_again(edit self) {
   claim succeeds == (old @game().market_day is none)
@@ -131,9 +132,8 @@ pub fn Journey.begin_again(edit self) {
   if not @can_begin_again() { fail Refusal.already_won }
   @games[Int(@here)] = Game(@game().seed, @here)
 
-  waiting = @planted.size - @returning_count()
-  @satchel = @planted[waiting..] + @satchel
-  @planted.truncate(waiting)
+  @satchel = @planted + @satchel
+  @planted.clear()
   @carried_in = @satchel.size
 }
 
@@ -204,7 +204,7 @@ pub fn Journey.take_cutting(edit self, from: Plot) {
 
   claim @shoots() == old @shoots()
 
-  if @satchel.size == satchel_size { fail Refusal.satchel_full }
+  if @satchel.size >= satchel_size { fail Refusal.satchel_full }
   cutting = @games[Int(@here)].take_cutting(from)
   @satchel.push(cutting)
 }

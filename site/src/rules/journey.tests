@@ -220,18 +220,12 @@ pub fn overladen() -> Journey {
   journey
 }
 
-test "cuttings that don't fit in the satchel wait for a beginning that has room" {
+test "every cutting comes back at once, however many the satchel holds" {
   var journey = overladen()
-  expect journey.returning_count() == 4
-  journey.begin_again()
-  expect shoots_of(journey.satchel) == [13, 14, 15, 16, 30, 30]
-
-  // The next try's cuttings come back ahead of those that are waiting.
-  for _ in 0..6 { _ = plant_from(edit journey, 0) }
-  journey.begin_again()
-  expect shoots_of(journey.satchel) == [13, 14, 15, 16, 30, 30]
-
-  for _ in 0..3 { journey.throw_away(3) }
-  journey.begin_again()
-  expect shoots_of(journey.satchel) == [11, 12, 13, 14, 15] and journey.planted.is_empty()
+  expect journey.returning_count() == 6
+  for _ in 0..2 {
+    journey.begin_again()
+    expect shoots_of(journey.satchel) == [11, 12, 13, 14, 15, 16, 30, 30]
+    for _ in 0..8 { _ = plant_from(edit journey, 0) }
+  }
 }

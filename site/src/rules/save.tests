@@ -134,11 +134,11 @@ fn far_journey(cuttings: Size) -> Journey {
 }
 
 test "a journey is read back with all its places and cuttings" {
-  expect read_save(json.encode(far_journey(6))) == far_journey(6)
+  journey = far_journey(each(6, 7, 500))
+  expect read_save(json.encode(journey)) == journey
 }
 
 test "a save can't be further along the road than it has won, or have an impossible satchel" {
-  seventh = json.encode(far_journey(1).satchel[0])
   (good, bad) = each(
     (`"here":"gale_gap"`, `"here":"salt_wells"`),
     (`"place":"gale_gap"`, `"place":"salt_wells"`),
@@ -147,7 +147,6 @@ test "a save can't be further along the road than it has won, or have an impossi
     (`"seasons_past":99`, `"seasons_past":4000000000`),
     (`"vigor":85`, `"vigor":0`),
     (`"cover":0`, `"cover":1`),
-    (`"satchel":[`, "\"satchel\":[{seventh},"),
   )
   expect read_save(json.encode(far_journey(6)).replace(good, bad)) is none
   expect read_save(json.encode(Game(1, :gale_gap))) is none

@@ -169,15 +169,13 @@ test "cuttings that were already planted in an older save don't come back" {
   expect listed_shoots(tab) == "13"
 }
 
-test "the question says how many cuttings won't fit" {
+test "an overfull satchel lists all that it holds, and says when another can be taken" {
   tab = open_journey(overladen())
-  ask(tab)
-  expect tab.has_text(
-    css(".confirm"),
-    "4 cuttings will come back to the satchel. There's no room for 2 more",
-  )
-  tab.click("Begin again")
-  expect listed_shoots(tab) == "13|14|15|16|30|30"
+  begin_again(tab, "6 cuttings")
+  expect listed_shoots(tab) == "11|12|13|14|15|16|30|30"
+  tab.click("Satchel")
+  expect tab.texts(css(".satchel h2 small")) == ["8 of 6"]
+  expect tab.has_text(css(".satchel"), "You can take another once it holds fewer than 6.")
 }
 
 test "six cuttings come back to a satchel that holds two, and no more are taken until it has five" {

@@ -31,7 +31,8 @@ pub view Help(on.close) {
     <p>
       "After a bad start, choose Begin this place again on the Road map, any time before market day. "
       "The dunes go back to how you found them, and no other place changes. The cuttings that you "
-      "brought and planted come back as they were, as far as the satchel has room."
+      "brought and planted all come back as they were, even if that makes more than {satchel_size}. "
+      "No cutting can be taken until the satchel holds fewer."
     </p>
     <p>"On a touch screen, tap a plot to see its outlook, and tap it again to plant."</p>
     <details>

@@ -69,6 +69,9 @@ pub view Satchel(on.close) {
     <h2>"Your satchel " <small>"{@entries.size} of {satchel_size}"</small></h2>
     <p class="muted">
       "Cuttings keep as they are, and travel with you. Planting one takes no chore."
+      if @entries.size > satchel_size {
+        " You can take another once it holds fewer than {satchel_size}."
+      }
     </p>
     <data_table.Table
       table={@table}
