@@ -170,21 +170,16 @@ test "cuttings come back as they were planted, and only once, but not one that w
   }
 }
 
-test "a cutting that's taken in a try isn't brought to it, but is brought to the next" {
-  var journey = at_gale_gap([11, 30])
-  journey.throw_away(0)
-  parent = plant_from(edit journey, 0)
-  journey.take_cutting(parent)
-  _ = plant_from(edit journey, 0)
-  expect shoots_of(journey.planted) == [30]
-
-  journey.begin_again()
+test "a cutting that's taken in a try goes with that try, whether or not it was planted" {
+  var journey = at_gale_gap([30])
   journey.take_cutting(plant_from(edit journey, 0))
+  if each(false, true) {
+    for place in [Place.old_market, Place.gale_gap] { journey.travel(place) }
+  }
+
+  if each(false, true) { _ = plant_from(edit journey, 0) }
   journey.begin_again()
-  expect shoots_of(journey.satchel) == [30, 15]
-  _ = plant_from(edit journey, 1)
-  journey.begin_again()
-  expect shoots_of(journey.satchel) == [15, 30]
+  expect shoots_of(journey.satchel) == [30]
 }
 
 test "what was planted outlasts a trip down the road, where planting isn't remembered" {

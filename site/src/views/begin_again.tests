@@ -2,7 +2,8 @@
 import json
 import test_tabs { BrowserTab, css, wait }
 import ../rules/caretakers {
-  celebrated, cutting_of, fine_traits, journey_of, neglected, seedling, swept, tended,
+  celebrated, cutting_of, fine_traits, journey_of, lone_plot, neglected, seedling, swept, tended,
+  with_seedling,
 }
 import ../rules/game { Game }
 import ../rules/journey { Journey, at_gale_gap, cuttings_with, overladen, plant_from, play_belt }
@@ -21,9 +22,10 @@ fn ask(tab: BrowserTab) {
   for button in ["Road map", offer] { tab.click(button) }
 }
 
-fn begin_again(tab: BrowserTab, promise: Str) {
+fn begin_again(tab: BrowserTab, promise: Str, thrown_away: Str = "No cuttings") {
   ask(tab)
   expect tab.has_text(css(".confirm"), " {promise} will come back to the satchel.")
+  expect tab.has_text(css(".confirm"), " {thrown_away} will be thrown away.")
   tab.click("Begin again")
   expect tab.count(css("dialog")) == 0
 }
@@ -203,6 +205,84 @@ test "six cuttings come back to a satchel that holds two, and no more are taken 
   plant_cutting(tab, 1)
   tab.click("Take a cutting")
   expect listed_shoots(tab) == "30|30|30|30|30|15"
+}
+
+// Six cuttings are planted at Gale Gap, and a cutting has been taken from each of the first four.
+fn with_four_taken() -> Journey {
+  var journey = at_gale_gap([30, 29, 28, 27, 26, 25])
+  for _ in 0..6 { _ = plant_from(edit journey, 0) }
+  for plot in journey.game().meadow.clumps.keys()[..4] { journey.take_cutting(plot) }
+  journey
+}
+
+test "the six that were brought come back, and the four that were taken from them are thrown away" {
+  set_time_limit(2m)
+  journey = with_four_taken()
+  tab = open_journey(journey)
+  ask(tab)
+  for button in ["Cancel", "Close"] { tab.click(button) }
+  expect saved_journey(tab) == journey and tab.is_disabled("Undo")
+
+  begin_again(tab, "6 cuttings", thrown_away: "4 cuttings that were taken here")
+  expect saved_journey(tab).satchel == cuttings_with([30, 29, 28, 27, 26, 25])
+  tab.click("Undo")
+  expect saved_journey(tab) == journey and listed_shoots(tab) == "15|14|14|13"
+}
+
+test "a cutting of a cutting is never kept for the next try, whatever trips are made" {
+  set_time_limit(3m)
+  tab = open_journey(at_gale_gap([30]))
+  for _ in 0..5 {
+    plant_cutting(tab, 1)
+    tab.click("Take a cutting")
+    begin_again(tab, "1 cutting", thrown_away: "1 cutting that was taken here")
+    expect saved_journey(tab).satchel == cuttings_with([30])
+  }
+
+  plant_cutting(tab, 1)
+  tab.click("Take a cutting")
+  for place in [Place.old_market, Place.gale_gap] { travel(tab, place) }
+  plant_cutting(tab, 1)
+  expect saved_journey(tab).game().meadow.clumps.size == 2
+  begin_again(tab, "1 cutting")
+  expect listed_shoots(tab) == "30"
+}
+
+test "a cutting can't be planted elsewhere until its own place is won" {
+  set_time_limit(3m)
+  var journey = journey_of([celebrated(swept(:old_market)), with_seedling(swept(:gale_gap), 30)])
+  journey.take_cutting(lone_plot)
+  tab = open_journey(journey)
+  travel(tab, :old_market)
+  away = saved_journey(tab)
+  plant_cutting(tab, 1)
+  expect saved_journey(tab) == away and tab.has_text(css(".toast"), "Gale Gap must be won first")
+  tab.click("Undo")
+  expect saved_journey(tab) == journey and tab.is_disabled("Undo")
+
+  blow(tab, 1)
+  expect letter_comes(tab)
+  tab.click("Keep tending")
+  travel(tab, each(Place.old_market, Place.salt_wells))
+  plant_cutting(tab, 1)
+  expect saved_journey(tab).game().meadow.clumps.values() == [journey.satchel[0].clump]
+  expect saved_journey(tab).satchel.is_empty()
+}
+
+test "an older save's waiting cuttings come back, and those from an earlier try are thrown away" {
+  set_time_limit(2m)
+  older = json.fill(
+    `{"games": ?, "here": "gale_gap", "satchel": ?, "carried_in": 6, "planted": ?}`,
+    at_gale_gap([]).games,
+    cuttings_with([26, 25]) + with_four_taken().satchel,
+    cuttings_with([30, 29, 28, 27]),
+  )
+  tab = open_page()
+  tab.store(:local, "game", older)
+  tab.reload()
+  expect listed_shoots(tab) == "26|25|15|14|14|13"
+  begin_again(tab, "4 cuttings", thrown_away: "4 cuttings that were taken here")
+  expect saved_journey(tab).satchel == cuttings_with([30, 29, 28, 27, 26, 25])
 }
 
 test "the question is withdrawn if another tab plays on" {
