@@ -53,6 +53,13 @@ pub type Journey {
       old @games[i].market_day is none or @games[i].market_day == old @games[i].market_day
     }
   }
+  // A cutting is never copied or lost. Nothing that's done in a try, short of winning it or
+  // throwing a cutting away, changes what the caretaker has for keeps.
+  claim every method except [throw_away] {
+    if not old @is_won(@here) and not @is_won(@here) {
+      is_permutation(@for_keeps(), old @for_keeps())
+    }
+  }
   claim every method except [travel] { @here == old @here and @games.size == old @games.size }
 
 pub Journey is Json
@@ -68,6 +75,19 @@ pub fn Journey.new(take first: Game) -> Journey {
 pub fn Journey.game(self) -> read Game { @games[Int(@here)] }
 
 pub fn Journey.game_at(self, place: Place) -> read Game? { @games.get(Int(place)) }
+
+pub fn Journey.is_won(self, place: Place) -> Bool {
+  claim result == (Int(place) < @games.size and @games[Int(place)].market_day is not none)
+
+  @game_at(place)?.market_day is not none
+}
+
+// The cuttings from places that are won, which no try can take from the caretaker or add to.
+spec fn Journey.for_keeps(self) -> [Cutting] {
+  is_trying = @games[@games.size - 1].market_day is none
+  held = if is_trying { @planted + @satchel } else { @satchel }
+  held.filter(cutting => @is_won(cutting.place))
+}
 
 pub fn Journey.is_open(self, place: Place) -> Bool {
   claim result == every i in 0..Int(place) {
@@ -126,6 +146,9 @@ pub fn Journey.begin_again(edit self) {
   // No cutting is copied, lost or changed, and none is left out of the player's reach.
   claim @planted + @satchel == old @planted + old @satchel
   claim if succeeds { @planted.is_empty() }
+
+  // Nothing that grew in the try outlasts it.
+  claim if succeeds { @satchel == old @for_keeps() }
   claim if succeeds { @satchel.size == old @satchel.size + old @returning_count() }
   claim if succeeds { @brought() == @satchel }
 
@@ -147,6 +170,11 @@ pub fn Journey.work(edit self, job: Job, to: Plot) {
     == (old @game().hindrance(job) is none
       and old @game().meadow.has_room(to)
       and if job is :plant_cutting(cutting) { old @satchel.has(cutting) })
+
+  // A try's grass stays in that try, so beginning again leaves none of it anywhere.
+  claim if succeeds and job is :plant_cutting(cutting) {
+    cutting.place == @here or @is_won(cutting.place)
+  }
 
   // A cutting that's planted leaves the satchel, and nothing else does.
   claim if succeeds {

@@ -1,6 +1,7 @@
 import ./caretakers {
   celebrated, cutting_of, fine_traits, journey_of, lone_plot, seedling, swept, with_seedling,
 }
+import random
 import ./plot { all_plots }
 import ./traits { Variety }
 
@@ -222,5 +223,78 @@ test "every cutting comes back at once, however many the satchel holds" {
     journey.begin_again()
     expect shoots_of(journey.satchel) == [11, 12, 13, 14, 15, 16, 30, 30]
     for _ in 0..8 { _ = plant_from(edit journey, 0) }
+  }
+}
+
+type Step = take_one | plant | throw_away | travel | begin_again | win | reload
+
+// What the caretaker should hold, worked out from the rules in README.md without the journey's
+// code. Each cutting is marked with whether it still belongs to the try that it was taken in.
+data Held { cutting: Cutting, is_the_trys: Bool }
+data Model { satchel: List<Held> = [], to_come_back: List<Held> = [], places_won: Int = 0 }
+
+fn take_step(edit journey: Journey, edit model: Model, step: Step, pick: Size) {
+  is_trying = Int(journey.here) == model.places_won
+  match step {
+    :take_one => {
+      clumps = journey.game().meadow.clumps
+      from = clumps.keys().max_by(plot => clumps.get(plot)?.shoots else 0) else return
+      if journey.game().chores == 0 or (clumps.get(from)?.shoots else 0) < 16 { return }
+      if model.satchel.size >= 6 {
+        expect journey.take_cutting(from) fails Refusal.satchel_full
+        return
+      }
+
+      journey.take_cutting(from)
+      model.satchel.push(Held {
+        cutting: journey.satchel[model.satchel.size],
+        is_the_trys: is_trying,
+      })
+    }
+    :plant => {
+      if model.satchel.is_empty() { return }
+      wanted = copy model.satchel[pick % model.satchel.size]
+      slot = model.satchel.find(wanted) else panic("it's there")
+      if wanted.is_the_trys and not is_trying {
+        before = copy journey
+        expect plant_from(edit journey, slot) fails _
+        expect journey == before
+        return
+      }
+
+      _ = plant_from(edit journey, slot)
+      _ = model.satchel.remove(slot)
+      if is_trying and not wanted.is_the_trys { model.to_come_back.push(wanted) }
+    }
+    :throw_away => if pick < model.satchel.size {
+      journey.throw_away(pick)
+      _ = model.satchel.remove(pick)
+    }
+    :travel => journey.travel(Place.all[min(pick % 3, model.places_won)])
+    :begin_again => if is_trying {
+      expect journey.returning_count() == model.to_come_back.size
+      journey.begin_again()
+      model.satchel.retain(held => not held.is_the_trys)
+      model.satchel = replace(edit model.to_come_back, []) + model.satchel
+    }
+    :win => if is_trying {
+      journey.games[Int(journey.here)] = celebrated(with_seedling(swept(journey.here), 60))
+      for edit held in model.satchel { held.is_the_trys = false }
+      model.to_come_back.clear()
+      model.places_won += 1
+    }
+    :reload => journey = json.try_decode<Journey>(json.encode(journey)) else panic("it's a save")
+  }
+}
+
+test "whatever the caretaker does, the satchel holds just what it should" {
+  set_time_limit(2m)
+  likely: List<Step> = [Step.take_one, :plant].flat_map(step => List.filled(7, step))
+    + [:travel, :travel, :travel, :travel, :begin_again, :begin_again, :throw_away, :win, :reload]
+  var rng = random.new(each(0..100))
+  var journey = Journey(with_seedling(Game(1), 60)), model = Model {}
+  for _ in 0..120 {
+    take_step(edit journey, edit model, likely[rng.below(likely.size)], rng.below(12))
+    expect journey.satchel == model.satchel.map(held => held.cutting)
   }
 }
