@@ -86,7 +86,10 @@ test "on a phone, Help opens at its top, and explains the road, the satchel and 
   tab.click("Help")
   wait(1s)
   expect tab.bounding_box(css(".letter h2")).y > 0.0
-  for phrase in ["Road map", "Satchel keeps 6", "Begin this place again", "tap it again"] {
+  for phrase in [
+    "Road map", "Satchel keeps 6", "Begin this place again", "even if that makes more than 6",
+    "can't be planted anywhere else", "beginning again throws it away", "tap it again",
+  ] {
     expect tab.has_text(css(".letter"), phrase)
   }
 }

@@ -45,7 +45,7 @@ pub fn advice(journey: Journey, forecast: Sand) -> Text {
   }
 
   if clumps.is_empty() and trait_for(game.place) is some(wanted) {
-    ending = if journey.satchel.is_empty() {
+    ending = if journey.satchel.all(it => journey.hindrance(:plant_cutting(it)) is not none) {
       "or go back for cuttings"
     } else {
       "with the cuttings in your Satchel"

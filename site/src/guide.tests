@@ -3,6 +3,7 @@ import ./rules/caretakers {
   celebrated, cutting_of, fine_traits, journey_of, seedling, swept, lone_plot, neglected, tended,
   with_belt, with_lone_clump,
 }
+import ./rules/cutting { Cutting }
 import ./rules/meadow { Fortunes }
 import ./rules/plot { Plot }
 
@@ -64,6 +65,15 @@ test "the advice leads along the road, and drops it once it has been taken" {
     "Divide the clumps that have the most thrift, and plant low ground where dust still blows through.",
     "1 clump marked in red won't last the season. Move what you want to save.",
   ]
+}
+
+test "the advice doesn't send the player to a cutting that can't be planted here" {
+  stray = Cutting { ..cutting_of(seedling(fine_traits, 40, 85)), place: :salt_wells }
+  won = [Place.old_market, Place.gale_gap].map(place => celebrated(swept(place)))
+  var journey = journey_of(won + [Game(1, :salt_wells)], [stray])
+  expect advice(journey, journey.game().forecast()).ends_with("with the cuttings in your Satchel.")
+  journey.travel(:gale_gap)
+  expect advice(journey, journey.game().forecast()).ends_with("or go back for cuttings.")
 }
 
 test "an outlook says when sand will be lost" {

@@ -166,7 +166,7 @@ pub fn show(wanted: Popup?) { @popup = wanted }
 
 // Taking up the job that's already in hand puts it down.
 pub fn take_up(wanted: Job) {
-  if @game.hindrance(wanted) is some(refusal) { return toasts.show(words.excuse(refusal)) }
+  if @journey.hindrance(wanted) is some(refusal) { return toasts.show(words.excuse(refusal)) }
   @job = if @job == wanted { none } else { wanted }
   if @sight is :tapped(_) { @sight = :nowhere }
   Window.focus("dunes")

@@ -22,6 +22,7 @@ pub table excuse(refusal: Refusal) -> Text {
   :road_shut        => "The road there is still shut."
   :letter_owed      => "A letter is on its way. Read it before you go."
   :already_won      => "This place has had its market day, so it can't be begun again."
+  :not_won(place)   => "{place.title} must be won first. Until then, its cuttings can only be planted there."
 }
 
 pub table habit(variety: Variety) -> Str {
@@ -86,10 +87,16 @@ pub fn address(plot: Plot) -> Text { "Row {plot.row + 1}, plot {plot.column + 1}
 
 // What beginning this place again would do.
 pub fn fresh_try(journey: Journey) -> Text {
-  returning = journey.returning_count()
-  cuttings = if returning == 0 { "No cuttings" } else { returning.with_noun("cutting", "cuttings") }
+  (returning, forfeited) = (journey.returning_count(), journey.forfeited_count())
+  back = if returning == 0 { "No cuttings" } else { returning.with_noun("cutting", "cuttings") }
+  away = if forfeited == 0 {
+    "No cuttings"
+  } else {
+    "{forfeited.with_noun("cutting that was", "cuttings that were")} taken here"
+  }
+
   "It will be as you first found it, in spring of year 1, and no other place will change."
-    + " {cuttings} will come back to the satchel."
+    + " {back} will come back to the satchel. {away} will be thrown away."
 }
 
 fn sand_change(fresh: Int) -> Text {

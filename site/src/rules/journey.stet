@@ -7,8 +7,7 @@ import ./meadow { Refusal }
 import ./place { Place }
 import ./plot { Plot }
 
-// No cutting is taken into a satchel that holds this many, but those that come back can overfill
-// it.
+// No cutting is taken while the satchel holds this many. Those that come back can overfill it.
 pub const satchel_size = 6
 
 pub type Journey {
@@ -16,18 +15,12 @@ pub type Journey {
   pub readonly games: List<Game>,
   pub readonly here: Place = :old_market,
   pub readonly satchel: List<Cutting> = [],
-  // The satchel's first cuttings, up to this many, were in it on arriving or beginning again.
-  carried_in: Size = 0,
-  // The cuttings that were brought to the furthest place and planted before it was won, in that
-  // order. Only that place can be begun again, since the others are won.
+  // The cuttings that were planted in the furthest place before it was won, in that order. Only
+  // that place can be begun again, since the others are won.
   pub readonly planted: List<Cutting> = [],
 }
   claim every method except [take_cutting, work, throw_away, begin_again] {
     @satchel == old @satchel
-  }
-  claim @carried_in <= @satchel.size
-  claim every method except [travel, work, throw_away, begin_again] {
-    @carried_in == old @carried_in
   }
   claim every method except [travel, work, begin_again] { @planted == old @planted }
   claim Int(@here) < @games.size
@@ -62,7 +55,7 @@ pub type Journey {
   }
   claim every method except [travel] { @here == old @here and @games.size == old @games.size }
 
-pub Journey is Json
+pub Journey is Json { removed = ["carried_in"] }
 
 pub fn Journey.new(take first: Game) -> Journey {
   require first.place == :old_market
@@ -110,8 +103,6 @@ pub fn Journey.travel(edit self, to: Place) {
     @planted == old @planted
   }
 
-  claim if succeeds { @brought() == @satchel }
-
   if @game().is_letter_owed { fail Refusal.letter_owed }
   if not @is_open(to) { fail Refusal.road_shut }
 
@@ -122,7 +113,6 @@ pub fn Journey.travel(edit self, to: Place) {
   }
 
   @here = to
-  @carried_in = @satchel.size
 }
 
 spec fn Journey.is_as_first_found(self, seed: Int) -> Bool {
@@ -131,8 +121,12 @@ spec fn Journey.is_as_first_found(self, seed: Int) -> Bool {
 
 pub fn Journey.can_begin_again(self) -> Bool { @game().market_day is none }
 
-// How many cuttings would come back if the place were begun again.
-pub fn Journey.returning_count(self) -> Size { @planted.size }
+// How many cuttings would come back if the place were begun again, and how many be thrown away.
+pub fn Journey.returning_count(self) -> Size { @planted.count(cutting => @is_won(cutting.place)) }
+
+pub fn Journey.forfeited_count(self) -> Size {
+  @satchel.count(cutting => not @is_won(cutting.place))
+}
 
 pub fn Journey.begin_again(edit self) {
   claim succeeds == (old @game().market_day is none)
@@ -143,21 +137,26 @@ pub fn Journey.begin_again(edit self) {
 
   claim every place: Place { @is_open(place) == old @is_open(place) }
 
-  // No cutting is copied, lost or changed, and none is left out of the player's reach.
-  claim @planted + @satchel == old @planted + old @satchel
-  claim if succeeds { @planted.is_empty() }
-
-  // Nothing that grew in the try outlasts it.
-  claim if succeeds { @satchel == old @for_keeps() }
-  claim if succeeds { @satchel.size == old @satchel.size + old @returning_count() }
-  claim if succeeds { @brought() == @satchel }
+  // Every cutting that was brought is in the satchel, and nothing that grew in the try outlasts it.
+  claim if succeeds { @satchel == old @for_keeps() and @planted.is_empty() }
+  claim if succeeds {
+    @satchel.size == old @satchel.size + old @returning_count() - old @forfeited_count()
+  }
 
   if not @can_begin_again() { fail Refusal.already_won }
-  @games[Int(@here)] = Game(@game().seed, @here)
-
-  @satchel = @planted + @satchel
+  returning = @planted.filter(cutting => @is_won(cutting.place))
+  @satchel = returning + @satchel.filter(cutting => @is_won(cutting.place))
   @planted.clear()
-  @carried_in = @satchel.size
+  @games[Int(@here)] = Game(@game().seed, @here)
+}
+
+// Why the job can't be done anywhere in this place, or none if it only needs a free plot.
+pub fn Journey.hindrance(self, job: Job) -> Refusal? {
+  if job is :plant_cutting(cutting) and cutting.place != @here and not @is_won(cutting.place) {
+    return :not_won(cutting.place)
+  }
+
+  @game().hindrance(job)
 }
 
 pub fn Journey.work(edit self, job: Job, to: Plot) {
@@ -169,7 +168,9 @@ pub fn Journey.work(edit self, job: Job, to: Plot) {
   claim succeeds
     == (old @game().hindrance(job) is none
       and old @game().meadow.has_room(to)
-      and if job is :plant_cutting(cutting) { old @satchel.has(cutting) })
+      and if job is :plant_cutting(cutting) {
+        old @satchel.has(cutting) and (cutting.place == @here or old @is_won(cutting.place))
+      })
 
   // A try's grass stays in that try, so beginning again leaves none of it anywhere.
   claim if succeeds and job is :plant_cutting(cutting) {
@@ -187,32 +188,19 @@ pub fn Journey.work(edit self, job: Job, to: Plot) {
 
   claim if job is not :plant(_) { @shoots() == old @shoots() }
 
-  // A cutting that was brought is remembered as it was planted, unless the place has been won.
-  claim if succeeds
-      and job is :plant_cutting(cutting)
-      and old @game().market_day is none
-      and (cutting.place != @here or old @brought().has(cutting)) {
+  // A cutting is remembered as it was planted, unless the place has been won.
+  claim if succeeds and job is :plant_cutting(cutting) and old @game().market_day is none {
     @planted == old @planted + [cutting]
   } else {
     @planted == old @planted
   }
 
-  claim if succeeds
-      and job is :plant_cutting(cutting)
-      and old @brought().find(cutting) is some(slot) {
-    @brought() == without(old @brought(), slot)
-  } else {
-    @brought() == old @brought()
-  }
-
   :plant_cutting(cutting) = job else return @games[Int(@here)].work(job, to)
   slot = @satchel.find(cutting) else fail Refusal.no_cutting
+  if @hindrance(job) is some(refusal) { fail refusal }
   @games[Int(@here)].work(job, to)
-
-  // An older save doesn't say what was carried in, but a cutting from elsewhere must have been.
-  was_brought = slot < @carried_in or cutting.place != @here
-  if was_brought and @can_begin_again() { @planted.push(cutting) }
-  take_out(edit @satchel, edit @carried_in, slot)
+  if @can_begin_again() { @planted.push(cutting) }
+  _ = @satchel.remove(slot)
 }
 
 pub fn Journey.take_cutting(edit self, from: Plot) {
@@ -241,21 +229,8 @@ pub fn Journey.throw_away(edit self, slot: Size) {
   require slot < @satchel.size
   claim @satchel == old @satchel[..slot] + old @satchel[slot + 1..]
   claim identical(@games, old @games)
-  claim @brought()
-    == if slot < old @brought().size { without(old @brought(), slot) } else { old @brought() }
 
-  take_out(edit @satchel, edit @carried_in, slot)
-}
-
-fn take_out(edit satchel: List<Cutting>, edit carried_in: Size, slot: Size) {
-  _ = satchel.remove(slot)
-  if slot < carried_in { carried_in -= 1 }
-}
-
-spec fn Journey.brought(self) -> [Cutting] { @satchel[..@carried_in] }
-
-spec fn without(cuttings: [Cutting], slot: Int) -> [Cutting] {
-  cuttings[..slot] + cuttings[slot + 1..]
+  _ = @satchel.remove(slot)
 }
 
 // The shoots that are in the ground here or in the satchel. A cutting that was copied or lost on

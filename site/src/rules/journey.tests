@@ -206,6 +206,20 @@ test "what was planted in a place that's won doesn't come back at the next" {
   expect journey.satchel.is_empty()
 }
 
+test "an older save's cutting that counted as brought to its own place doesn't come back" {
+  own = Cutting { ..cuttings_with([15])[0], place: :gale_gap }
+  older = json.fill(
+    `{"games": ?, "here": "gale_gap", "satchel": ?, "carried_in": 1, "planted": ?}`,
+    at_gale_gap([]).games,
+    [own],
+    [own] + cuttings_with([30]),
+  )
+  var journey = json.try_decode<Journey>(older) else panic("it can be read")
+  expect (journey.returning_count(), journey.forfeited_count()) == (1, 1)
+  journey.begin_again()
+  expect journey.satchel == cuttings_with([30])
+}
+
 // Six cuttings are planted at Gale Gap, and two more have been fetched since.
 pub fn overladen() -> Journey {
   var journey = at_gale_gap([11, 12, 13, 14, 15, 16])
@@ -257,7 +271,7 @@ fn take_step(edit journey: Journey, edit model: Model, step: Step, pick: Size) {
       slot = model.satchel.find(wanted) else panic("it's there")
       if wanted.is_the_trys and not is_trying {
         before = copy journey
-        expect plant_from(edit journey, slot) fails _
+        expect plant_from(edit journey, slot) fails Refusal.not_won(wanted.cutting.place)
         expect journey == before
         return
       }

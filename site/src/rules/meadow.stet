@@ -5,6 +5,7 @@ import ./calendar { Season }
 import ./clump { Clump, fewest_to_divide, leaf_height, most_shoots }
 import ./cutting { Cutting }
 import ./market { is_paved }
+import ./place { Place }
 import ./plot { Plot, plot_count }
 import ./sand { Sand }
 import ./traits { Variety }
@@ -27,6 +28,7 @@ pub type Refusal =
   | road_shut
   | letter_owed
   | already_won
+  | not_won(Place)
 
 // What became of the grass in a season.
 pub data Fortunes { starved: Size = 0, smothered: Size = 0, runners: Size = 0, seedlings: Size = 0 }

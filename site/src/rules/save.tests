@@ -155,7 +155,6 @@ test "a save can't be further along the road than it has won, or have an impossi
 test "a save remembers what was brought and planted, and can't make those impossible" {
   text = json.encode(overladen())
   expect read_save(text) == overladen()
-  expect read_save(with_number(text, `"carried_in":`, each(-1, 3))) is none
   (head, some(planted)) = text.cut_text(`"planted":`) else panic("they're saved")
   expect read_save("{head}\"planted\":{with_number(planted, `"vigor":`, 0)}") is none
 }

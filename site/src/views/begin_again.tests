@@ -9,7 +9,7 @@ import ../rules/game { Game }
 import ../rules/journey { Journey, at_gale_gap, cuttings_with, overladen, plant_from, play_belt }
 import ../rules/place { Place }
 import ../rules/plot { Plot }
-import ../visitor { hold, open_journey, open_page, open_phone, saved_journey }
+import ../visitor { click_plot, hold, open_journey, open_page, open_phone, saved_journey }
 import ./market_day { letter_comes, on_the_eve }
 import ./road { standings, travel, whereabouts }
 import ./satchel { listed, listed_shoots }
@@ -255,7 +255,8 @@ test "a cutting can't be planted elsewhere until its own place is won" {
   tab = open_journey(journey)
   travel(tab, :old_market)
   away = saved_journey(tab)
-  plant_cutting(tab, 1)
+  for button in ["Satchel", "Plant cutting 1"] { tab.click(button) }
+  click_plot(tab, Plot(5, 5), depth: 0)
   expect saved_journey(tab) == away and tab.has_text(css(".toast"), "Gale Gap must be won first")
   tab.click("Undo")
   expect saved_journey(tab) == journey and tab.is_disabled("Undo")

@@ -34,6 +34,10 @@ pub view Help(on.close) {
       "brought and planted all come back as they were, even if that makes more than {satchel_size}. "
       "No cutting can be taken until the satchel holds fewer."
     </p>
+    <p>
+      "A cutting belongs to the try that you took it in, until that place is won. Before then it can't be "
+      "planted anywhere else, it never counts as brought, and beginning again throws it away."
+    </p>
     <p>"On a touch screen, tap a plot to see its outlook, and tap it again to plant."</p>
     <details>
       <summary>"Keys"</summary>
