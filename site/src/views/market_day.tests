@@ -1,9 +1,10 @@
 import json
 import random
-import test_tabs { BrowserTab, css, wait }
-import ../rules/caretakers { neglected, tended, with_belt }
+import test_tabs { BoundingBox, BrowserTab, css, wait }
+import ../rules/caretakers { neglected, swept, tended, with_belt }
 import ../rules/game { Game }
-import ../visitor { click_here, open_page }
+import ../rules/journey { Journey }
+import ../visitor { click_here, open_page, open_phone, saved_journey }
 
 with test_tabs
 
@@ -238,4 +239,62 @@ test "a key that's still held when the letter comes doesn't close it" {
   expect tab.is_visible("Keep tending")
   tab.press(key)
   expect not tab.is_visible("Keep tending")
+}
+
+// Wins, and returns within a tenth of a second of the letter's coming.
+fn await_letter(tab: BrowserTab) {
+  tab.click("Let the wind blow")
+  wait(2900ms)
+  while not tab.is_visible("Keep tending") { wait(100ms) }
+}
+
+fn click_at(tab: BrowserTab, spot: BoundingBox) {
+  letter = tab.bounding_box(css("dialog"))
+  tab.point_at(css("dialog"), spot.x + 20.0 - letter.x, spot.y + 20.0 - letter.y)
+  click_here(tab)
+}
+
+test "the letter outlasts what's pressed in its first second, and any click outside it" {
+  set_time_limit(3m)
+  tab = open_page(swept(:old_market))
+  outside = [css("#dunes"), "Let the wind blow"].map(target => tab.bounding_box(target))
+  await_letter(tab)
+  won = saved_journey(tab)
+  for key in ["space", "enter", "escape", "escape"] { tab.press(key) }
+  expect tab.is_visible("Keep tending") and tab.is_disabled("Keep tending")
+  click_at(tab, tab.bounding_box("Keep tending"))
+  wait(5s)
+  expect tab.is_enabled("Keep tending")
+  for spot in outside { click_at(tab, spot) }
+  expect tab.is_visible("Keep tending") and saved_journey(tab) == won
+
+  tab.reload()
+  while not tab.is_visible("Keep tending") { wait(100ms) }
+  wait(2s)
+  way = each("mouse", "enter", "space", "escape")
+  if way == "mouse" { tab.click("Keep tending") } else { tab.press(way) }
+  expect not tab.is_visible("Keep tending")
+  tab.reload()
+  expect not letter_comes(tab) and saved_journey(tab).game().date == won.game().date
+}
+
+test "on a phone, only a tap on its button closes the letter, and not at first" {
+  set_time_limit(2m)
+  tab = open_phone(Journey(swept(:old_market)))
+  await_letter(tab)
+  won = saved_journey(tab)
+  for _ in 0..2 {
+    tab.finger_down(css("dialog"), 100.0, -20.0)
+    tab.finger_up()
+    if tab.is_disabled("Keep tending") {
+      tab.finger_down("Keep tending", 20.0, 20.0)
+      tab.finger_up()
+    }
+
+    wait(3s)
+    expect tab.is_visible("Keep tending") and saved_journey(tab) == won
+  }
+
+  tab.tap("Keep tending")
+  expect saved_journey(tab).game().has_closed_letter()
 }
