@@ -1,6 +1,7 @@
 import json
 import random
 import test_tabs { BoundingBox, BrowserTab, css, wait }
+import ../keyboard { commands }
 import ../rules/caretakers { neglected, swept, tended, with_belt }
 import ../rules/game { Game }
 import ../rules/journey { Journey }
@@ -297,4 +298,64 @@ test "on a phone, only a tap on its button closes the letter, and not at first" 
 
   tab.tap("Keep tending")
   expect saved_journey(tab).game().has_closed_letter()
+}
+
+type Input = key(Text) | mouse(is_on_button: Bool) | finger(is_on_button: Bool)
+
+// Presses, holds for this long while any key repeats, and lets go.
+fn give(tab: BrowserTab, input: Input, held_for: Duration) {
+  (target, y) = match input {
+    :mouse(true) | :finger(true) => (css(".letter button"), 20.0)
+    else => (css("dialog"), -20.0)
+  }
+
+  match input {
+    :key(keys) => {
+      chord = keys.split('+').list()
+      for key in chord { tab.key_down(key) }
+      wait(held_for)
+      if tab.is_visible("Keep tending") { tab.key_repeat(chord[chord.size - 1]) }
+      for key in chord.reversed() { tab.key_up(key) }
+    }
+    :mouse(_) => {
+      tab.point_at(target, 20.0, y)
+      tab.pointer_down()
+      wait(held_for)
+      tab.pointer_up()
+    }
+    :finger(_) => {
+      tab.finger_down(target, 20.0, y)
+      wait(held_for)
+      tab.finger_up()
+    }
+  }
+}
+
+test "whatever is pressed, only a closing press that begins after two seconds does anything" {
+  set_time_limit(5m)
+  closing: List<Input> = [:key("enter"), :key("space"), :key("escape"), :mouse(true), :finger(true)]
+  shortcuts = commands.map(command => Input.key(command.keys.replace("mod", "ctrl")))
+  strays = [Input.mouse(false), Input.finger(false)] + shortcuts.filter(it => not closing.has(it))
+  closer = each(closing)
+  tab = open_page(swept(:old_market))
+  tab.set_frame_rate(1)
+  await_letter(tab)
+  won = saved_journey(tab)
+
+  // The last of these presses begins just before the two seconds are up, and ends after them.
+  for held_for in [0ms, 0ms, 1700ms, 500ms] {
+    was_disabled = tab.is_disabled("Keep tending")
+    give(tab, closer, held_for)
+    expect tab.is_visible("Keep tending") and was_disabled
+  }
+
+  for stray in strays { give(tab, stray, 0ms) }
+  wait(5s)
+  expect tab.count(css("dialog")) == 1 and tab.is_visible("Keep tending")
+  expect saved_journey(tab) == won and not tab.is_visible("Put it down")
+
+  give(tab, closer, 0ms)
+  var closed = won
+  closed.close_letter()
+  expect tab.count(css("dialog")) == 0 and saved_journey(tab) == closed
 }
