@@ -6,28 +6,52 @@ import ../words
 // This is drawn for as long as the letter is owed.
 pub view MarketDay(won_on: Date, on.close) {
   var has_come = false
+  var is_ready = false
+  var is_pressed_early = false
 
   task deliver {
     // The last of the sand gets time to blow away.
     await sleep(3s)
     play.show(none)
     @has_come = true
+
+    // Whatever is pressed in this time was meant for the game.
+    await sleep(2s)
+    @is_ready = true
   }
 
-  // A key that was already down when the letter came mustn't close it. Stet sees to Enter.
-  fn ignore_held(event: KeyEvent) {
-    if event.repeat and event.key is " " | "Escape" { event.prevent_default() }
+  fn close() {
+    if @is_ready { on.close() }
+  }
+
+  // A key that went down too soon mustn't close it by repeating, or as it comes up.
+  fn ignore_early_key(event: KeyEvent) {
+    if (event.repeat or not @is_ready) and event.key is " " | "Enter" | "Escape" {
+      event.prevent_default()
+    }
+  }
+
+  // Nor must a pointer. A key's click has no count.
+  fn click(event: PointerEvent) {
+    if event.click_count == 0 or not @is_pressed_early { close() }
+  }
+
+  // A press outside would take the focus from the button, and with it Enter and Space.
+  fn keep_focus(event: PointerEvent) {
+    if event.target_is_self { event.prevent_default() }
   }
 
   if not @has_come { return }
 
   game = play.game
 
-  <dialog.Dialog
+  <dialog.AlertDialog
     class="letter"
     aria-label="Market day"
-    on.close={on.close()}
-    on.keydown={ignore_held(event)}
+    on.close={close()}
+    on.keydown={ignore_early_key(event)}
+    on.pointerdown={@is_pressed_early = not @is_ready}
+    on.mousedown={keep_focus(event)}
   >
     <h2>"Market day"</h2>
     <p>{words.cheer(game.place)}</p>
@@ -50,6 +74,11 @@ pub view MarketDay(won_on: Date, on.close) {
       </ul>
     }
     <p>"The wind hasn't finished. Stay, and see how long you can keep the market clear."</p>
-    <footer><button class="primary" on.click={on.close()}>"Keep tending"</button></footer>
-  </dialog.Dialog>
+    <footer>
+      // A button that was really disabled couldn't hold the focus.
+      <button class="primary" aria-disabled={not @is_ready} on.click={click(event)}>
+        "Keep tending"
+      </button>
+    </footer>
+  </dialog.AlertDialog>
 }

@@ -16,8 +16,9 @@ pub fn on_the_eve() -> Game {
   game
 }
 
+// Waits until a letter that's owed can be closed.
 pub fn letter_comes(tab: BrowserTab) -> Bool {
-  wait(4s)
+  wait(5500ms)
   tab.is_visible("Keep tending")
 }
 
@@ -32,6 +33,7 @@ test "market day comes once, when the dust has settled" {
     css(".tally"),
     "It took {eve.date.seasons_past + 1} seasons. You have {won.meadow.clumps.size} clumps",
   )
+  wait(1500ms)
   tab.click("Keep tending")
   tab.click("Let the wind blow")
   wait(4s)
@@ -184,11 +186,14 @@ fn take_step(tab: BrowserTab, step: Step, way: Int) {
     :undo => tab.press("ctrl+z")
     :start_over => for button in ["Start over", "Bury it"] { tab.click(button) }
     :reload => tab.reload()
-    :linger => wait(4s)
+    :linger => wait(5500ms)
     :close => match way {
       0 => tab.click("Keep tending")
       1 => tab.press("escape")
-      else => click_outside(tab)
+      else => {
+        click_outside(tab)
+        tab.press("enter")
+      }
     }
   }
 }
@@ -281,7 +286,7 @@ test "the letter outlasts what's pressed in its first second, and any click outs
 
 test "on a phone, only a tap on its button closes the letter, and not at first" {
   set_time_limit(2m)
-  tab = open_phone(Journey(swept(:old_market)))
+  tab = open_phone(Journey(on_the_eve()))
   await_letter(tab)
   won = saved_journey(tab)
   for _ in 0..2 {
@@ -305,7 +310,7 @@ type Input = key(Text) | mouse(is_on_button: Bool) | finger(is_on_button: Bool)
 // Presses, holds for this long while any key repeats, and lets go.
 fn give(tab: BrowserTab, input: Input, held_for: Duration) {
   (target, y) = match input {
-    :mouse(true) | :finger(true) => (css(".letter button"), 20.0)
+    :mouse(true) | :finger(true) => (css(".letter .primary"), 20.0)
     else => (css("dialog"), -20.0)
   }
 
