@@ -67,17 +67,24 @@ test "Enter or Space passes one season on the wind's button, however long it's h
   expect tab.texts(css(".date strong")) == ["Winter, year 1"]
 }
 
-test "an arrow, Undo's keys and Tab go on repeating while they're held" {
+test "a held Ctrl+Z undoes one season, and each quick press of Z undoes another" {
+  set_time_limit(3m)
+  tab = open_page(with_belt(1))
+  for _ in 0..20 { tab.press("w") }
+  expect tab.texts(css(".date strong")) == ["Spring, year 6"]
+  tab.key_down("ctrl")
+  hold(tab, "z", 30)
+  expect tab.texts(css(".date strong")) == ["Winter, year 5"]
+  for _ in 0..3 { hold(tab, "z", 0) }
+  tab.key_up("ctrl")
+  expect tab.texts(css(".date strong")) == ["Spring, year 5"]
+}
+
+test "an arrow and Tab go on repeating while they're held" {
   tab = open_page()
   tab.focus(css("#dunes"))
   hold(tab, "right", 5)
   expect tab.texts(css(".inspector h2")) == ["Open ground Row 11, plot 20"]
-
-  for _ in 0..3 { tab.press("w") }
-  tab.key_down("ctrl")
-  hold(tab, "z", 2)
-  tab.key_up("ctrl")
-  expect tab.texts(css(".date strong")) == ["Spring, year 1"]
 
   tab.focus(css(".chores"))
   hold(tab, "tab", 1)
