@@ -1,5 +1,6 @@
 import test_tabs { BrowserTab, css, role, wait }
 import ./rules/caretakers { lone_plot, with_belt, with_lone_clump }
+import ./rules/game { Game }
 import ./rules/save { read_save }
 import ./visitor { click_plot, hold, open_page }
 
@@ -96,21 +97,43 @@ fn seasons_past(tab: BrowserTab) -> Int {
     else panic("the game is saved")
 }
 
+fn hold_chord(tab: BrowserTab, keys: Str) {
+  chord = keys.replace("mod", "ctrl").split('+').list()
+  for modifier in chord[..chord.size - 1] { tab.key_down(modifier) }
+  hold(tab, chord[chord.size - 1], 2)
+  for modifier in chord[..chord.size - 1] { tab.key_up(modifier) }
+}
+
 test "whichever key is held, and wherever, only the wind's own pass a season, and just one" {
   set_time_limit(3m)
   place = each("Let the wind blow", "Forecast", css("#dunes"), "Row to cut along")
   tab = open_page(with_lone_clump(:ladder))
   for keys in commands.map(command => command.keys) + ["enter", "space", "shift+enter"] {
-    chord = keys.replace("mod", "ctrl").split('+').list()
     tab.reload()
     before = seasons_past(tab)
     tab.focus(place)
-    for modifier in chord[..chord.size - 1] { tab.key_down(modifier) }
-    hold(tab, chord[chord.size - 1], 2)
-    for modifier in chord[..chord.size - 1] { tab.key_up(modifier) }
+    hold_chord(tab, keys)
 
     presses_button = place == "Let the wind blow" and keys is "enter" | "space" | "shift+enter"
     expect (keys, seasons_past(tab) - before)
       == (keys, if keys == "w" or presses_button { 1 } else { 0 })
+  }
+}
+
+test "whichever key is held, and wherever, only Undo's own take back a step, and just one" {
+  set_time_limit(3m)
+  place = each("Undo", css("#dunes"))
+  tab = open_page(Game(1))
+  tab.set_frame_rate(1)
+  for _ in 0..8 { tab.press("w") }
+  for keys in commands.map(command => command.keys) + ["enter", "space", "shift+enter"] {
+    before = seasons_past(tab)
+    tab.focus(place)
+    hold_chord(tab, keys)
+    if tab.count(css("dialog")) > 0 { tab.press("escape") }
+
+    presses_button = place == "Undo" and keys is "enter" | "space" | "shift+enter"
+    undone = max(before - seasons_past(tab), 0)
+    expect (keys, undone) == (keys, if keys == "mod+z" or presses_button { 1 } else { 0 })
   }
 }
