@@ -17,7 +17,7 @@ It's written in Stet, whose pages are experimental. It has been tried only in Ch
 5. Have the gate, both fountains and all six stalls clear at once, and it's market day. Steady tending takes about five years.
 6. A letter comes to tell you so. Only **Keep tending** or Escape closes it, and neither does in its first two seconds, while the button is faded. A click or tap outside it does nothing.
 
-**Help** lists the keys. Each press of W passes one season however long it's held, and so does Enter or Space on **Let the wind blow**. The whole journey is saved in the browser, and **Undo** goes back up to 60 steps until you reload. In a narrow window the map opens on the ground upwind, scrolls sideways, and follows the arrow keys and the lists.
+**Help** lists the keys. Each press of W passes one season however long it's held, and so does Enter or Space on **Let the wind blow**. The whole journey is saved in the browser, and **Undo** goes back up to 60 steps until you reload. Each press of Ctrl+Z undoes one step, however long it's held. A step in a second tab ends the first tab's Undo, even of **Start over**. In a narrow window the map opens on the ground upwind, scrolls sideways, and follows the arrow keys and the lists.
 
 ## The journey
 
@@ -90,7 +90,7 @@ A save that's edited within these rules is believed, even if no game could have 
 - What the proofs take as defined: which plots are on the edge, touch or are paved, where each place's landmarks stand, which season and year a date is, and the tuned numbers, such as how much sand a clump needs, how far it climbs and how much vigor it gains.
 - That any seedlings come up, and that they can be better or worse than their parents.
 - That a letter that's owed comes after three seconds, even after a reload, and counts the seasons up to the win. Once it's closed, in any tab, it stays closed through reloads and an Undo of later steps. Closing it isn't a step for Undo. A key, click or tap that begins before its two seconds are up doesn't close it, however long it's held, and nothing that it ignores reaches the game. Undoing the win takes it back, and winning again brings it again. A save from before the letter was kept owes none for a win that it has had.
-- The page: that its controls do the job that they name on the plot that's previewed, and its figures, marks, advice and news of finds. The satchel and its one notice, the road map, the question before beginning again, the letters, the two taps and the warning. That a held key passes at most one season. That the hint has room in a bar of one height, from 320 to 1,920 pixels wide, in the test browser's fonts. That every plot stays in the picture, and that the keyboard reaches the whole map and every tooltip. Saving, two tabs at once, and Undo, with its limit of 60 steps. Tests read pixels of the grass, a stall, each place's sand, the forecast and the cutaway. The rest of the artwork was checked only by eye, and the blowing dust is just an impression of the wind.
+- The page: that its controls do the job that they name on the plot that's previewed, and its figures, marks, advice and news of finds. The satchel and its one notice, the road map, the question before beginning again, the letters, the two taps and the warning. That a held key passes at most one season, and undoes at most one step. That the hint has room in a bar of one height, from 320 to 1,920 pixels wide, in the test browser's fonts. That every plot stays in the picture, and that the keyboard reaches the whole map and every tooltip. Saving, two tabs at once, and Undo, with its limit of 60 steps. Tests read pixels of the grass, a stall, each place's sand, the forecast and the cutaway. The rest of the artwork was checked only by eye, and the blowing dust is just an impression of the wind.
 
 ## Where the brief was silent
 

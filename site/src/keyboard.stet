@@ -38,14 +38,17 @@ var listener = shortcuts.Listener()
 
 pub fn hear(event: KeyEvent) {
   order = @listener.press(event, commands) else return
+
+  // Each of these changes the journey, and a held key would soon do more than can be put right.
+  if event.repeat and order is :take_cutting | :blow | :undo { return }
+
   match order {
     :plant(variety) => play.take_up(:plant(variety))
     :divide => play.take_up(:divide(play.chosen))
     :move => play.take_up(:move(play.chosen))
-    :take_cutting => if not event.repeat { play.take_cutting() }
+    :take_cutting => play.take_cutting()
     :put_down => play.put_down()
-    // A held key would soon pass more seasons than Undo can take back.
-    :blow => if not event.repeat { play.pass_season() }
+    :blow => play.pass_season()
     :forecast => play.toggle_forecast()
     :roster => play.show(:roster)
     :satchel => play.show(:satchel)
