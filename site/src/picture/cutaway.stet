@@ -36,10 +36,14 @@ fn Cutaway.point(self, column: Int, depth: Int) -> Point {
   Point { x: x_of(F64(column)), y: floor_y - F64(depth) * @grain_height }
 }
 
-pub fn draw_cutaway(pen: Pen, section: Section, chosen_column: Int) {
-  // The scale holds still from row to row, unless a dune is too tall for it.
+// The scale holds still from row to row, unless a dune is too tall for it.
+pub fn grain_height_in(section: Section) -> F64 {
   tallest = section.cores.map(core => core.strata.depth).max() else 0
-  cutaway = Cutaway { pen, grain_height: 192.0 / F64(max(tallest, 1200)) }
+  192.0 / F64(max(tallest, 1200))
+}
+
+pub fn draw_cutaway(pen: Pen, section: Section, chosen_column: Int) {
+  cutaway = Cutaway { pen, grain_height: grain_height_in(section) }
 
   pen.fill_style = section.daylight.haze.toward(hex(0xc4e2ee), 0.75).css()
   pen.fill_rect(0, 0, width, height)
@@ -122,19 +126,22 @@ fn draw_stem(pen: Pen, foot: Point, top: Point, reach: F64, color: Str) {
   stroke(pen, color, 3.2)
 }
 
-// Names the year where its band has the most room, away from roots and buildings.
-fn Cutaway.label(self, section: Section, year: Int) {
+// A year is named in the column where its band has the most room, away from roots and buildings.
+pub fn label_column(section: Section, year: Int) -> Int? {
   rooms = List.filled_by(first_paved_column + 2, column => {
     core = section.cores[column]
     has_roots = core.strata.layers.any(layer => layer.year == year and layer.roots is not none)
     if has_roots or column == 0 { 0 } else { core.thickness_of(year) }
   })
 
-  room = rooms.max() else return
-  if F64(room) * @grain_height < 11.0 { return }
+  room = try rooms.max()
+  if F64(room) * grain_height_in(section) < 11.0 { none } else { rooms.find(room) }
+}
 
-  column = rooms.find(room) else return
-  middle = @point(column, section.cores[column].top_of(year) - room / 2)
+fn Cutaway.label(self, section: Section, year: Int) {
+  column = label_column(section, year) else return
+  core = section.cores[column]
+  middle = @point(column, core.top_of(year) - core.thickness_of(year) / 2)
   @pen.font = "italic 13px Georgia, serif"
   @pen.text_align = :center
   @pen.text_baseline = :middle

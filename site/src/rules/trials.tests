@@ -6,7 +6,7 @@ import ./place { Place }
 import ./plot { Plot }
 import ./traits { Traits, Variety }
 
-type Luggage = fine | inherited
+pub type Luggage = fine | inherited
 
 // Fine cuttings are from seedlings of any grass, with a 9 in the trait that the place calls for.
 fn packed(luggage: Luggage, place: Place, edit rng: Rng) -> List<Traits> {
@@ -46,15 +46,16 @@ fn divide_best(edit game: Game, column: Int) {
   }
 }
 
-// How many seasons the win took, or none if twelve years weren't enough.
-fn play(take game: Game, column: Int) -> Int? {
-  for season in 1..=48 {
+// Plays until the place is won, or for twelve years.
+pub fn played(place: Place, luggage: Luggage, seed: Int, column: Int) -> Game {
+  var game = arrive(place, luggage, seed)
+  for _ in 0..48 {
     for _ in 0..4 { divide_best(edit game, column) }
     game.pass_season()
-    if game.market_day is not none { return season }
+    if game.market_day is not none { break }
   }
 
-  none
+  game
 }
 
 const games_a_trial = 20
@@ -62,7 +63,7 @@ const games_a_trial = 20
 data Score { wins: Int, seasons: Int }
 
 fn Score.new(place: Place, luggage: Luggage, column: Int) -> Score {
-  ends = List.filled_by(games_a_trial, i => play(arrive(place, luggage, i + 1), column))
+  ends = List.filled_by(games_a_trial, i => played(place, luggage, i + 1, column).seasons_to_win())
   wins = ends.filter_map(seasons => seasons)
   Score { wins: wins.size, seasons: wins.sum() }
 }
