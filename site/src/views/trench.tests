@@ -1,7 +1,11 @@
 import test_tabs { BrowserTab, css, wait }
 import ../picture/camera { Point }
-import ../rules/caretakers { lone_plot, neglected, with_lone_clump }
-import ../visitor { color_at, open_page }
+import ../picture/cutaway { grain_height_in, label_column }
+import ../rules/caretakers { celebrated, journey_of, lone_plot, neglected, swept, with_lone_clump }
+import ../rules/game { Game }
+import ../rules/place { Place }
+import ../rules/trials { played }
+import ../visitor { color_at, open_journey, open_page }
 
 with test_tabs
 
@@ -39,4 +43,58 @@ test "a click in the cutaway chooses that plot" {
   tab.pointer_down()
   tab.pointer_up()
   expect tab.texts(css(".inspector h2 small")) == ["Row 11, plot 4"]
+}
+
+fn open_salt_wells(take game: Game) -> BrowserTab {
+  game.close_letter()
+  behind = [Place.old_market, Place.gale_gap].map(place => celebrated(swept(place)))
+  open_journey(journey_of(behind + [game]))
+}
+
+fn cut_along(tab: BrowserTab, row: Int) {
+  tab.type("Row to cut along", "{row + 1}")
+  wait(250ms)
+}
+
+fn x_of(column: Int) -> F64 { 24.75 + 29.5 * F64(column) }
+
+fn is_sky(tab: BrowserTab, x: F64, y: F64) -> Bool {
+  color_at(tab, "#cutaway", Point { x, y }) == color_at(tab, "#cutaway", Point { x: 4.0, y: 4.0 })
+}
+
+// Nothing else in the picture is as dark a brown as a label.
+fn shows_label(tab: BrowserTab, section: Section, year: Int) -> Bool {
+  column = label_column(section, year) else return false
+  core = section.cores[column]
+  y = 228.0 - grain_height_in(section) * F64(core.top_of(year) - core.thickness_of(year) / 2)
+  for i in 0..60 {
+    point = Point { x: x_of(column) + F64(i / 3 - 10), y: y + F64(i % 3 - 1) }
+    found = color_at(tab, "#cutaway", point)
+    if found.g < found.r < 120 { return true }
+  }
+
+  false
+}
+
+test "a winning dune at Salt Wells fills half of the cutaway, with labels, and the buildings fit" {
+  set_time_limit(3m)
+  game = played(:salt_wells, :fine, 16, 17)
+  peak = Plot.at(game.sand.depths.find(566) else panic("that's its tallest dune"))
+  expect game.market_day is not none and game.sand.depths.max() == 566
+  tab = open_salt_wells(game)
+  cut_along(tab, peak.row)
+  expect [-8.0, -4.0, 4.0, 8.0].any(east => {
+    found = color_at(tab, "#cutaway", Point { x: x_of(peak.column) + east, y: 228.0 - 120.0 })
+    found.r > max(found.b, 200)
+  })
+
+  section = Section(game, peak.row)
+  expect section.years().count(year => year > 0 and shows_label(tab, section, year)) >= 3
+
+  for landmark in game.landmarks() {
+    cut_along(tab, landmark.middle.row)
+    x = x_of(landmark.middle.column)
+    expect not is_sky(tab, x, 185.0)
+    for i in -12..=12 { expect is_sky(tab, x + 8.0 * F64(i), 2.0) }
+  }
 }
