@@ -1,9 +1,14 @@
 import test_tabs { BrowserTab, css, wait }
 import ../picture/camera { Point }
 import ../picture/cutaway { grain_height_in, label_column }
-import ../rules/caretakers { celebrated, journey_of, lone_plot, neglected, swept, with_lone_clump }
+import ../rules/caretakers {
+  celebrated, fine_traits, journey_of, lone_plot, neglected, seedling, swept, with_lone_clump,
+}
+import ../rules/cutting { Cutting }
 import ../rules/game { Game }
 import ../rules/place { Place }
+import ../rules/plot { all_plots }
+import ../rules/sand { Sand }
 import ../rules/trials { played }
 import ../visitor { color_at, open_journey, open_page }
 
@@ -97,4 +102,20 @@ test "a winning dune at Salt Wells fills half of the cutaway, with labels, and t
     expect not is_sky(tab, x, 185.0)
     for i in -12..=12 { expect is_sky(tab, x + 8.0 * F64(i), 2.0) }
   }
+}
+
+test "however deep the sand at Salt Wells, the tallest grass on it is all in the cutaway" {
+  set_time_limit(2m)
+  depth = each(600, 1100, 3000)
+  var game = Game.on(Sand(all_plots.map(_ => depth)), 1, :salt_wells)
+  tallest = Cutting { clump: seedling(fine_traits, 60, 100), place: :old_market, plot: lone_plot }
+  game.work(:plant_cutting(tallest), lone_plot)
+  tab = open_salt_wells(game)
+  cut_along(tab, lone_plot.row)
+  expect not is_sky(
+    tab,
+    x_of(lone_plot.column),
+    220.0 - grain_height_in(Section(game, 10)) * F64(depth),
+  )
+  for east in -20..=20 { expect is_sky(tab, x_of(lone_plot.column) + F64(east), 2.0) }
 }
