@@ -90,7 +90,7 @@ A save that's edited within these rules is believed, even if no game could have 
 - What the proofs take as defined: which plots are on the edge, touch or are paved, where each place's landmarks stand, which season and year a date is, and the tuned numbers, such as how much sand a clump needs, how far it climbs and how much vigor it gains.
 - That any seedlings come up, and that they can be better or worse than their parents.
 - That a letter that's owed comes after three seconds, even after a reload, and counts the seasons up to the win. Once it's closed, in any tab, it stays closed through reloads and an Undo of later steps. Closing it isn't a step for Undo. A key, click or tap that begins before its two seconds are up doesn't close it, however long it's held, and nothing that it ignores reaches the game. Undoing the win takes it back, and winning again brings it again. A save from before the letter was kept owes none for a win that it has had.
-- The page: that its controls do the job that they name on the plot that's previewed, and its figures, marks, advice and news of finds. The satchel and its one notice, the road map, the question before beginning again, the letters, the two taps and the warning. That a held key passes at most one season, and undoes at most one step. That the hint has room in a bar of one height, from 320 to 1,920 pixels wide, in the test browser's fonts. That every plot stays in the picture, and that the keyboard reaches the whole map and every tooltip. Saving, two tabs at once, and Undo, with its limit of 60 steps. Tests read pixels of the grass, a stall, each place's sand, the forecast and the cutaway. The rest of the artwork was checked only by eye, and the blowing dust is just an impression of the wind.
+- The page: that its controls do the job that they name on the plot that's previewed, and its figures, marks, advice and news of finds. The satchel and its one notice, the road map, the question before beginning again, the letters, the two taps and the warning. That a held key passes at most one season, and undoes at most one step. That the hint has room in a bar of one height, from 320 to 1,920 pixels wide, in the test browser's fonts. That every plot stays in the picture, and that the keyboard reaches the whole map and every tooltip. Saving, two tabs at once, and Undo, with its limit of 60 steps. Tests read pixels of the grass, a stall, each place's sand, the forecast and the cutaway, and work out the cutaway's scale and labels for 96 whole games. The rest of the artwork was checked only by eye, and the blowing dust is just an impression of the wind.
 
 ## Where the brief was silent
 
@@ -98,6 +98,7 @@ The brief gives the first three of the proved rules, and says that grass weakens
 
 - A landmark that has been found can be buried again, and market day comes only once.
 - Sand that's over 1,200 grains deep is drawn flatter than it is, so that every dune stays in the picture. The cutaway is always to scale.
+- The cutaway is scaled for 1,200 grains, and at Salt Wells for 600, or for the map's tallest dune once that's more. The scale is the same in every row, unless that row has a dune of over 1,200. At Salt Wells it leaves room for the tallest grass, and a year whose band has no room away from roots is labeled over them.
 - The cutaway has a limit: dead roots may turn green when the same grass is planted right over them, unless rootless sand lies between.
 - Moving a clump shakes off the sand that it had yet to climb through, and a new piece starts with none.
 - The places share their seasons, and differ in how much sand a gust carries, how deep the desert is and how tall a dune can grow.

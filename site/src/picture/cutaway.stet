@@ -24,6 +24,10 @@ table old_sand(place: Place) -> Str {
 
 const bands = ["#f6dfac", "#dfa768", "#fbeccb", "#d4916a", "#eec57f", "#e3cdb0"]
 
+fn band_color(place: Place, year: Int) -> Str {
+  if year == 0 { old_sand(place) } else { bands[(year - 1) % bands.size] }
+}
+
 pub fn column_at(x: F64) -> Int {
   ((x - west_edge) / plot_width).to_int_clamped(0, columns - 1)
 }
@@ -36,10 +40,23 @@ fn Cutaway.point(self, column: Int, depth: Int) -> Point {
   Point { x: x_of(F64(column)), y: floor_y - F64(depth) * @grain_height }
 }
 
-// The scale holds still from row to row, unless a dune is too tall for it.
+// Sand that's `usual_depth` deep, or the deepest if there's more, is drawn `sand_height` high. Salt
+// Wells has low dunes, which are so narrow that most of each year's sand has roots in it.
+data Framing { usual_depth: Int, sand_height: F64, labels_roots: Bool }
+
+table framing_of(place: Place) -> Framing {
+  :old_market or :gale_gap => Framing { usual_depth: 1200, sand_height: 192.0, labels_roots: false }
+  :salt_wells              => Framing { usual_depth: 600, sand_height: 164.0, labels_roots: true }
+}
+
+// The scale holds still from row to row, unless a dune is deeper than this.
+const steady_depth = 1200
+
 pub fn grain_height_in(section: Section) -> F64 {
+  framing = framing_of(section.place)
+  in_every_row = section.deepest_on_map.clamp(framing.usual_depth, steady_depth)
   tallest = section.cores.map(core => core.strata.depth).max() else 0
-  192.0 / F64(max(tallest, 1200))
+  framing.sand_height / F64(max(tallest, in_every_row))
 }
 
 pub fn draw_cutaway(pen: Pen, section: Section, chosen_column: Int) {
@@ -69,7 +86,7 @@ fn Cutaway.draw_band(self, section: Section, year: Int) {
   @pen.line_to(width, height)
   @pen.line_to(0, height)
   stroke(@pen, "#7a4a2a70", 1.4)
-  fill(@pen, if year == 0 { old_sand(section.place) } else { bands[(year - 1) % bands.size] })
+  fill(@pen, band_color(section.place, year))
 }
 
 fn Cutaway.draw_buildings(self, section: Section) {
@@ -126,12 +143,21 @@ fn draw_stem(pen: Pen, foot: Point, top: Point, reach: F64, color: Str) {
   stroke(pen, color, 3.2)
 }
 
-// A year is named in the column where its band has the most room, away from roots and buildings.
+// A year is named in the column where its band has the most room, away from buildings. That's away
+// from roots too, unless the place allows a label on them and there's no room anywhere else.
 pub fn label_column(section: Section, year: Int) -> Int? {
+  roomiest_column(section, year, false)
+    else roomiest_column(section, year, framing_of(section.place).labels_roots)
+}
+
+fn roomiest_column(section: Section, year: Int, allows_roots: Bool) -> Int? {
   rooms = List.filled_by(first_paved_column + 2, column => {
     core = section.cores[column]
-    has_roots = core.strata.layers.any(layer => layer.year == year and layer.roots is not none)
-    if has_roots or column == 0 { 0 } else { core.thickness_of(year) }
+    if column == 0 or (core.has_roots_in(year) and not allows_roots) {
+      0
+    } else {
+      core.thickness_of(year)
+    }
   })
 
   room = try rooms.max()
@@ -145,6 +171,13 @@ fn Cutaway.label(self, section: Section, year: Int) {
   @pen.font = "italic 13px Georgia, serif"
   @pen.text_align = :center
   @pen.text_baseline = :middle
+  name = if year == 0 { "old sand" } else { "yr {year}" }
+  if core.has_roots_in(year) {
+    @pen.stroke_style = band_color(section.place, year)
+    @pen.line_width = 6
+    @pen.stroke_text(name, middle.x, middle.y)
+  }
+
   @pen.fill_style = "#4a2f20"
-  @pen.fill_text(if year == 0 { "old sand" } else { "yr {year}" }, middle.x, middle.y)
+  @pen.fill_text(name, middle.x, middle.y)
 }

@@ -12,7 +12,7 @@ pub data Core { strata: Strata, tuft: Tuft? }
 
 pub data Building { landmark: Landmark, is_clear: Bool }
 
-pub data Section { place: Place, cores: List<Core>, buildings: List<Building>, daylight: Daylight }
+pub data Section { place: Place, cores: List<Core>, buildings: List<Building>, daylight: Daylight, deepest_on_map: Int }
 
 pub fn Section.new(game: Game, row: Row) -> Section {
   plots = List.filled_by(columns, column => Plot(column, row))
@@ -25,6 +25,7 @@ pub fn Section.new(game: Game, row: Row) -> Section {
     }),
     buildings: in_row.map(it => Building { landmark: it, is_clear: it.is_clear(game.sand) }),
     daylight: daylight_in(game.place, game.date.season()),
+    deepest_on_map: game.sand.depths.max() else 0,
   }
 }
 
@@ -46,6 +47,10 @@ pub fn Core.top_of(self, year: Int) -> Int {
 }
 
 pub fn Core.thickness_of(self, year: Int) -> Int { @top_of(year) - @top_of(year - 1) }
+
+pub fn Core.has_roots_in(self, year: Int) -> Bool {
+  @strata.layers.any(layer => layer.year == year and layer.roots is not none)
+}
 
 // Roots are alive if they lead without a break up to a living clump of their own kind.
 pub fn Core.has_living_roots(self, layer: Int) -> Bool {
