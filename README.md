@@ -21,7 +21,7 @@ It's written in Stet, whose pages are experimental. It has been tried only in Ch
 
 ## The journey
 
-- **Take a cutting** needs a chore and 16 shoots. It splits the clump as dividing does, but the piece goes into the **Satchel**, where it doesn't change. None can be taken while the satchel holds six or more. It's planted like a plug, for no chore, or it can be thrown away. A variety that has died out in a place comes back there as one plug, whatever is in the satchel.
+- **Take a cutting** needs a chore and 16 shoots. It splits the clump as dividing does, but the piece goes into the **Satchel**, where it doesn't change. It's planted like a plug, for no chore, or it can be thrown away. None can be taken while the satchel holds six or more. A variety that has died out in a place comes back there as one plug, whatever is in the satchel.
 - A cutting belongs to the try that it was taken in, until that place is won. Before then it can't be planted in another place, though it travels with the rest. The refusal says why, and costs nothing.
 - The road runs from the Old Market to Gale Gap, whose heavy sand calls for climb, and on to Salt Wells, whose thin wind calls for thrift. Closing a place's market day letter opens the road to the next. The **Road map** leads to any open place for nothing, except while a letter is owed, and travelling puts down the job in hand.
 - Each place is a game of its own, with nine landmarks. It begins in spring of year 1 with nine plugs, and stands still while you're away. Only the satchel travels.
@@ -66,7 +66,7 @@ These are proved in site/src/rules, and hold in every place. They cover what eac
 - **A season's report is true.** Its sand in and out are what crossed the edges, they match the change on the map, and it counts the starved, the smothered, the runners and the seedlings.
 - **A landmark is found in the first season that leaves none of its three plots with over 60 grains,** and market day is the first that leaves all of that place's so.
 - **Market day's letter is owed from the winning season until it's closed.** No season or job ends that, or makes it owed again, or changes the day of the win. Closing it changes nothing else in the game.
-- **A cutting is never copied or lost, even by beginning again.** Until a place is won, nothing that's done there changes which cuttings from won places you have, in the satchel or due to come back, unless you throw one away. Beginning again leaves just those in the satchel, however many they are, each once and as it was when you planted it. Those that were taken in the try go with it, and can't have been planted in another place. The question's two counts add up to the change in the satchel, and that each is right is only tested. A cutting that's planted in a place that's won, or is won later, stays there as its grass.
+- **A cutting is never copied or lost, even by beginning again.** Until a place is won, nothing that's done there changes which cuttings from won places you have, in the satchel or due to come back, unless you throw one away. After beginning again the satchel holds exactly those, however many they are, each once and as it was brought. Those that were taken in the try go with it, and can't have been planted in another place. The counts in the question are only tested. A cutting that's planted in a place that's won, or is won later, stays there as its grass.
 - **A cutting is a true piece of its clump.** Taking one succeeds just when there's a chore, a clump of 16 shoots and fewer than six in the satchel, and otherwise changes nothing. It has exactly its parent's traits and vigor, and half of its shoots, and records where it was taken. It doesn't change in the satchel, and is planted just as it is, for no chore. Taking or planting it neither makes nor loses a shoot.
 - **A place is found exactly as it was left.** Nothing changes a place that the player isn't in, and travelling changes no place and no cutting. A new place begins in spring of year 1, with nine plugs, four chores and no grass.
 - **A place that's begun again is just as it was first found.** Beginning again succeeds just when the place hasn't been won. No other place changes, the road is as open as it was, and no win is taken away. The same jobs and seasons, in the same order and with the same cuttings, turn out the same. Planting the same plots in another order may not. For the Old Market, it's only tested that the dunes it goes back to are those that the page first showed.
@@ -86,7 +86,7 @@ A save that's edited within these rules is believed, even if no game could have 
 
 - The wind's behavior: that grass collects sand, that the ground behind it is scoured, which way the wind veers, that steep sand slides, and that a tended belt can clear the market while bare sand doesn't.
 - That without cuttings the Old Market turns out exactly as it did before there was a road. Three games of about ten years are compared with checksums from the earlier code.
-- What good cuttings are worth, in the table above. That a first visit that's undone and made again finds the same dunes, and that a save from before the road opens, or from before a place could be begun again, or with cuttings waiting.
+- What good cuttings are worth, in the table above. That a first visit that's undone and made again finds the same dunes, and that older saves open: from before the road, from before a place could be begun again, and with cuttings waiting.
 - What the proofs take as defined: which plots are on the edge, touch or are paved, where each place's landmarks stand, which season and year a date is, and the tuned numbers, such as how much sand a clump needs, how far it climbs and how much vigor it gains.
 - That any seedlings come up, and that they can be better or worse than their parents.
 - That a letter that's owed comes after three seconds, even after a reload, and counts the seasons up to the win. Once it's closed, in any tab, it stays closed through reloads and an Undo of later steps. Closing it isn't a step for Undo. A key, click or tap that begins before its two seconds are up doesn't close it, however long it's held, and nothing that it ignores reaches the game. Undoing the win takes it back, and winning again brings it again. A save from before the letter was kept owes none for a win that it has had.
@@ -98,7 +98,7 @@ The brief gives the first three of the proved rules, and says that grass weakens
 
 - A landmark that has been found can be buried again, and market day comes only once.
 - Sand that's over 1,200 grains deep is drawn flatter than it is, so that every dune stays in the picture. The cutaway is always to scale.
-- The cutaway is scaled for 1,200 grains, and at Salt Wells for 600, or for the map's tallest dune once that's more. The scale is the same in every row, unless that row has a dune of over 1,200. At Salt Wells it leaves room for the tallest grass, and a year whose band has no room away from roots is labeled over them.
+- The cutaway is scaled for 1,200 grains. At Salt Wells it's scaled for 600, and then for the map's tallest dune as that grows to 1,200. The scale is the same in every row, unless that row has a dune of over 1,200. At Salt Wells it leaves room for the tallest grass, and a year whose band has no room away from roots is labeled over them.
 - The cutaway has a limit: dead roots may turn green when the same grass is planted right over them, unless rootless sand lies between.
 - Moving a clump shakes off the sand that it had yet to climb through, and a new piece starts with none.
 - The places share their seasons, and differ in how much sand a gust carries, how deep the desert is and how tall a dune can grow.
