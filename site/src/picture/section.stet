@@ -12,7 +12,13 @@ pub data Core { strata: Strata, tuft: Tuft? }
 
 pub data Building { landmark: Landmark, is_clear: Bool }
 
-pub data Section { place: Place, cores: List<Core>, buildings: List<Building>, daylight: Daylight, deepest_on_map: Int }
+pub data Section {
+  place: Place,
+  cores: List<Core>,
+  buildings: List<Building>,
+  daylight: Daylight,
+  deepest_on_map: Int,
+}
 
 pub fn Section.new(game: Game, row: Row) -> Section {
   plots = List.filled_by(columns, column => Plot(column, row))
