@@ -99,7 +99,7 @@ The brief gives the first three of the proved rules, and says that grass weakens
 - A landmark that has been found can be buried again, and market day comes only once.
 - Sand that's over 1,200 grains deep is drawn flatter than it is, so that every dune stays in the picture. The cutaway is always to scale.
 - The cutaway is scaled for 1,200 grains. At Salt Wells it's scaled for 600, and then for the map's tallest dune as that grows to 1,200. The scale is the same in every row, unless that row has a dune of over 1,200. At Salt Wells it leaves room for the tallest grass, and a year whose band has no room away from roots is labeled over them.
-- The cutaway has a limit: dead roots may turn green when the same grass is planted right over them, unless rootless sand lies between.
+- The cutaway has two limits. Dead roots may turn green when the same grass is planted right over them, unless rootless sand lies between. At the Old Market and Gale Gap, grass on a very tall dune can be cut off at the top.
 - Moving a clump shakes off the sand that it had yet to climb through, and a new piece starts with none.
 - The places share their seasons, and differ in how much sand a gust carries, how deep the desert is and how tall a dune can grow.
 - Taking or throwing away a cutting puts down the job in hand. A held key or a double click throws away only one, and a held T takes only one. Only the latest notice of the satchel's count is shown. It has an OK button, since a toast without one can't be taken down.
