@@ -1,11 +1,11 @@
 import ./rules/calendar { Date }
-import ./rules/caretakers {
-  celebrated, cutting_of, fine_traits, journey_of, seedling, swept, lone_plot, neglected, tended,
-  with_belt, with_lone_clump,
-}
+import ./rules/caretakers { neglected, stages_of_the_road, tended, with_belt }
 import ./rules/cutting { Cutting }
 import ./rules/meadow { Fortunes }
 import ./rules/plot { Plot }
+import ./rules/samples {
+  celebrated, cutting_of, fine_traits, journey_of, lone_plot, seedling, swept, with_lone_clump,
+}
 
 test "an account names only what happened" {
   fortunes = Fortunes { starved: 2, smothered: 1, seedlings: 3 }
@@ -32,27 +32,6 @@ test "the advice follows the game" {
   expect advises(game, "Nothing is big enough")
   for row in lone_plot.row..14 { game.work(:move(Plot(10, row)), Plot(10, row + 1)) }
   expect advises(game, "That's a season's work")
-}
-
-// A journey at each point where the road or the satchel changes the advice.
-pub fn stages_of_the_road() -> List<Journey> {
-  var won = tended(with_belt(2), 24)
-  won.close_letter()
-  behind: List<Game> = [won, celebrated(swept(:gale_gap))]
-  cutting = cutting_of(seedling(fine_traits, 40, 85))
-  var journey = journey_of(behind + [Game(1, :salt_wells)], [cutting, cutting])
-  var stages: List<Journey> = [
-    Journey(won),
-    journey_of(behind),
-    journey_of([won, Game(1, :gale_gap)]),
-    journey,
-  ]
-  journey.work(:plant_cutting(cutting), lone_plot)
-  stages.push(journey)
-  journey.pass_season()
-  stages.push(journey)
-  journey.travel(:old_market)
-  stages + [journey]
 }
 
 test "the advice leads along the road, and drops it once it has been taken" {

@@ -1,6 +1,7 @@
 import test_tabs { BrowserTab, css, role, wait }
-import ./rules/caretakers { lone_plot, with_belt, with_lone_clump }
+import ./rules/caretakers { with_belt }
 import ./rules/game { Game }
+import ./rules/samples { lone_plot, with_lone_clump }
 import ./rules/save { read_save }
 import ./visitor { click_plot, hold, open_page }
 

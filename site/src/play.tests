@@ -1,6 +1,6 @@
 import test_tabs { BrowserTab, css, wait }
-import ./rules/caretakers { with_lone_clump }
-import ./rules/save { extreme_save, sample_save, with_number }
+import ./rules/sample_saves { extreme_save, sample_save, with_number }
+import ./rules/samples { with_lone_clump }
 import ./visitor { click_plot, open_page }
 
 with test_tabs

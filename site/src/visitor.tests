@@ -5,8 +5,9 @@ import ./picture/camera { Point }
 import ./picture/ground { speckle }
 import ./rules/game { Game }
 import ./rules/journey { Journey }
-import ./rules/save { read_save }
+import ./rules/place { Place }
 import ./rules/plot { Plot }
+import ./rules/save { read_save }
 
 pub fn open_page(game: Game? = none) -> BrowserTab {
   tab = open_blank_tab()
@@ -81,4 +82,35 @@ pub fn is_green(tab: BrowserTab, plot: Plot, depth: Int = 300) -> Bool {
     color = color_at(tab, "#dunes", Point { x: crown.x, y: crown.y - up })
     color.g > color.r
   })
+}
+
+pub fn travel(tab: BrowserTab, to: Place) {
+  for button in ["Road map", "Travel to {to.title}"] { tab.click(button) }
+}
+
+pub fn standings(tab: BrowserTab) -> Text {
+  tab.press("r")
+  found = tab.texts(css(".road h3 small")).join(", ")
+  expect tab.count(css(".road li button:not(.again)")) == 2 - tab.count(css(".shut"))
+  tab.press("escape")
+  found
+}
+
+pub fn whereabouts(tab: BrowserTab) -> Text {
+  tab.texts(css(".chores, .date strong, .signpost h2")).reversed().join(", ")
+}
+
+pub fn listed(tab: BrowserTab, cells: Str = "td:not(:has(button))") -> Text {
+  tab.click("Satchel")
+  found = tab.texts(css(".satchel {cells}")).filter(cell => cell != "").join("|")
+  tab.click("Close")
+  found
+}
+
+pub fn listed_shoots(tab: BrowserTab) -> Text { listed(tab, "td:nth-child(7)") }
+
+// Waits until a letter that's owed can be closed.
+pub fn letter_comes(tab: BrowserTab) -> Bool {
+  wait(5500ms)
+  tab.is_visible("Keep tending")
 }

@@ -1,7 +1,6 @@
-import ../rules/caretakers { tended, with_belt }
+import ../rules/caretakers { played, tended, with_belt }
 import ../rules/game { Game }
 import ../rules/plot { Plot, rows }
-import ../rules/trials { played }
 
 fn tallest_of(game: Game) -> Int { game.sand.depths.max() else panic("the map has plots") }
 

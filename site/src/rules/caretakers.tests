@@ -1,22 +1,13 @@
 // Ways to play, for the tests that need a game in progress.
-import json
-import ./clump { Clump }
-import ./cutting { Cutting }
+import random { Rng }
 import ./game { Game, Job }
 import ./journey { Journey }
 import ./place { Place }
 import ./plot { Plot, all_plots }
-import ./sand { Sand }
-import ./traits { Traits, Variety }
-
-pub const lone_plot = Plot(10, 10)
-
-// One plug on level desert.
-pub fn with_lone_clump(variety: Variety) -> Game {
-  var game = Game.on(Sand(all_plots.map(_ => 300)), 1)
-  game.work(:plant(variety), lone_plot) catch _ { panic("the plot is free") }
-  game
+import ./samples {
+  at_gale_gap, celebrated, cutting_of, fine_traits, journey_of, lone_plot, seedling, swept,
 }
+import ./traits { Traits, Variety }
 
 // A new game with all nine plugs in a line across the wind.
 pub fn with_belt(seed: Int, place: Place = :old_market) -> Game {
@@ -53,54 +44,113 @@ fn mend_gap(edit game: Game, column: Int) {
 }
 
 // A low, free plot near this column, in the row that has the least grass.
-pub fn widest_gap(game: Game, column: Int) -> Plot? {
+fn widest_gap(game: Game, column: Int) -> Plot? {
   clumps = game.meadow.clumps
   free = all_plots.filter(plot => 3 <= plot.row <= 17 and game.meadow.obstacle(plot) is none)
   in_row = List.filled_by(20, row => clumps.count((plot, _) => plot.row == row))
   free.min_by(plot => (in_row[plot.row], game.sand.depth(plot) / 600, (plot.column - column).abs()))
 }
 
-// A market with no sand on it, which is won by letting the wind blow in this season of its game.
-pub fn swept(place: Place, season: Int = 1) -> Game {
-  text = json.encode(Game.on(Sand(all_plots.map(_ => 0)), 1, place))
-  json.try_decode<Game>(text.replace(`"seasons_past":0`, "\"seasons_past\":{season - 1}"))
-    else panic("only the date has changed")
+// Plants the nine plugs in a line on plot 13, and lets the wind blow.
+pub fn play_belt(edit journey: Journey, seasons: Int) {
+  for i in 0..9 { journey.work(:plant(Variety.all[i % 3]), Plot(12, 6 + i)) }
+  for _ in 0..seasons { journey.pass_season() }
 }
 
-// The game after its winning season, with the letter closed.
-pub fn celebrated(eve: Game) -> Game {
-  var won = neglected(eve, 1)
+// A game that will be won by letting the wind blow once more.
+pub fn on_the_eve() -> Game {
+  var game = with_belt(2)
+  while neglected(game, 1).market_day is none { game = tended(game, 1) }
+  game
+}
+
+// Plants that cutting on the first free plot, and gives the plot.
+pub fn plant_from(edit journey: Journey, slot: Size) -> Plot {
+  plot = all_plots.first_where(it => journey.game().meadow.obstacle(it) is none)
+    else panic("there's room")
+  journey.work(:plant_cutting(copy journey.satchel[slot]), plot)
+  plot
+}
+
+// Six cuttings are planted at Gale Gap, and two more have been fetched since.
+pub fn overladen() -> Journey {
+  var journey = at_gale_gap([11, 12, 13, 14, 15, 16])
+  for _ in 0..6 { _ = plant_from(edit journey, 0) }
+  journey.travel(:old_market)
+  for row in 0..2 { journey.take_cutting(Plot(0, row)) }
+  journey.travel(:gale_gap)
+  journey
+}
+
+// A journey at each point where the road or the satchel changes the advice.
+pub fn stages_of_the_road() -> List<Journey> {
+  var won = tended(with_belt(2), 24)
   won.close_letter()
-  won
+  behind: List<Game> = [won, celebrated(swept(:gale_gap))]
+  cutting = cutting_of(seedling(fine_traits, 40, 85))
+  var journey = journey_of(behind + [Game(1, :salt_wells)], [cutting, cutting])
+  var stages: List<Journey> = [
+    Journey(won),
+    journey_of(behind),
+    journey_of([won, Game(1, :gale_gap)]),
+    journey,
+  ]
+  journey.work(:plant_cutting(cutting), lone_plot)
+  stages.push(journey)
+  journey.pass_season()
+  stages.push(journey)
+  journey.travel(:old_market)
+  stages + [journey]
 }
 
-// A journey that has got as far as the last of these games.
-pub fn journey_of(games: [Game], satchel: [Cutting] = []) -> Journey {
-  here = games[games.size - 1].place
-  json.try_decode<Journey>(json.fill(`{"games": ?, "here": ?, "satchel": ?}`, games, here, satchel))
-    else panic("the road leads through these games")
+pub type Luggage = fine | inherited
+
+// Fine cuttings are from seedlings of any grass, with a 9 in the trait that the place calls for.
+fn packed(luggage: Luggage, place: Place, edit rng: Rng) -> List<Traits> {
+  List.filled_by(6, i => {
+    if luggage == :inherited { return Variety.all[i % 3].traits() }
+    drawn = Variety.all[rng.below(3)].traits().of_seedling(edit rng)
+    if place == :gale_gap { Traits { ..drawn, climb: 9 } } else { Traits { ..drawn, thrift: 9 } }
+  })
 }
 
-pub fn seedling(traits: Traits, shoots: Int, vigor: Int) -> Clump {
-  text =
-    json.fill(`{"traits": ?, "origin": "seedling", "shoots": ?, "vigor": ?}`, traits, shoots, vigor)
-  json.try_decode<Clump>(text) else panic("a clump can have these")
-}
-
-pub fn cutting_of(take parent: Clump) -> Cutting {
-  Cutting { clump: parent.split(:cutting), place: :old_market, plot: lone_plot }
-}
-
-pub const fine_traits = Traits { variety: :ladder, climb: 9, spread: 3, thrift: 2 }
-
-// The game with a fine seedling of vigor 85 on the lone plot.
-pub fn with_seedling(take game: Game, shoots: Int) -> Game {
-  carried = Cutting {
-    clump: seedling(fine_traits, shoots, 85),
-    place: :old_market,
-    plot: lone_plot,
+// The cuttings and the plugs go in one line across the wind, in a drawn order.
+fn arrive(place: Place, luggage: Luggage, seed: Int) -> Game {
+  var game = Game(seed, place), rng = random.new(-seed)
+  var jobs: List<Job> = game.plugs.map(variety => Job.plant(variety))
+  for traits in packed(luggage, place, edit rng) {
+    jobs.push(:plant_cutting(cutting_of(seedling(traits, 40, 85))))
   }
 
-  game.work(:plant_cutting(carried), lone_plot) catch _ { panic("the plot is free") }
+  rng.shuffle(edit jobs)
+  for i, job in jobs {
+    game.work(job, Plot(12, 3 + i)) catch _ { panic("the plot is free") }
+  }
+
+  game
+}
+
+// The best clump has the most of the place's trait, and then the most shoots.
+fn divide_best(edit game: Game, column: Int) {
+  large = game.meadow.clumps.filter((_, clump) => clump.shoots >= 16)
+  from = large.keys().max_by(plot => {
+    clump = large.get(plot) else panic("it's one of the keys")
+    (if game.place == :gale_gap { clump.traits.climb } else { clump.traits.thrift }, clump.shoots)
+  }) else return
+
+  game.work(:divide(from), widest_gap(game, column) else return) catch _ {
+    panic("it can be divided")
+  }
+}
+
+// Plays until the place is won, or for twelve years.
+pub fn played(place: Place, luggage: Luggage, seed: Int, column: Int) -> Game {
+  var game = arrive(place, luggage, seed)
+  for _ in 0..48 {
+    for _ in 0..4 { divide_best(edit game, column) }
+    game.pass_season()
+    if game.market_day is not none { break }
+  }
+
   game
 }

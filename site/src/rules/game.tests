@@ -1,7 +1,8 @@
 import codec
 import sha256
-import ./caretakers { lone_plot, neglected, tended, with_belt }
+import ./caretakers { neglected, tended, with_belt }
 import ./plot { all_plots }
+import ./samples { lone_plot }
 
 test "planting takes a plug and no chore" {
   var game = Game(1)

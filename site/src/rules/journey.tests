@@ -1,8 +1,9 @@
-import ./caretakers {
-  celebrated, cutting_of, fine_traits, journey_of, lone_plot, seedling, swept, with_seedling,
-}
 import random
-import ./plot { all_plots }
+import ./caretakers { overladen, plant_from, play_belt }
+import ./samples {
+  at_gale_gap, celebrated, cutting_of, cuttings_with, fine_traits, journey_of, lone_plot, seedling,
+  swept, with_seedling,
+}
 import ./traits { Variety }
 
 fn open_places(journey: Journey) -> List<Place> {
@@ -98,12 +99,6 @@ test "a variety that dies out comes back as one plug, whatever is in the satchel
   expect journey.game().plugs_of(:lace) == 1 and journey.satchel == [lace]
 }
 
-// Plants the nine plugs in a line on plot 13, and lets the wind blow.
-pub fn play_belt(edit journey: Journey, seasons: Int) {
-  for i in 0..9 { journey.work(:plant(Variety.all[i % 3]), Plot(12, 6 + i)) }
-  for _ in 0..seasons { journey.pass_season() }
-}
-
 test "a place that's begun again is as it was found, and the same play turns out the same" (
   seed: u8,
 ) {
@@ -134,30 +129,7 @@ test "a place can't be begun again from its winning season on" {
   expect journey.begin_again() fails Refusal.already_won
 }
 
-// Cuttings from the Old Market, each known by its shoots.
-pub fn cuttings_with(shoots: [Int]) -> List<Cutting> {
-  shoots.map(count => cutting_of(seedling(fine_traits, 2 * count, 85)))
-}
-
 fn shoots_of(cuttings: [Cutting]) -> List<Int> { cuttings.map(it => it.clump.shoots) }
-
-// The Old Market is won, and has clumps of 60 shoots down its first column to take cuttings from.
-pub fn at_gale_gap(shoots: [Int]) -> Journey {
-  var home = celebrated(swept(:old_market))
-  parent = Cutting { clump: seedling(fine_traits, 60, 85), place: :old_market, plot: lone_plot }
-  for row in 0..4 { home.work(:plant_cutting(parent), Plot(0, row)) }
-  var journey = journey_of([home], cuttings_with(shoots))
-  journey.travel(:gale_gap)
-  journey
-}
-
-// Plants that cutting on the first free plot, and gives the plot.
-pub fn plant_from(edit journey: Journey, slot: Size) -> Plot {
-  plot = all_plots.first_where(it => journey.game().meadow.obstacle(it) is none)
-    else panic("there's room")
-  journey.work(:plant_cutting(copy journey.satchel[slot]), plot)
-  plot
-}
 
 test "cuttings come back as they were planted, and only once, but not one that was thrown away" {
   var journey = at_gale_gap([11, 12, 13, 14])
@@ -218,16 +190,6 @@ test "an older save's cutting that counted as brought to its own place doesn't c
   expect (journey.returning_count(), journey.forfeited_count()) == (1, 1)
   journey.begin_again()
   expect journey.satchel == cuttings_with([30])
-}
-
-// Six cuttings are planted at Gale Gap, and two more have been fetched since.
-pub fn overladen() -> Journey {
-  var journey = at_gale_gap([11, 12, 13, 14, 15, 16])
-  for _ in 0..6 { _ = plant_from(edit journey, 0) }
-  journey.travel(:old_market)
-  for row in 0..2 { journey.take_cutting(Plot(0, row)) }
-  journey.travel(:gale_gap)
-  journey
 }
 
 test "every cutting comes back at once, however many the satchel holds" {

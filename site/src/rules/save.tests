@@ -1,20 +1,7 @@
-import ./caretakers {
-  celebrated, cutting_of, fine_traits, journey_of, seedling, swept, lone_plot, neglected, tended,
-  with_belt, with_lone_clump,
-}
-import ./journey { overladen }
+import ./caretakers { neglected, overladen, tended, with_belt }
 import ./place { Place }
-import ./plot { all_plots }
-import ./sand { Sand }
-
-// A clump in its sixth season, whose plot has a layer of old sand and one for each of two years.
-pub fn sample_save() -> Text { json.encode(Journey(neglected(with_lone_clump(:ladder), 5))) }
-
-// Puts `value` in place of the number that follows the first `label`.
-pub fn with_number(text: Str, label: Str, value: Int) -> Text {
-  (head, some(tail)) = text.cut_text(label) else panic("the save has no {label}")
-  "{head}{label}{value}{tail.trim_start_chars(ascii_set("-0123456789"))}"
-}
+import ./sample_saves { extreme_save, roadless_save, sample_save, with_number }
+import ./samples { celebrated, cutting_of, fine_traits, journey_of, seedling, swept }
 
 fn is_read_with(label: Str, value: Int) -> Bool {
   read_save(with_number(sample_save(), label, value)) is not none
@@ -76,13 +63,6 @@ test "a save can't have more than three plugs of one grass" {
   expect read_save(with_more.replace(`"plugs":[`, `"plugs":["ladder",`)) is none
 }
 
-// A clump on a spire of sand, on a map that this much sand has blown across.
-pub fn extreme_save(depth: Size, blown: Int) -> Text {
-  var game = Game.on(Sand(all_plots.map(plot => if plot == lone_plot { depth } else { 0 })), 1)
-  game.work(:plant(:ladder), lone_plot) catch _ { panic("the plot is free") }
-  with_number(with_number(json.encode(game), `"blown_in":`, blown), `"blown_out":`, blown)
-}
-
 test "a save can't have enormous sand, even if it adds up" {
   expect read_save(extreme_save(100_000, 1_000_000_000_000_000)) is not none
   expect read_save(extreme_save(100_001, 0)) is none
@@ -115,9 +95,6 @@ test "every save of a whole game is read back as it was" {
     game = tended(game, 1)
   }
 }
-
-// A save as it was written before there was a road.
-pub fn roadless_save(game: Game) -> Text { json.encode(game).replace(`"place":"old_market",`, "") }
 
 test "a save from before the road is the Old Market, with the road open if its letter was closed" {
   var game = tended(with_belt(2), each(3, 24))

@@ -1,18 +1,19 @@
 // Beginning a place again, from the road map.
 import json
 import test_tabs { BrowserTab, css, wait }
-import ../rules/caretakers {
-  celebrated, cutting_of, fine_traits, journey_of, lone_plot, neglected, seedling, swept, tended,
-  with_seedling,
-}
+import ../rules/caretakers { neglected, on_the_eve, overladen, plant_from, play_belt, tended }
 import ../rules/game { Game }
-import ../rules/journey { Journey, at_gale_gap, cuttings_with, overladen, plant_from, play_belt }
+import ../rules/journey { Journey }
 import ../rules/place { Place }
 import ../rules/plot { Plot }
-import ../visitor { click_plot, hold, open_journey, open_page, open_phone, saved_journey }
-import ./market_day { letter_comes, on_the_eve }
-import ./road { standings, travel, whereabouts }
-import ./satchel { listed, listed_shoots }
+import ../rules/samples {
+  at_gale_gap, celebrated, cutting_of, cuttings_with, fine_traits, journey_of, lone_plot, seedling,
+  swept, with_seedling,
+}
+import ../visitor {
+  click_plot, hold, letter_comes, listed, listed_shoots, open_journey, open_page, open_phone,
+  saved_journey, standings, travel, whereabouts,
+}
 
 with test_tabs
 

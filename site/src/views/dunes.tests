@@ -2,10 +2,10 @@ import json
 import random
 import test_tabs { BrowserTab, css }
 import ../picture/camera
-import ../rules/caretakers { celebrated, lone_plot, swept, with_lone_clump, with_seedling }
 import ../rules/game { Game }
 import ../rules/journey { Journey }
 import ../rules/plot { Plot, all_plots }
+import ../rules/samples { celebrated, lone_plot, swept, with_lone_clump, with_seedling }
 import ../rules/sand { Sand }
 import ../visitor { aim_at, click_here, is_green, open_page, open_phone, tap_plot }
 

@@ -1,5 +1,5 @@
 import test_tabs { css, wait }
-import ../picture/camera { Point }
+import ../picture/camera
 import ../rules/caretakers { neglected, tended, with_belt }
 import ../rules/game { Game }
 import ../rules/market { Landmark }

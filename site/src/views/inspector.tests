@@ -1,8 +1,9 @@
 import json
 import test_tabs { BrowserTab, css }
-import ../rules/caretakers { lone_plot, neglected, with_lone_clump }
+import ../rules/caretakers { neglected }
 import ../rules/plot { Plot }
-import ../rules/save { with_number }
+import ../rules/sample_saves { with_number }
+import ../rules/samples { lone_plot, with_lone_clump }
 import ../visitor { click_plot, is_green, open_page }
 
 with test_tabs

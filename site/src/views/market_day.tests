@@ -2,25 +2,13 @@ import json
 import random
 import test_tabs { BoundingBox, BrowserTab, css, wait }
 import ../keyboard { commands }
-import ../rules/caretakers { neglected, swept, tended, with_belt }
+import ../rules/caretakers { neglected, on_the_eve }
 import ../rules/game { Game }
 import ../rules/journey { Journey }
-import ../visitor { click_here, open_page, open_phone, saved_journey }
+import ../rules/samples { swept }
+import ../visitor { click_here, letter_comes, open_page, open_phone, saved_journey }
 
 with test_tabs
-
-// A game that will be won by letting the wind blow once more.
-pub fn on_the_eve() -> Game {
-  var game = with_belt(2)
-  while neglected(game, 1).market_day is none { game = tended(game, 1) }
-  game
-}
-
-// Waits until a letter that's owed can be closed.
-pub fn letter_comes(tab: BrowserTab) -> Bool {
-  wait(5500ms)
-  tab.is_visible("Keep tending")
-}
 
 test "market day comes once, when the dust has settled" {
   eve = on_the_eve()

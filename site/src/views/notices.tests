@@ -1,10 +1,10 @@
 import json
 import test_tabs { BrowserTab, css, wait }
-import ../guide { stages_of_the_road }
 import ../picture/camera { Point }
-import ../rules/caretakers { lone_plot, neglected, tended, with_belt, with_lone_clump }
+import ../rules/caretakers { neglected, stages_of_the_road, tended, with_belt }
 import ../rules/game { Game }
 import ../rules/plot { Plot, all_plots }
+import ../rules/samples { lone_plot, with_lone_clump }
 import ../rules/sand { Sand }
 import ../visitor { aim_at, click_plot, color_at, open_page }
 

@@ -1,32 +1,16 @@
-import test_tabs { BrowserTab, css, wait }
+import test_tabs { css, wait }
 import ../picture/camera { Point }
+import ../rules/caretakers { on_the_eve, tended, with_belt }
 import ../rules/game { Game }
-import ../rules/caretakers {
-  celebrated, cutting_of, fine_traits, seedling, tended, with_belt, journey_of, swept,
-}
 import ../rules/journey { Journey }
 import ../rules/plot { Plot }
-import ../rules/save { roadless_save }
-import ../visitor { color_at, open_journey, open_page, saved_journey }
-import ./market_day { letter_comes, on_the_eve }
+import ../rules/sample_saves { roadless_save }
+import ../rules/samples { celebrated, cutting_of, fine_traits, journey_of, seedling, swept }
+import ../visitor {
+  color_at, letter_comes, open_journey, open_page, saved_journey, standings, travel, whereabouts,
+}
 
 with test_tabs
-
-pub fn standings(tab: BrowserTab) -> Text {
-  tab.press("r")
-  found = tab.texts(css(".road h3 small")).join(", ")
-  expect tab.count(css(".road li button:not(.again)")) == 2 - tab.count(css(".shut"))
-  tab.press("escape")
-  found
-}
-
-pub fn travel(tab: BrowserTab, to: Place) {
-  for button in ["Road map", "Travel to {to.title}"] { tab.click(button) }
-}
-
-pub fn whereabouts(tab: BrowserTab) -> Text {
-  tab.texts(css(".chores, .date strong, .signpost h2")).reversed().join(", ")
-}
 
 test "the road opens as the letter is closed, and shuts if the win is undone" {
   set_time_limit(2m)

@@ -1,5 +1,6 @@
 import test_tabs { css }
-import ../rules/caretakers { neglected, tended, with_belt, with_lone_clump }
+import ../rules/caretakers { neglected, tended, with_belt }
+import ../rules/samples { with_lone_clump }
 import ../visitor { open_page }
 
 with test_tabs

@@ -1,12 +1,13 @@
 import test_tabs { BrowserTab, css, wait }
-import ../rules/caretakers {
-  cutting_of, fine_traits, journey_of, lone_plot, seedling, with_seedling,
-}
 import ../rules/game { Game }
 import ../rules/journey { Journey }
 import ../rules/plot { Plot, all_plots }
+import ../rules/samples { cutting_of, fine_traits, journey_of, lone_plot, seedling, with_seedling }
 import ../rules/sand { Sand }
-import ../visitor { aim_at, click_plot, hold, open_journey, open_phone, saved_journey, tap_plot }
+import ../visitor {
+  aim_at, click_plot, hold, listed, listed_shoots, open_journey, open_phone, saved_journey,
+  tap_plot,
+}
 
 with test_tabs
 
@@ -21,15 +22,6 @@ fn open_on_seedling(journey: Journey) -> BrowserTab {
   click_plot(tab, lone_plot)
   tab
 }
-
-pub fn listed(tab: BrowserTab, cells: Str = "td:not(:has(button))") -> Text {
-  tab.click("Satchel")
-  found = tab.texts(css(".satchel {cells}")).filter(cell => cell != "").join("|")
-  tab.click("Close")
-  found
-}
-
-pub fn listed_shoots(tab: BrowserTab) -> Text { listed(tab, "td:nth-child(7)") }
 
 fn gauges(tab: BrowserTab) -> Text { tab.texts(css(".inspector dd")).join(" ") }
 

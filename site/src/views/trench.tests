@@ -1,15 +1,15 @@
 import test_tabs { BrowserTab, css, wait }
 import ../picture/camera { Point }
 import ../picture/cutaway { grain_height_in, label_column }
-import ../rules/caretakers {
-  celebrated, fine_traits, journey_of, lone_plot, neglected, seedling, swept, with_lone_clump,
-}
+import ../rules/caretakers { neglected, played }
 import ../rules/cutting { Cutting }
 import ../rules/game { Game }
 import ../rules/place { Place }
 import ../rules/plot { all_plots }
+import ../rules/samples {
+  celebrated, fine_traits, journey_of, lone_plot, seedling, swept, with_lone_clump,
+}
 import ../rules/sand { Sand }
-import ../rules/trials { played }
 import ../visitor { color_at, open_journey, open_page }
 
 with test_tabs
