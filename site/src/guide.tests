@@ -1,11 +1,8 @@
 import ./rules/calendar { Date }
 import ./rules/caretakers { neglected, stages_of_the_road, tended, with_belt }
-import ./rules/cutting { Cutting }
 import ./rules/meadow { Fortunes }
 import ./rules/plot { Plot }
-import ./rules/samples {
-  celebrated, cutting_of, fine_traits, journey_of, lone_plot, seedling, swept, with_lone_clump,
-}
+import ./rules/samples { cutting_with, journey_to, lone_plot, with_lone_clump }
 
 test "an account names only what happened" {
   fortunes = Fortunes { starved: 2, smothered: 1, seedlings: 3 }
@@ -23,7 +20,7 @@ test "the advice follows the game" {
   expect advises(Game(1), "A market sleeps")
   expect advises(with_lone_clump(:ladder), "Plant the rest")
   expect advises(with_belt(1), "Now let the wind blow")
-  swamped = journey_of([celebrated(swept(:old_market)), with_belt(1, :gale_gap)])
+  swamped = journey_to(with_belt(1, :gale_gap))
   expect advice(swamped, swamped.game().forecast()).starts_with("7 clumps marked in red")
   expect advises(neglected(with_belt(1), 2), "Divide your best")
   expect advises(tended(with_belt(1), 12), "Tall dunes")
@@ -47,9 +44,7 @@ test "the advice leads along the road, and drops it once it has been taken" {
 }
 
 test "the advice doesn't send the player to a cutting that can't be planted here" {
-  stray = Cutting { ..cutting_of(seedling(fine_traits, 40, 85)), place: :salt_wells }
-  won = [Place.old_market, Place.gale_gap].map(place => celebrated(swept(place)))
-  var journey = journey_of(won + [Game(1, :salt_wells)], [stray])
+  var journey = journey_to(Game(1, :salt_wells), [cutting_with(20, place: :salt_wells)])
   expect advice(journey, journey.game().forecast()).ends_with("with the cuttings in your Satchel.")
   journey.travel(:gale_gap)
   expect advice(journey, journey.game().forecast()).ends_with("or go back for cuttings.")

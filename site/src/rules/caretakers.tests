@@ -4,19 +4,20 @@ import ./game { Game, Job }
 import ./journey { Journey }
 import ./place { Place }
 import ./plot { Plot, all_plots }
-import ./samples {
-  at_gale_gap, celebrated, cutting_of, fine_traits, journey_of, lone_plot, seedling, swept,
-}
+import ./samples { at_gale_gap, cutting_with, journey_of, journey_to, lone_plot, won_game }
 import ./traits { Traits, Variety }
 
-// A new game with all nine plugs in a line across the wind.
-pub fn with_belt(seed: Int, place: Place = :old_market) -> Game {
-  var game = Game(seed, place)
-  for i in 0..9 {
-    game.work(:plant(Variety.all[i % 3]), Plot(12, 6 + i)) catch _ { panic("the plot is free") }
-  }
+// Plants the nine plugs in a line on plot 13, and lets the wind blow.
+pub fn play_belt(edit journey: Journey, seasons: Int) {
+  for i in 0..9 { journey.work(:plant(Variety.all[i % 3]), Plot(12, 6 + i)) }
+  for _ in 0..seasons { journey.pass_season() }
+}
 
-  game
+// A new game with just that belt planted.
+pub fn with_belt(seed: Int, place: Place = :old_market) -> Game {
+  var journey = journey_to(Game(seed, place))
+  play_belt(edit journey, 0) catch _ { panic("the plots are free") }
+  journey.game()
 }
 
 pub fn neglected(take game: Game, seasons: Int) -> Game {
@@ -51,12 +52,6 @@ fn widest_gap(game: Game, column: Int) -> Plot? {
   free.min_by(plot => (in_row[plot.row], game.sand.depth(plot) / 600, (plot.column - column).abs()))
 }
 
-// Plants the nine plugs in a line on plot 13, and lets the wind blow.
-pub fn play_belt(edit journey: Journey, seasons: Int) {
-  for i in 0..9 { journey.work(:plant(Variety.all[i % 3]), Plot(12, 6 + i)) }
-  for _ in 0..seasons { journey.pass_season() }
-}
-
 // A game that will be won by letting the wind blow once more.
 pub fn on_the_eve() -> Game {
   var game = with_belt(2)
@@ -72,9 +67,9 @@ pub fn plant_from(edit journey: Journey, slot: Size) -> Plot {
   plot
 }
 
-// Six cuttings are planted at Gale Gap, and two more have been fetched since.
-pub fn overladen() -> Journey {
-  var journey = at_gale_gap([11, 12, 13, 14, 15, 16])
+// Six cuttings with these shoots are planted at Gale Gap, and two of 30 have been fetched since.
+pub fn overladen(shoots: [Int] = [11, 12, 13, 14, 15, 16]) -> Journey {
+  var journey = at_gale_gap(shoots)
   for _ in 0..6 { _ = plant_from(edit journey, 0) }
   journey.travel(:old_market)
   for row in 0..2 { journey.take_cutting(Plot(0, row)) }
@@ -86,8 +81,8 @@ pub fn overladen() -> Journey {
 pub fn stages_of_the_road() -> List<Journey> {
   var won = tended(with_belt(2), 24)
   won.close_letter()
-  behind: List<Game> = [won, celebrated(swept(:gale_gap))]
-  cutting = cutting_of(seedling(fine_traits, 40, 85))
+  behind: List<Game> = [won, won_game(:gale_gap)]
+  cutting = cutting_with(20)
   var journey = journey_of(behind + [Game(1, :salt_wells)], [cutting, cutting])
   var stages: List<Journey> = [
     Journey(won),
@@ -119,7 +114,7 @@ fn arrive(place: Place, luggage: Luggage, seed: Int) -> Game {
   var game = Game(seed, place), rng = random.new(-seed)
   var jobs: List<Job> = game.plugs.map(variety => Job.plant(variety))
   for traits in packed(luggage, place, edit rng) {
-    jobs.push(:plant_cutting(cutting_of(seedling(traits, 40, 85))))
+    jobs.push(:plant_cutting(cutting_with(20, traits: traits)))
   }
 
   rng.shuffle(edit jobs)

@@ -1,8 +1,7 @@
 import codec
 import sha256
 import ./caretakers { neglected, tended, with_belt }
-import ./plot { all_plots }
-import ./samples { lone_plot }
+import ./samples { level_desert, lone_plot, shaped_desert }
 
 test "planting takes a plug and no chore" {
   var game = Game(1)
@@ -35,8 +34,7 @@ test "without grass, the market stays buried" {
 test "a place finds its own landmarks, and needs no others for its market day" {
   place = each(Place.all)
   own_plots = landmarks_of(place).flat_map(landmark => landmark.plots())
-  sand = Sand(all_plots.map(plot => if own_plots.has(plot) { 0 } else { 130 }))
-  game = neglected(Game.on(sand, 1, place), 1)
+  game = neglected(shaped_desert(place, plot => if own_plots.has(plot) { 0 } else { 130 }), 1)
   expect game.finds.map(find => find.landmark.place) == List.filled(9, place)
   expect game.is_letter_owed and not Landmark.all.all(landmark => landmark.is_clear(game.sand))
 }
@@ -62,7 +60,7 @@ test "each clump fares as foretold, and grows by the sand that fell on its own p
 }
 
 test "no roots run through the sand that smothered a clump" {
-  var game = neglected(Game.on(Sand(all_plots.map(_ => 300)), 1), 3)
+  var game = neglected(level_desert(), 3)
   game.work(:plant(:lace), lone_plot)
   game.pass_season()
   expect game.report?.fortunes.smothered == 1

@@ -1,8 +1,8 @@
 import random
 import ./caretakers { overladen, plant_from, play_belt }
 import ./samples {
-  at_gale_gap, celebrated, cutting_of, cuttings_with, fine_traits, journey_of, lone_plot, seedling,
-  swept, with_seedling,
+  at_gale_gap, celebrated, cutting_with, cuttings_with, fine_traits, journey_to, lone_plot, swept,
+  with_seedling, won_game,
 }
 import ./traits { Variety }
 
@@ -24,7 +24,7 @@ test "closing a place's letter opens the road to the next, and no further" {
 }
 
 test "there's no going back while a letter is owed" {
-  var journey = journey_of([celebrated(swept(:old_market)), swept(:gale_gap)])
+  var journey = journey_to(swept(:gale_gap))
   journey.pass_season()
   expect journey.travel(:old_market) fails Refusal.letter_owed
   journey.close_letter()
@@ -34,7 +34,7 @@ test "there's no going back while a letter is owed" {
 }
 
 test "a place stands still while the caretaker is away" {
-  home = celebrated(swept(:old_market))
+  home = won_game(:old_market)
   var journey = Journey(home)
   journey.travel(:gale_gap)
   journey.work(:plant(:ladder), Plot(5, 5))
@@ -71,18 +71,18 @@ test "a cutting needs a clump with 16 shoots" {
 }
 
 test "of two cuttings that are alike, planting takes just one" {
-  twin = cutting_of(seedling(fine_traits, 40, 85))
-  var journey = journey_of([Game(1)], [twin, twin])
+  twin = cutting_with(20)
+  var journey = journey_to(Game(1), [twin, twin])
   journey.work(:plant_cutting(twin), lone_plot)
   expect journey.satchel == [twin]
 }
 
 test "a variety that dies out comes back as one plug, whatever is in the satchel" {
-  lace = cutting_of(seedling(Variety.lace.traits(), 40, 85))
-  var journey = journey_of([Game(1)], [lace])
+  lace = cutting_with(20, traits: Variety.lace.traits())
+  var journey = journey_to(Game(1), [lace])
 
   // A wall of other grass takes all of their sand.
-  wall = cutting_of(seedling(fine_traits, 60, 100))
+  wall = cutting_with(30, vigor: 100)
   for column in 4..8 {
     for row in 5..16 {
       journey.games[0].work(:plant_cutting(wall), Plot(column, row))
@@ -105,7 +105,7 @@ test "a place that's begun again is as it was found, and the same play turns out
   place = each(Place.all)
   var journey = Journey(Game(seed))
   if place.previous() is some(previous) {
-    journey = journey_of(Place.all[..=Int(previous)].map(it => celebrated(swept(it))))
+    journey = journey_to(won_game(previous))
     journey.travel(place)
   }
 
@@ -169,7 +169,7 @@ test "what was planted outlasts a trip down the road, where planting isn't remem
 }
 
 test "what was planted in a place that's won doesn't come back at the next" {
-  var journey = journey_of([celebrated(swept(:old_market)), swept(:gale_gap)], cuttings_with([11]))
+  var journey = journey_to(swept(:gale_gap), cuttings_with([11]))
   _ = plant_from(edit journey, 0)
   journey.pass_season()
   journey.close_letter()
@@ -179,7 +179,7 @@ test "what was planted in a place that's won doesn't come back at the next" {
 }
 
 test "an older save's cutting that counted as brought to its own place doesn't come back" {
-  own = Cutting { ..cuttings_with([15])[0], place: :gale_gap }
+  own = cutting_with(15, place: :gale_gap)
   older = json.fill(
     `{"games": ?, "here": "gale_gap", "satchel": ?, "carried_in": 1, "planted": ?}`,
     at_gale_gap([]).games,

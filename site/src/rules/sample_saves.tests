@@ -3,9 +3,7 @@ import json
 import ./caretakers { neglected }
 import ./game { Game }
 import ./journey { Journey }
-import ./plot { all_plots }
-import ./samples { lone_plot, with_lone_clump }
-import ./sand { Sand }
+import ./samples { lone_plot, shaped_desert, with_lone_clump }
 
 // A clump in its sixth season, whose plot has a layer of old sand and one for each of two years.
 pub fn sample_save() -> Text { json.encode(Journey(neglected(with_lone_clump(:ladder), 5))) }
@@ -18,7 +16,7 @@ pub fn with_number(text: Str, label: Str, value: Int) -> Text {
 
 // A clump on a spire of sand, on a map that this much sand has blown across.
 pub fn extreme_save(depth: Size, blown: Int) -> Text {
-  var game = Game.on(Sand(all_plots.map(plot => if plot == lone_plot { depth } else { 0 })), 1)
+  var game = shaped_desert(:old_market, plot => if plot == lone_plot { depth } else { 0 })
   game.work(:plant(:ladder), lone_plot) catch _ { panic("the plot is free") }
   with_number(with_number(json.encode(game), `"blown_in":`, blown), `"blown_out":`, blown)
 }

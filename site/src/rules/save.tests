@@ -1,7 +1,7 @@
 import ./caretakers { neglected, overladen, tended, with_belt }
 import ./place { Place }
 import ./sample_saves { extreme_save, roadless_save, sample_save, with_number }
-import ./samples { celebrated, cutting_of, fine_traits, journey_of, seedling, swept }
+import ./samples { cutting_with, journey_to, swept }
 
 fn is_read_with(label: Str, value: Int) -> Bool {
   read_save(with_number(sample_save(), label, value)) is not none
@@ -82,7 +82,7 @@ test "whichever count is changed, a save is either set aside or can be played" {
 
 test "a century's game is nowhere near the limits" {
   game = neglected(tended(with_belt(2, each(Place.all)), 24), 400)
-  journey = journey_of(Place.all[..Int(game.place)].map(it => celebrated(swept(it))) + [game])
+  journey = journey_to(game)
   expect read_save(json.encode(journey)) == journey
   expect game.sand.depths.all(depth => depth < deepest / 20)
   expect game.sand.blown_in / game.date.year() * last_year < most_blown
@@ -106,8 +106,7 @@ test "a save from before the road is the Old Market, with the road open if its l
 }
 
 fn far_journey(cuttings: Size) -> Journey {
-  satchel = List.filled(cuttings, cutting_of(seedling(fine_traits, 41, 85)))
-  journey_of([celebrated(swept(:old_market)), swept(:gale_gap, 100)], satchel)
+  journey_to(swept(:gale_gap, 100), List.filled(cuttings, cutting_with(20)))
 }
 
 test "a journey is read back with all its places and cuttings" {

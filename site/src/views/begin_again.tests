@@ -7,8 +7,8 @@ import ../rules/journey { Journey }
 import ../rules/place { Place }
 import ../rules/plot { Plot }
 import ../rules/samples {
-  at_gale_gap, celebrated, cutting_of, cuttings_with, fine_traits, journey_of, lone_plot, seedling,
-  swept, with_seedling,
+  at_gale_gap, celebrated, cutting_with, cuttings_with, journey_of, journey_to, lone_plot, swept,
+  with_seedling, won_game,
 }
 import ../visitor {
   click_plot, hold, letter_comes, listed, listed_shoots, open_journey, open_page, open_phone,
@@ -80,8 +80,8 @@ test "after eight seasons, Gale Gap is as it was on arrival, and so is the satch
 
 test "a cutting that starved at Salt Wells comes back as it was planted, after a reload" {
   set_time_limit(2m)
-  won: List<Game> = [celebrated(swept(:old_market, 18)), celebrated(swept(:gale_gap, 14))]
-  tab = open_journey(journey_of(won, [cutting_of(seedling(fine_traits, 40, 85))]))
+  won: List<Game> = [won_game(:old_market, 18), won_game(:gale_gap, 14)]
+  tab = open_journey(journey_of(won, [cutting_with(20)]))
   travel(tab, :salt_wells)
   plant_cutting(tab, 1)
   while not saved_journey(tab).game().meadow.clumps.is_empty() { blow(tab, 1) }
@@ -145,7 +145,7 @@ test "the Old Market's second try turns out as its first did, and counts its own
 }
 
 test "it's offered only for the place where the player is, and again if the win is undone" {
-  tab = open_journey(journey_of([celebrated(swept(:old_market)), swept(:gale_gap)]))
+  tab = open_journey(journey_to(swept(:gale_gap)))
   blow(tab, 1)
   expect not is_offered(tab)
   tab.click("Undo")
@@ -183,12 +183,7 @@ test "an overfull satchel lists all that it holds, and says when another can be 
 
 test "six cuttings come back to a satchel that holds two, and no more are taken until it has five" {
   set_time_limit(2m)
-  var journey = at_gale_gap([30, 30, 30, 30, 30, 30])
-  for _ in 0..6 { _ = plant_from(edit journey, 0) }
-  journey.travel(:old_market)
-  for row in 0..2 { journey.take_cutting(Plot(0, row)) }
-  journey.travel(:gale_gap)
-  (tab, second) = (open_journey(journey), open_page())
+  (tab, second) = (open_journey(overladen([30, 30, 30, 30, 30, 30])), open_page())
   begin_again(tab, "6 cuttings")
   expect second.texts(css("#carried")) == ["8 of 6"]
   second.close()
@@ -251,7 +246,7 @@ test "a cutting of a cutting is never kept for the next try, whatever trips are 
 
 test "a cutting can't be planted elsewhere until its own place is won" {
   set_time_limit(3m)
-  var journey = journey_of([celebrated(swept(:old_market)), with_seedling(swept(:gale_gap), 30)])
+  var journey = journey_to(with_seedling(swept(:gale_gap), 30))
   journey.take_cutting(lone_plot)
   tab = open_journey(journey)
   travel(tab, :old_market)

@@ -4,9 +4,8 @@ import test_tabs { BrowserTab, css }
 import ../picture/camera
 import ../rules/game { Game }
 import ../rules/journey { Journey }
-import ../rules/plot { Plot, all_plots }
-import ../rules/samples { celebrated, lone_plot, swept, with_lone_clump, with_seedling }
-import ../rules/sand { Sand }
+import ../rules/plot { Plot }
+import ../rules/samples { level_desert, lone_plot, with_lone_clump, with_seedling, won_game }
 import ../visitor { aim_at, click_here, is_green, open_page, open_phone, tap_plot }
 
 with test_tabs
@@ -91,7 +90,7 @@ test "in a narrow window, the arrow keys scroll the map" {
 }
 
 test "a narrow window opens on the ground upwind, and does so again after a journey" {
-  tab = open_narrow_page(celebrated(swept(:old_market)))
+  tab = open_narrow_page(won_game(:old_market))
   expect is_in_view(tab, Plot(2, 10)) and is_in_view(tab, Plot(16, 10))
   tab.click(css(".finds li:last-child button"))
   expect not is_in_view(tab, Plot(12, 10))
@@ -123,7 +122,7 @@ test "in a narrow window, whichever plot the keyboard chooses comes into view" {
 
 test "every job takes two taps, and a tap for an earlier job doesn't count" {
   job = each("Plant Camel Lace", "Divide", "Move")
-  tab = open_phone(Journey(with_seedling(Game.on(Sand(all_plots.map(_ => 300)), 1), 40)))
+  tab = open_phone(Journey(with_seedling(level_desert(), 40)))
   tap_plot(tab, lone_plot)
   tab.tap("Plant Red Patience")
   tap_plot(tab, Plot(14, 4))

@@ -3,15 +3,14 @@ import ../picture/camera
 import ../rules/caretakers { neglected, tended, with_belt }
 import ../rules/game { Game }
 import ../rules/market { Landmark }
-import ../rules/plot { all_plots }
-import ../rules/sand { Sand }
+import ../rules/samples { shaped_desert }
 import ../visitor { color_at, open_page }
 
 with test_tabs
 
 // The sand deepens by 30 grains a column, from none at its foot.
 fn on_a_ramp(foot: Int = 27) -> Game {
-  Game.on(Sand(all_plots.map(plot => max(plot.column - foot, 0) * 30)), 1)
+  shaped_desert(:old_market, plot => max(plot.column - foot, 0) * 30)
 }
 
 test "each landmark says how far its deepest plot is from clear" {

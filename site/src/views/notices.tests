@@ -3,9 +3,8 @@ import test_tabs { BrowserTab, css, wait }
 import ../picture/camera { Point }
 import ../rules/caretakers { neglected, stages_of_the_road, tended, with_belt }
 import ../rules/game { Game }
-import ../rules/plot { Plot, all_plots }
-import ../rules/samples { lone_plot, with_lone_clump }
-import ../rules/sand { Sand }
+import ../rules/plot { Plot }
+import ../rules/samples { level_desert, lone_plot, with_lone_clump }
 import ../visitor { aim_at, click_plot, color_at, open_page }
 
 with test_tabs
@@ -13,7 +12,7 @@ with test_tabs
 fn hint_in(tab: BrowserTab) -> Text { tab.texts(css(".hint p")).join("") }
 
 test "aiming a plug says what it would get, and plants nothing" {
-  tab = open_page(Game.on(Sand(all_plots.map(_ => 300)), 1))
+  tab = open_page(level_desert())
   tab.click("Plant Widow's Ladder")
   expect hint_in(tab) == "Choose a plot inside the stakes for Widow's Ladder."
   aim_at(tab, lone_plot)
@@ -58,7 +57,7 @@ test "the forecast marks where sand will settle" {
 }
 
 test "a spreader that the gale will smother is marked, and then mourned" {
-  var game = neglected(Game.on(Sand(all_plots.map(_ => 300)), 1), 3)
+  var game = neglected(level_desert(), 3)
   game.work(:plant(:lace), lone_plot)
   tab = open_page(game)
   wait(2s)

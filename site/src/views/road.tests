@@ -5,7 +5,7 @@ import ../rules/game { Game }
 import ../rules/journey { Journey }
 import ../rules/plot { Plot }
 import ../rules/sample_saves { roadless_save }
-import ../rules/samples { celebrated, cutting_of, fine_traits, journey_of, seedling, swept }
+import ../rules/samples { celebrated, cutting_with, journey_of, journey_to, swept, won_game }
 import ../visitor {
   color_at, letter_comes, open_journey, open_page, saved_journey, standings, travel, whereabouts,
 }
@@ -83,7 +83,7 @@ test "a letter stays closed when Undo goes back down the road to a step that owe
 }
 
 test "travel is refused while a letter is on its way" {
-  tab = open_journey(journey_of([celebrated(swept(:old_market)), swept(:gale_gap)]))
+  tab = open_journey(journey_to(swept(:gale_gap)))
   tab.click("Let the wind blow")
   travel(tab, :old_market)
   expect tab.is_visible("A letter is on its way. Read it before you go.")
@@ -113,7 +113,7 @@ test "an older save has its road open, and starting over takes the whole journey
 }
 
 test "travelling puts down the job in hand, and a second tab follows" {
-  (first, second) = (open_journey(Journey(celebrated(swept(:old_market)))), open_page())
+  (first, second) = (open_journey(Journey(won_game(:old_market))), open_page())
   first.click("Plant Camel Lace")
   second.click("Plant Camel Lace")
   expect first.is_visible("Put it down")
@@ -132,8 +132,7 @@ test "the road map says what each place asks of a grass" {
 
 test "the sand is gold at the Old Market, red at Gale Gap and white at Salt Wells" {
   place = each(Place.all)
-  behind = Place.all[..Int(place)].map(it => celebrated(swept(it)))
-  tab = open_journey(journey_of(behind + [Game(1, place)]))
+  tab = open_journey(journey_to(Game(1, place)))
   wait(2s)
   sand = color_at(tab, "#dunes", Point { x: 300.0, y: 450.0 })
   expect (Int(sand.r) - Int(sand.g) > 50) == (place == :gale_gap)
@@ -142,7 +141,7 @@ test "the sand is gold at the Old Market, red at Gale Gap and white at Salt Well
 
 test "random clicks on the road break nothing" {
   set_time_limit(3m)
-  satchel = List.filled(5, cutting_of(seedling(fine_traits, 40, 85)))
+  satchel = List.filled(5, cutting_with(20))
   games: List<Game> = [celebrated(on_the_eve()), tended(with_belt(1, :gale_gap), 5)]
   open_journey(journey_of(games, satchel)).run_random_steps(60)
 }

@@ -1,9 +1,7 @@
 import test_tabs { BrowserTab, css, wait }
-import ../rules/game { Game }
 import ../rules/journey { Journey }
-import ../rules/plot { Plot, all_plots }
-import ../rules/samples { cutting_of, fine_traits, journey_of, lone_plot, seedling, with_seedling }
-import ../rules/sand { Sand }
+import ../rules/plot { Plot }
+import ../rules/samples { cutting_with, journey_to, level_desert, lone_plot, with_seedling }
 import ../visitor {
   aim_at, click_plot, hold, listed, listed_shoots, open_journey, open_phone, saved_journey,
   tap_plot,
@@ -13,8 +11,8 @@ with test_tabs
 
 // A seedling on level desert, and a satchel whose cuttings have 10 shoots, 11, 12 and so on.
 fn sample(shoots: Int, carried: Size = 0) -> Journey {
-  satchel = List.filled_by(carried, i => cutting_of(seedling(fine_traits, 20 + 2 * i, 85)))
-  journey_of([with_seedling(Game.on(Sand(all_plots.map(_ => 300)), 1), shoots)], satchel)
+  satchel = List.filled_by(carried, i => cutting_with(10 + i))
+  journey_to(with_seedling(level_desert(), shoots), satchel)
 }
 
 fn open_on_seedling(journey: Journey) -> BrowserTab {
@@ -105,9 +103,8 @@ test "a held T takes one cutting, which is one step" {
 }
 
 test "three cuttings in two seconds leave one notice, which is the latest, and leave other news" {
-  var game = Game.on(Sand(all_plots.map(_ => 300)), 1)
-  parent = cutting_of(seedling(fine_traits, 60, 85))
-  for column in 11..=13 { game.work(:plant_cutting(parent), Plot(column, 10)) }
+  var game = level_desert()
+  for column in 11..=13 { game = with_seedling(game, 30, Plot(column, 10)) }
   tab = open_journey(Journey(game))
   for key in ["right", "t"] { tab.press_in(css("#dunes"), key) }
   for _ in 0..3 {

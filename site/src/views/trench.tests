@@ -2,14 +2,8 @@ import test_tabs { BrowserTab, css, wait }
 import ../picture/camera { Point }
 import ../picture/cutaway { grain_height_in, label_column }
 import ../rules/caretakers { neglected, played }
-import ../rules/cutting { Cutting }
 import ../rules/game { Game }
-import ../rules/place { Place }
-import ../rules/plot { all_plots }
-import ../rules/samples {
-  celebrated, fine_traits, journey_of, lone_plot, seedling, swept, with_lone_clump,
-}
-import ../rules/sand { Sand }
+import ../rules/samples { cutting_with, journey_to, level_desert, lone_plot, with_lone_clump }
 import ../visitor { color_at, open_journey, open_page }
 
 with test_tabs
@@ -52,8 +46,7 @@ test "a click in the cutaway chooses that plot" {
 
 fn open_salt_wells(take game: Game) -> BrowserTab {
   game.close_letter()
-  behind = [Place.old_market, Place.gale_gap].map(place => celebrated(swept(place)))
-  open_journey(journey_of(behind + [game]))
+  open_journey(journey_to(game))
 }
 
 fn cut_along(tab: BrowserTab, row: Int) {
@@ -107,9 +100,8 @@ test "a winning dune at Salt Wells fills half of the cutaway, with labels, and t
 test "however deep the sand at Salt Wells, the tallest grass on it is all in the cutaway" {
   set_time_limit(2m)
   depth = each(600, 1100, 3000)
-  var game = Game.on(Sand(all_plots.map(_ => depth)), 1, :salt_wells)
-  tallest = Cutting { clump: seedling(fine_traits, 60, 100), place: :old_market, plot: lone_plot }
-  game.work(:plant_cutting(tallest), lone_plot)
+  var game = level_desert(:salt_wells, depth)
+  game.work(:plant_cutting(cutting_with(60, vigor: 100)), lone_plot)
   tab = open_salt_wells(game)
   cut_along(tab, lone_plot.row)
   expect not is_sky(
