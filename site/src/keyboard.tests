@@ -1,9 +1,8 @@
-import test_tabs { BrowserTab, css, role, wait }
+import test_tabs { css, role, wait }
 import ./rules/caretakers { with_belt }
 import ./rules/game { Game }
 import ./rules/samples { lone_plot, with_lone_clump }
-import ./rules/save { read_save }
-import ./visitor { click_plot, hold, open_page }
+import ./visitor { click_plot, hold, open_page, saved_journey }
 
 with test_tabs
 
@@ -93,31 +92,19 @@ test "an arrow and Tab go on repeating while they're held" {
   expect tab.is_focused("Forecast")
 }
 
-fn seasons_past(tab: BrowserTab) -> Int {
-  read_save(tab.stored(:local, "game") else "")?.game().date.seasons_past
-    else panic("the game is saved")
-}
-
-fn hold_chord(tab: BrowserTab, keys: Str) {
-  chord = keys.replace("mod", "ctrl").split('+').list()
-  for modifier in chord[..chord.size - 1] { tab.key_down(modifier) }
-  hold(tab, chord[chord.size - 1], 2)
-  for modifier in chord[..chord.size - 1] { tab.key_up(modifier) }
-}
-
 test "whichever key is held, and wherever, only the wind's own pass a season, and just one" {
   set_time_limit(3m)
   place = each("Let the wind blow", "Forecast", css("#dunes"), "Row to cut along")
   tab = open_page(with_lone_clump(:ladder))
   for keys in commands.map(command => command.keys) + ["enter", "space", "shift+enter"] {
     tab.reload()
-    before = seasons_past(tab)
+    before = saved_journey(tab).game().date.seasons_past
     tab.focus(place)
-    hold_chord(tab, keys)
+    hold(tab, keys, 2)
 
     presses_button = place == "Let the wind blow" and keys is "enter" | "space" | "shift+enter"
-    expect (keys, seasons_past(tab) - before)
-      == (keys, if keys == "w" or presses_button { 1 } else { 0 })
+    passed = saved_journey(tab).game().date.seasons_past - before
+    expect (keys, passed) == (keys, if keys == "w" or presses_button { 1 } else { 0 })
   }
 }
 
@@ -128,13 +115,13 @@ test "whichever key is held, and wherever, only Undo's own take back a step, and
   tab.set_frame_rate(1)
   for _ in 0..8 { tab.press("w") }
   for keys in commands.map(command => command.keys) + ["enter", "space", "shift+enter"] {
-    before = seasons_past(tab)
+    before = saved_journey(tab).game().date.seasons_past
     tab.focus(place)
-    hold_chord(tab, keys)
+    hold(tab, keys, 2)
     if tab.count(css("dialog")) > 0 { tab.press("escape") }
 
     presses_button = place == "Undo" and keys is "enter" | "space" | "shift+enter"
-    undone = max(before - seasons_past(tab), 0)
+    undone = max(before - saved_journey(tab).game().date.seasons_past, 0)
     expect (keys, undone) == (keys, if keys == "mod+z" or presses_button { 1 } else { 0 })
   }
 }

@@ -63,10 +63,19 @@ pub fn click_here(tab: BrowserTab) {
   tab.pointer_up()
 }
 
-pub fn hold(tab: BrowserTab, key: Str, repeats: Int) {
-  tab.key_down(key)
-  for _ in 0..repeats { tab.key_repeat(key) }
-  tab.key_up(key)
+// Holds a key, or a chord such as "mod+z", while `meanwhile` runs. That's given the key that
+// repeats.
+pub fn hold_while(tab: BrowserTab, keys: Str, meanwhile: fn(Str)) {
+  chord = keys.replace("mod", "ctrl").split('+').list()
+  for key in chord { tab.key_down(key) }
+  meanwhile(chord[chord.size - 1])
+  for key in chord.reversed() { tab.key_up(key) }
+}
+
+pub fn hold(tab: BrowserTab, keys: Str, repeats: Int) {
+  hold_while(tab, keys, key => {
+    for _ in 0..repeats { tab.key_repeat(key) }
+  })
 }
 
 pub fn color_at(tab: BrowserTab, canvas: Str, point: Point) -> TestColor {
@@ -83,6 +92,9 @@ pub fn is_green(tab: BrowserTab, plot: Plot, depth: Int = 300) -> Bool {
     color.g > color.r
   })
 }
+
+// The chosen clump's climb, spread, thrift, vigor and shoots.
+pub fn gauges(tab: BrowserTab) -> Text { tab.texts(css(".inspector dd")).join(" ") }
 
 pub fn travel(tab: BrowserTab, to: Place) {
   for button in ["Road map", "Travel to {to.title}"] { tab.click(button) }

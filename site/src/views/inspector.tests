@@ -4,11 +4,9 @@ import ../rules/caretakers { neglected }
 import ../rules/plot { Plot }
 import ../rules/sample_saves { with_number }
 import ../rules/samples { lone_plot, with_lone_clump }
-import ../visitor { click_plot, is_green, open_page }
+import ../visitor { click_plot, gauges, is_green, open_page }
 
 with test_tabs
-
-fn gauges(tab: BrowserTab) -> Text { tab.texts(css(".inspector dd")).join(" ") }
 
 fn chores(tab: BrowserTab) -> Text { tab.texts(css(".chores")).join("") }
 

@@ -6,7 +6,7 @@ import ../rules/caretakers { neglected, on_the_eve }
 import ../rules/game { Game }
 import ../rules/journey { Journey }
 import ../rules/samples { swept }
-import ../visitor { click_here, letter_comes, open_page, open_phone, saved_journey }
+import ../visitor { click_here, hold_while, letter_comes, open_page, open_phone, saved_journey }
 
 with test_tabs
 
@@ -303,13 +303,10 @@ fn give(tab: BrowserTab, input: Input, held_for: Duration) {
   }
 
   match input {
-    :key(keys) => {
-      chord = keys.split('+').list()
-      for key in chord { tab.key_down(key) }
+    :key(keys) => hold_while(tab, keys, key => {
       wait(held_for)
-      if tab.is_visible("Keep tending") { tab.key_repeat(chord[chord.size - 1]) }
-      for key in chord.reversed() { tab.key_up(key) }
-    }
+      if tab.is_visible("Keep tending") { tab.key_repeat(key) }
+    })
     :mouse(_) => {
       tab.point_at(target, 20.0, y)
       tab.pointer_down()
@@ -327,7 +324,7 @@ fn give(tab: BrowserTab, input: Input, held_for: Duration) {
 test "whatever is pressed, only a closing press that begins after two seconds does anything" {
   set_time_limit(5m)
   closing: List<Input> = [:key("enter"), :key("space"), :key("escape"), :mouse(true), :finger(true)]
-  shortcuts = commands.map(command => Input.key(command.keys.replace("mod", "ctrl")))
+  shortcuts = commands.map(command => Input.key(command.keys))
   strays = [Input.mouse(false), Input.finger(false)] + shortcuts.filter(it => not closing.has(it))
   closer = each(closing)
   tab = open_page(swept(:old_market))

@@ -3,7 +3,7 @@ import ../rules/journey { Journey }
 import ../rules/plot { Plot }
 import ../rules/samples { cutting_with, journey_to, level_desert, lone_plot, with_seedling }
 import ../visitor {
-  aim_at, click_plot, hold, listed, listed_shoots, open_journey, open_phone, saved_journey,
+  aim_at, click_plot, gauges, hold, listed, listed_shoots, open_journey, open_phone, saved_journey,
   tap_plot,
 }
 
@@ -20,8 +20,6 @@ fn open_on_seedling(journey: Journey) -> BrowserTab {
   click_plot(tab, lone_plot)
   tab
 }
-
-fn gauges(tab: BrowserTab) -> Text { tab.texts(css(".inspector dd")).join(" ") }
 
 test "a cutting is listed as it was taken, and is planted so after eight seasons, with no chores" {
   set_time_limit(2m)

@@ -4,7 +4,7 @@ import ../picture/cutaway { grain_height_in, label_column }
 import ../rules/caretakers { neglected, played }
 import ../rules/game { Game }
 import ../rules/samples { cutting_with, journey_to, level_desert, lone_plot, with_lone_clump }
-import ../visitor { color_at, open_journey, open_page }
+import ../visitor { click_here, color_at, open_journey, open_page }
 
 with test_tabs
 
@@ -39,8 +39,7 @@ test "a clump that has gone leaves brown roots" {
 test "a click in the cutaway chooses that plot" {
   tab = open_page()
   tab.point_at(css("#cutaway"), tab.bounding_box(css("#cutaway")).width * 0.1, 50.0)
-  tab.pointer_down()
-  tab.pointer_up()
+  click_here(tab)
   expect tab.texts(css(".inspector h2 small")) == ["Row 11, plot 4"]
 }
 
