@@ -1,5 +1,6 @@
 import test_tabs { BrowserTab, css, wait }
-import ./rules/sample_saves { extreme_save, sample_save, with_number }
+import ./rules/caretakers { neglected }
+import ./rules/sample_saves { Format, extreme_save, sample_save, save_of, with_number }
 import ./rules/samples { with_lone_clump }
 import ./visitor { click_plot, open_page }
 
@@ -69,6 +70,14 @@ test "two tabs play one game, and neither can undo the other's work" {
   expect first.attribute("Plant Camel Lace", "aria-pressed") == "false"
 }
 
+test "a save from before the road is followed from another tab, and goes on in today's format" {
+  lone = with_lone_clump(:ladder)
+  tab = open_page()
+  tab.store(:local, "game", save_of(lone, :roadless))
+  tab.click("Let the wind blow")
+  expect tab.stored(:local, "game") == save_of(neglected(lone, 1))
+}
+
 test "a save whose sand doesn't add up is set aside" {
   tab = open_page()
   tab.click("Let the wind blow")
@@ -120,7 +129,7 @@ test "an impossible save is set aside, and a new game is played in its place" {
 }
 
 test "a save that's at every limit can still be drawn and played" {
-  at_limits = extreme_save(100_000, 1_000_000_000_000_000)
+  at_limits = extreme_save(100_000, 1_000_000_000_000_000, each(Format.all))
   tab = open_page()
   tab.store(:local, "game", with_number(at_limits, `"seasons_past":`, 3_999_999_998))
   wait(1s)

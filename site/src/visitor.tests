@@ -9,18 +9,19 @@ import ./rules/place { Place }
 import ./rules/plot { Plot }
 import ./rules/save { read_save }
 
+// Opens the page, on a journey that has only this game of the Old Market if one is given.
 pub fn open_page(game: Game? = none) -> BrowserTab {
   tab = open_blank_tab()
   tab.resize(1440, 900)
   tab.set_frame_rate(4)
   tab.visit("/")
-  if game is some(saved) { tab.store(:local, "game", json.encode(saved)) }
+  if game is some(first) { store_journey(tab, Journey(first)) }
   tab
 }
 
 pub fn open_journey(journey: Journey) -> BrowserTab {
   tab = open_page()
-  tab.store(:local, "game", json.encode(journey))
+  store_journey(tab, journey)
   tab
 }
 
@@ -30,8 +31,13 @@ pub fn open_phone(journey: Journey) -> BrowserTab {
   tab.resize(390, 800)
   tab.set_frame_rate(4)
   tab.visit("/")
-  tab.store(:local, "game", json.encode(journey))
+  store_journey(tab, journey)
   tab
+}
+
+// Saves it in today's format, and the page follows as it would another tab.
+pub fn store_journey(tab: BrowserTab, journey: Journey) {
+  tab.store(:local, "game", json.encode(journey))
 }
 
 pub fn saved_journey(tab: BrowserTab) -> Journey {

@@ -5,8 +5,18 @@ import ./game { Game }
 import ./journey { Journey }
 import ./samples { lone_plot, shaped_desert, with_lone_clump }
 
+// Before there was a road, a save held just the Old Market's game, and didn't name its place.
+pub type Format = todays | roadless
+
+pub fn save_of(game: Game, format: Format = :todays) -> Text {
+  match format {
+    :todays => json.encode(Journey(game))
+    :roadless => json.encode(game).replace(`"place":"old_market",`, "")
+  }
+}
+
 // A clump in its sixth season, whose plot has a layer of old sand and one for each of two years.
-pub fn sample_save() -> Text { json.encode(Journey(neglected(with_lone_clump(:ladder), 5))) }
+pub fn sample_save() -> Text { save_of(neglected(with_lone_clump(:ladder), 5)) }
 
 // Puts `value` in place of the number that follows the first `label`.
 pub fn with_number(text: Str, label: Str, value: Int) -> Text {
@@ -15,11 +25,8 @@ pub fn with_number(text: Str, label: Str, value: Int) -> Text {
 }
 
 // A clump on a spire of sand, on a map that this much sand has blown across.
-pub fn extreme_save(depth: Size, blown: Int) -> Text {
+pub fn extreme_save(depth: Size, blown: Int, format: Format = :todays) -> Text {
   var game = shaped_desert(:old_market, plot => if plot == lone_plot { depth } else { 0 })
   game.work(:plant(:ladder), lone_plot) catch _ { panic("the plot is free") }
-  with_number(with_number(json.encode(game), `"blown_in":`, blown), `"blown_out":`, blown)
+  with_number(with_number(save_of(game, format), `"blown_in":`, blown), `"blown_out":`, blown)
 }
-
-// A save as it was written before there was a road.
-pub fn roadless_save(game: Game) -> Text { json.encode(game).replace(`"place":"old_market",`, "") }

@@ -1,6 +1,6 @@
 import ./caretakers { neglected, overladen, tended, with_belt }
 import ./place { Place }
-import ./sample_saves { extreme_save, roadless_save, sample_save, with_number }
+import ./sample_saves { Format, extreme_save, sample_save, save_of, with_number }
 import ./samples { cutting_with, journey_to, swept }
 
 fn is_read_with(label: Str, value: Int) -> Bool {
@@ -47,14 +47,16 @@ test "a save can't remember what hasn't happened yet" {
     `"report":{"date":{"seasons_past":`,
     `"landmark":"gate","date":{"seasons_past":`,
   )
-  expect read_save(with_number(json.encode(won), label, now - 1)) is not none
-  expect read_save(with_number(json.encode(won), label, now)) is none
+  text = save_of(won, each(Format.all))
+  expect read_save(with_number(text, label, now - 1)) is not none
+  expect read_save(with_number(text, label, now)) is none
 }
 
 test "a save can't owe a letter for a win that it hasn't had" {
   owing = sample_save().replace(`"is_letter_owed":false`, `"is_letter_owed":true`)
   expect read_save(owing) is none
-  expect read_save(json.encode(tended(with_belt(2), 24)))?.game().is_letter_owed == true
+  expect read_save(save_of(tended(with_belt(2), 24), each(Format.all)))?.game().is_letter_owed
+    == true
 }
 
 test "a save can't have more than three plugs of one grass" {
@@ -64,13 +66,14 @@ test "a save can't have more than three plugs of one grass" {
 }
 
 test "a save can't have enormous sand, even if it adds up" {
-  expect read_save(extreme_save(100_000, 1_000_000_000_000_000)) is not none
-  expect read_save(extreme_save(100_001, 0)) is none
-  expect read_save(extreme_save(300, each(1_000_000_000_000_001, Int.max_value()))) is none
+  format = each(Format.all)
+  expect read_save(extreme_save(100_000, 1_000_000_000_000_000, format)) is not none
+  expect read_save(extreme_save(100_001, 0, format)) is none
+  expect read_save(extreme_save(300, each(1_000_000_000_000_001, Int.max_value()), format)) is none
 }
 
 test "whichever count is changed, a save is either set aside or can be played" {
-  text = json.encode(tended(with_belt(2), 11))
+  text = save_of(tended(with_belt(2), 11), each(Format.all))
   counts = "seed seasons_past at_first blown_in blown_out year grains depth column row climb spread"
     + " thrift shoots vigor cover burial climbing spreading chores starved"
   label = each(counts.words().list())
@@ -91,7 +94,7 @@ test "a century's game is nowhere near the limits" {
 test "every save of a whole game is read back as it was" {
   var game = with_belt(each(1, 2))
   for _ in 0..24 {
-    expect read_save(json.encode(Journey(game))) == Journey(game)
+    expect read_save(save_of(game)) == Journey(game)
     game = tended(game, 1)
   }
 }
@@ -99,10 +102,13 @@ test "every save of a whole game is read back as it was" {
 test "a save from before the road is the Old Market, with the road open if its letter was closed" {
   var game = tended(with_belt(2), each(3, 24))
   if each(true, false) { game.close_letter() }
-  expect not roadless_save(game).contains("place")
-  journey = read_save(roadless_save(game)) else panic("it can be read")
+  expect not save_of(game, :roadless).contains("place")
+  journey = read_save(save_of(game, :roadless)) else panic("it can be read")
   expect journey.games == [game] and journey.here == :old_market and journey.satchel.is_empty()
   expect journey.is_open(:gale_gap) == game.has_closed_letter()
+
+  // It may name its place, too.
+  expect read_save(json.encode(game)) == journey
 }
 
 fn far_journey(cuttings: Size) -> Journey {

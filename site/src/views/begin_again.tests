@@ -12,7 +12,7 @@ import ../rules/samples {
 }
 import ../visitor {
   click_plot, hold, letter_comes, listed, listed_shoots, open_journey, open_page, open_phone,
-  saved_journey, standings, travel, whereabouts,
+  saved_journey, standings, store_journey, travel, whereabouts,
 }
 
 with test_tabs
@@ -137,7 +137,7 @@ test "the Old Market's second try turns out as its first did, and counts its own
   expect saved_journey(tab) == first_try and tab.texts(css(".account")) == account
   expect standings(tab) == "Open, Shut, Shut"
 
-  tab.store(:local, "game", json.encode(tended(saved_journey(tab).game(), 12, column: 20)))
+  store_journey(tab, Journey(tended(saved_journey(tab).game(), 12, column: 20)))
   expect not is_offered(tab)
   expect letter_comes(tab) and tab.has_text(css(".tally"), "It took 18 seasons.")
   tab.click("Keep tending")

@@ -1,4 +1,3 @@
-import json
 import random
 import test_tabs { BrowserTab, css }
 import ../picture/camera
@@ -6,7 +5,7 @@ import ../rules/game { Game }
 import ../rules/journey { Journey }
 import ../rules/plot { Plot }
 import ../rules/samples { level_desert, lone_plot, with_lone_clump, with_seedling, won_game }
-import ../visitor { aim_at, click_here, is_green, open_page, open_phone, tap_plot }
+import ../visitor { aim_at, click_here, is_green, open_page, open_phone, store_journey, tap_plot }
 
 with test_tabs
 
@@ -46,7 +45,7 @@ test "whatever came before, a plug fares as its preview said" {
   for row in 9..12 { game.work(:plant(:ladder), Plot(12, row)) }
   tab = open_page()
   for _ in 0..30 {
-    tab.store(:local, "game", json.encode(game))
+    store_journey(tab, Journey(game))
     tab.press("c")
     tab.click("Row 11, plot 13")
 

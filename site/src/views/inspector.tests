@@ -1,8 +1,7 @@
-import json
 import test_tabs { BrowserTab, css }
 import ../rules/caretakers { neglected }
 import ../rules/plot { Plot }
-import ../rules/sample_saves { with_number }
+import ../rules/sample_saves { save_of, with_number }
 import ../rules/samples { lone_plot, with_lone_clump }
 import ../visitor { click_plot, gauges, is_green, open_page }
 
@@ -84,7 +83,7 @@ test "a plot that the wind won't change is said to stay as it is" {
 
 test "a clump that made no growth is said to have been too weak" {
   // Summer's light wind takes it from a vigor of 15 to 5, which makes no measure of growth.
-  in_summer = json.encode(neglected(with_lone_clump(:ladder), 1))
+  in_summer = save_of(neglected(with_lone_clump(:ladder), 1))
   tab = open_page(with_lone_clump(:ladder))
   click_plot(tab, lone_plot)
   tab.store(:local, "game", with_number(in_summer, `"vigor":`, 15))
@@ -93,7 +92,7 @@ test "a clump that made no growth is said to have been too weak" {
 }
 
 test "a clump is called too weak just when it neither climbed nor spread" {
-  in_summer = json.encode(neglected(with_lone_clump(:ladder), 1))
+  in_summer = save_of(neglected(with_lone_clump(:ladder), 1))
   tab = open_page(with_lone_clump(:ladder))
   click_plot(tab, lone_plot)
   for (climbing, spreading) in [(1, 1), (1, 0), (0, 1), (0, 0)] {

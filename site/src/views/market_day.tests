@@ -1,12 +1,14 @@
-import json
 import random
 import test_tabs { BoundingBox, BrowserTab, css, wait }
 import ../keyboard { commands }
 import ../rules/caretakers { neglected, on_the_eve }
 import ../rules/game { Game }
 import ../rules/journey { Journey }
+import ../rules/sample_saves { save_of }
 import ../rules/samples { swept }
-import ../visitor { click_here, hold_while, letter_comes, open_page, open_phone, saved_journey }
+import ../visitor {
+  click_here, hold_while, letter_comes, open_page, open_phone, saved_journey, store_journey,
+}
 
 with test_tabs
 
@@ -87,9 +89,9 @@ test "undoing the win takes its letter back, and winning again brings it again" 
   expect letter_comes(tab)
 }
 
-// A save as it was written before games kept track of the letter.
+// A save as it was written before games kept track of the letter, which was before the road too.
 fn older_save(game: Game) -> Text {
-  text = json.encode(game).replace(",\"is_letter_owed\":{game.is_letter_owed}", "")
+  text = save_of(game, :roadless).replace(",\"is_letter_owed\":{game.is_letter_owed}", "")
   expect not text.contains("letter")
   text
 }
@@ -193,12 +195,12 @@ fn click_outside(tab: BrowserTab) {
 
 test "whatever the player does, the letter comes just while a win's is unclosed" {
   set_time_limit(5m)
-  eve = json.encode(on_the_eve())
+  eve = Journey(on_the_eve())
   tab = open_page()
   tab.set_frame_rate(1)
   var rng = random.new(1), closings = 0
   for _ in 0..12 {
-    tab.store(:local, "game", eve)
+    store_journey(tab, eve)
     tab.reload()
     var model = Model {}
     for _ in 0..12 {

@@ -1,11 +1,11 @@
-import json
 import test_tabs { BrowserTab, css, wait }
 import ../picture/camera { Point }
 import ../rules/caretakers { neglected, stages_of_the_road, tended, with_belt }
 import ../rules/game { Game }
+import ../rules/journey { Journey }
 import ../rules/plot { Plot }
 import ../rules/samples { level_desert, lone_plot, with_lone_clump }
-import ../visitor { aim_at, click_plot, color_at, open_page }
+import ../visitor { aim_at, click_plot, color_at, open_page, store_journey }
 
 with test_tabs
 
@@ -91,12 +91,12 @@ test "at any width, each hint has room, and its bar keeps one height" {
   for game in [
     Game(1), with_lone_clump(:ladder), neglected(with_belt(1), 2), tended(with_belt(1), 12),
   ] {
-    tab.store(:local, "game", json.encode(game))
+    store_journey(tab, Journey(game))
     expect_steady_hint(tab, edit heights)
   }
 
   for journey in stages_of_the_road() {
-    tab.store(:local, "game", json.encode(journey))
+    store_journey(tab, journey)
     expect_steady_hint(tab, edit heights)
   }
 
@@ -104,7 +104,7 @@ test "at any width, each hint has room, and its bar keeps one height" {
   expect_steady_hint(tab, edit heights)
 
   // A job's instructions and its preview share the bar with a button.
-  tab.store(:local, "game", json.encode(with_lone_clump(:ladder)))
+  store_journey(tab, Journey(with_lone_clump(:ladder)))
   tab.press("c")
   tab.press_in("Row 11, plot 11", "enter")
   for key in ["m", "1", "left"] {

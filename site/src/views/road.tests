@@ -4,7 +4,7 @@ import ../rules/caretakers { on_the_eve, tended, with_belt }
 import ../rules/game { Game }
 import ../rules/journey { Journey }
 import ../rules/plot { Plot }
-import ../rules/sample_saves { roadless_save }
+import ../rules/sample_saves { save_of }
 import ../rules/samples { celebrated, cutting_with, journey_of, journey_to, swept, won_game }
 import ../visitor {
   color_at, letter_comes, open_journey, open_page, saved_journey, standings, travel, whereabouts,
@@ -94,7 +94,7 @@ test "an older save has its road open, and starting over takes the whole journey
   set_time_limit(2m)
   home = celebrated(on_the_eve())
   tab = open_page()
-  tab.store(:local, "game", roadless_save(home))
+  tab.store(:local, "game", save_of(home, :roadless))
   tab.reload()
   expect whereabouts(tab) == "Old Market, Autumn, year 5, 4 chores left"
   expect tab.is_visible("0 of 6") and standings(tab) == "Won in 18 seasons, Open, Shut"
