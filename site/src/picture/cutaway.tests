@@ -1,6 +1,7 @@
 import ../rules/caretakers { played, tended, with_belt }
 import ../rules/game { Game }
 import ../rules/plot { Plot, rows }
+import ../rules/samples { lone_plot, shaped_desert }
 
 fn tallest_of(game: Game) -> Int { game.sand.depths.max() else panic("the map has plots") }
 
@@ -32,4 +33,20 @@ test "the first two places' cutaways are scaled for 1,200 grains, and keep label
       expect core.strata.layers.all(layer => layer.year != year or layer.roots is none)
     }
   }
+}
+
+// How high 300 grains are drawn in a tall plot's row, and in every other, on a map that's 300 deep.
+fn heights_of_300(place: Place, tall: Size) -> (Text, Text) {
+  game = shaped_desert(place, plot => if plot == lone_plot { tall } else { 300 })
+  heights = List.filled_by(rows, row => (300.0 * grain_height_in(Section(game, row))).to_fixed(1))
+  for row in 0..rows { expect row == lone_plot.row or heights[row] == heights[0] }
+  (heights[lone_plot.row], heights[0])
+}
+
+test heights_of_300 {
+  :salt_wells, 500  => ("82.0", "82.0")
+  :salt_wells, 820  => ("60.0", "60.0")
+  :salt_wells, 1640 => ("30.0", "41.0")
+  :gale_gap, 820    => ("48.0", "48.0")
+  :gale_gap, 1600   => ("36.0", "48.0")
 }

@@ -7,8 +7,8 @@ import ../rules/journey { Journey }
 import ../rules/place { Place }
 import ../rules/plot { Plot }
 import ../rules/samples {
-  at_gale_gap, celebrated, cutting_with, cuttings_with, journey_of, journey_to, lone_plot, swept,
-  with_seedling, won_game,
+  at_gale_gap, celebrated, cutting_with, cuttings_with, journey_of, journey_to, level_desert,
+  lone_plot, swept, with_seedling, won_game,
 }
 import ../visitor {
   click_plot, hold, letter_comes, listed, listed_shoots, open_journey, open_page, open_phone,
@@ -242,6 +242,31 @@ test "a cutting of a cutting is never kept for the next try, whatever trips are 
   expect saved_journey(tab).game().meadow.clumps.size == 2
   begin_again(tab, "1 cutting")
   expect listed_shoots(tab) == "30"
+}
+
+test "cuttings from two places come back in the order that they were planted, above the rest" {
+  set_time_limit(2m)
+  brought = [cutting_with(20), cutting_with(30, place: :gale_gap), cutting_with(10)]
+  tab = open_journey(journey_to(Game(1, :salt_wells), brought))
+  for number in [2, 1] { plant_cutting(tab, number) }
+  for key in ["right", "t", "left"] { tab.press(key) }
+  plant_cutting(tab, 2)
+  for key in ["right", "t"] { tab.press(key) }
+  expect saved_journey(tab).game().meadow.clumps.values().map(clump => clump.shoots) == [15, 10, 15]
+
+  tab.reload()
+  begin_again(tab, "2 cuttings", thrown_away: "1 cutting that was taken here")
+  expect saved_journey(tab).satchel == [brought[1], brought[0], brought[2]]
+}
+
+test "the Old Market's own cuttings are thrown away too, and Undo brings them back" {
+  tab = open_page(with_seedling(level_desert(), 40))
+  click_plot(tab, lone_plot)
+  for _ in 0..2 { tab.press("t") }
+  begin_again(tab, "No cuttings", thrown_away: "2 cuttings that were taken here")
+  expect saved_journey(tab).satchel.is_empty() and tab.texts(css("#carried")) == ["0 of 6"]
+  tab.click("Undo")
+  expect listed_shoots(tab) == "20|10"
 }
 
 test "a cutting can't be planted elsewhere until its own place is won" {

@@ -274,6 +274,20 @@ test "the letter outlasts what's pressed in its first second, and any click outs
   expect not letter_comes(tab) and saved_journey(tab).game().date == won.game().date
 }
 
+test "after a click on its own text, the letter still ignores early keys, and later Escape closes it" {
+  set_time_limit(2m)
+  tab = open_page(swept(:old_market))
+  await_letter(tab)
+  won = saved_journey(tab)
+  click_at(tab, tab.bounding_box(css(".tally")))
+  for _ in 0..3 { tab.press("escape") }
+  wait(3s)
+  for key in ["w", "ctrl+z"] { tab.press(key) }
+  expect tab.is_visible("Keep tending") and saved_journey(tab) == won
+  tab.press("escape")
+  expect not tab.is_visible("Keep tending") and saved_journey(tab).game().has_closed_letter()
+}
+
 test "on a phone, only a tap on its button closes the letter, and not at first" {
   set_time_limit(2m)
   tab = open_phone(Journey(on_the_eve()))

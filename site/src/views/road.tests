@@ -90,6 +90,14 @@ test "travel is refused while a letter is on its way" {
   expect saved_journey(tab).here == :gale_gap and letter_comes(tab)
 }
 
+test "a trip that's refused leaves the road map open, and the plug in hand" {
+  tab = open_journey(journey_to(swept(:gale_gap)))
+  for button in ["Let the wind blow", "Plant Camel Lace"] { tab.click(button) }
+  travel(tab, :old_market)
+  expect tab.is_visible("A letter is on its way. Read it before you go.")
+  expect tab.count(css("dialog.road")) == 1 and tab.texts(css(".hint button")) == ["Put it down"]
+}
+
 test "an older save has its road open, and starting over takes the whole journey until it's undone" {
   set_time_limit(2m)
   home = celebrated(on_the_eve())

@@ -1,7 +1,9 @@
 import test_tabs { BrowserTab, css, wait }
 import ../rules/journey { Journey }
 import ../rules/plot { Plot }
-import ../rules/samples { cutting_with, journey_to, level_desert, lone_plot, with_seedling }
+import ../rules/samples {
+  cutting_with, cuttings_with, journey_to, level_desert, lone_plot, with_seedling,
+}
 import ../visitor {
   aim_at, click_plot, gauges, hold, listed, listed_shoots, open_journey, open_phone, saved_journey,
   tap_plot,
@@ -13,6 +15,16 @@ with test_tabs
 fn sample(shoots: Int, carried: Size = 0) -> Journey {
   satchel = List.filled_by(carried, i => cutting_with(10 + i))
   journey_to(with_seedling(level_desert(), shoots), satchel)
+}
+
+// The same journey, once the season's chores have gone on moving the seedling there and back.
+fn tired(take journey: Journey) -> Journey {
+  for _ in 0..2 {
+    journey.work(:move(lone_plot), Plot(0, 0))
+    journey.work(:move(Plot(0, 0)), lone_plot)
+  }
+
+  journey
 }
 
 fn open_on_seedling(journey: Journey) -> BrowserTab {
@@ -50,19 +62,50 @@ test "a clump of 15 shoots gives no cutting, and one of 16 gives a cutting of 8"
 }
 
 test "with a full satchel or no chores, the page says why not, and nothing changes" {
-  var tired = sample(41)
-  for _ in 0..2 {
-    tired.work(:move(lone_plot), Plot(0, 0))
-    tired.work(:move(Plot(0, 0)), lone_plot)
-  }
-
   (journey, excuse) = each(
     (sample(41, carried: 6), "The satchel is full. Plant a cutting, or throw one away."),
-    (tired, "That's all you can do this season. Let the wind blow."),
+    (tired(sample(41)), "That's all you can do this season. Let the wind blow."),
   )
   tab = open_on_seedling(journey)
   tab.click("Take a cutting")
   expect tab.is_visible(excuse) and tab.is_disabled("Undo") and saved_journey(tab) == journey
+}
+
+test "a full satchel is named before a missing clump, that before chores, and those before size" {
+  set_time_limit(2m)
+  (carried, plot, key, excuse) = each(
+    (6, Plot(4, 4), "t", "The satchel is full. Plant a cutting, or throw one away."),
+    (0, Plot(4, 4), "t", "Choose a clump first."),
+    (0, Plot(4, 4), "d", "Choose a clump first."),
+    (0, lone_plot, "t", "That's all you can do this season. Let the wind blow."),
+    (0, lone_plot, "d", "That's all you can do this season. Let the wind blow."),
+  )
+  tab = open_journey(tired(sample(15, carried)))
+  click_plot(tab, plot)
+  tab.press(key)
+  expect tab.count(css(".toast")) == 1 and tab.is_visible(excuse)
+}
+
+test "taking a cutting puts down the plug in hand, unless it's refused" {
+  tab = open_journey(sample(40))
+  tab.click("Plant Camel Lace")
+  tab.press("t")
+  expect tab.is_visible("Choose a clump first.")
+  expect tab.is_visible("Put it down") and tab.is_disabled("Undo")
+  for key in ["left", "left", "left", "t"] { tab.press(key) }
+  expect not tab.is_visible("Put it down") and listed_shoots(tab) == "20"
+}
+
+test "a sorted satchel throws away the cutting in the row that's pressed, and stays open" {
+  tab = open_journey(journey_to(level_desert(), cuttings_with([20, 10, 30])))
+  for button in ["Satchel", "Shoots"] { tab.click(button) }
+  shoots = css(".satchel td:nth-child(7)")
+  expect tab.texts(shoots) == ["10", "20", "30"]
+
+  // The heading is the first row.
+  tab.click(css(`.satchel tr[aria-rowindex="2"] .ghost`))
+  expect tab.texts(shoots) == ["20", "30"]
+  expect saved_journey(tab).satchel == cuttings_with([20, 30])
 }
 
 test "a cutting that's thrown away is gone from the hand too, and Undo brings back the same six" {
