@@ -1,5 +1,8 @@
 // The whole journey: a game for each place that has been reached, and the satchel that goes
 // from one to another.
+//
+// Until a place is won, the play there is a *try*, which can be begun again. A cutting that's taken
+// in a try belongs to it, and goes with it. One from a place that's won is *for keeps*.
 import json { Json }
 import ./cutting { Cutting }
 import ./game { Game, Job }
@@ -8,15 +11,19 @@ import ./place { Place }
 import ./plot { Plot }
 
 // No cutting is taken while the satchel holds this many. Those that come back can overfill it.
-pub const satchel_size = 6
+pub const satchel_full_at = 6
 
 pub type Journey {
   // These are in the road's order. A place has no game until it's first visited.
   pub readonly games: List<Game>,
   pub readonly here: Place = :old_market,
   pub readonly satchel: List<Cutting> = [],
-  // The cuttings that were planted in the furthest place before it was won, in that order. Only
-  // that place can be begun again, since the others are won.
+  // The cuttings that were planted in the latest try, in that order. That's in the furthest place,
+  // since the others are won.
+  //
+  // The try's own are among them. Saves have those here already, so `returning` has to leave them
+  // out in any case, and planting needn't tell them apart too. A win doesn't empty the list, since
+  // a place that's won can't be begun again. The first trip to the next place does.
   pub readonly planted: List<Cutting> = [],
 }
   claim every method except [take_cutting, work, throw_away, begin_again] {
@@ -49,12 +56,12 @@ pub type Journey {
   // A cutting is never copied or lost. Nothing that's done in a try, short of winning it or
   // throwing a cutting away, changes what the caretaker has for keeps.
   claim every method except [throw_away] {
-    if not old @is_won(@here) and not @is_won(@here) {
-      is_permutation(@for_keeps(), old @for_keeps())
-    }
+    if old @is_trying() and @is_trying() { is_permutation(@for_keeps(), old @for_keeps()) }
   }
   claim every method except [travel] { @here == old @here and @games.size == old @games.size }
 
+// Older saves have `carried_in`, which counted the satchel's cuttings that had been brought to the
+// place. It's skipped, since a cutting's own place now says whether it's for keeps.
 pub Journey is Json { removed = ["carried_in"] }
 
 pub fn Journey.new(take first: Game) -> Journey {
@@ -75,10 +82,20 @@ pub fn Journey.is_won(self, place: Place) -> Bool {
   @game_at(place)?.market_day is not none
 }
 
-// The cuttings from places that are won, which no try can take from the caretaker or add to.
+// Whether the caretaker is in a try, which is so until this place is won.
+pub fn Journey.is_trying(self) -> Bool {
+  claim result == not @is_won(@here)
+
+  @game().market_day is none
+}
+
+fn Journey.is_for_keeps(self, cutting: Cutting) -> Bool { @is_won(cutting.place) }
+
+// All that the caretaker has for keeps, which no try can take away or add to. This says so without
+// `is_for_keeps`, `returning` or `staying`, so that it can check them.
 spec fn Journey.for_keeps(self) -> [Cutting] {
-  is_trying = @games[@games.size - 1].market_day is none
-  held = if is_trying { @planted + @satchel } else { @satchel }
+  furthest = @games[@games.size - 1].place
+  held = if @is_won(furthest) { @satchel } else { @planted + @satchel }
   held.filter(cutting => @is_won(cutting.place))
 }
 
@@ -119,17 +136,18 @@ spec fn Journey.is_as_first_found(self, seed: Int) -> Bool {
   if Game(seed, @here) returns first { identical(@game(), first) }
 }
 
-pub fn Journey.can_begin_again(self) -> Bool { @game().market_day is none }
+// If the place were begun again, these planted cuttings would come back to the satchel.
+fn Journey.returning(self) -> List<Cutting> { @planted.filter(cutting => @is_for_keeps(cutting)) }
 
-// How many cuttings would come back if the place were begun again, and how many be thrown away.
-pub fn Journey.returning_count(self) -> Size { @planted.count(cutting => @is_won(cutting.place)) }
+// These would stay in the satchel, and the rest of it would be forfeited.
+fn Journey.staying(self) -> List<Cutting> { @satchel.filter(cutting => @is_for_keeps(cutting)) }
 
-pub fn Journey.forfeited_count(self) -> Size {
-  @satchel.count(cutting => not @is_won(cutting.place))
-}
+pub fn Journey.returning_count(self) -> Size { @returning().size }
+
+pub fn Journey.forfeited_count(self) -> Size { @satchel.size - @staying().size }
 
 pub fn Journey.begin_again(edit self) {
-  claim succeeds == (old @game().market_day is none)
+  claim succeeds == old @is_trying()
   claim if fails { identical(self, old self) }
   claim if succeeds {
     @game().is_unplayed() and @is_as_first_found(old @game().seed)
@@ -143,16 +161,15 @@ pub fn Journey.begin_again(edit self) {
     @satchel.size == old @satchel.size + old @returning_count() - old @forfeited_count()
   }
 
-  if not @can_begin_again() { fail Refusal.already_won }
-  returning = @planted.filter(cutting => @is_won(cutting.place))
-  @satchel = returning + @satchel.filter(cutting => @is_won(cutting.place))
+  if not @is_trying() { fail Refusal.already_won }
+  @satchel = @returning() + @staying()
   @planted.clear()
   @games[Int(@here)] = Game(@game().seed, @here)
 }
 
 // Why the job can't be done anywhere in this place, or none if it only needs a free plot.
 pub fn Journey.hindrance(self, job: Job) -> Refusal? {
-  if job is :plant_cutting(cutting) and cutting.place != @here and not @is_won(cutting.place) {
+  if job is :plant_cutting(cutting) and cutting.place != @here and not @is_for_keeps(cutting) {
     return :not_won(cutting.place)
   }
 
@@ -165,17 +182,13 @@ pub fn Journey.work(edit self, job: Job, to: Plot) {
     after_job(old @game(), job, to) returns alone and identical(@game(), alone)
   }
 
+  // The last part keeps a try's grass in that try, so beginning again leaves none of it anywhere.
   claim succeeds
     == (old @game().hindrance(job) is none
       and old @game().meadow.has_room(to)
       and if job is :plant_cutting(cutting) {
         old @satchel.has(cutting) and (cutting.place == @here or old @is_won(cutting.place))
       })
-
-  // A try's grass stays in that try, so beginning again leaves none of it anywhere.
-  claim if succeeds and job is :plant_cutting(cutting) {
-    cutting.place == @here or @is_won(cutting.place)
-  }
 
   // A cutting that's planted leaves the satchel, and nothing else does.
   claim if succeeds {
@@ -188,8 +201,8 @@ pub fn Journey.work(edit self, job: Job, to: Plot) {
 
   claim if job is not :plant(_) { @shoots() == old @shoots() }
 
-  // A cutting is remembered as it was planted, unless the place has been won.
-  claim if succeeds and job is :plant_cutting(cutting) and old @game().market_day is none {
+  // A try remembers each cutting as it was planted.
+  claim if succeeds and job is :plant_cutting(cutting) and old @is_trying() {
     @planted == old @planted + [cutting]
   } else {
     @planted == old @planted
@@ -199,7 +212,7 @@ pub fn Journey.work(edit self, job: Job, to: Plot) {
   slot = @satchel.find(cutting) else fail Refusal.no_cutting
   if @hindrance(job) is some(refusal) { fail refusal }
   @games[Int(@here)].work(job, to)
-  if @can_begin_again() { @planted.push(cutting) }
+  if @is_trying() { @planted.push(cutting) }
   _ = @satchel.remove(slot)
 }
 
@@ -220,7 +233,7 @@ pub fn Journey.take_cutting(edit self, from: Plot) {
 
   claim @shoots() == old @shoots()
 
-  if @satchel.size >= satchel_size { fail Refusal.satchel_full }
+  if @satchel.size >= satchel_full_at { fail Refusal.satchel_full }
   cutting = @games[Int(@here)].take_cutting(from)
   @satchel.push(cutting)
 }

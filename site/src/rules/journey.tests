@@ -124,7 +124,7 @@ test "a place can't be begun again from its winning season on" {
   expect journey.begin_again() fails Refusal.already_won
   journey.close_letter()
   journey.travel(:gale_gap)
-  expect journey.can_begin_again()
+  expect journey.is_trying()
   journey.travel(:old_market)
   expect journey.begin_again() fails Refusal.already_won
 }

@@ -3,7 +3,7 @@ import widgets/shortcuts
 import ../keyboard
 import ../rules/clump { fewest_to_divide }
 import ../rules/game { chores_a_season }
-import ../rules/journey { satchel_size }
+import ../rules/journey { satchel_full_at }
 
 pub view Help(on.close) {
   <dialog.Dialog class="letter" aria-label="Help" on.close={on.close()}>
@@ -25,13 +25,13 @@ pub view Help(on.close) {
     <p>
       "Market day's letter opens the road. Gale Gap calls for climb and Salt Wells for thrift, so take "
       "cuttings of your best seedlings before you open the Road map. Each needs a chore and "
-      "{fewest_to_divide} shoots. The Satchel keeps {satchel_size} unchanged, and planting one takes no chore. "
+      "{fewest_to_divide} shoots. The Satchel keeps {satchel_full_at} unchanged, and planting one takes no chore. "
       "A place stands still while you're away."
     </p>
     <p>
       "After a bad start, choose Begin this place again on the Road map, any time before market day. "
       "The dunes go back to how you found them, and no other place changes. The cuttings that you "
-      "brought and planted all come back as they were, even if that makes more than {satchel_size}. "
+      "brought and planted all come back as they were, even if that makes more than {satchel_full_at}. "
       "No cutting can be taken until the satchel holds fewer."
     </p>
     <p>

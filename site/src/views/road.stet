@@ -41,7 +41,7 @@ view Stop(place: Place) {
     <p>{words.demand(place)}</p>
     if place == play.journey.here {
       <strong>"You are here"</strong>
-      if play.journey.can_begin_again() {
+      if play.journey.is_trying() {
         <button class="again" on.click={play.begin_again()}>"Begin this place again"</button>
       }
     } else if is_open {

@@ -4,7 +4,7 @@ import extra/data_table
 import widgets/dialog
 import ../play
 import ../rules/cutting { Cutting }
-import ../rules/journey { satchel_size }
+import ../rules/journey { satchel_full_at }
 import ../words
 
 data Entry {
@@ -66,11 +66,11 @@ pub view Satchel(on.close) {
   live table = data_table.table(@entries, entry => "{entry.slot}", columns, is_paged: false)
 
   <dialog.Dialog class="satchel" aria-label="Your satchel" on.close={on.close()}>
-    <h2>"Your satchel " <small>"{@entries.size} of {satchel_size}"</small></h2>
+    <h2>"Your satchel " <small>"{@entries.size} of {satchel_full_at}"</small></h2>
     <p class="muted">
       "Cuttings keep as they are, and travel with you. Planting one takes no chore."
-      if @entries.size > satchel_size {
-        " You can take another once it holds fewer than {satchel_size}."
+      if @entries.size > satchel_full_at {
+        " You can take another once it holds fewer than {satchel_full_at}."
       }
     </p>
     <data_table.Table

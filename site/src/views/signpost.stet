@@ -1,7 +1,7 @@
 // Where the caretaker is, and what they carry.
 import icons { Icon }
 import ../play
-import ../rules/journey { satchel_size }
+import ../rules/journey { satchel_full_at }
 
 pub view Signpost() {
   <section class="signpost" aria-label="The journey">
@@ -15,7 +15,7 @@ pub view Signpost() {
     >
       <Icon name={icons.backpack}/>
       "Satchel"
-      <small id="carried">"{play.journey.satchel.size} of {satchel_size}"</small>
+      <small id="carried">"{play.journey.satchel.size} of {satchel_full_at}"</small>
     </button>
   </section>
 }
