@@ -2,9 +2,9 @@
 import ./rules/clump { Origin, fewest_to_divide }
 import ./rules/game { Game }
 import ./rules/journey { Journey }
-import ./rules/meadow { Refusal }
 import ./rules/place { Place }
 import ./rules/plot { Plot }
+import ./rules/refusal { Refusal }
 import ./rules/sand { Sand }
 import ./rules/traits { Variety }
 import ./rules/market { Landmark }

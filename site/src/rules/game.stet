@@ -5,9 +5,10 @@ import ./calendar { Date }
 import ./clump { Clump, Prospect, fewest_to_divide, leaf_height }
 import ./cutting { Cutting }
 import ./market { Landmark, landmarks_of }
-import ./meadow { Fortunes, Meadow, Refusal }
+import ./meadow { Fortunes, Meadow }
 import ./place { Place }
 import ./plot { Plot, plot_count }
+import ./refusal { Refusal }
 import ./sand { Sand }
 import ./strata { Strata }
 import ./traits { Variety }
@@ -122,15 +123,21 @@ pub fn Game.hindrance(self, job: Job) -> Refusal? {
   match job {
     :plant(variety) => if @plugs.has(variety) { none } else { :no_plug }
     :plant_cutting(_) => none
-    :divide(from) | :move(from) => {
-      clump = @meadow.clumps.get(from) else return :no_clump
-      if @chores == 0 { return :no_chores }
-      if job is :divide(_) and clump.shoots < fewest_to_divide { :too_small } else { none }
-    }
+    :divide(from) => @chore_hindrance(from, if_small: :too_small)
+    :move(from) => @chore_hindrance(from, if_small: none)
   }
 }
 
-spec fn Game.can_afford(self, job: Job) -> Bool {
+// Why no chore can be spent on the clump at `from`. `if_small` is the answer for one that's too
+// small to split.
+fn Game.chore_hindrance(self, from: Plot, if_small: Refusal?) -> Refusal? {
+  clump = @meadow.clumps.get(from) else return :no_clump
+  if @chores == 0 { return :no_chores }
+  if clump.shoots < fewest_to_divide { if_small } else { none }
+}
+
+// What each job needs, said apart from `hindrance` so that it can check it.
+pub spec fn Game.can_afford(self, job: Job) -> Bool {
   match job {
     :plant(variety) => @plugs.has(variety)
     :plant_cutting(_) => true
@@ -140,6 +147,8 @@ spec fn Game.can_afford(self, job: Job) -> Bool {
 }
 
 pub fn Game.work(edit self, job: Job, to: Plot) {
+  claim never panics
+
   // The caretaker never shifts a grain, and a job that's refused costs nothing.
   claim @sand == old @sand
   claim succeeds == (old @hindrance(job) is none and old @meadow.obstacle(to) is none)
@@ -173,28 +182,30 @@ pub fn Game.work(edit self, job: Job, to: Plot) {
         + if succeeds and job is :plant_cutting(it) { it.clump.shoots } else { 0 }
   }
 
-  if job is :divide(_) | :move(_) and @chores == 0 { fail Refusal.no_chores }
+  if (@hindrance(job) else @meadow.obstacle(to)) is some(refusal) { fail refusal }
   match job {
     :plant(variety) => {
-      plug = @plugs.find(variety) else fail Refusal.no_plug
       @meadow.plant(variety, to)
-      _ = @plugs.remove(plug)
-      return
+      _ = @plugs.remove(@plugs.find(variety) else panic("a missing plug is a hindrance"))
     }
-    :plant_cutting(cutting) => return @meadow.plant_cutting(cutting, to)
-    :divide(from) => @meadow.divide(from, to)
-    :move(from) => @meadow.move(from, to)
+    :plant_cutting(cutting) => @meadow.plant_cutting(cutting, to)
+    :divide(from) => {
+      @meadow.divide(from, to)
+      @chores -= 1
+    }
+    :move(from) => {
+      @meadow.move(from, to)
+      @chores -= 1
+    }
   }
-
-  @chores -= 1
 }
 
 pub fn Game.take_cutting(edit self, from: Plot) -> Cutting {
+  claim never panics
   claim succeeds == (old @chores > 0 and old @meadow.can_divide(from))
   claim if fails { identical(self, old self) } else { @has_given(old self, from, result) }
 
-  if not @meadow.clumps.has(from) { fail Refusal.no_clump }
-  if @chores == 0 { fail Refusal.no_chores }
+  if @chore_hindrance(from, if_small: :too_small_to_cut) is some(refusal) { fail refusal }
   clump = @meadow.cut(from)
   @chores -= 1
   Cutting { clump, place: @place, plot: from }

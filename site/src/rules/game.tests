@@ -1,13 +1,44 @@
 import codec
 import sha256
 import ./caretakers { neglected, tended, with_belt }
-import ./samples { level_desert, lone_plot, shaped_desert }
+import ./samples { level_desert, lone_plot, shaped_desert, with_lone_clump }
 
 test "planting takes a plug and no chore" {
   var game = Game(1)
   for row in 0..3 { game.work(:plant(:lace), Plot(5, row)) }
   expect game.work(:plant(:lace), Plot(5, 3)) fails Refusal.no_plug
   expect (game.plugs_of(:lace), game.plugs_of(:ladder), game.chores) == (0, 3, 4)
+}
+
+test "grass goes only on free, unpaved ground" {
+  var game = with_lone_clump(:ladder)
+  expect game.work(:plant(:lace), lone_plot) fails Refusal.taken
+  expect game.work(:plant(:lace), Plot(22, 0)) fails Refusal.paved
+  expect game.work(:move(lone_plot), lone_plot) fails Refusal.taken
+  expect game.work(:move(Plot(5, 3)), Plot(1, 1)) fails Refusal.no_clump
+  game.work(:move(lone_plot), Plot(21, 0))
+  expect game.meadow.clumps.keys() == [Plot(21, 0)]
+}
+
+test "a plug has to grow before it's divided" {
+  var game = with_lone_clump(:ladder)
+  expect game.work(:divide(lone_plot), Plot(5, 3)) fails Refusal.too_small
+  game = neglected(game, 2)
+  expect game.work(:divide(lone_plot), Plot(5, 3)) succeeds
+}
+
+test "a job that can't be done anywhere is refused for that, whichever plot it's tried on" {
+  var game = with_lone_clump(:ladder)
+  game.chores = each(0, 1)
+  game.plugs = []
+  (job, reason) = each(
+    (Job.plant(:lace), Refusal.no_plug),
+    (Job.divide(Plot(5, 3)), Refusal.no_clump),
+    (Job.move(Plot(5, 3)), Refusal.no_clump),
+    (Job.divide(lone_plot), if game.chores == 0 { Refusal.no_chores } else { Refusal.too_small }),
+  )
+  expect game.hindrance(job) == reason
+  expect game.work(job, each(Plot(1, 1), lone_plot, Plot(22, 0))) fails reason
 }
 
 test "there are four chores in each season" {

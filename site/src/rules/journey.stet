@@ -6,9 +6,9 @@
 import json { Json }
 import ./cutting { Cutting }
 import ./game { Game, Job }
-import ./meadow { Refusal }
 import ./place { Place }
 import ./plot { Plot }
+import ./refusal { Refusal }
 
 // No cutting is taken while the satchel holds this many. Those that come back can overfill it.
 pub const satchel_full_at = 6
@@ -184,7 +184,7 @@ pub fn Journey.work(edit self, job: Job, to: Plot) {
 
   // The last part keeps a try's grass in that try, so beginning again leaves none of it anywhere.
   claim succeeds
-    == (old @game().hindrance(job) is none
+    == (old @game().can_afford(job)
       and old @game().meadow.has_room(to)
       and if job is :plant_cutting(cutting) {
         old @satchel.has(cutting) and (cutting.place == @here or old @is_won(cutting.place))

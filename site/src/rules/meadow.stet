@@ -5,8 +5,8 @@ import ./calendar { Season }
 import ./clump { Clump, fewest_to_divide, leaf_height, most_shoots }
 import ./cutting { Cutting }
 import ./market { is_paved }
-import ./place { Place }
 import ./plot { Plot, plot_count }
+import ./refusal { Refusal }
 import ./sand { Sand }
 import ./traits { Variety }
 import ./wind { Percent }
@@ -14,21 +14,6 @@ import ./wind { Percent }
 // In autumn, a few of the clumps that have this much vigor set seed.
 pub const vigor_to_seed = 85
 const seedlings_a_year = 3
-
-pub type Refusal =
-  | paved
-  | taken
-  | no_clump
-  | too_small
-  | no_plug
-  | no_chores
-  | too_small_to_cut
-  | satchel_full
-  | no_cutting
-  | road_shut
-  | letter_owed
-  | already_won
-  | not_won(Place)
 
 // What became of the grass in a season.
 pub data Fortunes { starved: Size = 0, smothered: Size = 0, runners: Size = 0, seedlings: Size = 0 }
@@ -106,48 +91,41 @@ pub spec fn Meadow.has_gained(self, earlier: Meadow, clump: Clump, to: Plot) -> 
 }
 
 pub fn Meadow.plant(edit self, variety: Variety, to: Plot) {
-  claim succeeds == old @has_room(to)
-  claim if fails { identical(self, old self) } else { @is_planted(old self, variety, to) }
+  proved require @has_room(to)
+  claim @is_planted(old self, variety, to)
 
-  if @obstacle(to) is some(refusal) { fail refusal }
   @clumps[to] = Clump(variety.traits(), :inherited)
 }
 
-pub fn Meadow.divide(edit self, from: Plot, to: Plot) {
-  claim succeeds == (old @can_divide(from) and old @has_room(to))
-  claim if fails { identical(self, old self) } else { @is_divided(old self, from, to) }
+pub fn Meadow.plant_cutting(edit self, cutting: Cutting, to: Plot) {
+  proved require @has_room(to)
+  claim @has_gained(old self, cutting.clump, to)
 
-  if @obstacle(to) is some(refusal) { fail refusal }
-  edit clump = @clumps.get(from) else fail Refusal.no_clump
-  if clump.shoots < fewest_to_divide { fail Refusal.too_small }
-  half = clump.split(:division)
-  @clumps[to] = half
+  @clumps[to] = cutting.clump
+}
+
+pub fn Meadow.divide(edit self, from: Plot, to: Plot) {
+  proved require @can_divide(from) and @has_room(to)
+  claim @is_divided(old self, from, to)
+
+  piece = @clumps[from].split(:division)
+  @clumps[to] = piece
 }
 
 pub fn Meadow.move(edit self, from: Plot, to: Plot) {
-  claim succeeds == (old @clumps.has(from) and old @has_room(to))
-  claim if fails { identical(self, old self) } else { @is_moved(old self, from, to) }
+  proved require @clumps.has(from) and @has_room(to)
+  claim @is_moved(old self, from, to)
 
-  if @obstacle(to) is some(refusal) { fail refusal }
-  clump = @clumps.swap_remove(from) else fail Refusal.no_clump
-  @clumps[to] = clump.lifted()
+  lifted = @clumps[from].lifted()
+  _ = @clumps.swap_remove(from)
+  @clumps[to] = lifted
 }
 
 pub fn Meadow.cut(edit self, from: Plot) -> Clump {
-  claim succeeds == old @can_divide(from)
-  claim if fails { identical(self, old self) } else { @is_cut(old self, from, result) }
+  proved require @can_divide(from)
+  claim @is_cut(old self, from, result)
 
-  edit clump = @clumps.get(from) else fail Refusal.no_clump
-  if clump.shoots < fewest_to_divide { fail Refusal.too_small_to_cut }
-  clump.split(:cutting)
-}
-
-pub fn Meadow.plant_cutting(edit self, cutting: Cutting, to: Plot) {
-  claim succeeds == old @has_room(to)
-  claim if fails { identical(self, old self) } else { @has_gained(old self, cutting.clump, to) }
-
-  if @obstacle(to) is some(refusal) { fail refusal }
-  @clumps[to] = cutting.clump
+  @clumps[from].split(:cutting)
 }
 
 // How much the grass slows the wind on each plot. Leaves lean over the plots on either side.

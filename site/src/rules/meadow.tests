@@ -14,19 +14,8 @@ fn feed(edit meadow: Meadow, grains: Size, season: Season = :spring, seed: Int =
   meadow.live_through(season, before, after, edit rng)
 }
 
-test "grass goes only on free, unpaved ground" {
+test "a plug that has grown to 16 shoots divides into two of 8" {
   var meadow = planted(:ladder)
-  expect meadow.plant(:lace, home) fails Refusal.taken
-  expect meadow.plant(:lace, Plot(22, 0)) fails Refusal.paved
-  expect meadow.move(home, home) fails Refusal.taken
-  expect meadow.move(away, Plot(1, 1)) fails Refusal.no_clump
-  meadow.move(home, Plot(21, 0))
-  expect meadow.clumps.keys() == [Plot(21, 0)]
-}
-
-test "a plug has to grow before it's divided" {
-  var meadow = planted(:ladder)
-  expect meadow.divide(home, away) fails Refusal.too_small
   _ = feed(edit meadow, 75)
   meadow.divide(home, away)
   expect meadow.clumps.values().map(it => (it.origin, it.shoots))
