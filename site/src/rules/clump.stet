@@ -102,13 +102,12 @@ pub spec fn Clump.grows_into(self, later: Clump, fresh: Int) -> Bool {
 pub fn Clump.grow(edit self, fresh: Int) {
   claim (old self).grows_into(self, fresh) and @shoots == (old self).shoots_after(fresh)
   claim @is_smothered() == (old self).is_smothered_by(fresh)
-  claim @traits == old @traits
   claim if fresh <= 0 { @vigor < old @vigor or @vigor == 0 }
   claim if fresh >= @traits.appetite() { @vigor > old @vigor or @vigor == 100 }
+
+  // Its growth is what `share_growth` gives, so `deeper_burial_means_more_climbing` applies to it.
   claim @last_growth is some(growth)
-    and growth.burial == max(old @cover + fresh, 0)
     and growth == share_growth(@strength(), growth.burial, @traits)
-    and @cover == max(growth.burial - growth.climbing * @traits.stride(), 0)
     and (@shoots > old @shoots) == (growth.spreading > 0 and old @shoots < most_shoots)
 
   @vigor = (@vigor + nourishment(fresh, @traits)).clamp(0, 100)

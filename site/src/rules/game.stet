@@ -148,11 +148,12 @@ pub spec fn Game.can_afford(self, job: Job) -> Bool {
 
 pub fn Game.work(edit self, job: Job, to: Plot) {
   claim never panics
-
-  // The caretaker never shifts a grain, and a job that's refused costs nothing.
-  claim @sand == old @sand
-  claim succeeds == (old @hindrance(job) is none and old @meadow.obstacle(to) is none)
   claim succeeds == (old @can_afford(job) and old @meadow.has_room(to))
+
+  // The page asks these two beforehand, so they have to foretell it.
+  claim succeeds == (old @hindrance(job) is none and old @meadow.obstacle(to) is none)
+
+  // A job that's refused costs nothing, and one that's done changes only these fields.
   claim if fails { identical(self, old self) }
   claim identical(self, Game { ..old self, meadow: @meadow, plugs: @plugs, chores: @chores })
   claim if succeeds {

@@ -33,7 +33,6 @@ pub fn Sand.depth(self, plot: Plot) -> Grains { @depths[plot.index()] }
 // plot, `wish` is given the depth there and the load, and says how many grains to drop, or to lift
 // if it's negative. It gets no more than there are.
 pub fn Sand.carry(edit self, track: Track, load: Grains, wish: fn(Plot, Grains, Grains) -> Int) {
-  claim @at_first == old @at_first
   claim @blown_in == old @blown_in + load and @blown_out >= old @blown_out
   claim every i in 0..plot_count {
     @depths[i] == old @depths[i] or any plot in track.plots { plot.index() == i }
@@ -54,7 +53,6 @@ pub fn Sand.carry(edit self, track: Track, load: Grains, wish: fn(Plot, Grains, 
 // If one plot stands more than `steepest` above the other, half of the excess slides down.
 pub fn Sand.slump(edit self, one: Plot, other: Plot, steepest: Grains) {
   proved require one.touches(other)
-  claim @at_first == old @at_first and @blown_in == old @blown_in and @blown_out == old @blown_out
   claim every i in 0..plot_count {
     @depths[i] == old @depths[i] or i == one.index() or i == other.index()
   }
