@@ -18,8 +18,8 @@ pub fn Meadow.live_through(
   grow_all(edit @clumps, before, after)
   var fortunes = clear_dead(edit @clumps)
 
-  // The helpers below speak of the survivors, so these steps tie those to the season's start.
-  spec survivors = self
+  // Runners and seedlings come from the grown survivors, and these steps tie those to the start.
+  spec grown = self
   prove every plot: Plot {
     @clumps.has(plot) == (old self).survives_at(plot, before, after)
   }
@@ -34,7 +34,9 @@ pub fn Meadow.live_through(
     fortunes.runners = @send_runners(edit rng)
     prove every from: Plot {
       every to: Plot {
-        if @has_run(survivors, from, to) { @has_rooted(old self, from, to, before, after) }
+        if @has_runner_since_growth(grown, from, to) {
+          @has_runner_since_start(old self, from, to, before, after)
+        }
       }
     }
   }
@@ -43,7 +45,9 @@ pub fn Meadow.live_through(
     fortunes.seedlings = @set_seed(edit rng)
     prove every from: Plot {
       every to: Plot {
-        if @has_sown(survivors, from, to) { @has_seeded(old self, from, to, before, after) }
+        if @has_seedling_since_growth(grown, from, to) {
+          @has_seedling_since_start(old self, from, to, before, after)
+        }
       }
     }
   }
@@ -86,11 +90,11 @@ fn clear_dead(edit clumps: Map<Plot, Clump>) -> Fortunes {
 
 fn Meadow.send_runners(edit self, edit rng: Rng) -> Size {
   claim every plot, clump in old @clumps {
-    @clumps.get(plot) == clump or any to: Plot { @has_run(old self, plot, to) }
+    @clumps.get(plot) == clump or any to: Plot { @has_runner_since_growth(old self, plot, to) }
   }
 
   claim every plot, _ in @clumps {
-    old @clumps.has(plot) or any from: Plot { @has_run(old self, from, plot) }
+    old @clumps.has(plot) or any from: Plot { @has_runner_since_growth(old self, from, plot) }
   }
 
   claim @has_sent_all_runners()
@@ -114,7 +118,7 @@ fn Meadow.send_runners(edit self, edit rng: Rng) -> Size {
 fn Meadow.send_runner(edit self, from: Plot, edit rng: Rng) -> Bool {
   claim if result {
     any to: Plot {
-      @has_run(old self, from, to) and @differs_only_at(old self, from, to)
+      @has_runner_since_growth(old self, from, to) and @differs_only_at(old self, from, to)
     }
   } else {
     identical(self, old self)
@@ -135,7 +139,7 @@ fn Meadow.send_runner(edit self, from: Plot, edit rng: Rng) -> Bool {
 fn Meadow.set_seed(edit self, edit rng: Rng) -> Size {
   claim every plot, clump in old @clumps { @clumps.get(plot) == clump }
   claim every plot, _ in @clumps {
-    old @clumps.has(plot) or any from: Plot { @has_sown(old self, from, plot) }
+    old @clumps.has(plot) or any from: Plot { @has_seedling_since_growth(old self, from, plot) }
   }
 
   claim @clumps.size == old @clumps.size + result and result <= seedlings_a_year
@@ -152,7 +156,10 @@ fn Meadow.set_seed(edit self, edit rng: Rng) -> Size {
 fn Meadow.sow(edit self, from: Plot, edit rng: Rng) -> Bool {
   proved require @clumps.get(from) is some(parent) and parent.vigor >= vigor_to_seed
   claim every plot, clump in old @clumps { @clumps.get(plot) == clump }
-  claim every plot, _ in @clumps { old @clumps.has(plot) or @has_sown(old self, from, plot) }
+  claim every plot, _ in @clumps {
+    old @clumps.has(plot) or @has_seedling_since_growth(old self, from, plot)
+  }
+
   claim @clumps.size == old @clumps.size + if result { 1 } else { 0 }
 
   parent = @clumps.get(from) else return false

@@ -28,7 +28,8 @@ pub spec fn Meadow.has_grown(
       @clumps.get(plot) is some(later)
         and clump.grows_into(later, fresh)
         and (later.shoots == clump.shoots_after(fresh)
-          or (season == :spring and any to: Plot { @has_rooted(earlier, plot, to, before, after) }))
+          or (season == :spring
+            and any to: Plot { @has_runner_since_start(earlier, plot, to, before, after) }))
     }
   }
 }
@@ -43,8 +44,11 @@ pub spec fn Meadow.has_no_strangers(
 ) -> Bool {
   every plot, _ in @clumps {
     earlier.survives_at(plot, before, after)
-      or (season == :spring and any from: Plot { @has_rooted(earlier, from, plot, before, after) })
-      or (season == :autumn and any from: Plot { @has_seeded(earlier, from, plot, before, after) })
+      or (season == :spring
+        and any from: Plot { @has_runner_since_start(earlier, from, plot, before, after) })
+      or (season == :autumn and any from: Plot {
+        @has_seedling_since_start(earlier, from, plot, before, after)
+      })
   }
 }
 
@@ -79,19 +83,13 @@ pub spec fn Fortunes.are_true(
     and @seedlings <= seedlings_a_year
 }
 
-spec fn Meadow.has_run(self, earlier: Meadow, from: Plot, to: Plot) -> Bool {
-  earlier.clumps.get(from) is some(parent)
-    and parent.is_ready_to_run()
-    and from.touches(to)
-    and not earlier.clumps.has(to)
-    and @clumps.get(from) is some(rest)
-    and @clumps.get(to) is some(piece)
-    and parent.splits_into(rest, piece)
-    and piece.origin == :runner
-}
+// A runner and a seedling are each described twice. `_since_start` compares with the meadow as the
+// season began, which is all that a caller knows. `_since_growth` compares with the survivors once
+// they've grown, which is all that `send_runners` and `set_seed` are given. `live_through` proves
+// the first from the second.
 
 // The clump at `from` grew full this season, and has rooted half of itself at `to`.
-pub spec fn Meadow.has_rooted(
+pub spec fn Meadow.has_runner_since_start(
   self,
   earlier: Meadow,
   from: Plot,
@@ -113,16 +111,20 @@ pub spec fn Meadow.has_rooted(
     and piece.last_growth is none
 }
 
-spec fn Meadow.has_sown(self, earlier: Meadow, from: Plot, to: Plot) -> Bool {
-  earlier.clumps.get(from) is some(parent)
-    and parent.vigor >= vigor_to_seed
-    and from.is_within(to, 2)
-    and @clumps.get(to) is some(seedling)
-    and seedling.is_new(:seedling)
-    and seedling.traits.takes_after(parent.traits)
+// The clump at `from` was full once it had grown, and has rooted half of itself at `to`.
+spec fn Meadow.has_runner_since_growth(self, grown: Meadow, from: Plot, to: Plot) -> Bool {
+  grown.clumps.get(from) is some(parent)
+    and parent.is_ready_to_run()
+    and from.touches(to)
+    and not grown.clumps.has(to)
+    and @clumps.get(from) is some(rest)
+    and @clumps.get(to) is some(piece)
+    and parent.splits_into(rest, piece)
+    and piece.origin == :runner
 }
 
-pub spec fn Meadow.has_seeded(
+// The clump at `from` grew strong enough this season, and its seedling has come up at `to`.
+pub spec fn Meadow.has_seedling_since_start(
   self,
   earlier: Meadow,
   from: Plot,
@@ -133,6 +135,16 @@ pub spec fn Meadow.has_seeded(
   earlier.clumps.get(from) is some(parent)
     and parent.survives(fresh_sand(from, before, after))
     and parent.vigor_after(fresh_sand(from, before, after)) >= vigor_to_seed
+    and from.is_within(to, 2)
+    and @clumps.get(to) is some(seedling)
+    and seedling.is_new(:seedling)
+    and seedling.traits.takes_after(parent.traits)
+}
+
+// The clump at `from` was strong enough once it had grown, and its seedling has come up at `to`.
+spec fn Meadow.has_seedling_since_growth(self, grown: Meadow, from: Plot, to: Plot) -> Bool {
+  grown.clumps.get(from) is some(parent)
+    and parent.vigor >= vigor_to_seed
     and from.is_within(to, 2)
     and @clumps.get(to) is some(seedling)
     and seedling.is_new(:seedling)
