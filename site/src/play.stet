@@ -8,6 +8,7 @@ import ./rules/game { Find, Game, Job }
 import ./rules/journey { Journey }
 import ./rules/place { Place }
 import ./rules/plot { Plot }
+import ./rules/refusal { Refusal }
 import ./rules/save { read_save }
 import ./words
 
@@ -87,10 +88,27 @@ fn follow_other_tab() {
   begin_again.stop()
 }
 
+// Every step is saved, can be undone, and puts down the job in hand.
 fn go_on_to(take next: Journey) {
+  @job = none
   @history.record(replace(edit @journey, next))
   @saved.set(@journey)
 }
+
+// Makes the change as one step. If it's refused, this says why and gives false, and nothing has
+// changed, not even the job in hand.
+fn try_step(change: fn(edit Journey) fails Refusal) -> Bool {
+  var next = @journey
+  change(edit next) catch refusal {
+    refuse(refusal)
+    return false
+  }
+
+  go_on_to(next)
+  true
+}
+
+fn refuse(refusal: Refusal) { toasts.show(words.excuse(refusal)) }
 
 pub fn take_back() {
   @job = none
@@ -114,7 +132,6 @@ pub action start_over() {
   detail = "The whole journey begins again. The sand will bury every market and its grass,"
     + " the road will shut, and the satchel will be empty."
   if await dialog.confirm("Start over?", detail: detail, accept: "Bury it", is_destructive: true) {
-    @job = none
     go_on_to(new_journey())
   }
 }
@@ -128,29 +145,18 @@ pub action begin_again() {
     accept: "Begin again",
     is_destructive: true,
   )
-  if not is_sure { return }
-
-  var next = @journey
-  next.begin_again() catch refusal { return toasts.show(words.excuse(refusal)) }
-  @job = none
-  @popup = none
-  go_on_to(next)
+  if is_sure and try_step(next => next.begin_again()) { @popup = none }
 }
 
 pub fn travel(to: Place) {
-  var next = @journey
-  next.travel(to) catch refusal { return toasts.show(words.excuse(refusal)) }
-  @job = none
-  @popup = none
-  go_on_to(next)
+  if try_step(next => next.travel(to)) { @popup = none }
 }
 
 pub fn pass_season() {
-  @job = none
-  var next = @journey
-  next.pass_season()
-  announce(next.game().finds[@game.finds.size..])
-  go_on_to(next)
+  _ = try_step(next => {
+    next.pass_season()
+    announce(next.game().finds[@game.finds.size..])
+  })
 }
 
 // A fourth toast would push out the first, so if there are more than three finds, they share.
@@ -166,18 +172,14 @@ pub fn show(wanted: Popup?) { @popup = wanted }
 
 // Taking up the job that's already in hand puts it down.
 pub fn take_up(wanted: Job) {
-  if @journey.hindrance(wanted) is some(refusal) { return toasts.show(words.excuse(refusal)) }
+  if @journey.hindrance(wanted) is some(refusal) { return refuse(refusal) }
   @job = if @job == wanted { none } else { wanted }
   if @sight is :tapped(_) { @sight = :nowhere }
   Window.focus("dunes")
 }
 
 pub fn take_cutting() {
-  var next = @journey
-  next.take_cutting(@chosen) catch refusal { return toasts.show(words.excuse(refusal)) }
-  @job = none
-  go_on_to(next)
-  tell_satchel_count()
+  if try_step(next => next.take_cutting(@chosen)) { tell_satchel_count() }
 }
 
 // Only a toast that has a button can be taken down, which restarting its action does.
@@ -188,12 +190,7 @@ action tell_satchel_count() {
   _ = await toasts.show_with_button(notice, "OK", duration: 5s)
 }
 
-pub fn throw_away(slot: Size) {
-  var next = @journey
-  next.throw_away(slot)
-  @job = none
-  go_on_to(next)
-}
+pub fn throw_away(slot: Size) { _ = try_step(next => next.throw_away(slot)) }
 
 pub fn put_down() { @job = none }
 
@@ -206,11 +203,11 @@ pub fn choose(plot: Plot) { @chosen = plot }
 // Chooses the plot, and does the job that's in hand there.
 pub fn work_on(plot: Plot) {
   in_hand = @job else return choose(plot)
-  var next = @journey
-  next.work(in_hand, plot) catch refusal { return toasts.show(words.excuse(refusal)) }
-  go_on_to(next)
+  if not try_step(next => next.work(in_hand, plot)) { return }
   @chosen = plot
-  if in_hand is not :plant(_) or @game.hindrance(in_hand) is not none { @job = none }
+
+  // The next plug of the same grass is taken up, for as long as there is one.
+  if in_hand is :plant(_) and @game.hindrance(in_hand) is none { @job = in_hand }
 }
 
 // With a job in hand, the first tap aims, and a second on the same plot does the job.
@@ -221,5 +218,5 @@ pub fn tap(plot: Plot) {
   }
 
   @sight = :tapped(plot)
-  if @game.meadow.obstacle(plot) is some(refusal) { toasts.show(words.excuse(refusal)) }
+  if @game.meadow.obstacle(plot) is some(refusal) { refuse(refusal) }
 }
