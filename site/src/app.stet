@@ -37,9 +37,7 @@ view Page() {
     </div>
     <aside><Signpost/><Nursery/><Inspector/><Finds/></aside>
     <Popup/>
-    if play.game.is_letter_owed and play.game.market_day is some(date) {
-      <MarketDay won_on={date} on.close={play.close_letter()}/>
-    }
+    if play.game.is_letter_owed { <MarketDay on.close={play.close_letter()}/> }
     <dialog.ConfirmDialog/>
     <toasts.ToastList/>
     <tooltips.Tooltips/>
