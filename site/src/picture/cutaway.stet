@@ -6,6 +6,8 @@ import ../rules/plot { columns }
 import ./buildings { draw_building }
 import ./camera { Point, plot_width, width }
 import ./color { hex }
+import ./cutaway_labels { label_column }
+import ./cutaway_scale { grain_height_in }
 import ./drawing { Pen, fill, placed, stroke, trace_line }
 import ./ground { speckle }
 import ./relief { curve_through }
@@ -38,25 +40,6 @@ type Cutaway { pen: Pen, grain_height: F64 }
 
 fn Cutaway.point(self, column: Int, depth: Int) -> Point {
   Point { x: x_of(F64(column)), y: floor_y - F64(depth) * @grain_height }
-}
-
-// Sand that's `usual_depth` deep, or the deepest if there's more, is drawn `sand_height` high. Salt
-// Wells has low dunes, which are so narrow that most of each year's sand has roots in it.
-data Framing { usual_depth: Int, sand_height: F64, labels_roots: Bool }
-
-table framing_of(place: Place) -> Framing {
-  :old_market or :gale_gap => Framing { usual_depth: 1200, sand_height: 192.0, labels_roots: false }
-  :salt_wells              => Framing { usual_depth: 600, sand_height: 164.0, labels_roots: true }
-}
-
-// The scale holds still from row to row, unless a dune is deeper than this.
-const steady_depth = 1200
-
-pub fn grain_height_in(section: Section) -> F64 {
-  framing = framing_of(section.place)
-  in_every_row = section.deepest_on_map.clamp(framing.usual_depth, steady_depth)
-  tallest = section.cores.map(core => core.strata.depth).max() else 0
-  framing.sand_height / F64(max(tallest, in_every_row))
 }
 
 pub fn draw_cutaway(pen: Pen, section: Section, chosen_column: Int) {
@@ -141,27 +124,6 @@ fn draw_stem(pen: Pen, foot: Point, top: Point, reach: F64, color: Str) {
   stroke(pen, color, 2.4)
   trace_line(pen, [Point { x: top.x - 1.5, y: top.y }, Point { x: top.x + 1.5, y: top.y }])
   stroke(pen, color, 3.2)
-}
-
-// A year is named in the column where its band has the most room, away from buildings. That's away
-// from roots too, unless the place allows a label on them and there's no room anywhere else.
-pub fn label_column(section: Section, year: Int) -> Int? {
-  roomiest_column(section, year, false)
-    else roomiest_column(section, year, framing_of(section.place).labels_roots)
-}
-
-fn roomiest_column(section: Section, year: Int, allows_roots: Bool) -> Int? {
-  rooms = List.filled_by(first_paved_column + 2, column => {
-    core = section.cores[column]
-    if column == 0 or (core.has_roots_in(year) and not allows_roots) {
-      0
-    } else {
-      core.thickness_of(year)
-    }
-  })
-
-  room = try rooms.max()
-  if F64(room) * grain_height_in(section) < 11.0 { none } else { rooms.find(room) }
 }
 
 fn Cutaway.label(self, section: Section, year: Int) {

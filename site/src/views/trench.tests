@@ -1,6 +1,7 @@
 import test_tabs { BrowserTab, css, wait }
 import ../picture/camera { Point }
-import ../picture/cutaway { grain_height_in, label_column }
+import ../picture/cutaway_labels { label_column }
+import ../picture/cutaway_scale { grain_height_in }
 import ../rules/caretakers { neglected, played }
 import ../rules/game { Game }
 import ../rules/samples { cutting_with, journey_to, level_desert, lone_plot, with_lone_clump }
