@@ -1,7 +1,7 @@
 import test_tabs { css, open_blank_tab, wait }
 import ./rules/caretakers { tended, with_belt }
 import ./rules/plot { Plot }
-import ./visitor { click_plot, is_green, open_page }
+import ./visitor { click_plot, is_green, open_page, saved_journey }
 
 with test_tabs
 
@@ -15,6 +15,31 @@ test "the seasons turn, and the sky turns with them" {
   autumn = tab.color_at(css("#dunes"), 5.0, 2.0)
   expect tab.texts(css(".date strong")) == ["Autumn, year 2"]
   expect spring.b > spring.r and autumn.r > autumn.b
+}
+
+test "the first year goes as README.md shows, key for key" {
+  set_time_limit(2m)
+  tab = open_page()
+  tab.press("1")
+  for _ in 0..5 { tab.press("up") }
+  for grass in ["1", "2", "3"] {
+    if grass != "1" { tab.press(grass) }
+    for key in ["down", "enter", "down", "enter", "down", "enter"] { tab.press(key) }
+  }
+
+  expect saved_journey(tab).game().meadow.clumps.keys() == List.filled_by(9, i => Plot(13, 6 + i))
+  for _ in 0..2 { tab.press("w") }
+  expect tab.is_visible("Autumn, year 1") and tab.has_text(css(".growth"), "into climbing")
+  expect tab.texts(css(".inspector h2")) == ["Red Patience Inherited"]
+
+  for key in ["d", "down", "enter"] { tab.press(key) }
+  expect tab.texts(css(".inspector h2")) == ["Red Patience Division"]
+  expect tab.is_visible("3 chores left")
+  tab.press("w")
+  expect tab.has_text(css(".account"), " 3 seedlings came up.")
+  tab.press("w")
+  expect tab.is_visible("Spring, year 2") and tab.is_visible("Cutaway along row 16")
+  expect tab.is_visible("0 of 9 clear")
 }
 
 test "plugs are planted where they're clicked, until they run out" {

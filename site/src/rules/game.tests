@@ -58,6 +58,26 @@ test "a variety that dies out comes back as one plug" {
   expect game.plugs == [:lace, :lace, :patience]
 }
 
+type Seed = Int where 0 <= it < 1_000_000
+
+test "README.md's first year works in any new game" (seed: Seed) {
+  var game = Game(seed)
+  for i in 0..9 { game.work(:plant(Variety.all[i / 3]), Plot(13, 6 + i)) }
+  game = neglected(game, 2)
+  game.work(:divide(Plot(13, 14)), Plot(13, 15))
+  game.pass_season()
+  expect game.report?.fortunes.seedlings == 3
+  game.pass_season()
+  expect game.finds.is_empty()
+
+  // These rows have every Widow's Ladder and Red Patience that was planted.
+  for row in [6, 7, 8, 12, 13, 14, 15] {
+    plot = Plot(13, row)
+    top = game.strata[plot.index()].layers.last() else panic("there's sand")
+    expect game.meadow.clumps.has(plot) and top.year == 1 and top.roots is not none
+  }
+}
+
 test "without grass, the market stays buried" {
   expect neglected(Game(each(1, 2), each(Place.all)), 40).finds.is_empty()
 }
